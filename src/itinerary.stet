@@ -1,0 +1,44 @@
+// An itinerary is a list of stops, in the order that they're made. The traveler sets out from home
+// for the first one, and goes home after the last.
+import json { Json }
+import time { Date }
+import ./problems { Problem }
+
+// A fare names the stop that it leads to. This is the name for the way home.
+pub const home_id = "home"
+
+pub type Purpose = business | personal
+
+// A stop covers the days from `arrive` to `leave`, and the nights between them. A visit has the
+// same id in the approved itinerary and the actual one.
+pub data Stop { id: Text, city: Text, arrive: Date, leave: Date, purpose: Purpose }
+
+pub Stop is Json
+
+pub fn Stop.is_business(self) -> Bool { @purpose == :business }
+
+pub fn Stop.covers_day(self, date: Date) -> Bool {
+  claim result == (@arrive <= date and date <= @leave)
+
+  @arrive <= date <= @leave
+}
+
+// A night has the date of the evening on which it begins.
+pub fn Stop.covers_night(self, date: Date) -> Bool {
+  claim result == (@arrive <= date and date < @leave)
+
+  @arrive <= date < @leave
+}
+
+// Stops may share a day, but not a night, since nobody sleeps in two cities.
+pub fn check_stops(stops: [Stop]) {
+  var ids = Set<Text>()
+  for at, stop in stops {
+    if stop.id == home_id { fail Problem.reserved_stop_id }
+    if not ids.add(stop.id) { fail Problem.repeated_stop(stop.id) }
+    if stop.leave < stop.arrive { fail Problem.leaves_before_arriving(stop.id) }
+    if at > 0 and stop.arrive < stops[at - 1].leave {
+      fail Problem.stops_overlap(stops[at - 1].id, stop.id)
+    }
+  }
+}

@@ -1,0 +1,19 @@
+// The reasons why a trip can't be settled. Each is a mistake or a gap in the input, where a guess
+// could pay the wrong amount.
+
+pub type Problem =
+  | reserved_stop_id
+  | repeated_stop(id: Text)
+  | leaves_before_arriving(id: Text)
+  | stops_overlap(earlier: Text, later: Text)
+
+pub Problem is Shown {
+  fn text(self) -> Text {
+    match self {
+      :reserved_stop_id => "a stop can't have the id 'home', which stands for the way home"
+      :repeated_stop(id) => "two stops in one itinerary have the id '{id}'"
+      :leaves_before_arriving(id) => "stop '{id}' ends before it begins"
+      :stops_overlap(earlier, later) => "stop '{later}' begins before stop '{earlier}' ends"
+    }
+  }
+}
