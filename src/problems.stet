@@ -6,6 +6,8 @@ pub type Problem =
   | repeated_stop(id: Text)
   | leaves_before_arriving(id: Text)
   | stops_overlap(earlier: Text, later: Text)
+  | no_allowance(city: Text)
+  | too_large
 
 pub Problem is Shown {
   fn text(self) -> Text {
@@ -14,6 +16,8 @@ pub Problem is Shown {
       :repeated_stop(id) => "two stops in one itinerary have the id '{id}'"
       :leaves_before_arriving(id) => "stop '{id}' ends before it begins"
       :stops_overlap(earlier, later) => "stop '{later}' begins before stop '{earlier}' ends"
+      :no_allowance(city) => "the firm has no daily allowance for '{city}'"
+      :too_large => "the amounts are too large to add up"
     }
   }
 }
