@@ -7,6 +7,8 @@ pub type Problem =
   | leaves_before_arriving(id: Text)
   | stops_overlap(earlier: Text, later: Text)
   | no_allowance(city: Text)
+  | personal_stop_approved(id: Text)
+  | repeated_receipt(id: Text)
   | too_large
 
 pub Problem is Shown {
@@ -17,6 +19,9 @@ pub Problem is Shown {
       :leaves_before_arriving(id) => "stop '{id}' ends before it begins"
       :stops_overlap(earlier, later) => "stop '{later}' begins before stop '{earlier}' ends"
       :no_allowance(city) => "the firm has no daily allowance for '{city}'"
+      :personal_stop_approved(id) =>
+        "stop '{id}' is personal, but the approved trip is business only"
+      :repeated_receipt(id) => "two receipts have the id '{id}'"
       :too_large => "the amounts are too large to add up"
     }
   }

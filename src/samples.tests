@@ -1,8 +1,12 @@
 // Short ways to write a trip, for the other tests. Every date is a day in March 2027, whose 1st is
 // a Monday.
+import format { Flat }
 import time { Date }
 import ./allowances { Allowance }
 import ./itinerary { Stop }
+import ./money { Amount }
+import ./receipts { Cancellation, Cause, Expense, Item, Receipt }
+import ./trips { Plan, Trip }
 
 // A day's meals and incidentals come to 50.
 pub const leeds = Allowance { lodging: 100, breakfast: 8, lunch: 12, dinner: 25, incidentals: 5 }
@@ -15,4 +19,23 @@ pub fn visit(id: Str, city: Str, arrive: Int, leave: Int) -> Stop {
 
 pub fn personal_stop(id: Str, city: Str, arrive: Int, leave: Int) -> Stop {
   Stop { ..visit(id, city, arrive, leave), purpose: :personal }
+}
+
+pub fn receipt(id: Str, amount: Amount, take item: Item) -> Receipt {
+  Receipt { id, amount, item: Flat(item) }
+}
+
+pub fn personal(take paid_for: Receipt) -> Receipt { Receipt { ..paid_for, purpose: :personal } }
+
+pub fn expense(id: Str, amount: Amount, day: Int) -> Receipt {
+  receipt(id, amount, :expense(Expense { date: march(day) }))
+}
+
+pub fn cancellation(id: Str, amount: Amount, caused_by: Cause) -> Receipt {
+  receipt(id, amount, :cancellation(Cancellation { caused_by }))
+}
+
+// A trip from London, with no advance and nothing approved.
+pub fn trip_of(take actual: List<Stop>, take receipts: List<Receipt>) -> Trip {
+  Trip { home: "London", advance: 0, approved: Plan { stops: [] }, actual, receipts }
 }

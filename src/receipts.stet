@@ -1,0 +1,31 @@
+// What the traveler paid for. A bill that covers several nights or legs is entered as one receipt
+// for each, since an average would let a dear personal night raise the price of a business one.
+import format { Flat }
+import json { Json }
+import time { Date }
+import ./itinerary { Purpose }
+import ./money { Amount }
+import ./problems { Problem }
+
+pub data Receipt { id: Text, amount: Amount, purpose: Purpose = :business, item: Flat<Item> }
+
+pub Receipt is Json
+
+pub type Item =
+  | cancellation(Cancellation)  // What wasn't refunded of a booking, or a fee to change it.
+  | meal
+  | expense(Expense)  // Anything else, such as a taxi or a records fee.
+
+pub Item is Json { tag = :member("type") }
+
+pub type Cause = employer | employee | third_party
+
+pub data Cancellation { caused_by: Cause }
+pub data Expense { date: Date }
+
+pub fn check_receipts(receipts: [Receipt]) {
+  var ids = Set<Text>()
+  for receipt in receipts {
+    if not ids.add(receipt.id) { fail Problem.repeated_receipt(receipt.id) }
+  }
+}
