@@ -12,6 +12,7 @@ pub data Receipt { id: Text, amount: Amount, purpose: Purpose = :business, item:
 pub Receipt is Json
 
 pub type Item =
+  | lodging(Room)
   | cancellation(Cancellation)  // What wasn't refunded of a booking, or a fee to change it.
   | meal
   | expense(Expense)  // Anything else, such as a taxi or a records fee.
@@ -20,6 +21,7 @@ pub Item is Json { tag = :member("type") }
 
 pub type Cause = employer | employee | third_party
 
+pub data Room { night: Date }
 pub data Cancellation { caused_by: Cause }
 pub data Expense { date: Date }
 

@@ -2,14 +2,19 @@
 // a Monday.
 import format { Flat }
 import time { Date }
-import ./allowances { Allowance }
+import ./allowances { Allowance, Allowances }
 import ./itinerary { Stop }
 import ./money { Amount }
-import ./receipts { Cancellation, Cause, Expense, Item, Receipt }
+import ./receipts { Cancellation, Cause, Expense, Item, Receipt, Room }
 import ./trips { Plan, Trip }
 
 // A day's meals and incidentals come to 50.
 pub const leeds = Allowance { lodging: 100, breakfast: 8, lunch: 12, dinner: 25, incidentals: 5 }
+
+// Here they come to 40.
+const york = Allowance { lodging: 80, breakfast: 6, lunch: 10, dinner: 20, incidentals: 4 }
+
+pub fn allowances() -> Allowances { Map.of_pairs([("Leeds", leeds), ("York", york)]) }
 
 pub fn march(day: Int) -> Date { Date.of(2027, 3, day) else panic("March has no day {day}") }
 
@@ -38,4 +43,8 @@ pub fn cancellation(id: Str, amount: Amount, caused_by: Cause) -> Receipt {
 // A trip from London, with no advance and nothing approved.
 pub fn trip_of(take actual: List<Stop>, take receipts: List<Receipt>) -> Trip {
   Trip { home: "London", advance: 0, approved: Plan { stops: [] }, actual, receipts }
+}
+
+pub fn room(id: Str, amount: Amount, night: Int) -> Receipt {
+  receipt(id, amount, :lodging(Room { night: march(night) }))
 }
