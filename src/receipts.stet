@@ -21,7 +21,7 @@ pub Item is Json { tag = :member("type") }
 
 pub type Cause = employer | employee | third_party
 
-pub data Room { night: Date }
+pub data Room { night: Date, includes_breakfast: Bool = false }
 pub data Cancellation { caused_by: Cause }
 pub data Expense { date: Date }
 

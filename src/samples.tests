@@ -48,3 +48,7 @@ pub fn trip_of(take actual: List<Stop>, take receipts: List<Receipt>) -> Trip {
 pub fn room(id: Str, amount: Amount, night: Int) -> Receipt {
   receipt(id, amount, :lodging(Room { night: march(night) }))
 }
+
+pub fn room_with_breakfast(id: Str, amount: Amount, night: Int) -> Receipt {
+  receipt(id, amount, :lodging(Room { night: march(night), includes_breakfast: true }))
+}

@@ -1,0 +1,113 @@
+// Rebuilds the entitlement for each day, from the business stops that were really made.
+import json { Json }
+import time { Date }
+import ./allowances { Allowances, Meal, allowance_in }
+import ./meals { Meals, meals_due, meals_for }
+import ./money { Amount, add_up }
+import ./nights { Lodging, is_one_room, lodging_for, repaid_room }
+import ./trips { Trip }
+
+pub data Day { date: Date, entitlement: Entitlement, paid: Amount }
+
+pub type Entitlement =
+  | business(BusinessDay)
+  | personal
+  | not_traveled  // The day was only in the approved itinerary.
+
+pub Entitlement is Json { tag = :member("type") }
+
+// `lodging` is none unless the night that follows is spent on business.
+pub data BusinessDay { city: Text, meals: Meals, lodging: Lodging? }
+
+// A room's breakfast counts only if the employer repays that room.
+fn had_hotel_breakfast(trip: Trip, date: Date) -> Bool {
+  date.plus_days(-1) is some(night)
+    and repaid_room(trip, night) is some(receipt)
+    and receipt.item.value is :lodging(room)
+    and room.includes_breakfast
+}
+
+fn meals_provided_on(trip: Trip, date: Date) -> List<Meal> {
+  claim every meal: Meal {
+    result.has(meal)
+      == (trip.provided_meals.any(provided => provided.date == date and provided.meal == meal)
+        or (meal == :breakfast and had_hotel_breakfast(trip, date)))
+  }
+
+  var provided = trip.provided_meals.filter(one => one.date == date).map(one => one.meal)
+  if had_hotel_breakfast(trip, date) { provided.push(:breakfast) }
+  provided
+}
+
+// A day on business pays one city's meals, less those provided, and at most one room. Any other day
+// pays nothing.
+pub spec fn is_right_day(day: Day, trip: Trip, allowances: Allowances) -> Bool {
+  :business(business) = day.entitlement
+    else return day.paid == 0 and every stop in trip.actual {
+      stop.purpose == :personal or day.date < stop.arrive or stop.leave < day.date
+    }
+
+  was_there = any stop in trip.actual {
+    stop.purpose == :business and stop.city == business.city and stop.covers_day(day.date)
+  }
+
+  has_right_meals = allowances.get(business.city) is some(allowance)
+    and business.meals.paid.units == meals_due(allowance, meals_provided_on(trip, day.date))
+  has_right_total = match business.lodging {
+    none => day.paid == business.meals.paid
+    some(lodging) => day.paid == business.meals.paid + lodging.paid
+      and (lodging.paid == 0 or is_one_room(lodging.paid, trip, allowances, day.date))
+  }
+
+  was_there and has_right_meals and has_right_total
+}
+
+fn day_for(trip: Trip, allowances: Allowances, date: Date) -> Day {
+  claim if succeeds {
+    result.date == date and is_right_day(result, trip, allowances)
+  }
+
+  // The last stop of the day sets the rate, since that's where the night is spent.
+  stop = trip.actual.last_where(one => one.is_business() and one.covers_day(date)) else {
+    is_away = trip.actual.any(one => one.covers_day(date))
+    return Day { date, entitlement: if is_away { :personal } else { :not_traveled }, paid: 0 }
+  }
+
+  meals = meals_for(allowance_in(allowances, stop.city), meals_provided_on(trip, date))
+  lodging = lodging_for(trip, allowances, date)
+  paid = add_up([meals.paid, lodging?.paid else 0])
+  Day { date, entitlement: :business(BusinessDay { city: stop.city, meals, lodging }), paid }
+}
+
+// Each date that a stop of either itinerary covers, in order.
+fn dates_of(trip: Trip) -> List<Date> {
+  claim every i in 1..result.size { result[i - 1] < result[i] }
+  claim every stop in trip.actual {
+    every date: Date {
+      if stop.covers_day(date) { result.has(date) }
+    }
+  }
+
+  stops = trip.actual + trip.approved.stops
+  first = stops.map(stop => stop.arrive).min() else return []
+  last = stops.map(stop => stop.leave).max() else return []
+  first.through(last).filter(date => stops.any(stop => stop.covers_day(date)))
+}
+
+// No date is paid twice, none of the real trip's is left out, and each is paid rightly.
+pub spec fn are_right_days(days: [Day], trip: Trip, allowances: Allowances) -> Bool {
+  is_in_order = every i in 1..days.size { days[i - 1].date < days[i].date }
+  is_complete = every stop in trip.actual {
+    every date: Date {
+      if stop.covers_day(date) { days.any(day => day.date == date) }
+    }
+  }
+
+  is_in_order and is_complete and every day in days { is_right_day(day, trip, allowances) }
+}
+
+pub fn days_of(trip: Trip, allowances: Allowances) -> List<Day> {
+  claim if succeeds { are_right_days(result, trip, allowances) }
+
+  dates_of(trip).map(date => day_for(trip, allowances, date))
+}
