@@ -1,5 +1,6 @@
 // The reasons why a trip can't be settled. Each is a mistake or a gap in the input, where a guess
 // could pay the wrong amount.
+import time { Date }
 
 pub type Problem =
   | reserved_stop_id
@@ -9,6 +10,7 @@ pub type Problem =
   | no_allowance(city: Text)
   | personal_stop_approved(id: Text)
   | repeated_receipt(id: Text)
+  | no_direct_fare(from: Text, to: Text, date: Date)
   | too_large
 
 pub Problem is Shown {
@@ -22,6 +24,8 @@ pub Problem is Shown {
       :personal_stop_approved(id) =>
         "stop '{id}' is personal, but the approved trip is business only"
       :repeated_receipt(id) => "two receipts have the id '{id}'"
+      :no_direct_fare(from, to, date) =>
+        "to cap a detour, add a fare quote from '{from}' to '{to}' for {date}"
       :too_large => "the amounts are too large to add up"
     }
   }

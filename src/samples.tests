@@ -3,6 +3,7 @@
 import format { Flat }
 import time { Date }
 import ./allowances { Allowance, Allowances }
+import ./fares { Fare }
 import ./itinerary { Stop }
 import ./money { Amount }
 import ./receipts { Cancellation, Cause, Expense, Item, Receipt, Room }
@@ -51,4 +52,8 @@ pub fn room(id: Str, amount: Amount, night: Int) -> Receipt {
 
 pub fn room_with_breakfast(id: Str, amount: Amount, night: Int) -> Receipt {
   receipt(id, amount, :lodging(Room { night: march(night), includes_breakfast: true }))
+}
+
+pub fn fare(from: Str, to: Str, amount: Amount, day: Int) -> Fare {
+  Fare { date: march(day), from, to, amount }
 }
