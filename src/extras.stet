@@ -30,6 +30,7 @@ fn reason_for(trip: Trip, receipt: Receipt) -> Reason? {
   match receipt.item.value {
     :cancellation(cancellation) => cancellation_reason(cancellation.caused_by, receipt.purpose)
     _ if receipt.purpose == :personal => :personal
+    :fare(_) => none
     :lodging(room) => match repaid_room(trip, room.night) {
       none => :not_a_business_night
       some(repaid) if repaid.id == receipt.id => none
@@ -45,7 +46,7 @@ pub spec fn is_caused_by_employer(receipt: Receipt) -> Bool {
   receipt.item.value is :cancellation(cancellation) and cancellation.caused_by == :employer
 }
 
-// Returns none for a receipt that's settled with its night.
+// Returns none for a receipt that's settled with its night or its leg.
 pub fn extra_for(trip: Trip, receipt: Receipt) -> Extra? {
   claim if is_caused_by_employer(receipt) { result is some(extra) and extra.paid == receipt.amount }
   claim if result is some(extra) { extra.receipt == receipt.id and extra.paid <= receipt.amount }

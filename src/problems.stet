@@ -11,6 +11,7 @@ pub type Problem =
   | personal_stop_approved(id: Text)
   | repeated_receipt(id: Text)
   | no_direct_fare(from: Text, to: Text, date: Date)
+  | unknown_destination(receipt: Text, to: Text)
   | too_large
 
 pub Problem is Shown {
@@ -26,6 +27,8 @@ pub Problem is Shown {
       :repeated_receipt(id) => "two receipts have the id '{id}'"
       :no_direct_fare(from, to, date) =>
         "to cap a detour, add a fare quote from '{from}' to '{to}' for {date}"
+      :unknown_destination(receipt, to) =>
+        "receipt '{receipt}' is a fare to '{to}', which isn't on the actual itinerary"
       :too_large => "the amounts are too large to add up"
     }
   }

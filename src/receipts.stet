@@ -12,6 +12,7 @@ pub data Receipt { id: Text, amount: Amount, purpose: Purpose = :business, item:
 pub Receipt is Json
 
 pub type Item =
+  | fare(Ticket)  // One that was used. An unused ticket is a cancellation.
   | lodging(Room)
   | cancellation(Cancellation)  // What wasn't refunded of a booking, or a fee to change it.
   | meal
@@ -21,6 +22,7 @@ pub Item is Json { tag = :member("type") }
 
 pub type Cause = employer | employee | third_party
 
+pub data Ticket { to: Text }  // The id of the stop that it led to, or `home_id`.
 pub data Room { night: Date, includes_breakfast: Bool = false }
 pub data Cancellation { caused_by: Cause }
 pub data Expense { date: Date }

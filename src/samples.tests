@@ -6,7 +6,7 @@ import ./allowances { Allowance, Allowances }
 import ./fares { Fare }
 import ./itinerary { Stop }
 import ./money { Amount }
-import ./receipts { Cancellation, Cause, Expense, Item, Receipt, Room }
+import ./receipts { Cancellation, Cause, Expense, Item, Receipt, Room, Ticket }
 import ./trips { Plan, Trip }
 
 // A day's meals and incidentals come to 50.
@@ -56,4 +56,8 @@ pub fn room_with_breakfast(id: Str, amount: Amount, night: Int) -> Receipt {
 
 pub fn fare(from: Str, to: Str, amount: Amount, day: Int) -> Fare {
   Fare { date: march(day), from, to, amount }
+}
+
+pub fn ticket(id: Str, amount: Amount, to: Str) -> Receipt {
+  receipt(id, amount, :fare(Ticket { to }))
 }

@@ -1,4 +1,4 @@
-import ./samples { expense, personal_stop, trip_of, visit }
+import ./samples { expense, personal_stop, ticket, trip_of, visit }
 
 test "a receipt can't be handed in twice" {
   expect trip_of([], [expense("e", 9, 1), expense("e", 9, 1)]).check() fails :repeated_receipt("e")
@@ -17,6 +17,13 @@ test "the approved itinerary is business only" {
   var trip = trip_of([], [])
   trip.approved.stops = [personal_stop("family", "York", 6, 7)]
   expect trip.check() fails :personal_stop_approved("family")
+}
+
+test "a fare has to lead to a place where the traveler went" {
+  trip_of([visit("a", "Leeds", 1, 2)], [ticket("t", 9, "a"), ticket("u", 9, "home")]).check()
+  expect trip_of([visit("a", "Leeds", 1, 2)], [ticket("t", 9, "Leeds")])
+    .check() fails :unknown_destination("t", "Leeds")
+  expect trip_of([], [ticket("t", 9, "home")]).check() fails :unknown_destination("t", "home")
 }
 
 test "a receipt is read from one flat object, with nothing unknown or negative in it" {

@@ -1,0 +1,117 @@
+// Takes the personal stops out of the journey. What's left are the legs of the business-only trip:
+// from home to each business stop in turn, and home again. A leg that really went by way of
+// personal stops is a detour, and is repaid only up to the direct fare.
+import time { Date }
+import ./fares { direct_fare, is_direct_fare }
+import ./itinerary { Stop, home_id }
+import ./money { Amount, add_up }
+import ./receipts { Receipt }
+import ./trips { Trip }
+
+pub data Leg {
+  date: Date,  // When the business-only trip would make this leg.
+  from: Text,
+  to: Text,
+  receipts: List<Text>,
+  billed: Amount,
+  detour: Detour?,
+  paid: Amount,
+}
+
+// `via` has the cities of the personal stops.
+pub data Detour { via: List<Text>, direct_fare: Amount }
+
+pub fn Leg.business_only_cost(self) -> Amount { @detour?.direct_fare else @billed }
+
+// In this module a leg is a range of the actual stops. Those in `start..end` are personal, and the
+// one at `end` is the business stop that it leads to. The position after the last stop is home.
+fn is_ticket_for(receipt: Receipt, stops: [Stop], start: Size, end: Size) -> Bool {
+  require start <= end <= stops.size
+
+  :fare(ticket) = receipt.item.value else return false
+  destination = stops.get(end)?.id else home_id
+  receipt.purpose == :business
+    and (ticket.to == destination or stops[start..end].any(stop => stop.id == ticket.to))
+}
+
+// A leg repays its own tickets. If it has a personal stop, it repays no more than the direct fare.
+spec fn is_right_leg(leg: Leg, trip: Trip, start: Size, end: Size) -> Bool {
+  stops = trip.actual
+  if not (start <= end <= stops.size) { return false }
+
+  has_right_ends = leg.from == (if start == 0 { trip.home } else { stops[start - 1].city })
+    and leg.to == (if end == stops.size { trip.home } else { stops[end].city })
+    and (start == 0 or leg.date == stops[start - 1].leave)
+    and (start > 0 or end == stops.size or leg.date == stops[end].arrive)
+  tickets = trip.receipts.filter(receipt => is_ticket_for(receipt, stops, start, end))
+  has_right_pay = match leg.detour {
+    none => start == end and leg.paid == leg.billed
+    some(detour) => start < end
+      and is_direct_fare(detour.direct_fare, trip.known_fares(), leg.from, leg.to, leg.date)
+      and leg.paid == min(leg.billed, detour.direct_fare)
+  }
+
+  has_right_ends and leg.billed == tickets.map(ticket => ticket.amount).sum() and has_right_pay
+}
+
+fn leg_for(trip: Trip, start: Size, end: Size) -> Leg {
+  require start <= end <= trip.actual.size, trip.actual.size > 0
+  claim if succeeds { is_right_leg(result, trip, start, end) }
+
+  stops = trip.actual
+  origin = stops.get(start - 1)
+  destination = stops.get(end)
+  from = origin?.city else trip.home
+  to = destination?.city else trip.home
+  date = origin?.leave else destination?.arrive else stops[0].arrive
+
+  tickets = trip.receipts.filter(receipt => is_ticket_for(receipt, stops, start, end))
+  billed = add_up(tickets.map(ticket => ticket.amount))
+  receipts = tickets.map(ticket => ticket.id)
+  if start == end {
+    return Leg { date, from, to, receipts, billed, detour: none, paid: billed }
+  }
+
+  cap = direct_fare(trip.known_fares(), from, to, date)
+  detour = Detour { via: stops[start..end].map(stop => stop.city), direct_fare: cap }
+  Leg { date, from, to, receipts, billed, detour, paid: min(billed, cap) }
+}
+
+// The positions at which the business-only trip arrives: each business stop, and then home.
+spec fn arrivals(stops: [Stop], upto: Int) -> List<Int> {
+  range_list(0, upto).filter(at => at >= stops.size or stops[at].purpose == :business)
+}
+
+// There's one leg for each arrival, which starts just after the arrival before it.
+pub spec fn are_right_legs(legs: [Leg], trip: Trip) -> Bool {
+  if trip.actual.is_empty() { return legs.is_empty() }
+  are_legs_to(legs, trip, arrivals(trip.actual, trip.actual.size + 1))
+}
+
+spec fn are_legs_to(legs: [Leg], trip: Trip, ends: [Int]) -> Bool {
+  legs.size == ends.size and every i, leg in legs {
+    is_right_leg(leg, trip, if i == 0 { 0 } else { ends[i - 1] + 1 }, ends[i])
+  }
+}
+
+pub fn legs_of(trip: Trip) -> List<Leg> {
+  claim if succeeds { are_right_legs(result, trip) }
+
+  // The employer never pays more for a leg than the business-only trip would have.
+  claim if succeeds {
+    every leg in result { leg.paid <= leg.business_only_cost() }
+  }
+
+  if trip.actual.is_empty() { return [] }
+  var legs = List<Leg>(), start: Size = 0
+  for end in 0..trip.actual.size + 1 {
+    invariant are_legs_to(legs, trip, arrivals(trip.actual, end))
+    invariant start == (arrivals(trip.actual, end).last() else -1) + 1
+
+    if trip.actual.get(end) is some(stop) and not stop.is_business() { continue }
+    legs.push(leg_for(trip, start, end))
+    start = end + 1
+  }
+
+  legs
+}
