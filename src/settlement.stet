@@ -1,0 +1,107 @@
+// The library's entry point: `settle` takes a trip and the firm's allowances, and says who owes
+// what, and why. It uses no files, clock or network.
+import json { Json }
+import ./allowances { Allowances }
+import ./changes { Change, changes_between }
+import ./days { Day, are_right_days, days_of }
+import ./extras { Extra, extra_for, is_caused_by_employer }
+import ./legs { Leg, are_right_legs, legs_of }
+import ./money { Amount, add_up }
+import ./trips { Trip }
+
+// Each receipt is named once: by a day's lodging, by a leg, or in `extras`.
+pub data Settlement {
+  changes: List<Change>,
+  days: List<Day>,
+  legs: List<Leg>,
+  extras: List<Extra>,
+  business_only_cost: Amount,  // The total if each detour had been a direct leg.
+  employer_pays: Amount,
+  advance: Amount,
+  balance: Balance,
+}
+
+pub Settlement is Json
+
+pub data Balance { owed_by: Debtor, amount: Amount }
+pub type Debtor = employer | employee | nobody
+
+fn balance_of(employer_pays: Amount, advance: Amount) -> Balance {
+  if employer_pays > advance {
+    return Balance { owed_by: :employer, amount: employer_pays - advance }
+  }
+
+  if employer_pays < advance {
+    return Balance { owed_by: :employee, amount: advance - employer_pays }
+  }
+
+  Balance { owed_by: :nobody, amount: 0 }
+}
+
+// Fails with a Problem if the input has a mistake or a gap.
+pub fn settle(trip: Trip, allowances: Allowances) -> Settlement uses nothing {
+  // No night has two lodging allowances, and no meal is deducted twice.
+  claim if succeeds { are_right_days(result.days, trip, allowances) }
+
+  // A detour is capped, so the employer pays no more than for the business-only trip.
+  claim if succeeds { are_right_legs(result.legs, trip) }
+  claim if succeeds { result.employer_pays <= result.business_only_cost }
+
+  // A cancellation that the employer caused is repaid in full.
+  claim if succeeds {
+    every receipt in trip.receipts {
+      if is_caused_by_employer(receipt) {
+        result.extras.any(extra => extra.receipt == receipt.id and extra.paid == receipt.amount)
+      }
+    }
+  }
+
+  // Nothing personal is repaid, unless the employer caused its cancellation.
+  claim if succeeds {
+    every extra in result.extras {
+      any receipt in trip.receipts {
+        is_due = receipt.purpose == :business or is_caused_by_employer(receipt)
+        receipt.id == extra.receipt and extra.paid <= (if is_due { receipt.amount } else { 0 })
+      }
+    }
+  }
+
+  // The totals are the sums of their lines, so no cap takes back part of a line.
+  claim if succeeds {
+    besides_fares = result.days.sum(day => day.paid) + result.extras.sum(extra => extra.paid)
+    result.employer_pays == besides_fares + result.legs.sum(leg => leg.paid)
+      and result.business_only_cost
+        == besides_fares + result.legs.sum(leg => leg.business_only_cost())
+  }
+
+  // Once the balance is paid, the employee has had exactly what the employer pays.
+  claim if succeeds {
+    amount = result.balance.amount
+    match result.balance.owed_by {
+      :employer => amount > 0 and trip.advance + amount == result.employer_pays
+      :employee => amount > 0 and trip.advance - amount == result.employer_pays
+      :nobody => amount == 0 and trip.advance == result.employer_pays
+    }
+  }
+
+  trip.check()
+  days = days_of(trip, allowances)
+  legs = legs_of(trip)
+  extras = trip.receipts.filter_map(receipt => extra_for(trip, receipt))
+
+  for_days = add_up(days.map(day => day.paid))
+  for_extras = add_up(extras.map(extra => extra.paid))
+  for_legs = add_up(legs.map(leg => leg.paid))
+  for_direct_legs = add_up(legs.map(leg => leg.business_only_cost()))
+  employer_pays = add_up([for_days, for_extras, for_legs])
+  Settlement {
+    changes: changes_between(trip.approved.stops, trip.actual),
+    days,
+    legs,
+    extras,
+    business_only_cost: add_up([for_days, for_extras, for_direct_legs]),
+    employer_pays,
+    advance: trip.advance,
+    balance: balance_of(employer_pays, trip.advance),
+  }
+}
