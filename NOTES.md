@@ -20,3 +20,20 @@
 4. If the employer caused a change, the employer pays all of its cancellation costs.
 5. No receipt is repaid twice, or for more than it says, and none is dropped without a reason.
 6. The balance is exactly what the employer pays less the advance, and only one side owes.
+
+## Other rules
+- All amounts are in one currency, with two decimal places, and none is negative or rounded.
+- Receipts are what the employee paid. Leave out anything that the firm paid for directly.
+- A day with any business earns a whole day's meals, at the rate of its last business stop.
+- A night on business with no receipt repays nothing, and nor does a night in transit between stops.
+- Of several rooms for one night, the dearest is repaid, and the first listed in a tie.
+- A room's breakfast is deducted the next day, and only if that room is the one that's repaid.
+- The direct fare is the approved or quoted fare for that route and direction whose date is nearest
+  to the leg's, and the cheaper in a tie. Quotes are trusted, so they should come from the firm.
+- A leg's date is the day on which its business stop ends, or from home, the day the next one begins.
+- A detour that ends in the city where it began has a direct fare of nothing.
+- A fare on a direct leg is repaid even if it's above the approved fare.
+- Cities and ids are matched by their exact spelling.
+- Nothing is guessed. A trip is refused if it needs an allowance or a direct fare that isn't given,
+  if stops are out of order or share a night, if an id is repeated, if a fare leads to a stop that
+  wasn't made, or if a total doesn't fit. The command also refuses a field that it doesn't know.
