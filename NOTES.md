@@ -1,22 +1,10 @@
 # Notes
 
-## Open questions for the owner
-1. **The employer cancels part of a personal detour. Who pays?** The spec's last two rules meet
-   here, as when someone is called back from a family weekend and loses the hotel deposit. The
-   employer pays, since its change caused the cost and the spec says "whenever". This is the only
-   way that a personal booking is ever repaid.
-2. **Who pays for a cancellation that neither side caused,** such as a strike or a referee who
-   calls off? The employer pays if the booking was for business, and the employee if it was personal.
-3. **May a saving pay for a detour?** No. Each leg between business stops has its own cap, and
-   hotel nights or meals that a detour saves don't raise it. With one cap for the whole trip, a
-   cheap detour would pay for a dear one, and the dear one would then cost the employer money.
-4. **Does an added visit need its own approval?** No. A stop that's marked as business is paid as
-   business, and the settlement lists it as a change for whoever signs it off.
-
 ## Rules that must always hold
 1. No night gets more than one lodging allowance.
 2. A meal that was provided is deducted once, however often it's reported.
 3. A personal detour never makes the employer pay more than the business-only trip would have cost.
+   When the employer cancels a personal booking, its change caused that cost and the detour didn't.
 4. If the employer caused a change, the employer pays all of its cancellation costs.
 5. No receipt is repaid twice, or for more than it says, and none is dropped without a reason.
 6. The balance is exactly what the employer pays less the advance, and only one side owes.
@@ -33,6 +21,14 @@
 - A leg's date is the day on which its business stop ends, or from home, the day the next one begins.
 - A detour that ends in the city where it began has a direct fare of nothing.
 - A fare on a direct leg is repaid even if it's above the approved fare.
+- A saving never pays for a detour. Each leg between business stops has its own cap, and hotel
+  nights or meals that a detour saves don't raise it.
+- The employer pays if it cancels part of a personal detour, as when someone is called back from a
+  family weekend and loses the hotel deposit. No other personal booking is ever repaid.
+- A cancellation that neither side caused, such as a strike or a referee who calls off, falls on the
+  employer if the booking was for business, and on the employee if it was personal.
+- An added visit needs no approval of its own. A stop that's marked as business is paid as business,
+  and the settlement lists it as a change for whoever signs it off.
 - Cities and ids are matched by their exact spelling.
 - Nothing is guessed. A trip is refused if it needs an allowance or a direct fare that isn't given,
   if stops are out of order or share a night, if an id is repeated, if a fare leads to a stop that
