@@ -2,17 +2,24 @@
 
 ## Rules that must always hold
 1. No night gets more than one lodging allowance.
-2. A meal that was provided is deducted once, however often it's reported.
+2. A meal that was provided is deducted once, however often it's reported, even on two dates
+   of a split day.
 3. A personal detour never makes the employer pay more than the business-only trip would have cost.
    When the employer cancels a personal booking, its change caused that cost and the detour didn't.
 4. If the employer caused a change, the employer pays all of its cancellation costs.
 5. No receipt is repaid twice, or for more than it says, and none is dropped without a reason.
 6. The balance is exactly what the employer pays less the advance, and only one side owes.
+7. Putting personal stops into an approved trip, and moving its visits only to make room, never
+   increases what the employer pays.
+8. A day that a detour split is paid exactly once. README.md says when a day is split.
 
 ## Other rules
 - All amounts are in one currency, with two decimal places, and none is negative or rounded.
 - Receipts are what the employee paid. Leave out anything that the firm paid for directly.
-- A day with any business earns a whole day's meals, at the rate of its last business stop.
+- A day with any business earns a whole day's meals, at the rate of its last business stop. A split
+  day earns them on its last date, so its earlier dates need no allowance for their cities.
+- The visits on either side of a detour may split a day even if the plan had them in the other
+  order, or had another visit between them.
 - A night on business with no receipt repays nothing, and nor does a night in transit between stops.
 - Of several rooms for one night, the dearest is repaid, and the first listed in a tie.
 - A room's breakfast is deducted the next day, and only if that room is the one that's repaid.

@@ -53,6 +53,26 @@ A receipt with `"purpose": "personal"`, such as a companion's ticket, isn't repa
 cancellation that the employer caused. So leave that off the traveler's own fares on a detour, and
 they count toward the direct fare. [NOTES.md](NOTES.md) has the finer rules and the open questions.
 
+## A day that a detour splits
+Say that Leeds and York were approved to share a Friday, and a family weekend moves York to Monday.
+Friday and Monday then count as one day. A detour splits a day when the business visits on either
+side of it share a day in the approved trip, share none in the real one, and at least one now
+reaches outside its approved dates.
+
+- The first visit's last date and the second's first date earn one day's meals and incidentals, paid
+  on the later date at that date's rate. If that date is split again, all are paid on the last.
+- Each meal that was provided on any of the dates, including a repaid room's breakfast, is deducted
+  once. Rooms, fares, cancellations and expenses are settled as on any other date.
+- An earlier date shows 0.00 and names the date that pays. In JSON that's `counted_with`, beside the
+  day's `city`, and no other day has it.
+
+**The rule's limit.** The input can't always say why a visit moved, so the rule goes by dates alone.
+If the firm or a referee moved the visit and the traveler filled the wait with a personal stop, the
+day is still split, and the traveler gets one day's meals for two dates of work. The other way
+round, a detour splits nothing if it's beside an added visit, or if both visits stay within their
+approved dates. Both dates are then paid, even if the detour was the cause. A visit that's resumed
+after a detour has a new id, so it counts as added.
+
 ## What's proved
 For every trip that `settle` accepts:
 - Each day of the real trip is listed once, and a day with no business earns no allowance.

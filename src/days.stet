@@ -5,6 +5,7 @@ import ./allowances { Allowances, Meal, allowance_in }
 import ./meals { Meals, meals_due, meals_for }
 import ./money { Amount, add_up }
 import ./nights { Lodging, is_one_room, lodging_for, repaid_room }
+import ./splits { SplitDates, split_dates }
 import ./trips { Trip }
 
 pub data Day { date: Date, entitlement: Entitlement, paid: Amount }
@@ -16,8 +17,12 @@ pub type Entitlement =
 
 pub Entitlement is Json { tag = :member("type") }
 
-// `lodging` is none unless the night that follows is spent on business.
-pub data BusinessDay { city: Text, meals: Meals, lodging: Lodging? }
+pub data BusinessDay {
+  city: Text,
+  meals: Meals,
+  lodging: Lodging?,    // This is none unless the night that follows is spent on business.
+  counted_with: Date?,  // If a detour split the day, the later date that pays for its meals.
+}
 
 // A room's breakfast counts only if the employer repays that room.
 fn had_hotel_breakfast(trip: Trip, date: Date) -> Bool {
@@ -39,9 +44,26 @@ fn meals_provided_on(trip: Trip, date: Date) -> List<Meal> {
   provided
 }
 
-// A day on business pays one city's meals, less those provided, and at most one room. Any other day
-// pays nothing.
-pub spec fn is_right_day(day: Day, trip: Trip, allowances: Allowances) -> Bool {
+// The meals that were provided on `date`, or on an earlier date that's counted with it.
+fn meals_to_deduct(trip: Trip, splits: SplitDates, date: Date) -> List<Meal> {
+  claim every meal: Meal {
+    result.has(meal)
+      == (meals_provided_on(trip, date).has(meal) or any earlier, last in splits {
+        last == date and meals_provided_on(trip, earlier).has(meal)
+      })
+  }
+
+  var provided = meals_provided_on(trip, date)
+  for earlier, last in splits {
+    if last == date { provided.append(meals_provided_on(trip, earlier)) }
+  }
+
+  provided
+}
+
+// A day on business pays one city's meals, less those provided, and at most one room. If a detour
+// split it, only its last date pays the meals. Any other day pays nothing.
+pub spec fn is_right_day(day: Day, trip: Trip, allowances: Allowances, splits: SplitDates) -> Bool {
   :business(business) = day.entitlement
     else return day.paid == 0 and every stop in trip.actual {
       stop.purpose == :personal or day.date < stop.arrive or stop.leave < day.date
@@ -51,8 +73,15 @@ pub spec fn is_right_day(day: Day, trip: Trip, allowances: Allowances) -> Bool {
     stop.purpose == :business and stop.city == business.city and stop.covers_day(day.date)
   }
 
-  has_right_meals = allowances.get(business.city) is some(allowance)
-    and business.meals.paid.units == meals_due(allowance, meals_provided_on(trip, day.date))
+  has_right_meals = business.counted_with == splits.get(day.date)
+    and if splits.has(day.date) {
+      business.meals.paid == 0
+    } else {
+      allowances.get(business.city) is some(allowance)
+        and business.meals.paid.units
+          == meals_due(allowance, meals_to_deduct(trip, splits, day.date))
+    }
+
   has_right_total = match business.lodging {
     none => day.paid == business.meals.paid
     some(lodging) => day.paid == business.meals.paid + lodging.paid
@@ -62,9 +91,9 @@ pub spec fn is_right_day(day: Day, trip: Trip, allowances: Allowances) -> Bool {
   was_there and has_right_meals and has_right_total
 }
 
-fn day_for(trip: Trip, allowances: Allowances, date: Date) -> Day {
+fn day_for(trip: Trip, allowances: Allowances, splits: SplitDates, date: Date) -> Day {
   claim if succeeds {
-    result.date == date and is_right_day(result, trip, allowances)
+    result.date == date and is_right_day(result, trip, allowances, splits)
   }
 
   // The last stop of the day sets the rate, since that's where the night is spent.
@@ -73,10 +102,17 @@ fn day_for(trip: Trip, allowances: Allowances, date: Date) -> Day {
     return Day { date, entitlement: if is_away { :personal } else { :not_traveled }, paid: 0 }
   }
 
-  meals = meals_for(allowance_in(allowances, stop.city), meals_provided_on(trip, date))
+  counted_with = splits.get(date)
+  meals = if counted_with is none {
+    meals_for(allowance_in(allowances, stop.city), meals_to_deduct(trip, splits, date))
+  } else {
+    Meals { full_allowance: 0, deductions: [], paid: 0 }
+  }
+
   lodging = lodging_for(trip, allowances, date)
   paid = add_up([meals.paid, lodging?.paid else 0])
-  Day { date, entitlement: :business(BusinessDay { city: stop.city, meals, lodging }), paid }
+  business = BusinessDay { city: stop.city, meals, lodging, counted_with }
+  Day { date, entitlement: :business(business), paid }
 }
 
 // Each date that a stop of either itinerary covers, in order.
@@ -103,11 +139,13 @@ pub spec fn are_right_days(days: [Day], trip: Trip, allowances: Allowances) -> B
     }
   }
 
-  is_in_order and is_complete and every day in days { is_right_day(day, trip, allowances) }
+  splits = split_dates(trip)
+  is_in_order and is_complete and every day in days { is_right_day(day, trip, allowances, splits) }
 }
 
 pub fn days_of(trip: Trip, allowances: Allowances) -> List<Day> {
   claim if succeeds { are_right_days(result, trip, allowances) }
 
-  dates_of(trip).map(date => day_for(trip, allowances, date))
+  splits = split_dates(trip)
+  dates_of(trip).map(date => day_for(trip, allowances, splits, date))
 }

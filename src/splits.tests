@@ -2,7 +2,62 @@
 import ./samples { allowances, fare, personal_stop, room, ticket, trip_of, visit }
 import ./settlement { settle }
 import ./statement { statement }
-import ./trips { Trip }
+
+// Each earlier date of a split day, with the date that pays for it.
+fn splits_of(take approved: List<Stop>, take actual: List<Stop>) -> List<(Int, Int)> {
+  var trip = trip_of(actual, [])
+  trip.approved.stops = approved
+  split_dates(trip).map((earlier, last) => (Int(earlier.day), Int(last.day))).sorted()
+}
+
+fn a(arrive: Int, leave: Int) -> Stop { visit("a", "Leeds", arrive, leave) }
+fn b(arrive: Int, leave: Int) -> Stop { visit("b", "York", arrive, leave) }
+fn c(arrive: Int, leave: Int) -> Stop { visit("c", "Leeds", arrive, leave) }
+fn away(arrive: Int, leave: Int) -> Stop { personal_stop("away {arrive}", "Whitby", arrive, leave) }
+
+test "a detour splits a shared day if either visit reaches outside its approved dates" {
+  plan = [a(4, 5), b(5, 7)]
+  expect splits_of(plan, [a(4, 5), away(5, 8), b(8, 10)]) == [(5, 8)]
+  expect splits_of(plan, [a(1, 2), away(2, 5), b(5, 7)]) == [(2, 5)]
+  expect splits_of(plan, [a(3, 5), away(5, 6), b(6, 7)]) == [(5, 6)]
+  expect splits_of(plan, [a(4, 5), away(5, 6), b(6, 8)]) == [(5, 6)]
+}
+
+test "a detour may have several stops and gaps, and the visits may swap places" {
+  plan = [a(4, 5), b(5, 6)]
+  expect splits_of(plan, [a(4, 5), away(6, 7), away(7, 7), b(9, 10)]) == [(5, 9)]
+  expect splits_of(plan, [b(5, 6), away(6, 8), a(8, 9)]) == [(6, 8)]
+}
+
+test "a visit that was dropped from between the two makes no difference" {
+  expect splits_of([a(4, 5), c(5, 5), b(5, 6)], [a(4, 5), away(5, 8), b(8, 9)]) == [(5, 8)]
+}
+
+test "nothing is split without a detour, or while the visits still share a day" {
+  plan = [a(4, 5), b(5, 6)]
+  expect splits_of(plan, [a(4, 5), b(8, 9)]) == []
+  expect splits_of(plan, [a(7, 8), away(8, 8), b(8, 9)]) == []
+}
+
+test "nothing is split if the visits were only cut short, or were approved for different days" {
+  expect splits_of([a(3, 5), b(5, 7)], [a(3, 4), away(4, 6), b(6, 7)]) == []
+  expect splits_of([a(4, 5), b(6, 7)], [a(4, 5), away(5, 8), b(8, 9)]) == []
+}
+
+test "nothing is split beside an added visit, or beside home" {
+  plan = [a(4, 5), b(5, 6)]
+  expect splits_of(plan, [a(4, 5), c(5, 5), away(5, 8), b(8, 9)]) == []
+  expect splits_of(plan, [a(4, 5), away(5, 8), c(8, 8), b(8, 9)]) == []
+  expect splits_of(plan, [away(1, 7), a(7, 8), b(8, 9), away(9, 12)]) == []
+}
+
+test "a later date that's split again joins the same day, and any other date starts a new one" {
+  again = [a(4, 5), away(5, 8), c(8, 8), away(8, 10), b(10, 11)]
+  expect splits_of([a(4, 5), c(5, 5), b(5, 6)], again) == [(5, 10), (8, 10)]
+
+  apart = [a(4, 5), away(5, 8), c(8, 9), away(9, 11), b(11, 12)]
+  expect splits_of([a(4, 5), c(5, 6), b(6, 7)], apart) == [(5, 8), (9, 11)]
+}
 
 // Leeds and York were approved to share Friday the 5th, and a family weekend came between them.
 fn weekend_trip() -> Trip {

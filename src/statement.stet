@@ -54,17 +54,25 @@ fn day_rows(day: Day) -> List<List<Text>> {
 }
 
 fn business_day_rows(date: Str, day: BusinessDay) -> List<List<Text>> {
-  var reason = "meals and incidentals of {day.meals.full_allowance}"
-  for deduction in day.meals.deductions {
-    reason.add(", less {deduction.amount} for a provided {deduction.meal}")
-  }
-
-  var rows: List<List<Text>> = [[date, day.city, "{day.meals.paid}", reason]]
+  var rows: List<List<Text>> = [[date, day.city, "{day.meals.paid}", meals_reason(day)]]
   if day.lodging is some(lodging) {
     rows.push(["", "", "{lodging.paid}", lodging_reason(lodging)])
   }
 
   rows
+}
+
+fn meals_reason(day: BusinessDay) -> Text {
+  if day.counted_with is some(last) {
+    return "counted with {last} as one day, which a personal detour split"
+  }
+
+  var reason = "meals and incidentals of {day.meals.full_allowance}"
+  for deduction in day.meals.deductions {
+    reason.add(", less {deduction.amount} for a provided {deduction.meal}")
+  }
+
+  reason
 }
 
 fn lodging_reason(lodging: Lodging) -> Text {
