@@ -15,7 +15,12 @@ pub const leeds = Allowance { lodging: 100, breakfast: 8, lunch: 12, dinner: 25,
 // Here they come to 40.
 const york = Allowance { lodging: 80, breakfast: 6, lunch: 10, dinner: 20, incidentals: 4 }
 
-pub fn allowances() -> Allowances { Map.of_pairs([("Leeds", leeds), ("York", york)]) }
+// And here to 35.
+const hull = Allowance { lodging: 70, breakfast: 5, lunch: 9, dinner: 18, incidentals: 3 }
+
+pub fn allowances() -> Allowances {
+  Map.of_pairs([("Leeds", leeds), ("York", york), ("Hull", hull)])
+}
 
 pub fn march(day: Int) -> Date { Date.of(2027, 3, day) else panic("March has no day {day}") }
 

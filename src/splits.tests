@@ -1,5 +1,11 @@
 // A personal detour between two visits that shared a day in the approved trip.
-import ./samples { allowances, fare, personal_stop, room, ticket, trip_of, visit }
+import json
+import ./meals { ProvidedMeal }
+import ./money { Amount }
+import ./samples {
+  allowances, expense, fare, march, personal_stop, room, room_with_breakfast, ticket, trip_of,
+  visit,
+}
 import ./settlement { settle }
 import ./statement { statement }
 
@@ -115,4 +121,97 @@ test "a weekend between two visits costs the employer no extra day" {
     Nobody owes anything.
 
     """
+}
+
+fn statement_of(trip: Trip) -> Text { statement(settle(trip, allowances())) }
+
+// Checks the days that pay anything, rooms included, and both totals.
+fn expect_pay(trip: Trip, by_day: [(Int, Amount)], total: Amount) {
+  settled = settle(trip, allowances())
+  expect settled.days.filter(day => day.paid > 0).map(day => (Int(day.date.day), day.paid))
+    == by_day
+  expect settled.employer_pays == total and settled.business_only_cost == total
+}
+
+test "a meal provided on either date is deducted once, and the earlier date's expense is repaid" {
+  var trip = weekend_trip()
+  trip.receipts[4] = room_with_breakfast("H1", 90, 4)
+  trip.receipts.push(expense("E1", 11.20, 5))
+  trip.provided_meals = [
+    ProvidedMeal { date: march(5), meal: :lunch },
+    ProvidedMeal { date: march(8), meal: :lunch },
+    ProvidedMeal { date: march(6), meal: :dinner },
+  ]
+  expect_pay(trip, [(4, 50 + 90), (8, 24 + 80), (9, 40)], 440.20)
+  expect statement_of(trip).contains(
+    "2027-03-08  York   24.00  meals and incidentals of 40.00, "
+      + "less 6.00 for a provided breakfast, less 10.00 for a provided lunch\n"
+  )
+}
+
+test "making the first visit earlier splits the day too" {
+  var trip = weekend_trip()
+  trip.actual = [
+    visit("okafor", "Leeds", 1, 2),
+    personal_stop("family", "Whitby", 2, 5),
+    visit("brandt", "York", 5, 6),
+  ]
+  trip.receipts[4] = room("H1", 90, 1)
+  trip.receipts[5] = room("H2", 80, 5)
+  expect_pay(trip, [(1, 50 + 90), (5, 40 + 80), (6, 40)], 445)
+  expect statement_of(trip).contains("2027-03-02  Leeds   0.00  counted with 2027-03-05 as one day")
+}
+
+test "a day that's split twice is paid on its last date" {
+  var trip = weekend_trip()
+  trip.approved.stops.insert(1, visit("silva", "Hull", 5, 5))
+  trip.approved.fares[1] = fare("Leeds", "Hull", 12, 5)
+  trip.approved.fares.push(fare("Hull", "York", 13, 5))
+  trip.actual.truncate(2)
+  trip.actual.extend([
+    visit("silva", "Hull", 8, 8),
+    personal_stop("friends", "Beverley", 8, 10),
+    visit("brandt", "York", 10, 11),
+  ])
+  trip.receipts[2] = ticket("T3", 18, "silva")
+  trip.receipts[5] = room("H2", 80, 10)
+  trip.receipts.push(ticket("T5", 16, "brandt"))
+  trip.provided_meals = [ProvidedMeal { date: march(5), meal: :dinner }]
+  expect_pay(trip, [(4, 50 + 90), (10, 20 + 80), (11, 40)], 435)
+
+  text = statement_of(trip)
+  expect text.contains("2027-03-05  Leeds   0.00  counted with 2027-03-10 as one day")
+  expect text.contains("2027-03-08  Hull    0.00  counted with 2027-03-10 as one day")
+
+  // Hull's rate is never used, just as in the approved trip.
+  var without_hull = allowances()
+  without_hull.retain((city, _) => city != "Hull")
+  expect settle(trip, without_hull).employer_pays == 435
+}
+
+test "both dates are paid if the first visit was only cut short" {
+  var trip = weekend_trip()
+  trip.approved.stops[0] = visit("okafor", "Leeds", 3, 5)
+  trip.actual = [
+    visit("okafor", "Leeds", 3, 4),
+    personal_stop("family", "Whitby", 4, 5),
+    visit("brandt", "York", 5, 6),
+  ]
+  trip.receipts[4] = room("H1", 90, 3)
+  trip.receipts[5] = room("H2", 80, 5)
+  expect_pay(trip, [(3, 50 + 90), (4, 50), (5, 40 + 80), (6, 40)], 495)
+}
+
+test "both dates are paid if the second visit was added, or was approved for another day" {
+  var trip = weekend_trip()
+  trip.approved.stops.truncate(1)
+  if each(false, true) { trip.approved.stops.push(visit("brandt", "York", 7, 8)) }
+  expect_pay(trip, [(4, 50 + 90), (5, 50), (8, 40 + 80), (9, 40)], 495)
+}
+
+test "JSON has counted_with on the earlier date alone" {
+  text = json.encode(settle(weekend_trip(), allowances()))
+  expect text.count("counted_with") == 1
+  expect json.parse(text).at("days").item(1).at("entitlement").at("counted_with").text()
+    == "2027-03-08"
 }
