@@ -1,5 +1,6 @@
 // Settles generated trips, and compares the results with a plain model and with variations on the
 // same trip. The model is written from the rules in README.md, and calls none of the library's.
+import time { Date }
 import ./allowances { Meal }
 import ./itinerary { Purpose, Stop }
 import ./meals { ProvidedMeal }
@@ -19,7 +20,17 @@ table City | text: Str {
   york     | "York"
 }
 
-data Stay { city: City, purpose: Purpose, nights: Few, follows_a_gap: Bool, fare: Price }
+// How a stay was approved. A personal stay that has one is a visit that was dropped.
+data Approval { nights: Few, follows_a_gap: Bool }
+
+data Stay {
+  city: City,
+  purpose: Purpose,
+  nights: Few,
+  follows_a_gap: Bool,
+  fare: Price,
+  approval: Approval?,
+}
 
 type Cost =
   | room(night: DayOfMonth, includes_breakfast: Bool)
@@ -31,6 +42,7 @@ data Bill { cost: Cost, price: Price, purpose: Purpose }
 
 data Sketch {
   stays: List<Stay>,
+  approved_delay: Few,  // How much later than the real trip the approved one sets out.
   fare_home: Price,
   bills: List<Bill>,
   meals: List<(DayOfMonth, Meal)>,
@@ -52,6 +64,18 @@ fn stops_of(sketch: Sketch) -> List<Stop> {
   stops
 }
 
+fn approved_stops_of(sketch: Sketch) -> List<Stop> {
+  var stops = List<Stop>(), day = 1 + sketch.approved_delay
+  for at, stay in sketch.stays {
+    approval = stay.approval else continue
+    if approval.follows_a_gap { day += 1 }
+    stops.push(samples.visit("stop {at}", stay.city.text, day, day + approval.nights))
+    day += approval.nights
+  }
+
+  stops
+}
+
 fn receipt_of(bill: Bill, id: Str) -> Receipt {
   amount: Amount = Money(bill.price)
   receipt = match bill.cost {
@@ -67,6 +91,7 @@ fn receipt_of(bill: Bill, id: Str) -> Receipt {
 
 fn trip_of(sketch: Sketch) -> Trip {
   var trip = samples.trip_of(stops_of(sketch), [])
+  trip.approved.stops = approved_stops_of(sketch)
   for at, bill in sketch.bills { trip.receipts.push(receipt_of(bill, "bill {at}")) }
   for at, stay in sketch.stays {
     trip.receipts.push(samples.ticket("fare {at}", Money(stay.fare), "stop {at}"))
@@ -113,6 +138,28 @@ fn model_fares(sketch: Sketch) -> Int {
   total + if strayed { min(spent, direct_price(from, "London")) } else { spent }
 }
 
+fn days_in(stop: Stop) -> Set<Date> { Set.of(stop.arrive.through(stop.leave)) }
+
+// The pairs of dates that count as one day, in order.
+fn model_splits(sketch: Sketch) -> List<(Int, Int)> {
+  stops = stops_of(sketch)
+  approved_days = Map.of(approved_stops_of(sketch), stop => (stop.id, days_in(stop)))
+  var splits = List<(Int, Int)>()
+  for i, first in stops {
+    for j, second in stops {
+      if j < i + 2 or first.purpose == :personal or second.purpose == :personal { continue }
+      if stops[i + 1..j].any(stop => stop.purpose == :business) { continue }
+      first_plan = approved_days.get(first.id) else continue
+      second_plan = approved_days.get(second.id) else continue
+      if not first_plan.has_any(second_plan) or days_in(first).has_any(days_in(second)) { continue }
+      if first_plan.has_all(days_in(first)) and second_plan.has_all(days_in(second)) { continue }
+      splits.push((first.leave.day, second.arrive.day))
+    }
+  }
+
+  splits
+}
+
 // Fills in a calendar, and then pays each day and each other bill.
 fn model_rest(sketch: Sketch) -> Int {
   var day_in = Map<Int, Text>(), night_in = Map<Int, Text>()
@@ -140,7 +187,17 @@ fn model_rest(sketch: Sketch) -> Int {
     if has_breakfast { provided.add((night + 1, :breakfast)) }
   }
 
+  // A split day hands its meals on to the later date.
+  var handed_on = Set<Int>()
+  for (earlier, later) in model_splits(sketch) {
+    handed_on.add(earlier)
+    for meal in Meal.all {
+      if provided.has((earlier, meal)) { provided.add((later, meal)) }
+    }
+  }
+
   for day, city in day_in {
+    if handed_on.has(day) { continue }
     (breakfast, lunch, dinner, incidentals) = if city == "Leeds" {
       (8, 12, 25, 5)
     } else {
@@ -168,6 +225,22 @@ fn model_rest(sketch: Sketch) -> Int {
 }
 
 test "the total matches the model" (sketch: Sketch) {
+  expect settled(trip_of(sketch)).employer_pays == Money(model_fares(sketch) + model_rest(sketch))
+}
+
+// Few sketches have a split day, so this one makes every other stay personal, and approves the
+// rest.
+test "the total matches the model when visits and detours take turns" (drawn: Sketch) {
+  var sketch = copy drawn
+  for at, edit stay in sketch.stays {
+    stay.purpose = if at % 2 == 0 { :business } else { :personal }
+    stay.approval = if at % 2 == 0 {
+      stay.approval else Approval { nights: stay.nights, follows_a_gap: false }
+    } else {
+      none
+    }
+  }
+
   expect settled(trip_of(sketch)).employer_pays == Money(model_fares(sketch) + model_rest(sketch))
 }
 
@@ -222,7 +295,12 @@ test "the employer pays no more than if the detours had never been made" (sketch
   real = settled(trip_of(sketch))
   business_only = settled(without_detours(sketch))
   expect real.employer_pays <= business_only.employer_pays
-  expect real.business_only_cost == business_only.employer_pays
+
+  // `without_detours` keeps the real dates, so it pays both halves of a split day. The tests in
+  // detours.tests compare such a trip with the approved one.
+  if model_splits(sketch).is_empty() {
+    expect real.business_only_cost == business_only.employer_pays
+  }
 }
 
 test "the employer's cancellation adds its whole cost to any trip" (
