@@ -2,10 +2,11 @@
 import json { Json }
 import time { Date }
 import ./allowances { Allowances, Meal, allowance_in }
+import ./itinerary { are_in_order }
 import ./meals { Meals, meals_due, meals_for }
 import ./money { Amount, add_up }
 import ./nights { Lodging, is_one_room, lodging_for, repaid_room }
-import ./splits { SplitDates, split_dates }
+import ./splits { SplitDates, has_paying_dates, split_dates }
 import ./trips { Trip }
 
 pub data Day { date: Date, entitlement: Entitlement, paid: Amount }
@@ -143,9 +144,43 @@ pub spec fn are_right_days(days: [Day], trip: Trip, allowances: Allowances) -> B
   is_in_order and is_complete and every day in days { is_right_day(day, trip, allowances, splits) }
 }
 
+// A date that's counted with another pays no meals. It names a later day on business, which pays
+// its own, so a split day is paid neither twice nor never.
+pub spec fn pays_split_days_once(days: [Day]) -> Bool {
+  every day in days {
+    if day.entitlement is :business(part) and part.counted_with is some(date) {
+      part.meals.paid == 0 and day.date < date and any last in days {
+        last.date == date and last.entitlement is :business(whole) and whole.counted_with is none
+      }
+    }
+  }
+}
+
+proof fn each_split_has_a_paying_day(days: [Day], trip: Trip, splits: SplitDates) {
+  require has_paying_dates(splits, trip)
+  require every _, last in splits { days.any(day => day.date == last) }
+  require every day in days {
+    if day.entitlement is :business(business) {
+      business.counted_with == splits.get(day.date)
+        and (business.counted_with is none or business.meals.paid == 0)
+    } else {
+      not trip.is_business_day(day.date)
+    }
+  }
+
+  claim pays_split_days_once(days)
+}
+
 pub fn days_of(trip: Trip, allowances: Allowances) -> List<Day> {
   claim if succeeds { are_right_days(result, trip, allowances) }
+  claim if succeeds and are_in_order(trip.actual) { pays_split_days_once(result) }
 
   splits = split_dates(trip)
-  dates_of(trip).map(date => day_for(trip, allowances, splits, date))
+  days = dates_of(trip).map(date => day_for(trip, allowances, splits, date))
+  prove if are_in_order(trip.actual) { pays_split_days_once(days) } by {
+    prove every _, last in splits { days.any(day => day.date == last) }
+    each_split_has_a_paying_day(days, trip, splits)
+  }
+
+  days
 }

@@ -30,10 +30,20 @@ pub fn Stop.covers_night(self, date: Date) -> Bool {
   @arrive <= date < @leave
 }
 
+pub spec fn are_in_order(stops: [Stop]) -> Bool {
+  every i in 0..stops.size {
+    stops[i].arrive <= stops[i].leave and every j in 0..i { stops[j].leave <= stops[i].arrive }
+  }
+}
+
 // Stops may share a day, but not a night, since nobody sleeps in two cities.
 pub fn check_stops(stops: [Stop]) {
+  claim if succeeds { are_in_order(stops) }
+
   var ids = Set<Text>()
   for at, stop in stops {
+    invariant are_in_order(stops[..at])
+
     if stop.id == home_id { fail Problem.reserved_stop_id }
     if not ids.add(stop.id) { fail Problem.repeated_stop(stop.id) }
     if stop.leave < stop.arrive { fail Problem.leaves_before_arriving(stop.id) }

@@ -3,10 +3,11 @@
 import json { Json }
 import ./allowances { Allowances }
 import ./changes { Change, changes_between }
-import ./days { Day, are_right_days, days_of }
+import ./days { Day, are_right_days, days_of, pays_split_days_once }
 import ./extras { Extra, extra_for, is_caused_by_employer }
 import ./legs { Leg, are_right_legs, legs_of }
 import ./money { Amount, add_up }
+import ./splits { are_right_splits, split_dates }
 import ./trips { Trip }
 
 // Each receipt is named once: by a day's lodging, by a leg, or in `extras`.
@@ -42,6 +43,10 @@ fn balance_of(employer_pays: Amount, advance: Amount) -> Balance {
 pub fn settle(trip: Trip, allowances: Allowances) -> Settlement uses nothing {
   // No night has two lodging allowances, and no meal is deducted twice.
   claim if succeeds { are_right_days(result.days, trip, allowances) }
+
+  // Just the days that a detour split are counted as one, and each is paid exactly once.
+  claim if succeeds { are_right_splits(split_dates(trip), trip, 0) }
+  claim if succeeds { pays_split_days_once(result.days) }
 
   // A detour is capped, so the employer pays no more than for the business-only trip.
   claim if succeeds { are_right_legs(result.legs, trip) }

@@ -1,17 +1,23 @@
 // Finds the days that a personal detour split. Two visits that were approved to share a day take up
 // two dates if a detour comes between them, and those dates still count as one day.
 import time { Date }
-import ./itinerary { Stop }
+import ./itinerary { Stop, are_in_order }
 import ./trips { Trip }
 
 // Maps each earlier date of a split day to that day's last date, which is the one that pays.
 pub type SplitDates = Map<Date, Date>
 
 fn share_a_day(one: Stop, other: Stop) -> Bool {
+  claim result == any date: Date { one.covers_day(date) and other.covers_day(date) }
+
   max(one.arrive, other.arrive) <= min(one.leave, other.leave)
 }
 
 fn reaches_outside(visit: Stop, planned: Stop) -> Bool {
+  claim if visit.arrive <= visit.leave {
+    result == any date: Date { visit.covers_day(date) and not planned.covers_day(date) }
+  }
+
   visit.arrive < planned.arrive or planned.leave < visit.leave
 }
 
@@ -24,12 +30,65 @@ fn detour_splits_a_day(first: Stop, second: Stop, approved: [Stop]) -> Bool {
     and (reaches_outside(first, first_planned) or reaches_outside(second, second_planned))
 }
 
+// Whether the stops at `i` and `j` are visits, with a detour between them that splits a day.
+spec fn is_split_between(trip: Trip, i: Int, j: Int) -> Bool {
+  stops = trip.actual
+  0 <= i
+    and i + 1 < j
+    and j < stops.size
+    and stops[i].purpose == :business
+    and stops[j].purpose == :business
+    and (every k in i + 1..j { stops[k].purpose == :personal })
+    and detour_splits_a_day(stops[i], stops[j], trip.approved.stops)
+}
+
+// Of the stops from `start` on, the first visit's last date at each split is paid with the second's
+// first date, wherever that's paid. No other date is counted with another.
+pub spec fn are_right_splits(splits: SplitDates, trip: Trip, start: Size) -> Bool {
+  stops = trip.actual
+  has_each = every i in start..stops.size {
+    every j in 0..stops.size {
+      if is_split_between(trip, i, j) {
+        splits.get(stops[i].leave) == (splits.get(stops[j].arrive) else stops[j].arrive)
+      }
+    }
+  }
+
+  has_no_other = every earlier, _ in splits {
+    any i in start..stops.size {
+      stops[i].leave == earlier and any j in 0..stops.size { is_split_between(trip, i, j) }
+    }
+  }
+
+  has_each and has_no_other
+}
+
+// Each earlier date leads to a later day on business, which isn't counted with another.
+pub spec fn has_paying_dates(splits: SplitDates, trip: Trip) -> Bool {
+  every earlier, last in splits {
+    earlier < last
+      and not splits.has(last)
+      and any stop in trip.actual { stop.purpose == :business and stop.covers_day(last) }
+  }
+}
+
 pub fn split_dates(trip: Trip) -> SplitDates {
+  claim if are_in_order(trip.actual) { are_right_splits(result, trip, 0) }
+  claim if are_in_order(trip.actual) { has_paying_dates(result, trip) }
+
   stops = trip.actual
   var splits = SplitDates(), next_visit: Size? = none
 
   // Going backward, it's already known whether the later date is split again.
   for at in reverse 0..stops.size {
+    invariant every k in at..(next_visit else stops.size) { stops[k].purpose == :personal }
+    invariant if next_visit is some(next) {
+      at <= next < stops.size and stops[next].purpose == :business
+    }
+
+    invariant if are_in_order(stops) { are_right_splits(splits, trip, at) }
+    invariant if are_in_order(stops) { has_paying_dates(splits, trip) }
+
     if not stops[at].is_business() { continue }
     if next_visit is some(next)
         and next > at + 1

@@ -2,7 +2,7 @@
 import json { Json }
 import time { Date }
 import ./fares { Fare }
-import ./itinerary { Stop, check_stops, home_id }
+import ./itinerary { Stop, are_in_order, check_stops, home_id }
 import ./meals { ProvidedMeal }
 import ./money { Amount }
 import ./problems { Problem }
@@ -23,6 +23,8 @@ pub Trip is Json
 pub data Plan { stops: List<Stop>, fares: List<Fare> = [] }
 
 pub fn Trip.check(self) {
+  claim if succeeds { are_in_order(@actual) }
+
   check_stops(@approved.stops)
   check_stops(@actual)
   check_receipts(@receipts)
