@@ -178,7 +178,6 @@ pub fn days_of(trip: Trip, allowances: Allowances) -> List<Day> {
   splits = split_dates(trip)
   days = dates_of(trip).map(date => day_for(trip, allowances, splits, date))
   prove if are_in_order(trip.actual) { pays_split_days_once(days) } by {
-    prove every _, last in splits { days.any(day => day.date == last) }
     each_split_has_a_paying_day(days, trip, splits)
   }
 

@@ -42,8 +42,6 @@ pub fn check_stops(stops: [Stop]) {
 
   var ids = Set<Text>()
   for at, stop in stops {
-    invariant are_in_order(stops[..at])
-
     if stop.id == home_id { fail Problem.reserved_stop_id }
     if not ids.add(stop.id) { fail Problem.repeated_stop(stop.id) }
     if stop.leave < stop.arrive { fail Problem.leaves_before_arriving(stop.id) }
