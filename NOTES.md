@@ -1,5 +1,12 @@
 # Notes
 
+## Open question for the owner
+**Should a leg that moved to make room for a detour be held to its approved fare?** Today it isn't,
+since the rule for split days leaves fares as they were. A direct leg is repaid in full, and a
+detour's cap is the fare nearest to the leg's new date. If Leeds to York was approved at 15.00 and
+is quoted at 30.00 for the new date, the employer pays up to 15.00 more. So rule 7 holds only where
+tickets and rooms cost the same on the new dates.
+
 ## Rules that must always hold
 1. No night gets more than one lodging allowance.
 2. A meal that was provided is deducted once, however often it's reported, even on two dates
@@ -10,7 +17,7 @@
 5. No receipt is repaid twice, or for more than it says, and none is dropped without a reason.
 6. The balance is exactly what the employer pays less the advance, and only one side owes.
 7. Putting personal stops into an approved trip, and moving its visits only to make room, never
-   increases what the employer pays.
+   increases what the employer pays. The open question has the limit on this.
 8. A day that a detour split is paid exactly once. README.md says when a day is split.
 
 ## Other rules

@@ -51,7 +51,7 @@ and `incidentals`. [A trip](examples/trip.json) has these fields, of which the l
 
 A receipt with `"purpose": "personal"`, such as a companion's ticket, isn't repaid, unless it's a
 cancellation that the employer caused. So leave that off the traveler's own fares on a detour, and
-they count toward the direct fare. [NOTES.md](NOTES.md) has the finer rules and the open questions.
+they count toward the direct fare. [NOTES.md](NOTES.md) has the finer rules and an open question.
 
 ## A day that a detour splits
 Say that Leeds and York were approved to share a Friday, and a family weekend moves York to Monday.
@@ -71,7 +71,8 @@ If the firm or a referee moved the visit and the traveler filled the wait with a
 day is still split, and the traveler gets one day's meals for two dates of work. The other way
 round, a detour splits nothing if it's beside an added visit, or if both visits stay within their
 approved dates. Both dates are then paid, even if the detour was the cause. A visit that's resumed
-after a detour has a new id, so it counts as added.
+after a detour has a new id, so it counts as added. And a ticket or a room that's dearer on a moved
+visit's new date is repaid by the usual rules, so it can still raise the total.
 
 ## What's proved
 For every trip that `settle` accepts:
@@ -80,9 +81,13 @@ For every trip that `settle` accepts:
   business. Choosing the room, and paying all that's due for it, are only tested.
 - A day's meals are the allowance of a city visited on business that day, less each provided meal
   once. Choosing the city, and noticing a hotel's breakfast, are only tested.
+- A split day's meals are paid exactly once, on its last date, less each meal provided on any of its
+  dates. Only the dates on either side of a detour that splits a day are counted together. Judging
+  a detour by the rule's three conditions is only tested.
 - A leg with a personal stop repays the lesser of its tickets and the direct fare, so the total is
   never above the settlement's business-only cost. Matching tickets to legs is only tested, and so
-  is that this cost equals a real settlement of the same trip without its detours.
+  is that this cost equals a real settlement of the same trip without its detours, and with any
+  split day made whole.
 - Every cancellation that the employer caused is repaid in full. No other stand-alone receipt that's
   marked as personal is repaid.
 - The total is the sum of its lines, and the balance is exactly its difference from the advance.
@@ -90,4 +95,6 @@ For every trip that `settle` accepts:
 ## What's only tested
 Besides the above: which trips are accepted, that each receipt is counted exactly once, the rulings
 on other expenses and cancellations, the list of changes, and reading and printing. Totals are
-compared with a plain model on generated trips. Sums are checked for overflow on every call.
+compared with a plain model on generated trips. Generated trips also test that putting personal
+stops into an approved trip never raises what the employer pays, at the same prices. Sums are
+checked for overflow on every call.
