@@ -81,9 +81,9 @@ For every trip that `settle` accepts:
   business. Choosing the room, and paying all that's due for it, are only tested.
 - A day's meals are the allowance of a city visited on business that day, less each provided meal
   once. Choosing the city, and noticing a hotel's breakfast, are only tested.
-- A split day's meals are paid exactly once, on its last date, less each meal provided on any of its
-  dates. Only the dates on either side of a detour that splits a day are counted together. Judging
-  a detour by the rule's three conditions is only tested.
+- A split day counts as one: its meals are paid just on its last date, less each meal provided on
+  any of its dates. Only the dates on either side of a detour that splits a day are counted
+  together. Judging a detour by the rule's three conditions is only tested.
 - A leg with a personal stop repays the lesser of its tickets and the direct fare, so the total is
   never above the settlement's business-only cost. Matching tickets to legs is only tested, and so
   is that this cost equals a real settlement of the same trip without its detours, and with any
