@@ -53,6 +53,11 @@ A receipt with `"purpose": "personal"`, such as a companion's ticket, isn't repa
 cancellation that the employer caused. So leave that off the traveler's own fares on a detour, and
 they count toward the direct fare. [NOTES.md](NOTES.md) has the finer rules and an open question.
 
+A day between two stops, which neither of them covers, earns nothing. If an approved stop covers it,
+it's listed as "approved, but not traveled", and otherwise it's left out. So with Leeds on 4–5 March
+and York on 8–9 March, 7 March isn't listed unless it was approved. To have such a day listed, or
+paid, enter a stop that covers it.
+
 ## A day that a detour splits
 Say that Leeds and York were approved to share a Friday, and a family weekend moves York to Monday.
 Friday and Monday then count as one day. A detour splits a day when the business visits on either
@@ -76,7 +81,8 @@ visit's new date is repaid by the usual rules, so it can still raise the total.
 
 ## What's proved
 For every trip that `settle` accepts:
-- Each day of the real trip is listed once, and a day with no business earns no allowance.
+- Each date that a stop of either itinerary covers is listed once, and no other date is. A day with
+  no business stop earns no allowance.
 - A night's lodging is at most one receipt and one allowance, for a city where it was spent on
   business. Choosing the room, and paying all that's due for it, are only tested.
 - A day's meals are the allowance of a city visited on business that day, less each provided meal

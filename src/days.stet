@@ -14,7 +14,7 @@ pub data Day { date: Date, entitlement: Entitlement, paid: Amount }
 pub type Entitlement =
   | business(BusinessDay)
   | personal
-  | not_traveled  // The day was only in the approved itinerary.
+  | not_traveled  // An approved stop covers the day, and no real one does.
 
 pub Entitlement is Json { tag = :member("type") }
 
@@ -62,13 +62,17 @@ fn meals_to_deduct(trip: Trip, splits: SplitDates, date: Date) -> List<Meal> {
   provided
 }
 
+// A day with no business stop pays nothing. It's personal if a real stop covers it.
+spec fn is_right_day_off(day: Day, trip: Trip) -> Bool {
+  day.paid == 0
+    and (every stop in trip.actual { stop.purpose == :personal or not stop.covers_day(day.date) })
+    and (day.entitlement is :personal) == any stop in trip.actual { stop.covers_day(day.date) }
+}
+
 // A day on business pays one city's meals, less those provided, and at most one room. If a detour
-// split it, only its last date pays the meals. Any other day pays nothing.
+// split it, only its last date pays the meals.
 pub spec fn is_right_day(day: Day, trip: Trip, allowances: Allowances, splits: SplitDates) -> Bool {
-  :business(business) = day.entitlement
-    else return day.paid == 0 and every stop in trip.actual {
-      stop.purpose == :personal or day.date < stop.arrive or stop.leave < day.date
-    }
+  :business(business) = day.entitlement else return is_right_day_off(day, trip)
 
   was_there = any stop in trip.actual {
     stop.purpose == :business and stop.city == business.city and stop.covers_day(day.date)
@@ -116,14 +120,15 @@ fn day_for(trip: Trip, allowances: Allowances, splits: SplitDates, date: Date) -
   Day { date, entitlement: :business(business), paid }
 }
 
-// Each date that a stop of either itinerary covers, in order.
+// Whether a stop of either itinerary covers the date. A day between two stops isn't covered.
+pub spec fn is_on_an_itinerary(date: Date, trip: Trip) -> Bool {
+  (any stop in trip.actual { stop.covers_day(date) })
+    or any stop in trip.approved.stops { stop.covers_day(date) }
+}
+
 fn dates_of(trip: Trip) -> List<Date> {
   claim every i in 1..result.size { result[i - 1] < result[i] }
-  claim every stop in trip.actual {
-    every date: Date {
-      if stop.covers_day(date) { result.has(date) }
-    }
-  }
+  claim every date: Date { result.has(date) == is_on_an_itinerary(date, trip) }
 
   stops = trip.actual + trip.approved.stops
   first = stops.map(stop => stop.arrive).min() else return []
@@ -131,13 +136,11 @@ fn dates_of(trip: Trip) -> List<Date> {
   first.through(last).filter(date => stops.any(stop => stop.covers_day(date)))
 }
 
-// No date is paid twice, none of the real trip's is left out, and each is paid rightly.
+// The dates of both itineraries are listed once each, no other is, and each is paid rightly.
 pub spec fn are_right_days(days: [Day], trip: Trip, allowances: Allowances) -> Bool {
   is_in_order = every i in 1..days.size { days[i - 1].date < days[i].date }
-  is_complete = every stop in trip.actual {
-    every date: Date {
-      if stop.covers_day(date) { days.any(day => day.date == date) }
-    }
+  is_complete = every date: Date {
+    days.any(day => day.date == date) == is_on_an_itinerary(date, trip)
   }
 
   splits = split_dates(trip)
