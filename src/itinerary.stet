@@ -36,9 +36,18 @@ pub spec fn are_in_order(stops: [Stop]) -> Bool {
   }
 }
 
+// An id names one place on the way.
+pub spec fn have_own_ids(stops: [Stop]) -> Bool {
+  every i in 0..stops.size {
+    stops[i].id != home_id and every j in 0..i { stops[j].id != stops[i].id }
+  }
+}
+
+pub spec fn is_itinerary(stops: [Stop]) -> Bool { are_in_order(stops) and have_own_ids(stops) }
+
 // Stops may share a day, but not a night, since nobody sleeps in two cities.
 pub fn check_stops(stops: [Stop]) {
-  claim if succeeds { are_in_order(stops) }
+  claim succeeds == is_itinerary(stops)
 
   var ids = Set<Text>()
   for at, stop in stops {

@@ -50,6 +50,23 @@ test "a mistake in the input exits with 1, and prints no settlement" with scenar
   })
 }
 
+test "a mistake in an itinerary is refused, in words that name it" with scenarios {
+  with_example(() => {
+    expect run_with_edit(`"id": "family"`, `"id": "home"`)
+      == refusal("a stop can't have the id 'home', which stands for the way home")
+    expect run_with_edit(`"id": "family"`, `"id": "brandt"`)
+      == refusal("two stops in one itinerary have the id 'brandt'")
+    expect run_with_edit(`"leave": "2027-03-07"`, `"leave": "2027-03-04"`)
+      == refusal("stop 'family' ends before it begins")
+    expect run_with_edit(`"arrive": "2027-03-05"`, `"arrive": "2027-03-04"`)
+      == refusal("stop 'family' begins before stop 'brandt' ends")
+    expect run_with_edit(`"purpose": "business"`, `"purpose": "personal"`)
+      == refusal("stop 'okafor' is personal, but the approved trip is business only")
+    expect run_with_edit(`"to": "family"`, `"to": "Whitby"`)
+      == refusal("receipt 'T3' is a fare to 'Whitby', which isn't on the actual itinerary")
+  })
+}
+
 test "a city can't have two allowances" with scenarios {
   with_example(() => {
     write_file("twice", example_allowances.replace("York", "Leeds"))

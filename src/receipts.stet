@@ -27,7 +27,15 @@ pub data Room { night: Date, includes_breakfast: Bool = false }
 pub data Cancellation { caused_by: Cause }
 pub data Expense { date: Date }
 
+pub spec fn are_distinct(receipts: [Receipt]) -> Bool {
+  every i in 0..receipts.size {
+    every j in 0..i { receipts[j].id != receipts[i].id }
+  }
+}
+
 pub fn check_receipts(receipts: [Receipt]) {
+  claim succeeds == are_distinct(receipts)
+
   var ids = Set<Text>()
   for receipt in receipts {
     if not ids.add(receipt.id) { fail Problem.repeated_receipt(receipt.id) }

@@ -41,6 +41,9 @@ fn balance_of(employer_pays: Amount, advance: Amount) -> Balance {
 
 // Fails with a Problem if the input has a mistake or a gap.
 pub fn settle(trip: Trip, allowances: Allowances) -> Settlement uses nothing {
+  // A trip with a mistake is never settled.
+  claim if succeeds { trip.is_valid() }
+
   // No night has two lodging allowances, and no meal is deducted twice.
   claim if succeeds { are_right_days(result.days, trip, allowances) }
 

@@ -2,11 +2,11 @@
 import json { Json }
 import time { Date }
 import ./fares { Fare }
-import ./itinerary { Stop, are_in_order, check_stops, home_id }
+import ./itinerary { Stop, check_stops, home_id, is_itinerary }
 import ./meals { ProvidedMeal }
 import ./money { Amount }
 import ./problems { Problem }
-import ./receipts { Receipt, check_receipts }
+import ./receipts { Receipt, are_distinct, check_receipts }
 
 pub data Trip {
   home: Text,  // The city where the trip starts and ends.
@@ -22,8 +22,23 @@ pub Trip is Json
 
 pub data Plan { stops: List<Stop>, fares: List<Fare> = [] }
 
+// Whether the trip has none of the mistakes that can be seen without working out an amount.
+pub spec fn Trip.is_valid(self) -> Bool {
+  fares_lead_somewhere = every receipt in @receipts {
+    if receipt.item.value is :fare(ticket) {
+      (ticket.to == home_id and @actual.size > 0) or any stop in @actual { stop.id == ticket.to }
+    }
+  }
+
+  is_itinerary(@actual)
+    and is_itinerary(@approved.stops)
+    and (every stop in @approved.stops { stop.purpose == :business })
+    and are_distinct(@receipts)
+    and fares_lead_somewhere
+}
+
 pub fn Trip.check(self) {
-  claim if succeeds { are_in_order(@actual) }
+  claim succeeds == @is_valid()
 
   check_stops(@approved.stops)
   check_stops(@actual)
