@@ -1,33 +1,59 @@
 // Finds the days that a personal detour split. Two visits that were approved to share a day take up
 // two dates if a detour comes between them, and those dates still count as one day.
 import time { Date }
-import ./itinerary { Stop, are_in_order }
+import ./itinerary { Stop, are_in_order, have_own_ids }
 import ./trips { Trip }
 
 // Maps each earlier date of a split day to that day's last date, which is the one that pays.
 pub type SplitDates = Map<Date, Date>
 
 fn share_a_day(one: Stop, other: Stop) -> Bool {
-  claim result == any date: Date { one.covers_day(date) and other.covers_day(date) }
+  claim result == have_a_common_day(one, other)
 
   max(one.arrive, other.arrive) <= min(one.leave, other.leave)
 }
 
 fn reaches_outside(visit: Stop, planned: Stop) -> Bool {
-  claim if visit.arrive <= visit.leave {
-    result == any date: Date { visit.covers_day(date) and not planned.covers_day(date) }
-  }
+  claim if visit.arrive <= visit.leave { result == has_an_unapproved_day(visit, planned) }
 
   visit.arrive < planned.arrive or planned.leave < visit.leave
 }
 
 // `first` and `second` are the visits on either side of a detour.
 fn detour_splits_a_day(first: Stop, second: Stop, approved: [Stop]) -> Bool {
+  claim if have_own_ids(approved)
+      and first.arrive <= first.leave
+      and second.arrive <= second.leave {
+    result == were_pulled_apart(first, second, approved)
+  }
+
   first_planned = approved.first_where(stop => stop.id == first.id) else return false
   second_planned = approved.first_where(stop => stop.id == second.id) else return false
   share_a_day(first_planned, second_planned)
     and not share_a_day(first, second)
     and (reaches_outside(first, first_planned) or reaches_outside(second, second_planned))
+}
+
+spec fn have_a_common_day(one: Stop, other: Stop) -> Bool {
+  any date: Date { one.covers_day(date) and other.covers_day(date) }
+}
+
+spec fn has_an_unapproved_day(visit: Stop, planned: Stop) -> Bool {
+  any date: Date { visit.covers_day(date) and not planned.covers_day(date) }
+}
+
+// The owner's three conditions: the visits share a day in the approved trip, share none in the real
+// one, and at least one now reaches outside its approved dates.
+spec fn were_pulled_apart(first: Stop, second: Stop, approved: [Stop]) -> Bool {
+  not have_a_common_day(first, second) and any first_planned in approved {
+    any second_planned in approved {
+      first_planned.id == first.id
+        and second_planned.id == second.id
+        and have_a_common_day(first_planned, second_planned)
+        and (has_an_unapproved_day(first, first_planned)
+          or has_an_unapproved_day(second, second_planned))
+    }
+  }
 }
 
 // Whether the stops at `i` and `j` are visits, with a detour between them that splits a day.
@@ -39,7 +65,7 @@ spec fn is_split_between(trip: Trip, i: Int, j: Int) -> Bool {
     and stops[i].purpose == :business
     and stops[j].purpose == :business
     and (every k in i + 1..j { stops[k].purpose == :personal })
-    and detour_splits_a_day(stops[i], stops[j], trip.approved.stops)
+    and were_pulled_apart(stops[i], stops[j], trip.approved.stops)
 }
 
 // Of the stops from `start` on, the first visit's last date at each split is paid with the second's
@@ -73,7 +99,7 @@ pub spec fn has_paying_dates(splits: SplitDates, trip: Trip) -> Bool {
 }
 
 pub fn split_dates(trip: Trip) -> SplitDates {
-  claim if are_in_order(trip.actual) { are_right_splits(result, trip, 0) }
+  claim if trip.is_valid() { are_right_splits(result, trip, 0) }
   claim if are_in_order(trip.actual) { has_paying_dates(result, trip) }
 
   stops = trip.actual
@@ -86,7 +112,11 @@ pub fn split_dates(trip: Trip) -> SplitDates {
       at <= next < stops.size and stops[next].purpose == :business
     }
 
-    invariant if are_in_order(stops) { are_right_splits(splits, trip, at) }
+    invariant if are_in_order(stops) {
+      every earlier, _ in splits { next_visit is some(next) and stops[next].arrive <= earlier }
+    }
+
+    invariant if trip.is_valid() { are_right_splits(splits, trip, at) }
     invariant if are_in_order(stops) { has_paying_dates(splits, trip) }
 
     if not stops[at].is_business() { continue }
@@ -94,6 +124,7 @@ pub fn split_dates(trip: Trip) -> SplitDates {
         and next > at + 1
         and detour_splits_a_day(stops[at], stops[next], trip.approved.stops) {
       later = stops[next].arrive
+      prove if are_in_order(stops) { stops[at].leave < later }
       splits[stops[at].leave] = splits.get(later) else later
     }
 
