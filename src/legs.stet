@@ -21,17 +21,30 @@ pub data Leg {
 // `via` has the cities of the personal stops.
 pub data Detour { via: List<Text>, direct_fare: Amount }
 
-pub fn Leg.business_only_cost(self) -> Amount { @detour?.direct_fare else @billed }
+pub fn Leg.business_only_cost(self) -> Amount {
+  claim result == if @detour is some(detour) { detour.direct_fare } else { @billed }
+
+  @detour?.direct_fare else @billed
+}
 
 // In this module a leg is a range of the actual stops. Those in `start..end` are personal, and the
 // one at `end` is the business stop that it leads to. The position after the last stop is home.
 fn is_ticket_for(receipt: Receipt, stops: [Stop], start: Size, end: Size) -> Bool {
   require start <= end <= stops.size
+  claim result == is_on_leg(receipt, stops, start, end)
 
   :fare(ticket) = receipt.item.value else return false
   destination = stops.get(end)?.id else home_id
   receipt.purpose == :business
     and (ticket.to == destination or stops[start..end].any(stop => stop.id == ticket.to))
+}
+
+// Whether the receipt is a business fare that leads to one of the positions from `start` to `end`.
+spec fn is_on_leg(receipt: Receipt, stops: [Stop], start: Int, end: Int) -> Bool {
+  :fare(ticket) = receipt.item.value else return false
+  receipt.purpose == :business
+    and ((end == stops.size and ticket.to == home_id)
+      or any at, stop in stops { start <= at <= end and stop.id == ticket.to })
 }
 
 // A leg repays its own tickets. If it has a personal stop, it repays no more than the direct fare.
@@ -43,15 +56,19 @@ spec fn is_right_leg(leg: Leg, trip: Trip, start: Size, end: Size) -> Bool {
     and leg.to == (if end == stops.size { trip.home } else { stops[end].city })
     and (start == 0 or leg.date == stops[start - 1].leave)
     and (start > 0 or end == stops.size or leg.date == stops[end].arrive)
-  tickets = trip.receipts.filter(receipt => is_ticket_for(receipt, stops, start, end))
+  tickets = trip.receipts.filter(receipt => is_on_leg(receipt, stops, start, end))
+  has_right_tickets = leg.receipts == tickets.map(ticket => ticket.id)
+    and leg.billed == tickets.map(ticket => ticket.amount).sum()
+  fares = trip.approved.fares + trip.fare_quotes
   has_right_pay = match leg.detour {
     none => start == end and leg.paid == leg.billed
     some(detour) => start < end
-      and is_direct_fare(detour.direct_fare, trip.known_fares(), leg.from, leg.to, leg.date)
+      and detour.via == stops[start..end].map(stop => stop.city)
+      and is_direct_fare(detour.direct_fare, fares, leg.from, leg.to, leg.date)
       and leg.paid == min(leg.billed, detour.direct_fare)
   }
 
-  has_right_ends and leg.billed == tickets.map(ticket => ticket.amount).sum() and has_right_pay
+  has_right_ends and has_right_tickets and has_right_pay
 }
 
 fn leg_for(trip: Trip, start: Size, end: Size) -> Leg {
