@@ -5,7 +5,7 @@ import ./allowances { Allowances, Meal, allowance_in }
 import ./itinerary { are_in_order }
 import ./meals { Meals, meals_due, meals_for }
 import ./money { Amount, add_up }
-import ./nights { Lodging, is_one_room, lodging_for, repaid_room }
+import ./nights { Lodging, is_one_room, is_right_lodging, lodging_for, repaid_room }
 import ./splits { SplitDates, has_paying_dates, split_dates }
 import ./trips { Trip }
 
@@ -93,7 +93,10 @@ pub spec fn is_right_day(day: Day, trip: Trip, allowances: Allowances, splits: S
       and (lodging.paid == 0 or is_one_room(lodging.paid, trip, allowances, day.date))
   }
 
-  was_there and has_right_meals and has_right_total
+  was_there
+    and has_right_meals
+    and is_right_lodging(business.lodging, trip, allowances, day.date)
+    and has_right_total
 }
 
 fn day_for(trip: Trip, allowances: Allowances, splits: SplitDates, date: Date) -> Day {

@@ -17,8 +17,33 @@ fn is_room_claimed_for(receipt: Receipt, night: Date) -> Bool {
   receipt.purpose == :business and receipt.item.value is :lodging(room) and room.night == night
 }
 
-// The one room that's repaid for a night. Of several, it's the dearest, and the first in a tie.
+pub spec fn is_business_night(trip: Trip, night: Date) -> Bool {
+  any stop in trip.actual { stop.purpose == :business and stop.covers_night(night) }
+}
+
+pub spec fn is_room_for(receipt: Receipt, night: Date) -> Bool {
+  :lodging(room) = receipt.item.value else return false
+  room.night == night and receipt.purpose == :business
+}
+
+// Of the business rooms for a night, the dearest is the one to repay, and the first in a tie.
+pub spec fn is_best_room(receipt: Receipt, receipts: [Receipt], night: Date) -> Bool {
+  is_room_for(receipt, night) and any i, listed in receipts {
+    listed == receipt and every j, other in receipts {
+      if is_room_for(other, night) {
+        other.amount < receipt.amount or (other.amount == receipt.amount and i <= j)
+      }
+    }
+  }
+}
+
+// The one room that's repaid for a night.
 pub fn repaid_room(trip: Trip, night: Date) -> Receipt? {
+  claim (result is not none)
+    == (is_business_night(trip, night)
+      and any receipt in trip.receipts { is_room_for(receipt, night) })
+  claim if result is some(room) { is_best_room(room, trip.receipts, night) }
+
   if business_stop_at_night(trip, night) is none { return none }
   trip.receipts.filter(receipt => is_room_claimed_for(receipt, night)).max_by(room => room.amount)
 }
@@ -44,8 +69,38 @@ pub spec fn is_one_room(paid: Amount, trip: Trip, allowances: Allowances, night:
   is_allowed and is_receipted
 }
 
+// Just the nights on business have lodging. It pays the whole of the best room, up to the allowance
+// of the city where the night is spent.
+pub spec fn is_right_lodging(
+  found: Lodging?,
+  trip: Trip,
+  allowances: Allowances,
+  night: Date,
+) -> Bool {
+  lodging = found else return not is_business_night(trip, night)
+  has_right_allowance = any stop in trip.actual {
+    stop.purpose == :business
+      and stop.covers_night(night)
+      and allowances.get(stop.city) is some(allowance)
+      and lodging.allowance == allowance.lodging
+  }
+
+  has_right_room = match lodging.receipt {
+    none => lodging.billed == 0
+      and every receipt in trip.receipts { not is_room_for(receipt, night) }
+    some(id) => any receipt in trip.receipts {
+      receipt.id == id
+        and lodging.billed == receipt.amount
+        and is_best_room(receipt, trip.receipts, night)
+    }
+  }
+
+  has_right_allowance and has_right_room and lodging.paid == min(lodging.billed, lodging.allowance)
+}
+
 // Returns none if the night wasn't spent on business.
 pub fn lodging_for(trip: Trip, allowances: Allowances, night: Date) -> Lodging? {
+  claim if succeeds { is_right_lodging(result, trip, allowances, night) }
   claim if succeeds and result is some(lodging) {
     lodging.paid == 0 or is_one_room(lodging.paid, trip, allowances, night)
   }
