@@ -1,11 +1,13 @@
 // Rebuilds the entitlement for each day, from the business stops that were really made.
 import json { Json }
-import time { Date }
+import time { Date, days_between }
 import ./allowances { Allowances, Meal, allowance_in }
-import ./itinerary { are_in_order }
-import ./meals { Meals, meals_due, meals_for }
+import ./itinerary { Stop, are_in_order }
+import ./meals { Meals, are_right_meals, meals_for }
 import ./money { Amount, add_up }
-import ./nights { Lodging, is_one_room, is_right_lodging, lodging_for, repaid_room }
+import ./nights {
+  Lodging, is_best_room, is_business_night, is_one_room, is_right_lodging, lodging_for, repaid_room,
+}
 import ./splits { SplitDates, has_paying_dates, split_dates }
 import ./trips { Trip }
 
@@ -25,8 +27,40 @@ pub data BusinessDay {
   counted_with: Date?,  // If a detour split the day, the later date that pays for its meals.
 }
 
+// Whether the room that's repaid for the night before includes a breakfast.
+spec fn has_repaid_breakfast(trip: Trip, date: Date) -> Bool {
+  any receipt in trip.receipts {
+    receipt.item.value is :lodging(room)
+      and room.includes_breakfast
+      and days_between(room.night, date) == 1
+      and is_business_night(trip, room.night)
+      and is_best_room(receipt, trip.receipts, room.night)
+  }
+}
+
+pub spec fn was_provided(meal: Meal, trip: Trip, date: Date) -> Bool {
+  opaque
+
+  (any provided in trip.provided_meals { provided.date == date and provided.meal == meal })
+    or (meal == :breakfast and has_repaid_breakfast(trip, date))
+}
+
+// Whether the meal was provided on `date`, or on an earlier date that's counted with it.
+pub spec fn is_deducted(meal: Meal, trip: Trip, splits: SplitDates, date: Date) -> Bool {
+  was_provided(meal, trip, date)
+    or any earlier, last in splits { last == date and was_provided(meal, trip, earlier) }
+}
+
+pub spec fn meals_had(trip: Trip, splits: SplitDates, date: Date) -> [Meal] {
+  claim every meal: Meal { result.has(meal) == is_deducted(meal, trip, splits, date) }
+
+  Meal.all.filter(meal => is_deducted(meal, trip, splits, date))
+}
+
 // A room's breakfast counts only if the employer repays that room.
 fn had_hotel_breakfast(trip: Trip, date: Date) -> Bool {
+  claim result == has_repaid_breakfast(trip, date)
+
   date.plus_days(-1) is some(night)
     and repaid_room(trip, night) is some(receipt)
     and receipt.item.value is :lodging(room)
@@ -34,25 +68,15 @@ fn had_hotel_breakfast(trip: Trip, date: Date) -> Bool {
 }
 
 fn meals_provided_on(trip: Trip, date: Date) -> List<Meal> {
-  claim every meal: Meal {
-    result.has(meal)
-      == (trip.provided_meals.any(provided => provided.date == date and provided.meal == meal)
-        or (meal == :breakfast and had_hotel_breakfast(trip, date)))
-  }
+  claim every meal: Meal { result.has(meal) == was_provided(meal, trip, date) }
 
   var provided = trip.provided_meals.filter(one => one.date == date).map(one => one.meal)
   if had_hotel_breakfast(trip, date) { provided.push(:breakfast) }
   provided
 }
 
-// The meals that were provided on `date`, or on an earlier date that's counted with it.
 fn meals_to_deduct(trip: Trip, splits: SplitDates, date: Date) -> List<Meal> {
-  claim every meal: Meal {
-    result.has(meal)
-      == (meals_provided_on(trip, date).has(meal) or any earlier, last in splits {
-        last == date and meals_provided_on(trip, earlier).has(meal)
-      })
-  }
+  claim every meal: Meal { result.has(meal) == is_deducted(meal, trip, splits, date) }
 
   var provided = meals_provided_on(trip, date)
   for earlier, last in splits {
@@ -69,22 +93,31 @@ spec fn is_right_day_off(day: Day, trip: Trip) -> Bool {
     and (day.entitlement is :personal) == any stop in trip.actual { stop.covers_day(day.date) }
 }
 
-// A day on business pays one city's meals, less those provided, and at most one room. If a detour
-// split it, only its last date pays the meals.
+// Whether `city` is that of the last business stop on that date.
+pub spec fn is_last_city(city: Str, stops: [Stop], date: Date) -> Bool {
+  any i, stop in stops {
+    stop.purpose == :business
+      and stop.covers_day(date)
+      and stop.city == city
+      and every j, other in stops {
+        if other.purpose == :business and other.covers_day(date) { j <= i }
+      }
+  }
+}
+
+// A day on business pays its last city's meals, less those provided, and at most one room. If a
+// detour split it, only its last date pays the meals.
 pub spec fn is_right_day(day: Day, trip: Trip, allowances: Allowances, splits: SplitDates) -> Bool {
   :business(business) = day.entitlement else return is_right_day_off(day, trip)
-
-  was_there = any stop in trip.actual {
-    stop.purpose == :business and stop.city == business.city and stop.covers_day(day.date)
-  }
 
   has_right_meals = business.counted_with == splits.get(day.date)
     and if splits.has(day.date) {
       business.meals.paid == 0
+        and business.meals.full_allowance == 0
+        and business.meals.deductions.is_empty()
     } else {
       allowances.get(business.city) is some(allowance)
-        and business.meals.paid.units
-          == meals_due(allowance, meals_to_deduct(trip, splits, day.date))
+        and are_right_meals(business.meals, allowance, meals_had(trip, splits, day.date))
     }
 
   has_right_total = match business.lodging {
@@ -93,7 +126,7 @@ pub spec fn is_right_day(day: Day, trip: Trip, allowances: Allowances, splits: S
       and (lodging.paid == 0 or is_one_room(lodging.paid, trip, allowances, day.date))
   }
 
-  was_there
+  is_last_city(business.city, trip.actual, day.date)
     and has_right_meals
     and is_right_lodging(business.lodging, trip, allowances, day.date)
     and has_right_total

@@ -25,9 +25,29 @@ pub spec fn meals_due(allowance: Allowance, provided: [Meal]) -> Int {
     + (if provided.has(:dinner) { 0 } else { allowance.dinner.units })
 }
 
+// Whether `meals` pays what's due, and explains it by one deduction for each provided meal.
+pub spec fn are_right_meals(meals: Meals, allowance: Allowance, provided: [Meal]) -> Bool {
+  lists_each_once = every meal: Meal {
+    meals.deductions.count(deduction => deduction.meal == meal) == Int(provided.has(meal))
+  }
+
+  has_right_amounts = every deduction in meals.deductions {
+    deduction.amount == match deduction.meal {
+      :breakfast => allowance.breakfast
+      :lunch => allowance.lunch
+      :dinner => allowance.dinner
+    }
+  }
+
+  meals.paid.units == meals_due(allowance, provided)
+    and meals.full_allowance.units == meals_due(allowance, [])
+    and lists_each_once
+    and has_right_amounts
+}
+
 pub fn meals_for(allowance: Allowance, provided: [Meal]) -> Meals {
   // A meal is deducted once, however often it's listed.
-  claim if succeeds { result.paid.units == meals_due(allowance, provided) }
+  claim if succeeds { are_right_meals(result, allowance, provided) }
 
   // Deductions never eat into the rest of the day's money.
   claim if succeeds {
