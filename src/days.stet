@@ -5,9 +5,7 @@ import ./allowances { Allowances, Meal, allowance_in }
 import ./itinerary { Stop, are_in_order }
 import ./meals { Meals, are_right_meals, meals_for }
 import ./money { Amount, add_up }
-import ./nights {
-  Lodging, is_best_room, is_business_night, is_one_room, is_right_lodging, lodging_for, repaid_room,
-}
+import ./nights { Lodging, is_one_room, is_repaid_room, is_right_lodging, lodging_for, repaid_room }
 import ./splits { SplitDates, has_paying_dates, split_dates }
 import ./trips { Trip }
 
@@ -33,8 +31,7 @@ spec fn has_repaid_breakfast(trip: Trip, date: Date) -> Bool {
     receipt.item.value is :lodging(room)
       and room.includes_breakfast
       and days_between(room.night, date) == 1
-      and is_business_night(trip, room.night)
-      and is_best_room(receipt, trip.receipts, room.night)
+      and is_repaid_room(receipt, trip)
   }
 }
 

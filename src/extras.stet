@@ -1,8 +1,8 @@
 // Rules on the receipts that stand alone, outside the daily allowances and the legs of the journey.
 import ./itinerary { Purpose }
 import ./money { Amount }
-import ./nights { repaid_room }
-import ./receipts { Cause, Receipt }
+import ./nights { is_business_night, is_repaid_room, repaid_room }
+import ./receipts { Cause, Receipt, are_distinct }
 import ./trips { Trip }
 
 pub table Reason          | is_paid: Bool | text: Str {
@@ -46,8 +46,71 @@ pub spec fn is_caused_by_employer(receipt: Receipt) -> Bool {
   receipt.item.value is :cancellation(cancellation) and cancellation.caused_by == :employer
 }
 
+// Whether the receipt is neither a business fare, which goes with its leg, nor its night's room.
+pub spec fn stands_alone(receipt: Receipt, trip: Trip) -> Bool {
+  is_business_fare = receipt.purpose == :business and receipt.item.value is :fare(_)
+  not is_business_fare and not is_repaid_room(receipt, trip)
+}
+
+// Whether it's a cancellation or an expense that the employer owes.
+pub spec fn is_owed(receipt: Receipt, trip: Trip) -> Bool {
+  is_for_business = receipt.purpose == :business
+  match receipt.item.value {
+    :cancellation(cancellation) => cancellation.caused_by == :employer
+      or (cancellation.caused_by == :third_party and is_for_business)
+    :expense(expense) => is_for_business and trip.is_business_day(expense.date)
+    :fare(_) | :lodging(_) | :meal => false
+  }
+}
+
+// Whether what the reason says is true of the receipt.
+spec fn is_true_of(reason: Reason, receipt: Receipt, trip: Trip) -> Bool {
+  item = receipt.item.value
+  match reason {
+    :canceled_by_employer => item is :cancellation(one) and one.caused_by == :employer
+    :canceled_by_third_party => item is :cancellation(one) and one.caused_by == :third_party
+    :canceled_by_employee => item is :cancellation(one) and one.caused_by == :employee
+    :business_expense => item is :expense(_) and receipt.purpose == :business
+    :personal => receipt.purpose == :personal
+    :not_a_business_day => item is :expense(expense) and not trip.is_business_day(expense.date)
+    :not_a_business_night => item is :lodging(room) and not is_business_night(trip, room.night)
+    :second_room => item is :lodging(room) and is_business_night(trip, room.night)
+    :covered_by_allowance => item is :meal
+  }
+}
+
+// A receipt is repaid in full if it's owed, and otherwise not at all, for a reason that's true.
+pub spec fn is_right_extra(extra: Extra, receipt: Receipt, trip: Trip) -> Bool {
+  extra.receipt == receipt.id
+    and extra.billed == receipt.amount
+    and extra.paid == (if is_owed(receipt, trip) { receipt.amount } else { 0 })
+    and extra.reason.is_paid == is_owed(receipt, trip)
+    and is_true_of(extra.reason, receipt, trip)
+}
+
+// There's one line for each receipt that stands alone, in their order, and no other.
+pub spec fn are_right_extras(extras: [Extra], trip: Trip) -> Bool {
+  receipts = trip.receipts.filter(receipt => stands_alone(receipt, trip))
+  extras.size == receipts.size
+    and every i, extra in extras { is_right_extra(extra, receipts[i], trip) }
+}
+
+pub fn extras_of(trip: Trip) -> List<Extra> {
+  claim if are_distinct(trip.receipts) { are_right_extras(result, trip) }
+
+  trip.receipts.filter_map(receipt => extra_for(trip, receipt))
+}
+
 // Returns none for a receipt that's settled with its night or its leg.
-pub fn extra_for(trip: Trip, receipt: Receipt) -> Extra? {
+fn extra_for(trip: Trip, receipt: Receipt) -> Extra? {
+  claim if trip.receipts.has(receipt) and result is some(extra) {
+    is_right_extra(extra, receipt, trip)
+  }
+
+  claim if are_distinct(trip.receipts) and trip.receipts.has(receipt) {
+    (result is not none) == stands_alone(receipt, trip)
+  }
+
   claim if is_caused_by_employer(receipt) { result is some(extra) and extra.paid == receipt.amount }
   claim if result is some(extra) { extra.receipt == receipt.id and extra.paid <= receipt.amount }
   claim if result is some(extra) and extra.paid > 0 {

@@ -37,6 +37,11 @@ pub spec fn is_best_room(receipt: Receipt, receipts: [Receipt], night: Date) -> 
   }
 }
 
+pub spec fn is_repaid_room(receipt: Receipt, trip: Trip) -> Bool {
+  :lodging(room) = receipt.item.value else return false
+  is_business_night(trip, room.night) and is_best_room(receipt, trip.receipts, room.night)
+}
+
 // The one room that's repaid for a night.
 pub fn repaid_room(trip: Trip, night: Date) -> Receipt? {
   claim (result is not none)

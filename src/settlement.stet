@@ -4,7 +4,7 @@ import json { Json }
 import ./allowances { Allowances }
 import ./changes { Change, changes_between }
 import ./days { Day, are_right_days, days_of, pays_split_days_once }
-import ./extras { Extra, extra_for, is_caused_by_employer }
+import ./extras { Extra, are_right_extras, extras_of, is_caused_by_employer }
 import ./legs { Leg, are_right_legs, legs_of }
 import ./money { Amount, add_up }
 import ./splits { are_right_splits, split_dates }
@@ -55,6 +55,9 @@ pub fn settle(trip: Trip, allowances: Allowances) -> Settlement uses nothing {
   claim if succeeds { are_right_legs(result.legs, trip) }
   claim if succeeds { result.employer_pays <= result.business_only_cost }
 
+  // Each other receipt gets one ruling, with a true reason.
+  claim if succeeds { are_right_extras(result.extras, trip) }
+
   // A cancellation that the employer caused is repaid in full.
   claim if succeeds {
     every receipt in trip.receipts {
@@ -95,7 +98,7 @@ pub fn settle(trip: Trip, allowances: Allowances) -> Settlement uses nothing {
   trip.check()
   days = days_of(trip, allowances)
   legs = legs_of(trip)
-  extras = trip.receipts.filter_map(receipt => extra_for(trip, receipt))
+  extras = extras_of(trip)
 
   for_days = add_up(days.map(day => day.paid))
   for_extras = add_up(extras.map(extra => extra.paid))

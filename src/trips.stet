@@ -64,5 +64,7 @@ fn Trip.went_to(self, id: Str) -> Bool {
 pub fn Trip.known_fares(self) -> List<Fare> { @approved.fares + @fare_quotes }
 
 pub fn Trip.is_business_day(self, date: Date) -> Bool {
+  claim result == any stop in @actual { stop.purpose == :business and stop.covers_day(date) }
+
   @actual.any(stop => stop.is_business() and stop.covers_day(date))
 }
