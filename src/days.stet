@@ -1,11 +1,16 @@
 // Rebuilds the entitlement for each day, from the business stops that were really made.
+part proofs/days
+
 import json { Json }
 import time { Date, days_between }
 import ./allowances { Allowances, Meal, allowance_in }
 import ./itinerary { Stop, are_in_order }
 import ./meals { Meals, are_right_meals, meals_for }
 import ./money { Amount, add_up }
-import ./nights { Lodging, is_one_room, is_repaid_room, is_right_lodging, lodging_for, repaid_room }
+import ./nights {
+  Lodging, is_one_room, is_repaid_room, is_right_lodging, is_room_for, lodging_for, repaid_room,
+}
+import ./receipts { Receipt, are_distinct }
 import ./splits { SplitDates, has_paying_dates, split_dates }
 import ./trips { Trip }
 
@@ -192,19 +197,11 @@ pub spec fn pays_split_days_once(days: [Day]) -> Bool {
   }
 }
 
-proof fn each_split_has_a_paying_day(days: [Day], trip: Trip, splits: SplitDates) {
-  require has_paying_dates(splits, trip)
-  require every _, last in splits { days.any(day => day.date == last) }
-  require every day in days {
-    if day.entitlement is :business(business) {
-      business.counted_with == splits.get(day.date)
-        and (business.counted_with is none or business.meals.paid == 0)
-    } else {
-      not trip.is_business_day(day.date)
-    }
-  }
-
-  claim pays_split_days_once(days)
+// Whether the day's lodging is the receipt with this id.
+pub spec fn Day.names_room(self, id: Str) -> Bool {
+  @entitlement is :business(business)
+    and business.lodging is some(lodging)
+    and lodging.receipt == id
 }
 
 pub fn days_of(trip: Trip, allowances: Allowances) -> List<Day> {

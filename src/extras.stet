@@ -2,7 +2,7 @@
 import ./itinerary { Purpose }
 import ./money { Amount }
 import ./nights { is_business_night, is_repaid_room, repaid_room }
-import ./receipts { Cause, Receipt, are_distinct }
+import ./receipts { Cause, Receipt, are_distinct, chosen_ids_count_once, is_business_fare }
 import ./trips { Trip }
 
 pub table Reason          | is_paid: Bool | text: Str {
@@ -48,8 +48,7 @@ pub spec fn is_caused_by_employer(receipt: Receipt) -> Bool {
 
 // Whether the receipt is neither a business fare, which goes with its leg, nor its night's room.
 pub spec fn stands_alone(receipt: Receipt, trip: Trip) -> Bool {
-  is_business_fare = receipt.purpose == :business and receipt.item.value is :fare(_)
-  not is_business_fare and not is_repaid_room(receipt, trip)
+  not is_business_fare(receipt) and not is_repaid_room(receipt, trip)
 }
 
 // Whether it's a cancellation or an expense that the employer owes.
@@ -121,4 +120,13 @@ fn extra_for(trip: Trip, receipt: Receipt) -> Extra? {
   reason = try reason_for(trip, receipt)
   paid: Amount = if reason.is_paid { receipt.amount } else { 0 }
   Extra { receipt: receipt.id, billed: receipt.amount, paid, reason }
+}
+
+pub proof fn extras_name_each_receipt_once(extras: [Extra], trip: Trip, receipt: Receipt) {
+  require are_distinct(trip.receipts), are_right_extras(extras, trip), trip.receipts.has(receipt)
+  claim extras.count(extra => extra.receipt == receipt.id) == Int(stands_alone(receipt, trip))
+
+  chosen_ids_count_once(trip.receipts, receipt, one => stands_alone(one, trip))
+  prove extras.map(extra => extra.receipt)
+    == trip.receipts.filter(one => stands_alone(one, trip)).map(one => one.id)
 }

@@ -1,11 +1,13 @@
 // Takes the personal stops out of the journey. What's left are the legs of the business-only trip:
 // from home to each business stop in turn, and home again. A leg that really went by way of
 // personal stops is a detour, and is repaid only up to the direct fare.
+part proofs/legs
+
 import time { Date }
 import ./fares { direct_fare, is_direct_fare }
-import ./itinerary { Stop, home_id }
+import ./itinerary { Stop, have_own_ids, home_id }
 import ./money { Amount, add_up }
-import ./receipts { Receipt }
+import ./receipts { Receipt, are_distinct, chosen_ids_count_once, is_business_fare }
 import ./trips { Trip }
 
 pub data Leg {

@@ -27,6 +27,10 @@ pub data Room { night: Date, includes_breakfast: Bool = false }
 pub data Cancellation { caused_by: Cause }
 pub data Expense { date: Date }
 
+pub spec fn is_business_fare(receipt: Receipt) -> Bool {
+  receipt.purpose == :business and receipt.item.value is :fare(_)
+}
+
 pub spec fn are_distinct(receipts: [Receipt]) -> Bool {
   every i in 0..receipts.size {
     every j in 0..i { receipts[j].id != receipts[i].id }
@@ -40,4 +44,15 @@ pub fn check_receipts(receipts: [Receipt]) {
   for receipt in receipts {
     if not ids.add(receipt.id) { fail Problem.repeated_receipt(receipt.id) }
   }
+}
+
+// Among the receipts that pass some test, an id is there once if its receipt passes.
+pub proof fn chosen_ids_count_once(
+  receipts: [Receipt],
+  receipt: Receipt,
+  is_chosen: fn(Receipt) -> Bool,
+) {
+  require are_distinct(receipts), receipts.has(receipt)
+  claim receipts.filter(is_chosen).map(one => one.id).count_of(receipt.id)
+    == Int(is_chosen(receipt))
 }

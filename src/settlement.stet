@@ -3,9 +3,11 @@
 import json { Json }
 import ./allowances { Allowances }
 import ./changes { Change, changes_between }
-import ./days { Day, are_right_days, days_of, pays_split_days_once }
-import ./extras { Extra, are_right_extras, extras_of, is_caused_by_employer }
-import ./legs { Leg, are_right_legs, legs_of }
+import ./days { Day, are_right_days, days_name_each_room_once, days_of, pays_split_days_once }
+import ./extras {
+  Extra, are_right_extras, extras_name_each_receipt_once, extras_of, is_caused_by_employer,
+}
+import ./legs { Leg, are_right_legs, legs_name_each_fare_once, legs_of }
 import ./money { Amount, add_up }
 import ./splits { are_right_splits, split_dates }
 import ./trips { Trip }
@@ -23,6 +25,13 @@ pub data Settlement {
 }
 
 pub Settlement is Json
+
+// The number of lines that name the receipt with this id.
+pub spec fn Settlement.times_named(self, id: Text) -> Int {
+  @days.count(day => day.names_room(id))
+    + @legs.sum(leg => leg.receipts.count_of(id))
+    + @extras.count(extra => extra.receipt == id)
+}
 
 pub data Balance { owed_by: Debtor, amount: Amount }
 pub type Debtor = employer | employee | nobody
@@ -57,6 +66,15 @@ pub fn settle(trip: Trip, allowances: Allowances) -> Settlement uses nothing {
 
   // Each other receipt gets one ruling, with a true reason.
   claim if succeeds { are_right_extras(result.extras, trip) }
+
+  // No receipt is repaid twice, and none is dropped.
+  claim if succeeds {
+    every receipt in trip.receipts { result.times_named(receipt.id) == 1 }
+  } by {
+    days_name_each_room_once(result.days, trip, allowances, receipt)
+    legs_name_each_fare_once(result.legs, trip, receipt)
+    extras_name_each_receipt_once(result.extras, trip, receipt)
+  }
 
   // A cancellation that the employer caused is repaid in full.
   claim if succeeds {

@@ -1,0 +1,42 @@
+// Shows that the legs share out the business fares, so that none is on two legs or on none.
+part of legs
+
+pub proof fn legs_name_each_fare_once(legs: [Leg], trip: Trip, receipt: Receipt) {
+  require trip.is_valid(), are_right_legs(legs, trip), trip.receipts.has(receipt)
+  claim legs.sum(leg => leg.receipts.count_of(receipt.id)) == Int(is_business_fare(receipt))
+
+  if trip.actual.is_empty() { return }
+  ends = arrivals(trip.actual, trip.actual.size + 1)
+  arrivals_rise(trip.actual, trip.actual.size + 1)
+  first_legs_name_each_fare_once(legs, trip, ends, receipt, legs.size)
+}
+
+proof fn arrivals_rise(stops: [Stop], upto: Int) {
+  claim every i in 1..arrivals(stops, upto).size {
+    arrivals(stops, upto)[i - 1] < arrivals(stops, upto)[i]
+  }
+
+  claim if upto > stops.size { arrivals(stops, upto).last() == upto - 1 }
+}
+
+proof fn first_legs_name_each_fare_once(
+  legs: [Leg],
+  trip: Trip,
+  ends: [Int],
+  receipt: Receipt,
+  count: Int,
+) {
+  require have_own_ids(trip.actual), are_distinct(trip.receipts), trip.receipts.has(receipt)
+  require are_legs_to(legs, trip, ends), 0 <= count <= legs.size
+  claim legs[..count].sum(leg => leg.receipts.count_of(receipt.id))
+    == Int(count > 0 and is_on_leg(receipt, trip.actual, 0, ends[count - 1]))
+
+  if count == 0 { return }
+  first_legs_name_each_fare_once(legs, trip, ends, receipt, count - 1)
+  start = if count == 1 { 0 } else { ends[count - 2] + 1 }
+  end = ends[count - 1]
+  prove is_right_leg(legs[count - 1], trip, start, end)
+  chosen_ids_count_once(trip.receipts, receipt, one => is_on_leg(one, trip.actual, start, end))
+  prove legs[count - 1].receipts.count_of(receipt.id)
+    == Int(is_on_leg(receipt, trip.actual, start, end))
+}
