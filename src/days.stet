@@ -175,13 +175,17 @@ fn dates_of(trip: Trip) -> List<Date> {
 }
 
 // The dates of both itineraries are listed once each, no other is, and each is paid rightly.
-pub spec fn are_right_days(days: [Day], trip: Trip, allowances: Allowances) -> Bool {
+pub spec fn are_right_days(
+  days: [Day],
+  trip: Trip,
+  allowances: Allowances,
+  splits: SplitDates,
+) -> Bool {
   is_in_order = every i in 1..days.size { days[i - 1].date < days[i].date }
   is_complete = every date: Date {
     days.any(day => day.date == date) == is_on_an_itinerary(date, trip)
   }
 
-  splits = split_dates(trip)
   is_in_order and is_complete and every day in days { is_right_day(day, trip, allowances, splits) }
 }
 
@@ -205,7 +209,7 @@ pub spec fn Day.names_room(self, id: Str) -> Bool {
 }
 
 pub fn days_of(trip: Trip, allowances: Allowances) -> List<Day> {
-  claim if succeeds { are_right_days(result, trip, allowances) }
+  claim if succeeds { are_right_days(result, trip, allowances, split_dates(trip)) }
   claim if succeeds and are_in_order(trip.actual) { pays_split_days_once(result) }
 
   splits = split_dates(trip)

@@ -54,7 +54,9 @@ pub fn settle(trip: Trip, allowances: Allowances) -> Settlement uses nothing {
   claim if succeeds { trip.is_valid() }
 
   // No night has two lodging allowances, and no meal is deducted twice.
-  claim if succeeds { are_right_days(result.days, trip, allowances) }
+  claim if succeeds {
+    are_right_days(result.days, trip, allowances, split_dates(trip))
+  }
 
   // Just the days that a detour split are counted as one, and each is paid exactly once.
   claim if succeeds { are_right_splits(split_dates(trip), trip, 0) }
@@ -71,7 +73,7 @@ pub fn settle(trip: Trip, allowances: Allowances) -> Settlement uses nothing {
   claim if succeeds {
     every receipt in trip.receipts { result.times_named(receipt.id) == 1 }
   } by {
-    days_name_each_room_once(result.days, trip, allowances, receipt)
+    days_name_each_room_once(result.days, trip, allowances, split_dates(trip), receipt)
     legs_name_each_fare_once(result.legs, trip, receipt)
     extras_name_each_receipt_once(result.extras, trip, receipt)
   }

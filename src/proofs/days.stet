@@ -29,16 +29,19 @@ pub proof fn days_name_each_room_once(
   days: [Day],
   trip: Trip,
   allowances: Allowances,
+  splits: SplitDates,
   receipt: Receipt,
 ) {
-  require trip.is_valid(), are_right_days(days, trip, allowances), trip.receipts.has(receipt)
+  require trip.is_valid(),
+    are_right_days(days, trip, allowances, splits),
+    trip.receipts.has(receipt)
   claim days.count(day => day.names_room(receipt.id)) == Int(is_repaid_room(receipt, trip))
 
   dates_rise(days)
   prove every day in days {
     day.names_room(receipt.id) == (is_repaid_room(receipt, trip) and is_room_for(receipt, day.date))
   } by {
-    day_names_its_room(day, trip, allowances, split_dates(trip), receipt)
+    day_names_its_room(day, trip, allowances, splits, receipt)
   }
 
   if receipt.item.value is :lodging(room) and is_repaid_room(receipt, trip) {

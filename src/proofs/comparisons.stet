@@ -1,0 +1,226 @@
+// Lemmas for comparing a trip with the same one without its detours.
+part of proved
+
+// If each day that pays has its own match among the `others`, which pays as much, so does the sum.
+proof fn matched_days_pay_no_more(
+  days: [Day],
+  others: [Day],
+  pay: fn(Day) -> Int,
+  matched: fn(Day) -> Int,
+) {
+  require every j in 0..others.size {
+    every i in 0..j { epoch_day(others[i].date) < epoch_day(others[j].date) }
+  }
+
+  require every other in others { pay(other) >= 0 }
+  require every j in 0..days.size {
+    every i in 0..j {
+      if pay(days[i]) > 0 and pay(days[j]) > 0 { matched(days[i]) < matched(days[j]) }
+    }
+  }
+
+  require every day in days {
+    pay(day) <= 0 or any other in others {
+      epoch_day(other.date) == matched(day) and pay(day) <= pay(other)
+    }
+  }
+
+  claim days.sum(pay) <= others.sum(pay)
+
+  last = days.last() else return
+  rest = days[..days.size - 1]
+  if pay(last) > 0
+      and others.find_where(other => epoch_day(other.date) == matched(last)) is some(at) {
+    matched_days_pay_no_more(rest, others[..at], pay, matched)
+    prove others[..at].sum(pay) + pay(others[at]) <= others.sum(pay)
+  } else {
+    matched_days_pay_no_more(rest, others, pay, matched)
+  }
+}
+
+proof fn same_stops(trip: Trip, direct: Trip) {
+  require is_without_detours(direct, trip)
+  claim every date: Date { direct.is_business_day(date) == trip.is_business_day(date) }
+  claim every date: Date {
+    is_business_night(direct, date) == is_business_night(trip, date)
+  }
+
+  claim every stop in direct.actual { stop.purpose == :business }
+}
+
+proof fn nothing_is_split(direct: Trip, splits: SplitDates) {
+  require are_right_splits(splits, direct, 0),
+    every stop in direct.actual { stop.purpose == :business }
+  claim every date: Date { not splits.has(date) }
+}
+
+proof fn filter_keeps_best_room(
+  receipt: Receipt,
+  receipts: [Receipt],
+  night: Date,
+  is_kept: fn(Receipt) -> Bool,
+) {
+  require every one in receipts {
+    if is_room_for(one, night) { is_kept(one) }
+  }
+
+  claim is_best_room(receipt, receipts.filter(is_kept), night)
+    == is_best_room(receipt, receipts, night)
+}
+
+proof fn filter_keeps_last_city(city: Str, trip: Trip, date: Date) {
+  claim is_last_city(city, trip.actual.filter(stop => stop.purpose == :business), date)
+    == is_last_city(city, trip.actual, date)
+}
+
+proof fn same_best_rooms(trip: Trip, direct: Trip, night: Date) {
+  require is_without_detours(direct, trip), is_business_night(trip, night)
+  claim every receipt: Receipt {
+    is_best_room(receipt, direct.receipts, night) == is_best_room(receipt, trip.receipts, night)
+  } by {
+    same_stops(trip, direct)
+    filter_keeps_best_room(receipt, trip.receipts, night, one => is_needed_on(one, direct))
+    filter_keeps_best_room(receipt, direct.receipts, night, one => is_needed_on(one, direct))
+  }
+}
+
+proof fn same_meals(trip: Trip, direct: Trip, date: Date) {
+  require is_without_detours(direct, trip), trip.is_business_day(date)
+  claim every meal: Meal {
+    was_provided(meal, direct, date) == was_provided(meal, trip, date)
+  }
+
+  same_stops(trip, direct)
+  prove every night: Date {
+    if is_business_night(trip, night) {
+      every receipt: Receipt {
+        is_best_room(receipt, direct.receipts, night) == is_best_room(receipt, trip.receipts, night)
+      }
+    }
+  } by {
+    same_best_rooms(trip, direct, night)
+  }
+}
+
+proof fn same_day_is_paid(
+  day: Day,
+  plain: Day,
+  trip: Trip,
+  direct: Trip,
+  allowances: Allowances,
+  splits: SplitDates,
+  no_splits: SplitDates,
+) {
+  require is_without_detours(direct, trip), trip.is_valid(), day.date == plain.date
+  require is_right_day(day, trip, allowances, splits),
+    is_right_day(plain, direct, allowances, no_splits)
+  require every date: Date { not no_splits.has(date) }
+  claim room_paid(day) == room_paid(plain)
+  claim meals_paid(day) <= meals_paid(plain)
+  claim if splits.is_empty() { meals_paid(day) == meals_paid(plain) }
+
+  same_stops(trip, direct)
+  :business(business) = day.entitlement else return
+  filter_keeps_last_city(business.city, trip, day.date)
+  same_meals(trip, direct, day.date)
+  if is_business_night(trip, day.date) { same_best_rooms(trip, direct, day.date) }
+}
+
+proof fn same_days_are_paid(
+  days: [Day],
+  plain: [Day],
+  trip: Trip,
+  direct: Trip,
+  allowances: Allowances,
+  splits: SplitDates,
+  no_splits: SplitDates,
+) {
+  require is_without_detours(direct, trip), trip.is_valid()
+  require are_right_days(days, trip, allowances, splits),
+    are_right_days(plain, direct, allowances, no_splits)
+  require are_right_splits(no_splits, direct, 0)
+  claim days.sum(meals_paid) <= plain.sum(meals_paid)
+  claim days.sum(room_paid) == plain.sum(room_paid)
+  claim if splits.is_empty() { days.sum(meals_paid) == plain.sum(meals_paid) }
+
+  same_stops(trip, direct)
+  nothing_is_split(direct, no_splits)
+  dates_rise(days)
+  dates_rise(plain)
+  prove every day in days {
+    every other in plain {
+      if day.date == other.date {
+        room_paid(day) == room_paid(other)
+          and meals_paid(day) <= meals_paid(other)
+          and (not splits.is_empty() or meals_paid(day) == meals_paid(other))
+      }
+    }
+  } by {
+    same_day_is_paid(day, other, trip, direct, allowances, splits, no_splits)
+  }
+
+  prove every day in days {
+    if day.entitlement is :business(_) { plain.any(other => other.date == day.date) }
+  }
+
+  prove every other in plain {
+    if other.entitlement is :business(_) { days.any(day => other.date == day.date) }
+  }
+
+  matched_days_pay_no_more(days, plain, meals_paid, day => epoch_day(day.date))
+  matched_days_pay_no_more(days, plain, room_paid, day => epoch_day(day.date))
+  matched_days_pay_no_more(plain, days, room_paid, day => epoch_day(day.date))
+  if splits.is_empty() {
+    matched_days_pay_no_more(plain, days, meals_paid, day => epoch_day(day.date))
+  }
+}
+
+spec fn amount_owed(receipt: Receipt, trip: Trip) -> Int {
+  if is_owed(receipt, trip) { receipt.amount.units } else { 0 }
+}
+
+proof fn extras_pay_what_is_owed(extras: [Extra], trip: Trip) {
+  require are_right_extras(extras, trip)
+  claim extras.sum(extra => extra.paid.units)
+    == trip.receipts.sum(receipt => amount_owed(receipt, trip))
+
+  alone = trip.receipts.filter(receipt => stands_alone(receipt, trip))
+  prove extras.map(extra => extra.paid.units) == alone.map(receipt => amount_owed(receipt, trip))
+  prove extras.sum(extra => extra.paid.units) == alone.sum(receipt => amount_owed(receipt, trip))
+  filter_sum(
+    trip.receipts,
+    receipt => stands_alone(receipt, trip),
+    receipt => amount_owed(receipt, trip),
+  )
+}
+
+proof fn only_needed_receipts_are_owed(trip: Trip, direct: Trip) {
+  require every date: Date { direct.is_business_day(date) == trip.is_business_day(date) }
+  claim trip.receipts.sum(receipt => amount_owed(receipt, trip))
+    == trip.receipts
+      .filter(receipt => is_needed_on(receipt, direct))
+      .sum(receipt => amount_owed(receipt, direct))
+
+  filter_sum(
+    trip.receipts,
+    receipt => is_needed_on(receipt, direct),
+    receipt => amount_owed(receipt, direct),
+  )
+  prove every receipt in trip.receipts {
+    amount_owed(receipt, trip)
+      == if is_needed_on(receipt, direct) { amount_owed(receipt, direct) } else { 0 }
+  }
+}
+
+proof fn same_extras_are_paid(extras: [Extra], plain: [Extra], trip: Trip, direct: Trip) {
+  require is_without_detours(direct, trip),
+    are_right_extras(extras, trip),
+    are_right_extras(plain, direct)
+  claim extras.sum(extra => extra.paid.units) == plain.sum(extra => extra.paid.units)
+
+  same_stops(trip, direct)
+  extras_pay_what_is_owed(extras, trip)
+  extras_pay_what_is_owed(plain, direct)
+  only_needed_receipts_are_owed(trip, direct)
+  only_needed_receipts_are_owed(direct, direct)
+}
