@@ -5,6 +5,7 @@ import time { Date, epoch_day }
 import ./allowances { Allowances, Meal }
 import ./days { Day, are_right_days, dates_rise, is_last_city, is_right_day, was_provided }
 import ./extras { Extra, are_right_extras, is_caused_by_employer, is_owed, stands_alone }
+import ./legs { direct_legs_repay_every_fare }
 import ./nights { is_best_room, is_business_night, is_room_for }
 import ./receipts { Receipt }
 import ./settlement { settle }
@@ -62,6 +63,16 @@ pub proof fn detours_add_nothing(trip: Trip, direct: Trip, allowances: Allowance
       and real.extras.sum(extra => extra.paid) == plain.extras.sum(extra => extra.paid)
   }
 
+  // Say that `direct` had the same tickets on each direct leg, and paid the direct fare for each
+  // other. Then it costs the employer at least as much, and it costs just the business-only total
+  // unless a day was split.
+  claim if settle(trip, allowances) returns real
+      and settle(direct, allowances) returns plain
+      and direct.spent_on_fares() == real.legs.sum(leg => leg.business_only_cost().units) {
+    real.employer_pays <= real.business_only_cost <= plain.employer_pays
+      and (if split_dates(trip).is_empty() { real.business_only_cost == plain.employer_pays })
+  }
+
   if settle(trip, allowances) returns real and settle(direct, allowances) returns plain {
     same_days_are_paid(
       real.days,
@@ -73,5 +84,8 @@ pub proof fn detours_add_nothing(trip: Trip, direct: Trip, allowances: Allowance
       split_dates(direct),
     )
     same_extras_are_paid(real.extras, plain.extras, trip, direct)
+    direct_legs_repay_every_fare(plain.legs, direct)
+    days_pay_meals_and_rooms(real.days, trip, allowances, split_dates(trip))
+    days_pay_meals_and_rooms(plain.days, direct, allowances, split_dates(direct))
   }
 }

@@ -6,7 +6,7 @@ import ./itinerary { Stop, check_stops, home_id, is_itinerary }
 import ./meals { ProvidedMeal }
 import ./money { Amount }
 import ./problems { Problem }
-import ./receipts { Receipt, are_distinct, check_receipts }
+import ./receipts { Receipt, are_distinct, check_receipts, is_business_fare }
 
 pub data Trip {
   home: Text,  // The city where the trip starts and ends.
@@ -67,4 +67,9 @@ pub fn Trip.is_business_day(self, date: Date) -> Bool {
   claim result == any stop in @actual { stop.purpose == :business and stop.covers_day(date) }
 
   @actual.any(stop => stop.is_business() and stop.covers_day(date))
+}
+
+// What the traveler paid for business fares, in hundredths.
+pub spec fn Trip.spent_on_fares(self) -> Int {
+  @receipts.filter(receipt => is_business_fare(receipt)).sum(receipt => receipt.amount.units)
 }

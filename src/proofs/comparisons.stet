@@ -224,3 +224,15 @@ proof fn same_extras_are_paid(extras: [Extra], plain: [Extra], trip: Trip, direc
   only_needed_receipts_are_owed(trip, direct)
   only_needed_receipts_are_owed(direct, direct)
 }
+
+proof fn days_pay_meals_and_rooms(
+  days: [Day],
+  trip: Trip,
+  allowances: Allowances,
+  splits: SplitDates,
+) {
+  require are_right_days(days, trip, allowances, splits)
+  claim days.sum(day => day.paid.units) == days.sum(meals_paid) + days.sum(room_paid)
+
+  prove every day in days { day.paid.units == meals_paid(day) + room_paid(day) }
+}

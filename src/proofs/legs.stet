@@ -40,3 +40,45 @@ proof fn first_legs_name_each_fare_once(
   prove legs[count - 1].receipts.count_of(receipt.id)
     == Int(is_on_leg(receipt, trip.actual, start, end))
 }
+
+// On a trip with no personal stops, the legs repay every business fare in full.
+pub proof fn direct_legs_repay_every_fare(legs: [Leg], trip: Trip) {
+  require trip.is_valid(), are_right_legs(legs, trip)
+  require every stop in trip.actual { stop.purpose == :business }
+  claim legs.sum(leg => leg.paid.units) == trip.spent_on_fares()
+
+  if trip.actual.is_empty() {
+    prove every receipt in trip.receipts { not is_business_fare(receipt) }
+    return
+  }
+
+  ends = arrivals(trip.actual, trip.actual.size + 1)
+  prove ends == range_list(0, trip.actual.size + 1)
+  first_direct_legs_repay_their_fares(legs, trip, legs.size)
+  filter_same(
+    trip.receipts,
+    one => is_on_leg(one, trip.actual, 0, trip.actual.size),
+    one => is_business_fare(one),
+  )
+}
+
+proof fn first_direct_legs_repay_their_fares(legs: [Leg], trip: Trip, count: Int) {
+  require have_own_ids(trip.actual), 0 <= count <= legs.size, legs.size == trip.actual.size + 1
+  require every i, leg in legs { is_right_leg(leg, trip, i, i) }
+  claim legs[..count].sum(leg => leg.paid.units)
+    == trip.receipts
+      .filter(one => is_on_leg(one, trip.actual, 0, count - 1))
+      .sum(one => one.amount.units)
+
+  if count == 0 { return }
+  first_direct_legs_repay_their_fares(legs, trip, count - 1)
+  prove is_right_leg(legs[count - 1], trip, count - 1, count - 1)
+  next_leg_adds_its_fares(trip.receipts, trip.actual, count - 1)
+}
+
+proof fn next_leg_adds_its_fares(receipts: [Receipt], stops: [Stop], at: Int) {
+  require have_own_ids(stops), 0 <= at <= stops.size
+  claim receipts.filter(one => is_on_leg(one, stops, 0, at)).sum(one => one.amount.units)
+    == receipts.filter(one => is_on_leg(one, stops, 0, at - 1)).sum(one => one.amount.units)
+      + receipts.filter(one => is_on_leg(one, stops, at, at)).sum(one => one.amount.units)
+}
