@@ -135,6 +135,7 @@ pub spec fn is_right_day(day: Day, trip: Trip, allowances: Allowances, splits: S
 }
 
 fn day_for(trip: Trip, allowances: Allowances, splits: SplitDates, date: Date) -> Day {
+  claim if has_allowances(trip, allowances) { succeeds or fails :too_large }
   claim if succeeds {
     result.date == date and is_right_day(result, trip, allowances, splits)
   }
@@ -208,12 +209,28 @@ pub spec fn Day.names_room(self, id: Str) -> Bool {
     and lodging.receipt == id
 }
 
+// Whether the firm has an allowance for the city of each business stop.
+pub spec fn has_allowances(trip: Trip, allowances: Allowances) -> Bool {
+  every stop in trip.actual { stop.purpose == :personal or allowances.has(stop.city) }
+}
+
 pub fn days_of(trip: Trip, allowances: Allowances) -> List<Day> {
+  claim if has_allowances(trip, allowances) { succeeds or fails :too_large }
   claim if succeeds { are_right_days(result, trip, allowances, split_dates(trip)) }
   claim if succeeds and are_in_order(trip.actual) { pays_split_days_once(result) }
 
   splits = split_dates(trip)
-  days = dates_of(trip).map(date => day_for(trip, allowances, splits, date))
+  dates = dates_of(trip)
+  var days = List<Day>()
+  for at, date in dates {
+    invariant days.size == at
+    invariant every i, day in days {
+      day.date == dates[i] and is_right_day(day, trip, allowances, splits)
+    }
+
+    days.push(day_for(trip, allowances, splits, date))
+  }
+
   prove if are_in_order(trip.actual) { pays_split_days_once(days) } by {
     each_split_has_a_paying_day(days, trip, splits)
   }

@@ -73,9 +73,34 @@ spec fn is_right_leg(leg: Leg, trip: Trip, start: Size, end: Size) -> Bool {
   has_right_ends and has_right_tickets and has_right_pay
 }
 
+// Whether a leg goes straight there, stays in one city, or has a direct fare to be capped at.
+spec fn has_direct_fare(trip: Trip, start: Size, end: Size) -> Bool {
+  stops = trip.actual
+  if not (start < end <= stops.size) { return true }
+
+  from = if start == 0 { trip.home } else { stops[start - 1].city }
+  to = if end == stops.size { trip.home } else { stops[end].city }
+  from == to
+    or any fare in trip.approved.fares + trip.fare_quotes { fare.from == from and fare.to == to }
+}
+
+// Whether that's so for each run of personal stops, taken whole.
+pub spec fn has_direct_fares(trip: Trip) -> Bool {
+  stops = trip.actual
+  every end in 0..=stops.size {
+    every start in 0..end {
+      is_detour = (start == 0 or stops[start - 1].purpose == :business)
+        and (end == stops.size or stops[end].purpose == :business)
+        and every at in start..end { stops[at].purpose == :personal }
+      if is_detour { has_direct_fare(trip, start, end) }
+    }
+  }
+}
+
 fn leg_for(trip: Trip, start: Size, end: Size) -> Leg {
   require start <= end <= trip.actual.size, trip.actual.size > 0
   claim if succeeds { is_right_leg(result, trip, start, end) }
+  claim if has_direct_fare(trip, start, end) { succeeds or fails :too_large }
 
   stops = trip.actual
   origin = stops.get(start - 1)
@@ -115,6 +140,7 @@ spec fn are_legs_to(legs: [Leg], trip: Trip, ends: [Int]) -> Bool {
 
 pub fn legs_of(trip: Trip) -> List<Leg> {
   claim if succeeds { are_right_legs(result, trip) }
+  claim if has_direct_fares(trip) { succeeds or fails :too_large }
 
   // The employer never pays more for a leg than the business-only trip would have.
   claim if succeeds {
@@ -126,6 +152,11 @@ pub fn legs_of(trip: Trip) -> List<Leg> {
   for end in 0..trip.actual.size + 1 {
     invariant are_legs_to(legs, trip, arrivals(trip.actual, end))
     invariant start == (arrivals(trip.actual, end).last() else -1) + 1
+    invariant start <= end
+      and (start == 0 or start > trip.actual.size or trip.actual[start - 1].purpose == :business)
+    invariant every at in start..end {
+      at < trip.actual.size and trip.actual[at].purpose == :personal
+    }
 
     if trip.actual.get(end) is some(stop) and not stop.is_business() { continue }
     legs.push(leg_for(trip, start, end))

@@ -7,6 +7,7 @@ pub type Amount = Money where it >= 0
 // Amounts come from outside and have no upper limit, so every sum goes through here.
 pub fn add_up(amounts: [Amount]) -> Amount {
   claim if succeeds { result == amounts.sum() }
+  claim fails == (amounts.sum().units > Int.max_value())
 
   var total: Amount = 0
   for amount in amounts {

@@ -74,18 +74,12 @@ pub proof fn detours_add_nothing(trip: Trip, direct: Trip, allowances: Allowance
   }
 
   if settle(trip, allowances) returns real and settle(direct, allowances) returns plain {
-    same_days_are_paid(
-      real.days,
-      plain.days,
-      trip,
-      direct,
-      allowances,
-      split_dates(trip),
-      split_dates(direct),
-    )
+    splits = split_dates(trip)
+    no_splits = split_dates(direct)
+    same_days_are_paid(real.days, plain.days, trip, direct, allowances, splits, no_splits)
     same_extras_are_paid(real.extras, plain.extras, trip, direct)
     direct_legs_repay_every_fare(plain.legs, direct)
-    days_pay_meals_and_rooms(real.days, trip, allowances, split_dates(trip))
-    days_pay_meals_and_rooms(plain.days, direct, allowances, split_dates(direct))
+    days_pay_meals_and_rooms(real.days, trip, allowances, splits)
+    days_pay_meals_and_rooms(plain.days, direct, allowances, no_splits)
   }
 }

@@ -3,11 +3,13 @@
 import json { Json }
 import ./allowances { Allowances }
 import ./changes { Change, changes_between }
-import ./days { Day, are_right_days, days_name_each_room_once, days_of, pays_split_days_once }
+import ./days {
+  Day, are_right_days, days_name_each_room_once, days_of, has_allowances, pays_split_days_once,
+}
 import ./extras {
   Extra, are_right_extras, extras_name_each_receipt_once, extras_of, is_caused_by_employer,
 }
-import ./legs { Leg, are_right_legs, legs_name_each_fare_once, legs_of }
+import ./legs { Leg, are_right_legs, has_direct_fares, legs_name_each_fare_once, legs_of }
 import ./money { Amount, add_up }
 import ./splits { are_right_splits, split_dates }
 import ./trips { Trip }
@@ -53,13 +55,21 @@ pub fn settle(trip: Trip, allowances: Allowances) -> Settlement uses nothing {
   // A trip with a mistake is never settled.
   claim if succeeds { trip.is_valid() }
 
+  // One with no mistake and no gap is always settled, unless its amounts are too large to add up.
+  claim if trip.is_valid() and has_allowances(trip, allowances) and has_direct_fares(trip) {
+    succeeds or fails :too_large
+  }
+
   // No night has two lodging allowances, and no meal is deducted twice.
   claim if succeeds {
     are_right_days(result.days, trip, allowances, split_dates(trip))
   }
 
   // Just the days that a detour split are counted as one, and each is paid exactly once.
-  claim if succeeds { are_right_splits(split_dates(trip), trip, 0) }
+  claim if succeeds {
+    split_dates(trip) returns _ and are_right_splits(split_dates(trip), trip, 0)
+  }
+
   claim if succeeds { pays_split_days_once(result.days) }
 
   // A detour is capped, so the employer pays no more than for the business-only trip.

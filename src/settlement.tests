@@ -50,6 +50,15 @@ test "if the employer calls off the trip, the advance comes back less what was l
   expect settle(trip, allowances()).balance == Balance { owed_by: :employee, amount: 180 }
 }
 
+test "a total is accepted up to the last hundredth that fits" {
+  var trip = short_trip()
+  trip.receipts.push(expense("e", Money.units(Int.max_value()) - 310, 4))
+  expect settle(trip, allowances()).employer_pays == Money.units(Int.max_value())
+
+  trip.receipts.push(expense("f", 0.01, 4))
+  expect settle(trip, allowances()) fails :too_large
+}
+
 test "a trip with a mistake, or a total that doesn't fit, is refused" {
   var trip = short_trip()
   trip.receipts.push(expense("e", Money.units(Int.max_value()), 4))
