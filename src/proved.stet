@@ -1,15 +1,21 @@
-// Rules that compare the settlements of two trips. Nothing here is built.
-part proofs/comparisons
+// Rules that compare the settlements of two trips. Nothing here is built. An Int that stands for an
+// amount is in hundredths.
+part proofs/comparisons, proofs/making_room
 
-import time { Date, epoch_day }
+import time { Date, date_of_epoch_day, days_between, epoch_day }
 import ./allowances { Allowances, Meal }
-import ./days { Day, are_right_days, dates_rise, is_last_city, is_right_day, was_provided }
+import ./days {
+  Day, are_right_days, dates_rise, is_deducted, is_on_an_itinerary, is_last_city, is_right_day,
+  meals_had, was_provided,
+}
 import ./extras { Extra, are_right_extras, is_caused_by_employer, is_owed, stands_alone }
+import ./itinerary { Stop }
 import ./legs { direct_legs_repay_every_fare }
-import ./nights { is_best_room, is_business_night, is_room_for }
+import ./meals { meals_due }
+import ./nights { Lodging, is_best_room, is_business_night, is_right_lodging, is_room_for }
 import ./receipts { Receipt }
 import ./settlement { settle }
-import ./splits { SplitDates, are_right_splits, split_dates }
+import ./splits { SplitDates, are_right_splits, is_split_between, split_dates }
 import ./trips { Trip }
 
 spec fn meals_paid(day: Day) -> Int {
@@ -22,6 +28,11 @@ spec fn room_paid(day: Day) -> Int {
   } else {
     0
   }
+}
+
+// What the employer owes for an expense or a cancellation.
+spec fn amount_owed(receipt: Receipt, trip: Trip) -> Int {
+  if is_owed(receipt, trip) { receipt.amount.units } else { 0 }
 }
 
 // Whether a room, an expense or a cancellation would have been paid for on the `direct` trip too.
@@ -81,5 +92,105 @@ pub proof fn detours_add_nothing(trip: Trip, direct: Trip, allowances: Allowance
     direct_legs_repay_every_fare(plain.legs, direct)
     days_pay_meals_and_rooms(real.days, trip, allowances, splits)
     days_pay_meals_and_rooms(plain.days, direct, allowances, no_splits)
+  }
+}
+
+// The positions of the business stops.
+spec fn visits_in(stops: [Stop]) -> [Int] {
+  opaque
+
+  claim every at in result { 0 <= at < stops.size and stops[at].purpose == :business }
+  claim every at, stop in stops { stop.purpose == :personal or result.has(at) }
+  claim every j in 0..result.size {
+    every i in 0..j { result[i] < result[j] }
+  }
+
+  range_list(0, stops.size).filter(at => stops[at].purpose == :business)
+}
+
+// Whether the real trip makes just the approved visits, in their order, each in its city and for as
+// long. Two that shared a day still do, unless a personal stop was put between them.
+pub spec fn only_makes_room(trip: Trip) -> Bool {
+  plan = trip.approved.stops
+  visits = visits_in(trip.actual)
+  visits.size == plan.size and every k, planned in plan {
+    visit = trip.actual[visits[k]]
+    shared_a_day = k + 1 < plan.size and planned.leave == plan[k + 1].arrive
+    visit.id == planned.id
+      and visit.city == planned.city
+      and days_between(visit.arrive, visit.leave) == days_between(planned.arrive, planned.leave)
+      and if shared_a_day and visits[k + 1] == visits[k] + 1 {
+        visit.leave == trip.actual[visits[k + 1]].arrive
+      }
+  }
+}
+
+// Whether `approved` is a date of the plan's visit number `k`, and moved with that visit to `real`.
+spec fn moved_with(k: Int, trip: Trip, approved: Date, real: Date) -> Bool {
+  planned = trip.approved.stops.get(k) else return false
+  at = visits_in(trip.actual).get(k) else return false
+  planned.covers_day(approved)
+    and days_between(trip.actual[at].arrive, real) == days_between(planned.arrive, approved)
+}
+
+// Whether each meal that `as_approved` provides on a visit is still provided when the visit moves.
+pub spec fn takes_meals_along(trip: Trip, as_approved: Trip) -> Bool {
+  every approved: Date {
+    every meal: Meal {
+      if as_approved.is_business_day(approved) and was_provided(meal, as_approved, approved) {
+        any k in 0..trip.approved.stops.size {
+          any real: Date {
+            moved_with(k, trip, approved, real) and was_provided(meal, trip, real)
+          }
+        }
+      }
+    }
+  }
+}
+
+// Whether no room on a visit is dearer than the one that `as_approved` has for that night of it.
+pub spec fn takes_rooms_along(trip: Trip, as_approved: Trip) -> Bool {
+  every k, planned in trip.approved.stops {
+    every approved: Date {
+      every room in trip.receipts {
+        if room.item.value is :lodging(booked)
+            and room.purpose == :business
+            and planned.covers_night(approved)
+            and moved_with(k, trip, approved, booked.night) {
+          any other in as_approved.receipts {
+            is_room_for(other, approved) and room.amount <= other.amount
+          }
+        }
+      }
+    }
+  }
+}
+
+pub proof fn making_room_adds_nothing(trip: Trip, as_approved: Trip, allowances: Allowances) {
+  require as_approved.actual == trip.approved.stops, only_makes_room(trip)
+  require takes_meals_along(trip, as_approved), takes_rooms_along(trip, as_approved)
+
+  // Meals and rooms come to no more than on the approved trip.
+  claim if settle(trip, allowances) returns real and settle(as_approved, allowances) returns plain {
+    real.days.sum(day => day.paid.units) <= plain.days.sum(day => day.paid.units)
+  }
+
+  // So the total is no higher either, unless the direct fares or the expenses have risen.
+  claim if settle(trip, allowances) returns real
+      and settle(as_approved, allowances) returns plain
+      and real.legs.sum(leg => leg.business_only_cost().units) <= as_approved.spent_on_fares()
+      and trip.receipts.sum(one => amount_owed(one, trip))
+        <= as_approved.receipts.sum(one => amount_owed(one, as_approved)) {
+    real.employer_pays <= plain.employer_pays
+  }
+
+  if settle(trip, allowances) returns real and settle(as_approved, allowances) returns plain {
+    splits = split_dates(trip)
+    no_splits = split_dates(as_approved)
+    nothing_is_split(as_approved, no_splits)
+    moved_days_pay_no_more(real.days, plain.days, trip, as_approved, allowances, splits, no_splits)
+    direct_legs_repay_every_fare(plain.legs, as_approved)
+    extras_pay_what_is_owed(real.extras, trip)
+    extras_pay_what_is_owed(plain.extras, as_approved)
   }
 }

@@ -57,7 +57,7 @@ spec fn were_pulled_apart(first: Stop, second: Stop, approved: [Stop]) -> Bool {
 }
 
 // Whether the stops at `i` and `j` are visits, with a detour between them that splits a day.
-spec fn is_split_between(trip: Trip, i: Int, j: Int) -> Bool {
+pub spec fn is_split_between(trip: Trip, i: Int, j: Int) -> Bool {
   stops = trip.actual
   0 <= i
     and i + 1 < j

@@ -175,10 +175,6 @@ proof fn same_days_are_paid(
   }
 }
 
-spec fn amount_owed(receipt: Receipt, trip: Trip) -> Int {
-  if is_owed(receipt, trip) { receipt.amount.units } else { 0 }
-}
-
 proof fn extras_pay_what_is_owed(extras: [Extra], trip: Trip) {
   require are_right_extras(extras, trip)
   claim extras.sum(extra => extra.paid.units)

@@ -1,0 +1,321 @@
+// Lemmas for comparing a trip with the approved one. Each real day that pays anything is matched
+// with the approved date that moved to it, along with the day's last visit.
+part of proved
+
+spec fn is_made_room(trip: Trip, splits: SplitDates) -> Bool {
+  trip.is_valid() and only_makes_room(trip) and are_right_splits(splits, trip, 0)
+}
+
+spec fn paid_on(date: Date, splits: SplitDates) -> Date { splits.get(date) else date }
+
+// Whether visit number `k` is the last one that covers a real date.
+spec fn is_last_visit(k: Int, trip: Trip, date: Date) -> Bool {
+  visits = visits_in(trip.actual)
+  0 <= k < visits.size
+    and trip.actual[visits[k]].covers_day(date)
+    and every j in k + 1..visits.size { not trip.actual[visits[j]].covers_day(date) }
+}
+
+// It's -1 on a date with no visit.
+spec fn last_visit(trip: Trip, date: Date) -> Int {
+  opaque
+
+  claim if trip.is_business_day(date) { is_last_visit(result, trip, date) }
+
+  visits_in(trip.actual).find_last_where(at => trip.actual[at].covers_day(date)) else -1
+}
+
+spec fn approved_date(trip: Trip, date: Date) -> Date {
+  opaque
+
+  claim if only_makes_room(trip) and trip.is_business_day(date) {
+    moved_with(last_visit(trip, date), trip, result, date)
+  }
+
+  k = last_visit(trip, date)
+  planned = trip.approved.stops.get(k) else return date
+  at = visits_in(trip.actual).get(k) else return date
+  date_of_epoch_day(epoch_day(planned.arrive) + epoch_day(date) - epoch_day(trip.actual[at].arrive))
+}
+
+// Two visits in a row that were approved to share a day either still do, or that day is split.
+proof fn shared_day_is_kept_or_split(
+  trip: Trip,
+  splits: SplitDates,
+  k: Int,
+  first: Stop,
+  second: Stop,
+) {
+  require is_made_room(trip, splits), 0 <= k, k + 1 < trip.approved.stops.size
+  require trip.approved.stops[k].leave == trip.approved.stops[k + 1].arrive
+  require first == trip.actual[visits_in(trip.actual)[k]],
+    second == trip.actual[visits_in(trip.actual)[k + 1]]
+  claim first.leave == second.arrive or splits.get(first.leave) == paid_on(second.arrive, splits)
+
+  if first.leave == second.arrive { return }
+  visits = visits_in(trip.actual)
+  plan = trip.approved.stops
+  prove first.leave < second.arrive
+  prove every at in visits[k] + 1..visits[k + 1] { trip.actual[at].purpose == :personal }
+  prove plan[k].covers_day(plan[k].leave) and plan[k + 1].covers_day(plan[k].leave)
+  prove first.covers_day(first.arrive)
+    and first.covers_day(first.leave)
+    and second.covers_day(second.arrive)
+    and second.covers_day(second.leave)
+  prove not (plan[k].covers_day(first.arrive)
+    and plan[k].covers_day(first.leave)
+    and plan[k + 1].covers_day(second.arrive)
+    and plan[k + 1].covers_day(second.leave))
+  prove is_split_between(trip, visits[k], visits[k + 1])
+}
+
+// Wherever the visits of one approved date took it, it's paid on one real date.
+proof fn one_date_pays(
+  trip: Trip,
+  splits: SplitDates,
+  j: Int,
+  k: Int,
+  approved: Date,
+  earlier: Date,
+  later: Date,
+) {
+  require is_made_room(trip, splits), j <= k
+  require moved_with(j, trip, approved, earlier), moved_with(k, trip, approved, later)
+  claim paid_on(earlier, splits) == paid_on(later, splits)
+  decreases k - j
+
+  if j == k { return }
+  visits = visits_in(trip.actual)
+  first = trip.actual[visits[j]]
+  second = trip.actual[visits[j + 1]]
+  prove trip.approved.stops[j].leave == approved and trip.approved.stops[j + 1].arrive == approved
+  prove first.leave == earlier
+  shared_day_is_kept_or_split(trip, splits, j, first, second)
+  one_date_pays(trip, splits, j + 1, k, approved, second.arrive, later)
+}
+
+// On a date that pays its own meals, the last visit was also the last on its approved date.
+proof fn last_visit_was_last(trip: Trip, splits: SplitDates, date: Date) {
+  require is_made_room(trip, splits), trip.is_business_day(date), not splits.has(date)
+  claim every j, planned in trip.approved.stops {
+    if j > last_visit(trip, date) { approved_date(trip, date) < planned.arrive }
+  }
+
+  k = last_visit(trip, date)
+  plan = trip.approved.stops
+  visits = visits_in(trip.actual)
+  prove moved_with(k, trip, approved_date(trip, date), date)
+  if k + 1 < plan.size and plan[k + 1].arrive <= approved_date(trip, date) {
+    prove plan[k].leave == approved_date(trip, date) and plan[k + 1].arrive == plan[k].leave
+    prove trip.actual[visits[k]].leave == date
+    shared_day_is_kept_or_split(trip, splits, k, trip.actual[visits[k]], trip.actual[visits[k + 1]])
+    prove trip.actual[visits[k + 1]].covers_day(date)
+  }
+}
+
+proof fn approved_dates_rise(trip: Trip, splits: SplitDates, earlier: Date, later: Date) {
+  require is_made_room(trip, splits), earlier < later, not splits.has(earlier)
+  require trip.is_business_day(earlier), trip.is_business_day(later)
+  claim approved_date(trip, earlier) < approved_date(trip, later)
+
+  last_visit_was_last(trip, splits, earlier)
+  prove last_visit(trip, earlier) <= last_visit(trip, later)
+  prove moved_with(last_visit(trip, earlier), trip, approved_date(trip, earlier), earlier)
+  prove moved_with(last_visit(trip, later), trip, approved_date(trip, later), later)
+}
+
+proof fn same_city(trip: Trip, splits: SplitDates, date: Date, city: Str, approved_city: Str) {
+  require is_made_room(trip, splits), trip.is_business_day(date), not splits.has(date)
+  require is_last_city(city, trip.actual, date)
+  require is_last_city(approved_city, trip.approved.stops, approved_date(trip, date))
+  claim city == approved_city
+
+  last_visit_was_last(trip, splits, date)
+  k = last_visit(trip, date)
+  prove moved_with(k, trip, approved_date(trip, date), date)
+  prove city == trip.actual[visits_in(trip.actual)[k]].city
+  prove approved_city == trip.approved.stops[k].city
+}
+
+proof fn provided_meal_is_deducted(
+  trip: Trip,
+  as_approved: Trip,
+  splits: SplitDates,
+  date: Date,
+  meal: Meal,
+) {
+  require is_made_room(trip, splits), trip.is_business_day(date), not splits.has(date)
+  require as_approved.actual == trip.approved.stops, takes_meals_along(trip, as_approved)
+  require was_provided(meal, as_approved, approved_date(trip, date))
+  claim is_deducted(meal, trip, splits, date)
+
+  approved = approved_date(trip, date)
+  last_visit_was_last(trip, splits, date)
+  prove moved_with(last_visit(trip, date), trip, approved, date)
+  prove as_approved.is_business_day(approved)
+  prove every j in 0..trip.approved.stops.size {
+    every real: Date {
+      if moved_with(j, trip, approved, real) { paid_on(real, splits) == date }
+    }
+  } by {
+    one_date_pays(trip, splits, j, last_visit(trip, date), approved, real, date)
+  }
+
+  prove any real: Date {
+    paid_on(real, splits) == date and was_provided(meal, trip, real)
+  }
+
+  prove every real: Date {
+    if paid_on(real, splits) == date and was_provided(meal, trip, real) {
+      is_deducted(meal, trip, splits, date)
+    }
+  }
+}
+
+proof fn moved_room_is_no_dearer(
+  lodging: Lodging,
+  found: Lodging?,
+  trip: Trip,
+  as_approved: Trip,
+  allowances: Allowances,
+  date: Date,
+) {
+  require trip.is_valid(), only_makes_room(trip), as_approved.actual == trip.approved.stops
+  require takes_rooms_along(trip, as_approved), is_right_lodging(lodging, trip, allowances, date)
+  require is_right_lodging(found, as_approved, allowances, approved_date(trip, date))
+  claim found is some(plain) and lodging.paid <= plain.paid
+
+  prove trip.is_business_day(date)
+
+  k = last_visit(trip, date)
+  approved = approved_date(trip, date)
+  visit = trip.actual[visits_in(trip.actual)[k]]
+  prove moved_with(k, trip, approved, date)
+  prove every stop in trip.actual {
+    if stop.purpose == :business and stop.covers_night(date) { stop == visit }
+  }
+
+  prove trip.approved.stops[k].covers_night(approved)
+  prove is_business_night(as_approved, approved)
+  prove found is some(plain) and lodging.allowance == plain.allowance
+  prove found is some(plain) and lodging.billed <= plain.billed
+}
+
+proof fn earlier_date_pays_nothing(
+  day: Day,
+  trip: Trip,
+  allowances: Allowances,
+  splits: SplitDates,
+) {
+  require trip.is_valid(),
+    are_right_splits(splits, trip, 0),
+    is_right_day(day, trip, allowances, splits)
+  claim if day.paid > 0 { trip.is_business_day(day.date) and not splits.has(day.date) }
+
+  prove if splits.has(day.date) { not is_business_night(trip, day.date) }
+}
+
+proof fn moved_day_pays_no_more(
+  day: Day,
+  plain: Day,
+  trip: Trip,
+  as_approved: Trip,
+  allowances: Allowances,
+  splits: SplitDates,
+  no_splits: SplitDates,
+) {
+  require is_made_room(trip, splits), as_approved.actual == trip.approved.stops
+  require takes_meals_along(trip, as_approved), takes_rooms_along(trip, as_approved)
+  require trip.is_business_day(day.date),
+    not splits.has(day.date),
+    plain.date == approved_date(trip, day.date)
+  require is_right_day(day, trip, allowances, splits),
+    is_right_day(plain, as_approved, allowances, no_splits)
+  require every date: Date { not no_splits.has(date) }
+  claim day.paid <= plain.paid
+
+  prove moved_with(last_visit(trip, day.date), trip, plain.date, day.date)
+  prove as_approved.is_business_day(plain.date)
+
+  :business(real) = day.entitlement else return
+  prove plain.entitlement is :business(_)
+  :business(approved) = plain.entitlement else return
+  same_city(trip, splits, day.date, real.city, approved.city)
+  prove every meal: Meal {
+    if was_provided(meal, as_approved, plain.date) { is_deducted(meal, trip, splits, day.date) }
+  } by {
+    provided_meal_is_deducted(trip, as_approved, splits, day.date, meal)
+  }
+
+  if allowances.get(real.city) is some(allowance) {
+    had = meals_had(trip, splits, day.date)
+    had_as_approved = meals_had(as_approved, no_splits, plain.date)
+    prove every meal: Meal {
+      if had_as_approved.has(meal) { had.has(meal) }
+    }
+
+    prove real.meals.paid.units == meals_due(allowance, had)
+    prove approved.meals.paid.units == meals_due(allowance, had_as_approved)
+  }
+
+  prove real.meals.paid <= approved.meals.paid
+  if real.lodging is some(lodging) {
+    moved_room_is_no_dearer(lodging, approved.lodging, trip, as_approved, allowances, day.date)
+  }
+}
+
+proof fn moved_days_pay_no_more(
+  days: [Day],
+  plain: [Day],
+  trip: Trip,
+  as_approved: Trip,
+  allowances: Allowances,
+  splits: SplitDates,
+  no_splits: SplitDates,
+) {
+  require is_made_room(trip, splits), as_approved.actual == trip.approved.stops
+  require takes_meals_along(trip, as_approved), takes_rooms_along(trip, as_approved)
+  require are_right_days(days, trip, allowances, splits),
+    are_right_days(plain, as_approved, allowances, no_splits)
+  require every date: Date { not no_splits.has(date) }
+  claim days.sum(day => day.paid.units) <= plain.sum(day => day.paid.units)
+
+  dates_rise(days)
+  dates_rise(plain)
+  prove every day in days {
+    if day.paid > 0 { trip.is_business_day(day.date) and not splits.has(day.date) }
+  } by {
+    earlier_date_pays_nothing(day, trip, allowances, splits)
+  }
+
+  prove every j in 0..days.size {
+    every i in 0..j {
+      if days[i].paid > 0 and days[j].paid > 0 {
+        approved_date(trip, days[i].date) < approved_date(trip, days[j].date)
+      }
+    }
+  } by {
+    approved_dates_rise(trip, splits, days[i].date, days[j].date)
+  }
+
+  prove every day in days {
+    if day.paid > 0 {
+      any other in plain {
+        other.date == approved_date(trip, day.date) and day.paid <= other.paid
+      }
+    }
+  } by {
+    prove moved_with(last_visit(trip, day.date), trip, approved_date(trip, day.date), day.date)
+    prove is_on_an_itinerary(approved_date(trip, day.date), as_approved)
+    if plain.first_where(one => one.date == approved_date(trip, day.date)) is some(found) {
+      moved_day_pays_no_more(day, found, trip, as_approved, allowances, splits, no_splits)
+    }
+  }
+
+  matched_days_pay_no_more(
+    days,
+    plain,
+    day => day.paid.units,
+    day => epoch_day(approved_date(trip, day.date)),
+  )
+}
