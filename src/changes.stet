@@ -1,7 +1,7 @@
 // Compares the approved itinerary with the actual one. The changes explain a settlement to whoever
 // signs it off. They don't set any amount.
 import json { Json }
-import ./itinerary { Stop }
+import ./itinerary { Stop, have_own_ids }
 
 pub type Change = added(Stop) | moved(Move) | dropped(Stop) | personal(Stop)
 
@@ -10,10 +10,42 @@ pub Change is Json { tag = :member("type") }
 // A visit that was made in another city, or on other dates.
 pub data Move { approved: Stop, actual: Stop }
 
+spec fn is_real_change(change: Change, approved: [Stop], actual: [Stop]) -> Bool {
+  match change {
+    :personal(stop) => actual.has(stop) and stop.purpose == :personal
+    :added(stop) => actual.has(stop)
+      and stop.purpose == :business
+      and every planned in approved { planned.id != stop.id }
+    :moved(move) => approved.has(move.approved)
+      and actual.has(move.actual)
+      and move.actual.purpose == :business
+      and move.actual.id == move.approved.id
+      and move.actual != move.approved
+    :dropped(planned) => approved.has(planned)
+      and every stop in actual { stop.id != planned.id or stop.purpose == :personal }
+  }
+}
+
+// Every real change is listed, and nothing else.
+pub spec fn are_right_changes(changes: [Change], approved: [Stop], actual: [Stop]) -> Bool {
+  every change: Change {
+    changes.has(change) == is_real_change(change, approved, actual)
+  }
+}
+
 // Lists the changes in the order of the real trip, and then the visits that weren't made.
 pub fn changes_between(approved: [Stop], actual: [Stop]) -> List<Change> {
+  claim if have_own_ids(approved) { are_right_changes(result, approved, actual) }
+
   var changes = actual.filter_map(stop => change_at(stop, approved))
-  for planned in approved {
+  for at, planned in approved {
+    invariant if have_own_ids(approved) {
+      every change: Change {
+        is_reached = if change is :dropped(stop) { approved[..at].has(stop) } else { true }
+        changes.has(change) == (is_reached and is_real_change(change, approved, actual))
+      }
+    }
+
     was_made = actual.any(stop => stop.id == planned.id and stop.is_business())
     if not was_made { changes.push(:dropped(planned)) }
   }

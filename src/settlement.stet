@@ -2,7 +2,7 @@
 // what, and why. It uses no files, clock or network.
 import json { Json }
 import ./allowances { Allowances }
-import ./changes { Change, changes_between }
+import ./changes { Change, are_right_changes, changes_between }
 import ./days {
   Day, are_right_days, days_name_each_room_once, days_of, has_allowances, pays_split_days_once,
 }
@@ -58,6 +58,12 @@ pub fn settle(trip: Trip, allowances: Allowances) -> Settlement uses nothing {
   // One with no mistake and no gap is always settled, unless its amounts are too large to add up.
   claim if trip.is_valid() and has_allowances(trip, allowances) and has_direct_fares(trip) {
     succeeds or fails :too_large
+  }
+
+  // Whoever signs it off sees the advance, and each way in which the trip differs from the plan.
+  claim if succeeds { result.advance == trip.advance }
+  claim if succeeds {
+    are_right_changes(result.changes, trip.approved.stops, trip.actual)
   }
 
   // No night has two lodging allowances, and no meal is deducted twice.
