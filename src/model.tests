@@ -1,7 +1,9 @@
 // Settles generated trips, and compares the results with a plain model and with variations on the
 // same trip. The model is written from the rules in README.md, and calls none of the library's.
+// It counts in hundredths.
 import time { Date }
-import ./allowances { Meal }
+import ./allowances { Allowance, Meal }
+import ./fares { Fare }
 import ./itinerary { Purpose, Stop }
 import ./meals { ProvidedMeal }
 import ./money { Amount, Money }
@@ -13,15 +15,30 @@ import ./trips { Trip }
 // The ranges are small, so that stops, receipts and meals often fall on the same day.
 type DayOfMonth = Int where 1 <= it <= 9
 type Few = Int where 0 <= it <= 2
-type Price = Int where 0 <= it <= 150
 
-table City | text: Str {
-  leeds    | "Leeds"
-  york     | "York"
+// Generated numbers lean small, so the two parts are drawn apart. That way rooms still tie, and
+// prices still fall on either side of a cap.
+data Price { whole: Whole, hundredths: Hundredths }
+type Whole = Int where 0 <= it <= 150
+type Hundredths = Int where 0 <= it <= 99
+
+fn Price.units(self) -> Int { @whole * 100 + @hundredths }
+
+table City | text: Str | lodging: Int | breakfast: Int | lunch: Int | dinner: Int
+    | incidentals: Int {
+  leeds | "Leeds" | 100_01 | 8_25 | 12_10 | 25_99 | 5_05
+  york  | "York"  | 80_50  | 6_40 | 10_01 | 20_75 | 4_33
 }
 
 // How a stay was approved. A personal stay that has one is a visit that was dropped.
-data Approval { nights: Few, follows_a_gap: Bool }
+data Approval {
+  nights: Few,
+  follows_a_gap: Bool,
+  turn: Few,  // The plan is in the order of these, so the real visits may be in another.
+}
+
+// What every route costs on one day, on top of its base price.
+data Tariff { day: DayOfMonth, surcharge: Price, is_approved: Bool }
 
 data Stay {
   city: City,
@@ -44,12 +61,36 @@ data Sketch {
   stays: List<Stay>,
   approved_delay: Few,  // How much later than the real trip the approved one sets out.
   fare_home: Price,
+  tariffs: List<Tariff>,
   bills: List<Bill>,
   meals: List<(DayOfMonth, Meal)>,
 } where stays.size <= 8  // More might not fit in March.
 
-fn direct_price(from: Str, to: Str) -> Int {
-  if from == to { 0 } else if from == "London" { 60 } else if to == "London" { 70 } else { 15 }
+fn amount_of(units: Int) -> Amount { Money.units(units) }
+
+fn base_price(from: Str, to: Str) -> Int {
+  if from == "London" {
+    60_20
+  } else if to == "London" {
+    70_35
+  } else if to == "York" {
+    15_05
+  } else {
+    14_90
+  }
+}
+
+// There's always a quote for the 1st, so that no detour lacks a direct fare.
+fn tariffs_of(sketch: Sketch) -> List<Tariff> {
+  sketch.tariffs
+    + [Tariff { day: 1, surcharge: Price { whole: 5, hundredths: 0 }, is_approved: false }]
+}
+
+fn fares_of(tariff: Tariff) -> List<Fare> {
+  cities = ["London", "Leeds", "York"]
+  cities.flat_map(from => cities.map(to => {
+    samples.fare(from, to, amount_of(base_price(from, to) + tariff.surcharge.units()), tariff.day)
+  }))
 }
 
 fn stops_of(sketch: Sketch) -> List<Stop> {
@@ -66,7 +107,9 @@ fn stops_of(sketch: Sketch) -> List<Stop> {
 
 fn approved_stops_of(sketch: Sketch) -> List<Stop> {
   var stops = List<Stop>(), day = 1 + sketch.approved_delay
-  for at, stay in sketch.stays {
+  positions = List.filled_by(sketch.stays.size, at => at)
+  for at in positions.sorted_by(one => sketch.stays[one].approval?.turn else 0) {
+    stay = sketch.stays[at]
     approval = stay.approval else continue
     if approval.follows_a_gap { day += 1 }
     stops.push(samples.visit("stop {at}", stay.city.text, day, day + approval.nights))
@@ -77,7 +120,7 @@ fn approved_stops_of(sketch: Sketch) -> List<Stop> {
 }
 
 fn receipt_of(bill: Bill, id: Str) -> Receipt {
-  amount: Amount = Money(bill.price)
+  amount = amount_of(bill.price.units())
   receipt = match bill.cost {
     :room(night, false) => samples.room(id, amount, night)
     :room(night, true) => samples.room_with_breakfast(id, amount, night)
@@ -94,48 +137,78 @@ fn trip_of(sketch: Sketch) -> Trip {
   trip.approved.stops = approved_stops_of(sketch)
   for at, bill in sketch.bills { trip.receipts.push(receipt_of(bill, "bill {at}")) }
   for at, stay in sketch.stays {
-    trip.receipts.push(samples.ticket("fare {at}", Money(stay.fare), "stop {at}"))
+    trip.receipts.push(samples.ticket("fare {at}", amount_of(stay.fare.units()), "stop {at}"))
   }
 
   if not sketch.stays.is_empty() {
-    trip.receipts.push(samples.ticket("fare home", Money(sketch.fare_home), "home"))
+    trip.receipts.push(samples.ticket("fare home", amount_of(sketch.fare_home.units()), "home"))
   }
 
   for (day, meal) in sketch.meals {
     trip.provided_meals.push(ProvidedMeal { date: samples.march(day), meal })
   }
 
-  cities = ["London", "Leeds", "York"]
-  for from in cities {
-    for to in cities {
-      trip.fare_quotes.push(samples.fare(from, to, Money(direct_price(from, to)), 1))
-    }
+  for tariff in tariffs_of(sketch) {
+    edit fares = if tariff.is_approved { trip.approved.fares } else { trip.fare_quotes }
+    fares.append(fares_of(tariff))
   }
 
   trip
 }
 
-fn settled(trip: Trip) -> Settlement { settle(trip, samples.allowances()) }
+fn allowance_of(city: City) -> Allowance {
+  Allowance {
+    lodging: amount_of(city.lodging),
+    breakfast: amount_of(city.breakfast),
+    lunch: amount_of(city.lunch),
+    dinner: amount_of(city.dinner),
+    incidentals: amount_of(city.incidentals),
+  }
+}
 
-// Walks the journey, and pays up at each business stop and at home.
-fn model_fares(sketch: Sketch) -> Int {
-  if sketch.stays.is_empty() { return 0 }
-  var total = 0, spent = 0, from = "London", strayed = false
-  for stay in sketch.stays {
-    spent += stay.fare
-    if stay.purpose == :personal {
+fn settled(trip: Trip) -> Settlement {
+  settle(trip, Map.of(City.all, city => ("{city.text}", allowance_of(city))))
+}
+
+// Looks further and further from `day`, and takes the cheapest of the first fares that it finds.
+fn direct_price(sketch: Sketch, from: Str, to: Str, day: Int) -> Int {
+  if from == to { return 0 }
+  for gap in 0..31 {
+    found = tariffs_of(sketch).filter(tariff => tariff.day == day - gap or tariff.day == day + gap)
+    if found.map(tariff => tariff.surcharge.units()).min() is some(surcharge) {
+      return base_price(from, to) + surcharge
+    }
+  }
+
+  panic("there's a quote for the 1st")
+}
+
+// `direct` is what was spent, if the leg had no personal stop.
+data ModelLeg { to: Text, spent: Int, direct: Int }
+
+// Walks the journey, and ends a leg at each business stop and at home.
+fn model_legs(sketch: Sketch) -> List<ModelLeg> {
+  if sketch.stays.is_empty() { return [] }
+  var legs = List<ModelLeg>(), spent = 0, from = "London", left_on: Int? = none, strayed = false
+  for at, stop in stops_of(sketch) {
+    spent += sketch.stays[at].fare.units()
+    if stop.purpose == :personal {
       strayed = true
       continue
     }
 
-    total += if strayed { min(spent, direct_price(from, stay.city.text)) } else { spent }
+    day = left_on else stop.arrive.day
+    direct = if strayed { direct_price(sketch, from, stop.city, day) } else { spent }
+    legs.push(ModelLeg { to: stop.id, spent, direct })
     spent = 0
-    from = stay.city.text
+    from = stop.city
+    left_on = Int(stop.leave.day)
     strayed = false
   }
 
-  spent += sketch.fare_home
-  total + if strayed { min(spent, direct_price(from, "London")) } else { spent }
+  spent += sketch.fare_home.units()
+  direct = if strayed { direct_price(sketch, from, "London", left_on else 1) } else { spent }
+  legs + [ModelLeg { to: "home", spent, direct }]
 }
 
 fn days_in(stop: Stop) -> Set<Date> { Set.of(stop.arrive.through(stop.leave)) }
@@ -162,11 +235,12 @@ fn model_splits(sketch: Sketch) -> List<(Int, Int)> {
 
 // Fills in a calendar, and then pays each day and each other bill.
 fn model_rest(sketch: Sketch) -> Int {
-  var day_in = Map<Int, Text>(), night_in = Map<Int, Text>()
-  for stop in stops_of(sketch) {
+  var day_in = Map<Int, City>(), night_in = Map<Int, City>()
+  for at, stop in stops_of(sketch) {
     if stop.purpose == :personal { continue }
-    for day in Int(stop.arrive.day)..=Int(stop.leave.day) { day_in[day] = stop.city }
-    for night in Int(stop.arrive.day)..Int(stop.leave.day) { night_in[night] = stop.city }
+    city = sketch.stays[at].city
+    for day in Int(stop.arrive.day)..=Int(stop.leave.day) { day_in[day] = city }
+    for night in Int(stop.arrive.day)..Int(stop.leave.day) { night_in[night] = city }
   }
 
   var total = 0, provided = Set<(Int, Meal)>()
@@ -175,15 +249,12 @@ fn model_rest(sketch: Sketch) -> Int {
     var dearest = -1, has_breakfast = false
     for bill in sketch.bills {
       :room(booked, includes_breakfast) = bill.cost else continue
-      if booked != night or bill.purpose == :personal or bill.price <= dearest { continue }
-      dearest = bill.price
+      if booked != night or bill.purpose == :personal or bill.price.units() <= dearest { continue }
+      dearest = bill.price.units()
       has_breakfast = includes_breakfast
     }
 
-    if dearest >= 0 {
-      total += min(dearest, if city == "Leeds" { 100 } else { 80 })
-    }
-
+    if dearest >= 0 { total += min(dearest, city.lodging) }
     if has_breakfast { provided.add((night + 1, :breakfast)) }
   }
 
@@ -198,16 +269,10 @@ fn model_rest(sketch: Sketch) -> Int {
 
   for day, city in day_in {
     if handed_on.has(day) { continue }
-    (breakfast, lunch, dinner, incidentals) = if city == "Leeds" {
-      (8, 12, 25, 5)
-    } else {
-      (6, 10, 20, 4)
-    }
-
-    total += incidentals
-    if not provided.has((day, :breakfast)) { total += breakfast }
-    if not provided.has((day, :lunch)) { total += lunch }
-    if not provided.has((day, :dinner)) { total += dinner }
+    total += city.incidentals
+    if not provided.has((day, :breakfast)) { total += city.breakfast }
+    if not provided.has((day, :lunch)) { total += city.lunch }
+    if not provided.has((day, :dinner)) { total += city.dinner }
   }
 
   for bill in sketch.bills {
@@ -218,15 +283,22 @@ fn model_rest(sketch: Sketch) -> Int {
       :room(_, _) | :meal => false
     }
 
-    if is_paid { total += bill.price }
+    if is_paid { total += bill.price.units() }
   }
 
   total
 }
 
-test "the total matches the model" (sketch: Sketch) {
-  expect settled(trip_of(sketch)).employer_pays == Money(model_fares(sketch) + model_rest(sketch))
+fn expect_as_in_model(sketch: Sketch) {
+  settlement = settled(trip_of(sketch))
+  legs = model_legs(sketch)
+  fares = legs.map(leg => min(leg.spent, leg.direct))
+  expect settlement.legs.map(leg => leg.paid.units) == fares
+  expect settlement.employer_pays.units == fares.sum() + model_rest(sketch)
+  expect settlement.business_only_cost.units == legs.sum(leg => leg.direct) + model_rest(sketch)
 }
+
+test "the total matches the model" (sketch: Sketch) { expect_as_in_model(sketch) }
 
 // Few sketches have a split day, so this one makes every other stay personal, and approves the
 // rest.
@@ -235,13 +307,13 @@ test "the total matches the model when visits and detours take turns" (drawn: Sk
   for at, edit stay in sketch.stays {
     stay.purpose = if at % 2 == 0 { :business } else { :personal }
     stay.approval = if at % 2 == 0 {
-      stay.approval else Approval { nights: stay.nights, follows_a_gap: false }
+      stay.approval else Approval { nights: stay.nights, follows_a_gap: false, turn: 1 }
     } else {
       none
     }
   }
 
-  expect settled(trip_of(sketch)).employer_pays == Money(model_fares(sketch) + model_rest(sketch))
+  expect_as_in_model(sketch)
 }
 
 test "each receipt is named exactly once" (sketch: Sketch) {
@@ -270,22 +342,10 @@ fn without_detours(sketch: Sketch) -> Trip {
     sketch.bills.filter(bill => bill.purpose == :business or bill.cost == :cancellation(:employer))
   var trip = trip_of(Sketch { ..sketch, bills })
   trip.receipts.retain(receipt => receipt.item.value is not :fare(_))
-
-  var from = "London", strayed = false
-  for at, stay in sketch.stays {
-    if stay.purpose == :business {
-      price = if strayed { direct_price(from, stay.city.text) } else { stay.fare }
-      trip.receipts.push(samples.ticket("fare {at}", Money(price), "stop {at}"))
-      from = stay.city.text
-    }
-
-    strayed = stay.purpose == :personal
-  }
-
   trip.actual.retain(stop => stop.purpose == :business)
-  if not trip.actual.is_empty() {
-    price = if strayed { direct_price(from, "London") } else { sketch.fare_home }
-    trip.receipts.push(samples.ticket("fare home", Money(price), "home"))
+  if trip.actual.is_empty() { return trip }
+  for leg in model_legs(sketch) {
+    trip.receipts.push(samples.ticket("to {leg.to}", amount_of(leg.direct), leg.to))
   }
 
   trip
@@ -310,5 +370,5 @@ test "the employer's cancellation adds its whole cost to any trip" (
 ) {
   bills = sketch.bills + [Bill { cost: :cancellation(:employer), price, purpose }]
   expect settled(trip_of(Sketch { ..sketch, bills })).employer_pays
-    == settled(trip_of(sketch)).employer_pays + Money(price)
+    == settled(trip_of(sketch)).employer_pays + amount_of(price.units())
 }
