@@ -46,6 +46,8 @@ test "a mistake in the input exits with 1, and prints no settlement" with scenar
     expect run_with_edit(`"city": "York"`, `"city": "Hull"`)
       == refusal("the firm has no daily allowance for 'Hull'")
     expect run_with_edit(`"H2"`, `"H1"`) == refusal("two receipts have the id 'H1'")
+    expect run_with_edit("46.00", "92233720368547758.07")
+      == refusal("the amounts are too large to add up")
     expect run_with_edit("provided_meals", "provided_meal").exit_code == 1
   })
 }

@@ -1,6 +1,7 @@
 // Settles generated trips, and compares the results with a plain model and with variations on the
 // same trip. The model is written from the rules in README.md, and calls none of the library's.
 // It counts in hundredths.
+import json
 import time { Date }
 import ./allowances { Allowance, Meal }
 import ./fares { Fare }
@@ -10,6 +11,7 @@ import ./money { Amount, Money }
 import ./receipts { Cause, Receipt }
 import ./samples
 import ./settlement { Settlement, settle }
+import ./statement { statement }
 import ./trips { Trip }
 
 // The ranges are small, so that stops, receipts and meals often fall on the same day.
@@ -328,6 +330,28 @@ test "each receipt is named exactly once" (sketch: Sketch) {
   }
 
   expect named.sorted() == trip.receipts.map(receipt => receipt.id).sorted()
+}
+
+// A line's first amount is what it pays. Any others are part of its reason.
+fn first_amount(line: Str) -> Money? {
+  Money.read(try line.words().first_where(word => word.contains(".")))
+}
+
+test "the statement's lines add up to its total, and it names each receipt" (sketch: Sketch) {
+  trip = trip_of(sketch)
+  settlement = settled(trip)
+  (lines, some(totals)) = statement(settlement).cut_text("Totals\n") else panic("it has totals")
+  expect lines.lines().filter_map(first_amount).sum() == settlement.employer_pays
+  expect totals.lines().first_items(2).filter_map(first_amount)
+    == [settlement.business_only_cost, settlement.employer_pays]
+  for receipt in trip.receipts { expect lines.replace("\n", " ").count(" {receipt.id} ") == 1 }
+}
+
+test "a trip and its settlement lose nothing in JSON" (sketch: Sketch) {
+  trip = trip_of(sketch)
+  settlement = settled(trip)
+  expect json.decode_strict<Trip>(json.encode(trip)) == trip
+  expect json.decode_strict<Settlement>(json.encode(settlement)) == settlement
 }
 
 test "reporting every meal again changes nothing" (sketch: Sketch) {

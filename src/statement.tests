@@ -1,3 +1,4 @@
+import ./money { Money }
 import ./samples { allowances, fare, personal_stop, ticket, trip_of, visit }
 import ./settlement { settle }
 import ./trips { Trip }
@@ -34,6 +35,16 @@ test "a statement explains what wasn't claimed or traveled, and a cheap detour" 
     The employee owes the employer 90.00.
 
     """
+}
+
+test "a detour is called capped only if it cost more than the direct fare" {
+  (cost, outcome) = each((72_00, "72.00, within"), (72_01, "72.01, capped at"))
+  var trip = trip_of(
+    [visit("b", "York", 2, 3), personal_stop("p", "Hull", 3, 3)],
+    [ticket("t", Money.units(cost), "home")],
+  )
+  trip.fare_quotes = [fare("York", "London", 72, 3)]
+  expect statement_of(trip).contains("72.00  t via Hull cost {outcome} the direct fare of 72.00\n")
 }
 
 test "an empty trip has only totals" {

@@ -20,3 +20,9 @@ code=0
 test "$code" = 1
 test ! -s out
 grep -q '^settle: allowances.json: ' err
+
+# Output that can't be written isn't reported as a success.
+code=0
+"$PROGRAM" allowances.json trip.json > /dev/full 2> err || code=$?
+test "$code" = 3
+grep -q '^settle: the output is incomplete: ' err
