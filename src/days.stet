@@ -10,7 +10,7 @@ import ./money { Amount, add_up }
 import ./nights {
   Lodging, is_one_room, is_repaid_room, is_right_lodging, is_room_for, lodging_for, repaid_room,
 }
-import ./receipts { Receipt, are_distinct }
+import ./receipts { Receipt }
 import ./splits { SplitDates, has_paying_dates, split_dates }
 import ./trips { Trip }
 

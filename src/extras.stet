@@ -2,7 +2,7 @@
 import ./itinerary { Purpose }
 import ./money { Amount }
 import ./nights { is_business_night, is_repaid_room, repaid_room }
-import ./receipts { Cause, Receipt, are_distinct, chosen_ids_count_once, is_business_fare }
+import ./receipts { Cause, Receipt, are_distinct, is_business_fare }
 import ./trips { Trip }
 
 pub table Reason          | is_paid: Bool | text: Str {
@@ -126,7 +126,6 @@ pub proof fn extras_name_each_receipt_once(extras: [Extra], trip: Trip, receipt:
   require are_distinct(trip.receipts), are_right_extras(extras, trip), trip.receipts.has(receipt)
   claim extras.count(extra => extra.receipt == receipt.id) == Int(stands_alone(receipt, trip))
 
-  chosen_ids_count_once(trip.receipts, receipt, one => stands_alone(one, trip))
   prove extras.map(extra => extra.receipt)
     == trip.receipts.filter(one => stands_alone(one, trip)).map(one => one.id)
 }

@@ -5,13 +5,11 @@ part proofs/comparisons, proofs/making_room
 import time { Date, date_of_epoch_day, days_between, epoch_day }
 import ./allowances { Allowances, Meal }
 import ./days {
-  Day, are_right_days, dates_rise, is_deducted, is_on_an_itinerary, is_last_city, is_right_day,
-  meals_had, was_provided,
+  Day, are_right_days, dates_rise, is_deducted, is_last_city, is_right_day, meals_had, was_provided,
 }
 import ./extras { Extra, are_right_extras, is_caused_by_employer, is_owed, stands_alone }
 import ./itinerary { Stop }
 import ./legs { direct_legs_repay_every_fare }
-import ./meals { meals_due }
 import ./nights { Lodging, is_best_room, is_business_night, is_right_lodging, is_room_for }
 import ./receipts { Receipt }
 import ./settlement { settle }
@@ -190,6 +188,8 @@ pub proof fn making_room_adds_nothing(trip: Trip, as_approved: Trip, allowances:
     nothing_is_split(as_approved, no_splits)
     moved_days_pay_no_more(real.days, plain.days, trip, as_approved, allowances, splits, no_splits)
     direct_legs_repay_every_fare(plain.legs, as_approved)
+
+    // On both trips, the other receipts are repaid as they're owed.
     extras_pay_what_is_owed(real.extras, trip)
     extras_pay_what_is_owed(plain.extras, as_approved)
   }

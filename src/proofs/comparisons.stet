@@ -32,7 +32,6 @@ proof fn matched_days_pay_no_more(
   if pay(last) > 0
       and others.find_where(other => epoch_day(other.date) == matched(last)) is some(at) {
     matched_days_pay_no_more(rest, others[..at], pay, matched)
-    prove others[..at].sum(pay) + pay(others[at]) <= others.sum(pay)
   } else {
     matched_days_pay_no_more(rest, others, pay, matched)
   }
@@ -78,7 +77,6 @@ proof fn same_best_rooms(trip: Trip, direct: Trip, night: Date) {
   claim every receipt: Receipt {
     is_best_room(receipt, direct.receipts, night) == is_best_room(receipt, trip.receipts, night)
   } by {
-    same_stops(trip, direct)
     filter_keeps_best_room(receipt, trip.receipts, night, one => is_needed_on(one, direct))
     filter_keeps_best_room(receipt, direct.receipts, night, one => is_needed_on(one, direct))
   }
@@ -146,7 +144,6 @@ proof fn same_days_are_paid(
   same_stops(trip, direct)
   nothing_is_split(direct, no_splits)
   dates_rise(days)
-  dates_rise(plain)
   prove every day in days {
     every other in plain {
       if day.date == other.date {
@@ -181,13 +178,7 @@ proof fn extras_pay_what_is_owed(extras: [Extra], trip: Trip) {
     == trip.receipts.sum(receipt => amount_owed(receipt, trip))
 
   alone = trip.receipts.filter(receipt => stands_alone(receipt, trip))
-  prove extras.map(extra => extra.paid.units) == alone.map(receipt => amount_owed(receipt, trip))
   prove extras.sum(extra => extra.paid.units) == alone.sum(receipt => amount_owed(receipt, trip))
-  filter_sum(
-    trip.receipts,
-    receipt => stands_alone(receipt, trip),
-    receipt => amount_owed(receipt, trip),
-  )
 }
 
 proof fn only_needed_receipts_are_owed(trip: Trip, direct: Trip) {
@@ -196,16 +187,6 @@ proof fn only_needed_receipts_are_owed(trip: Trip, direct: Trip) {
     == trip.receipts
       .filter(receipt => is_needed_on(receipt, direct))
       .sum(receipt => amount_owed(receipt, direct))
-
-  filter_sum(
-    trip.receipts,
-    receipt => is_needed_on(receipt, direct),
-    receipt => amount_owed(receipt, direct),
-  )
-  prove every receipt in trip.receipts {
-    amount_owed(receipt, trip)
-      == if is_needed_on(receipt, direct) { amount_owed(receipt, direct) } else { 0 }
-  }
 }
 
 proof fn same_extras_are_paid(extras: [Extra], plain: [Extra], trip: Trip, direct: Trip) {
@@ -215,6 +196,8 @@ proof fn same_extras_are_paid(extras: [Extra], plain: [Extra], trip: Trip, direc
   claim extras.sum(extra => extra.paid.units) == plain.sum(extra => extra.paid.units)
 
   same_stops(trip, direct)
+
+  // Each side pays what's owed for the receipts that `direct` needs, and those are the same.
   extras_pay_what_is_owed(extras, trip)
   extras_pay_what_is_owed(plain, direct)
   only_needed_receipts_are_owed(trip, direct)
@@ -229,6 +212,4 @@ proof fn days_pay_meals_and_rooms(
 ) {
   require are_right_days(days, trip, allowances, splits)
   claim days.sum(day => day.paid.units) == days.sum(meals_paid) + days.sum(room_paid)
-
-  prove every day in days { day.paid.units == meals_paid(day) + room_paid(day) }
 }

@@ -40,26 +40,5 @@ pub proof fn days_name_each_room_once(
   dates_rise(days)
   prove every day in days {
     day.names_room(receipt.id) == (is_repaid_room(receipt, trip) and is_room_for(receipt, day.date))
-  } by {
-    day_names_its_room(day, trip, allowances, splits, receipt)
   }
-
-  if receipt.item.value is :lodging(room) and is_repaid_room(receipt, trip) {
-    prove is_on_an_itinerary(room.night, trip)
-    prove days.any(day => day.date == room.night)
-  }
-}
-
-proof fn day_names_its_room(
-  day: Day,
-  trip: Trip,
-  allowances: Allowances,
-  splits: SplitDates,
-  receipt: Receipt,
-) {
-  require are_distinct(trip.receipts),
-    trip.receipts.has(receipt),
-    is_right_day(day, trip, allowances, splits)
-  claim day.names_room(receipt.id)
-    == (is_repaid_room(receipt, trip) and is_room_for(receipt, day.date))
 }

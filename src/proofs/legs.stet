@@ -7,16 +7,7 @@ pub proof fn legs_name_each_fare_once(legs: [Leg], trip: Trip, receipt: Receipt)
 
   if trip.actual.is_empty() { return }
   ends = arrivals(trip.actual, trip.actual.size + 1)
-  arrivals_rise(trip.actual, trip.actual.size + 1)
   first_legs_name_each_fare_once(legs, trip, ends, receipt, legs.size)
-}
-
-proof fn arrivals_rise(stops: [Stop], upto: Int) {
-  claim every i in 1..arrivals(stops, upto).size {
-    arrivals(stops, upto)[i - 1] < arrivals(stops, upto)[i]
-  }
-
-  claim if upto > stops.size { arrivals(stops, upto).last() == upto - 1 }
 }
 
 proof fn first_legs_name_each_fare_once(
@@ -37,8 +28,6 @@ proof fn first_legs_name_each_fare_once(
   end = ends[count - 1]
   prove is_right_leg(legs[count - 1], trip, start, end)
   chosen_ids_count_once(trip.receipts, receipt, one => is_on_leg(one, trip.actual, start, end))
-  prove legs[count - 1].receipts.count_of(receipt.id)
-    == Int(is_on_leg(receipt, trip.actual, start, end))
 }
 
 // On a trip with no personal stops, the legs repay every business fare in full.
@@ -47,10 +36,7 @@ pub proof fn direct_legs_repay_every_fare(legs: [Leg], trip: Trip) {
   require every stop in trip.actual { stop.purpose == :business }
   claim legs.sum(leg => leg.paid.units) == trip.spent_on_fares()
 
-  if trip.actual.is_empty() {
-    prove every receipt in trip.receipts { not is_business_fare(receipt) }
-    return
-  }
+  if trip.actual.is_empty() { return }
 
   ends = arrivals(trip.actual, trip.actual.size + 1)
   prove ends == range_list(0, trip.actual.size + 1)
@@ -73,12 +59,4 @@ proof fn first_direct_legs_repay_their_fares(legs: [Leg], trip: Trip, count: Int
   if count == 0 { return }
   first_direct_legs_repay_their_fares(legs, trip, count - 1)
   prove is_right_leg(legs[count - 1], trip, count - 1, count - 1)
-  next_leg_adds_its_fares(trip.receipts, trip.actual, count - 1)
-}
-
-proof fn next_leg_adds_its_fares(receipts: [Receipt], stops: [Stop], at: Int) {
-  require have_own_ids(stops), 0 <= at <= stops.size
-  claim receipts.filter(one => is_on_leg(one, stops, 0, at)).sum(one => one.amount.units)
-    == receipts.filter(one => is_on_leg(one, stops, 0, at - 1)).sum(one => one.amount.units)
-      + receipts.filter(one => is_on_leg(one, stops, at, at)).sum(one => one.amount.units)
 }

@@ -120,8 +120,6 @@ proof fn approved_dates_rise(trip: Trip, splits: SplitDates, earlier: Date, late
 
   last_visit_was_last(trip, splits, earlier)
   prove last_visit(trip, earlier) <= last_visit(trip, later)
-  prove moved_with(last_visit(trip, earlier), trip, approved_date(trip, earlier), earlier)
-  prove moved_with(last_visit(trip, later), trip, approved_date(trip, later), later)
 }
 
 proof fn same_city(trip: Trip, splits: SplitDates, date: Date, city: Str, approved_city: Str) {
@@ -132,9 +130,7 @@ proof fn same_city(trip: Trip, splits: SplitDates, date: Date, city: Str, approv
 
   last_visit_was_last(trip, splits, date)
   k = last_visit(trip, date)
-  prove moved_with(k, trip, approved_date(trip, date), date)
   prove city == trip.actual[visits_in(trip.actual)[k]].city
-  prove approved_city == trip.approved.stops[k].city
 }
 
 proof fn provided_meal_is_deducted(
@@ -163,12 +159,6 @@ proof fn provided_meal_is_deducted(
 
   prove any real: Date {
     paid_on(real, splits) == date and was_provided(meal, trip, real)
-  }
-
-  prove every real: Date {
-    if paid_on(real, splits) == date and was_provided(meal, trip, real) {
-      is_deducted(meal, trip, splits, date)
-    }
   }
 }
 
@@ -211,8 +201,6 @@ proof fn earlier_date_pays_nothing(
     are_right_splits(splits, trip, 0),
     is_right_day(day, trip, allowances, splits)
   claim if day.paid > 0 { trip.is_business_day(day.date) and not splits.has(day.date) }
-
-  prove if splits.has(day.date) { not is_business_night(trip, day.date) }
 }
 
 proof fn moved_day_pays_no_more(
@@ -234,11 +222,7 @@ proof fn moved_day_pays_no_more(
   require every date: Date { not no_splits.has(date) }
   claim day.paid <= plain.paid
 
-  prove moved_with(last_visit(trip, day.date), trip, plain.date, day.date)
-  prove as_approved.is_business_day(plain.date)
-
   :business(real) = day.entitlement else return
-  prove plain.entitlement is :business(_)
   :business(approved) = plain.entitlement else return
   same_city(trip, splits, day.date, real.city, approved.city)
   prove every meal: Meal {
@@ -253,12 +237,8 @@ proof fn moved_day_pays_no_more(
     prove every meal: Meal {
       if had_as_approved.has(meal) { had.has(meal) }
     }
-
-    prove real.meals.paid.units == meals_due(allowance, had)
-    prove approved.meals.paid.units == meals_due(allowance, had_as_approved)
   }
 
-  prove real.meals.paid <= approved.meals.paid
   if real.lodging is some(lodging) {
     moved_room_is_no_dearer(lodging, approved.lodging, trip, as_approved, allowances, day.date)
   }
@@ -281,7 +261,6 @@ proof fn moved_days_pay_no_more(
   claim days.sum(day => day.paid.units) <= plain.sum(day => day.paid.units)
 
   dates_rise(days)
-  dates_rise(plain)
   prove every day in days {
     if day.paid > 0 { trip.is_business_day(day.date) and not splits.has(day.date) }
   } by {
@@ -306,7 +285,6 @@ proof fn moved_days_pay_no_more(
     }
   } by {
     prove moved_with(last_visit(trip, day.date), trip, approved_date(trip, day.date), day.date)
-    prove is_on_an_itinerary(approved_date(trip, day.date), as_approved)
     if plain.first_where(one => one.date == approved_date(trip, day.date)) is some(found) {
       moved_day_pays_no_more(day, found, trip, as_approved, allowances, splits, no_splits)
     }
