@@ -52,6 +52,8 @@ fn balance_of(employer_pays: Amount, advance: Amount) -> Balance {
 
 // Fails with a Problem if the input has a mistake or a gap.
 pub fn settle(trip: Trip, allowances: Allowances) -> Settlement uses nothing {
+  claim never panics
+
   // A trip with a mistake is never settled.
   claim if succeeds { trip.is_valid() }
 
@@ -78,7 +80,8 @@ pub fn settle(trip: Trip, allowances: Allowances) -> Settlement uses nothing {
 
   claim if succeeds { pays_split_days_once(result.days) }
 
-  // A detour is capped, so the employer pays no more than for the business-only trip.
+  // A detour's fares are capped. The two totals share their days and other receipts, so it's
+  // proved.stet that compares those with a trip that has no detour.
   claim if succeeds { are_right_legs(result.legs, trip) }
   claim if succeeds { result.employer_pays <= result.business_only_cost }
 
