@@ -80,27 +80,51 @@ after a detour has a new id, so it counts as added. And a ticket or a room that'
 visit's new date is repaid by the usual rules, so it can still raise the total.
 
 ## What's proved
-For every trip that `settle` accepts:
+The proofs are about `settle`, and stop at the `Trip` that it's given and the `Settlement` that it
+returns. They take the input's word for what was business, who caused a change and what a fare
+costs.
+
+`settle` never panics. It refuses every trip with stops out of order, a repeated or reserved id, a
+personal stop in the plan or a fare that leads nowhere. If a trip has none of those, an allowance
+for each business city and a direct fare for each detour, it's refused only as too large to add up.
+
+For every trip that it accepts (the claims in src/settlement.stet):
 - Each date that a stop of either itinerary covers is listed once, and no other date is. A day with
   no business stop earns no allowance.
-- A night's lodging is at most one receipt and one allowance, for a city where it was spent on
-  business. Choosing the room, and paying all that's due for it, are only tested.
-- A day's meals are the allowance of a city visited on business that day, less each provided meal
-  once. Choosing the city, and noticing a hotel's breakfast, are only tested.
-- A split day counts as one: its meals are paid just on its last date, less each meal provided on
-  any of its dates. Only the dates on either side of a detour that splits a day are counted
-  together. Judging a detour by the rule's three conditions is only tested.
-- A leg with a personal stop repays the lesser of its tickets and the direct fare, so the total is
-  never above the settlement's business-only cost. Matching tickets to legs is only tested, and so
-  is that this cost equals a real settlement of the same trip without its detours, and with any
-  split day made whole.
-- Every cancellation that the employer caused is repaid in full. No other stand-alone receipt that's
-  marked as personal is repaid.
+- A night on business repays its dearest business room, or the first in a tie, in full up to the
+  allowance of the city where it's spent. No other room is repaid.
+- A day's meals are the allowance of its last business stop's city, less each provided meal once.
+  That includes the breakfast of the room that was repaid for the night before, and of no other.
+- A day is split exactly when the three conditions above hold. Its meals are paid just on its last
+  date, less each meal provided on any of its dates.
+- A leg has just the business tickets that lead to its stops. A direct leg repays them in full, and
+  a leg with a personal stop repays the lesser of their sum and the direct fare.
+- Every other receipt is repaid in full or not at all, as the table above says, with a reason that's
+  true of it. So every cancellation that the employer caused is repaid in full.
+- Each receipt is named on exactly one line, so none is repaid twice or dropped.
+- Every personal stop and every added, moved or dropped visit is listed as a change, and nothing
+  else.
 - The total is the sum of its lines, and the balance is exactly its difference from the advance.
 
-## What's only tested
-Besides the above: which trips are accepted, that each receipt is counted exactly once, the rulings
-on other expenses and cancellations, the list of changes, and reading and printing. Totals are
-compared with a plain model on generated trips. Generated trips also test that putting personal
-stops into an approved trip never raises what the employer pays, at the same prices. Sums are
-checked for overflow on every call.
+For two trips that it accepts, with the same allowances (src/proved.stet):
+- **Against the same dates without the personal stops,** and with or without what was bought on
+  them, a trip pays no more for meals, and the same for rooms, expenses and cancellations. A
+  cancellation that the employer caused counts on both sides. If the other trip paid the direct fare
+  in place of each detour's tickets, it costs at least as much in all, and exactly the business-only
+  total unless a day was split.
+- **Against the approved trip,** putting in personal stops never raises what's paid for meals and
+  rooms. Nor does it raise the total, unless expenses, cancellations or the cost of going direct
+  rose. This covers a trip that makes just the approved visits, in order, each in its city and for
+  as long, and parts two that shared a day only by a personal stop. Its rooms have to be no dearer,
+  and the meals that would have been provided still have to be. It says nothing of a visit that was
+  added, cut short or reordered, where the rule's limit above applies.
+
+## What's only tested or checked
+- Reading and writing JSON, the statement, the messages and the exit codes are only tested. On
+  generated trips, the statement's lines add up to the total and name each receipt once.
+- Sums are checked for overflow on every call. That a trip is called too large only when a total
+  doesn't fit is only tested, and so are which `Problem` a refusal names and the order of the
+  changes.
+- Each leg and both totals are also compared with a plain model, on generated trips that have
+  hundredths, several fares for each route, and visits out of their approved order.
+- Time isn't proved. It grows with the square of a trip's length, and scripts settle ten-year trips.
