@@ -123,8 +123,8 @@ For two trips that it accepts, with the same allowances (src/proved.stet):
 - Reading and writing JSON, the statement, the messages and the exit codes are only tested. On
   generated trips, the statement's lines add up to the total and name each receipt once.
 - Sums are checked for overflow on every call. That a trip is called too large only when a total
-  doesn't fit is only tested, and so are which `Problem` a refusal names and the order of the
-  changes.
+  doesn't fit is only tested, and so are which `Problem` a refusal names and that the changes are
+  listed once each, in order.
 - Each leg and both totals are also compared with a plain model, on generated trips that have
   hundredths, several fares for each route, and visits out of their approved order.
 - Time isn't proved. It grows with the square of a trip's length, and scripts settle ten-year trips.
