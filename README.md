@@ -14,14 +14,13 @@ owes the employee 39.70." The exit code is 1 for a mistake in the input, 2 for a
 or a file that can't be read, and 3 if output was lost.
 
 ## The library
-`settle` in src/settlement.stet does no input or output. It returns a `Settlement`, which is what
-`--json` prints, or fails with a `Problem` from src/problems.stet. From another module in src/:
+`settle` does no input or output. It returns a `Settlement`, which is what `--json` prints, or fails
+with a `Problem`. [travel_advance.stet](travel_advance.stet) lists its types. In your own project,
+run `stet add DIR firm/travel_advance`, where DIR is this folder, and then:
 
 ```stet
 import json
-import ./allowances { Allowances }
-import ./settlement { Balance, settle }
-import ./trips { Trip }
+import firm/travel_advance { Allowances, Balance, Trip, settle }
 
 pub fn balance_for(trip_json: Str, allowances: Allowances) -> Balance {
   settle(json.decode_strict<Trip>(trip_json), allowances).balance

@@ -1,5 +1,5 @@
-// The library's entry point: `settle` takes a trip and the firm's allowances, and says who owes
-// what, and why. It uses no files, clock or network.
+// `settle` takes a trip and the firm's allowances, and says who owes what, and why. It uses no
+// files, clock or network. Other projects reach it through travel_advance.stet.
 import json { Json }
 import ./allowances { Allowances }
 import ./changes { Change, are_right_changes, changes_between }

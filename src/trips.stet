@@ -37,7 +37,7 @@ pub spec fn Trip.is_valid(self) -> Bool {
     and fares_lead_somewhere
 }
 
-pub fn Trip.check(self) {
+pub fn Trip.check(self) fails Problem {
   claim succeeds == @is_valid()
 
   check_stops(@approved.stops)
