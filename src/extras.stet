@@ -1,7 +1,7 @@
 // Rules on the receipts that stand alone, outside the daily allowances and the legs of the journey.
 import ./itinerary { Purpose }
 import ./money { Amount }
-import ./nights { is_business_night, is_repaid_room, repaid_room }
+import ./nights { is_business_night, is_repaid_room, is_room_for, repaid_room }
 import ./receipts { Cause, Receipt, are_distinct, is_business_fare }
 import ./trips { Trip }
 
@@ -73,7 +73,9 @@ spec fn is_true_of(reason: Reason, receipt: Receipt, trip: Trip) -> Bool {
     :personal => receipt.purpose == :personal
     :not_a_business_day => item is :expense(expense) and not trip.is_business_day(expense.date)
     :not_a_business_night => item is :lodging(room) and not is_business_night(trip, room.night)
-    :second_room => item is :lodging(room) and is_business_night(trip, room.night)
+    :second_room => item is :lodging(room) and any other in trip.receipts {
+      other.id != receipt.id and is_room_for(other, room.night) and is_repaid_room(other, trip)
+    }
     :covered_by_allowance => item is :meal
   }
 }
