@@ -1,5 +1,9 @@
+import ./extras { Reason }
 import ./money { Money }
-import ./samples { allowances, fare, personal_stop, ticket, trip_of, visit }
+import ./samples {
+  allowances, cancellation, expense, fare, personal, personal_stop, receipt, room, ticket, trip_of,
+  visit,
+}
 import ./settlement { settle }
 import ./trips { Trip }
 
@@ -45,6 +49,37 @@ test "a detour is called capped only if it cost more than the direct fare" {
   )
   trip.fare_quotes = [fare("York", "London", 72, 3)]
   expect statement_of(trip).contains("72.00  t via Hull cost {outcome} the direct fare of 72.00\n")
+}
+
+test "each ruling on a receipt is given in its own words" {
+  trip = trip_of(
+    [visit("a", "York", 2, 3)],
+    [
+      cancellation("C1", 10, :employer),
+      cancellation("C2", 11, :third_party),
+      cancellation("C3", 12, :employee),
+      expense("E1", 13, 2),
+      personal(expense("E2", 14, 2)),
+      expense("E3", 15, 4),
+      room("H1", 16, 3),
+      room("H2", 17, 2),
+      room("H3", 18, 2),
+      receipt("M1", 19, :meal),
+    ],
+  )
+  expect settle(trip, allowances()).extras.map(extra => extra.reason) == Reason.all
+  expect statement_of(trip).contains("""
+    Other receipts
+      C1  10.00  the employer caused the change
+      C2  11.00  a third party caused a change to the business trip
+      C3   0.00  12.00 not repaid: the employee caused the change
+      E1  13.00  a business expense
+      E2   0.00  14.00 not repaid: a personal cost
+      E3   0.00  15.00 not repaid: there was no business that day
+      H1   0.00  16.00 not repaid: that night wasn't spent on business
+      H2   0.00  17.00 not repaid: another room was repaid for that night
+      M1   0.00  19.00 not repaid: meals are covered by the daily allowance
+    """)
 }
 
 test "an empty trip has only totals" {
