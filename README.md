@@ -50,12 +50,14 @@ and `incidentals`. [A trip](examples/trip.json) has these fields, of which the l
 
 A receipt with `"purpose": "personal"`, such as a companion's ticket, isn't repaid, unless it's a
 cancellation that the employer caused. So leave that off the traveler's own fares on a detour, and
-they count toward the direct fare. [NOTES.md](NOTES.md) has the finer rules and an open question.
+they count toward the direct fare. But put it on a detour's unused tickets and other cancellations.
+Otherwise one that a third party caused, as by a strike, is repaid in full on top of the direct fare.
+[NOTES.md](NOTES.md) has the finer rules and the open questions.
 
 A day between two stops, which neither of them covers, earns nothing. If an approved stop covers it,
 it's listed as "approved, but not traveled", and otherwise it's left out. So with Leeds on 4–5 March
-and York on 8–9 March, 7 March isn't listed unless it was approved. To have such a day listed, or
-paid, enter a stop that covers it.
+and York on 8–9 March, 7 March isn't listed unless it was approved, and no room is repaid for the
+nights of 5–7 March. To have such a day or night listed, or paid, enter a stop that covers it.
 
 ## A day that a detour splits
 Say that Leeds and York were approved to share a Friday, and a family weekend moves York to Monday.
