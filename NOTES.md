@@ -1,11 +1,33 @@
 # Notes
 
-## Open question for the owner
-**Should a leg that moved to make room for a detour be held to its approved fare?** Today it isn't,
-since the rule for split days leaves fares as they were. A direct leg is repaid in full, and a
-detour's cap is the fare nearest to the leg's new date. If Leeds to York was approved at 15.00 and
-is quoted at 30.00 for the new date, the employer pays up to 15.00 more. So rule 7 holds only where
-tickets and rooms cost the same on the new dates.
+## Open questions for the owner
+The figures use examples/allowances.json. In the first two, a detour does raise what's paid.
+
+1. **Should a visit that moved to make room for a detour be held to its approved prices?** Today it
+   isn't, since the rule for split days leaves rooms and fares as they were. A direct leg is repaid
+   in full, a detour's cap is the fare nearest to the leg's new date, and a room is repaid up to the
+   allowance. If a weekend moves the ticket home from 70.00 to a day when it's 120.00, the employer
+   pays 50.00 more. Capping moved legs at their approved fares would stop that, but the traveler
+   would lose the difference when it was the firm that moved the visit.
+2. **Should a weekend in the middle of one visit split a day too?** Leeds on 4–6 March earns 150.00
+   for meals. Made on 4–5 and 8–9 March, around a personal stop, it earns 200.00, since the second
+   part counts as an added visit. To pay 150.00, a stop would have to name the visit that it resumes.
+3. **Should a split day be paid if its last date already earns meals for another visit?** Leeds on
+   4–5 March, and York on the 5th and on 8–9 March, earn 170.00. If a weekend moves the first York
+   visit to the 8th, they earn 130.00, for four dates of work. That's the rule as it was given. The
+   alternative is to pay both dates.
+4. **Should days and nights between two stops be refused, or paid?** Today they earn nothing. With
+   Leeds on the 4th and York on the 5th, the room in between "wasn't spent on business", and an
+   approved day in such a gap is "not traveled" though the traveler is away. A weekend that's left
+   out, and not entered as personal, escapes both the cap and the split. Refusing a trip with a
+   gap would catch all three, but a night train would then need a stop.
+5. **Should a detour within one city be capped at a fare that's listed for that city?** Today its
+   cap is nothing. If 8.00 was approved between two visits in Leeds, a personal stop between them
+   loses the traveler the 8.00, unless it's entered as an expense. Using the listed fare would also
+   pay it toward a weekend away from one visit there, since a fare doesn't name its leg.
+6. **Should two likely slips be refused?** A cancellation with no `purpose` counts as business, so
+   if a strike caused it on a detour, the employer pays. And a provided meal whose date is outside
+   the trip, as with a wrong year, is ignored without a word, so it isn't deducted.
 
 ## Rules that must always hold
 1. No night gets more than one lodging allowance.
@@ -17,7 +39,7 @@ tickets and rooms cost the same on the new dates.
 5. No receipt is repaid twice, or for more than it says, and none is dropped without a reason.
 6. The balance is exactly what the employer pays less the advance, and only one side owes.
 7. Putting personal stops into an approved trip, and moving its visits only to make room, never
-   increases what the employer pays. The open question has the limit on this.
+   increases what the employer pays. Open questions 1 and 2 have the limits on this and on rule 3.
 8. A day that a detour split is paid exactly once. README.md says when a day is split.
 
 ## Other rules
@@ -29,11 +51,12 @@ tickets and rooms cost the same on the new dates.
   order, or had another visit between them.
 - A night on business with no receipt repays nothing, and nor does a night in transit between stops.
 - Of several rooms for one night, the dearest is repaid, and the first listed in a tie.
+- A provided meal on a date with no business is ignored.
 - A room's breakfast is deducted the next day, and only if that room is the one that's repaid.
 - The direct fare is the approved or quoted fare for that route and direction whose date is nearest
   to the leg's, and the cheaper in a tie. Quotes are trusted, so they should come from the firm.
 - A leg's date is the day on which its business stop ends, or from home, the day the next one begins.
-- A detour that ends in the city where it began has a direct fare of nothing.
+- A detour that ends in the city where it began has a direct fare of nothing, even if one is listed.
 - A fare on a direct leg is repaid even if it's above the approved fare.
 - A saving never pays for a detour. Each leg between business stops has its own cap, and hotel
   nights or meals that a detour saves don't raise it.
