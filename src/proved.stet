@@ -1,18 +1,22 @@
 // Rules that compare the settlements of two trips. Nothing here is built. An Int that stands for an
 // amount is in hundredths.
+//
+// The trip to compare with is priced by `work_out`. With `settle`, a rule would say nothing
+// wherever that trip is refused.
 part proofs/comparisons, proofs/making_room
 
 import time { Date, date_of_epoch_day, days_between, epoch_day }
 import ./allowances { Allowances, Meal }
 import ./days {
-  Day, are_right_days, dates_rise, is_deducted, is_last_city, is_right_day, meals_had, was_provided,
+  Day, are_right_days, dates_rise, has_allowances, is_deducted, is_last_city, is_right_day,
+  meals_had, was_provided,
 }
 import ./extras { Extra, are_right_extras, is_caused_by_employer, is_owed, stands_alone }
 import ./itinerary { Stop }
 import ./legs { direct_legs_repay_every_fare }
 import ./nights { Lodging, is_best_room, is_business_night, is_right_lodging, is_room_for }
 import ./receipts { Receipt }
-import ./settlement { settle }
+import ./settlement { settle, work_out }
 import ./splits { SplitDates, are_right_splits, is_split_between, split_dates }
 import ./trips { Trip }
 
@@ -63,10 +67,15 @@ pub spec fn is_without_detours(direct: Trip, trip: Trip) -> Bool {
 }
 
 pub proof fn detours_add_nothing(trip: Trip, direct: Trip, allowances: Allowances) {
-  require is_without_detours(direct, trip)
+  require is_without_detours(direct, trip), direct.is_valid()
+
+  // There's always a price to compare with, whatever the detours leave behind them.
+  claim if has_allowances(direct, allowances) {
+    work_out(direct, allowances) returns _ or work_out(direct, allowances) fails :too_large
+  }
 
   // Detours add nothing to meals, and change nothing about rooms, expenses or cancellations.
-  claim if settle(trip, allowances) returns real and settle(direct, allowances) returns plain {
+  claim if settle(trip, allowances) returns real and work_out(direct, allowances) returns plain {
     real.days.sum(meals_paid) <= plain.days.sum(meals_paid)
       and real.days.sum(room_paid) == plain.days.sum(room_paid)
       and real.extras.sum(extra => extra.paid) == plain.extras.sum(extra => extra.paid)
@@ -76,13 +85,13 @@ pub proof fn detours_add_nothing(trip: Trip, direct: Trip, allowances: Allowance
   // other. Then it costs the employer at least as much, and it costs just the business-only total
   // unless a day was split.
   claim if settle(trip, allowances) returns real
-      and settle(direct, allowances) returns plain
+      and work_out(direct, allowances) returns plain
       and direct.spent_on_fares() == real.legs.sum(leg => leg.business_only_cost().units) {
     real.employer_pays <= real.business_only_cost <= plain.employer_pays
       and (if split_dates(trip).is_empty() { real.business_only_cost == plain.employer_pays })
   }
 
-  if settle(trip, allowances) returns real and settle(direct, allowances) returns plain {
+  if settle(trip, allowances) returns real and work_out(direct, allowances) returns plain {
     splits = split_dates(trip)
     no_splits = split_dates(direct)
     same_days_are_paid(real.days, plain.days, trip, direct, allowances, splits, no_splits)
@@ -165,24 +174,25 @@ pub spec fn takes_rooms_along(trip: Trip, as_approved: Trip) -> Bool {
 }
 
 pub proof fn making_room_adds_nothing(trip: Trip, as_approved: Trip, allowances: Allowances) {
-  require as_approved.actual == trip.approved.stops, only_makes_room(trip)
+  require as_approved.actual == trip.approved.stops, as_approved.is_valid(), only_makes_room(trip)
   require takes_meals_along(trip, as_approved), takes_rooms_along(trip, as_approved)
 
   // Meals and rooms come to no more than on the approved trip.
-  claim if settle(trip, allowances) returns real and settle(as_approved, allowances) returns plain {
+  claim if settle(trip, allowances) returns real
+      and work_out(as_approved, allowances) returns plain {
     real.days.sum(day => day.paid.units) <= plain.days.sum(day => day.paid.units)
   }
 
   // So the total is no higher either, unless the direct fares or the expenses have risen.
   claim if settle(trip, allowances) returns real
-      and settle(as_approved, allowances) returns plain
+      and work_out(as_approved, allowances) returns plain
       and real.legs.sum(leg => leg.business_only_cost().units) <= as_approved.spent_on_fares()
       and trip.receipts.sum(one => amount_owed(one, trip))
         <= as_approved.receipts.sum(one => amount_owed(one, as_approved)) {
     real.employer_pays <= plain.employer_pays
   }
 
-  if settle(trip, allowances) returns real and settle(as_approved, allowances) returns plain {
+  if settle(trip, allowances) returns real and work_out(as_approved, allowances) returns plain {
     splits = split_dates(trip)
     no_splits = split_dates(as_approved)
     nothing_is_split(as_approved, no_splits)

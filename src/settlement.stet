@@ -62,6 +62,11 @@ pub fn settle(trip: Trip, allowances: Allowances) -> Settlement uses nothing {
     succeeds or fails :too_large
   }
 
+  // The checks change no amount, so what's proved or tested of `work_out` is true of `settle` too.
+  claim if succeeds {
+    work_out(trip, allowances) returns worked_out and result == worked_out
+  }
+
   // Whoever signs it off sees the advance, and each way in which the trip differs from the plan.
   claim if succeeds { result.advance == trip.advance }
   claim if succeeds {
@@ -135,6 +140,31 @@ pub fn settle(trip: Trip, allowances: Allowances) -> Settlement uses nothing {
   }
 
   trip.check()
+  work_out(trip, allowances)
+}
+
+// The arithmetic of `settle`, without its checks. It also prices trips that nobody made or handed
+// in, such as one with its detours taken out, so that a real trip can be compared with them.
+pub fn work_out(trip: Trip, allowances: Allowances) -> Settlement uses nothing {
+  claim if has_allowances(trip, allowances) and has_direct_fares(trip) {
+    succeeds or fails :too_large
+  }
+
+  claim if succeeds and trip.is_valid() {
+    split_dates(trip) returns _
+      and are_right_splits(split_dates(trip), trip, 0)
+      and are_right_days(result.days, trip, allowances, split_dates(trip))
+      and are_right_legs(result.legs, trip)
+      and are_right_extras(result.extras, trip)
+  }
+
+  claim if succeeds {
+    result.employer_pays
+      == result.days.sum(day => day.paid)
+        + result.extras.sum(extra => extra.paid)
+        + result.legs.sum(leg => leg.paid)
+  }
+
   days = days_of(trip, allowances)
   legs = legs_of(trip)
   extras = extras_of(trip)
