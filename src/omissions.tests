@@ -1,0 +1,72 @@
+// Trips that leave something out, or have it mistyped.
+import json
+import ./meals { ProvidedMeal }
+import ./samples { allowances, fare, march, personal, room, ticket, trip_of, visit }
+import ./settlement { settle }
+import ./statement { statement }
+import ./trips { Trip }
+
+// The plan has a weekend at home between Leeds and York, and so does the real trip.
+fn weekend_at_home() -> Trip {
+  var trip = trip_of(
+    [visit("okafor", "Leeds", 4, 5), visit("brandt", "York", 8, 9)],
+    [
+      ticket("T1", 60, "okafor"),
+      ticket("T2", 60, "brandt"),
+      ticket("T3", 70, "brandt"),
+      ticket("T4", 70, "home"),
+      room("H1", 90, 4),
+      room("H2", 80, 8),
+      personal(room("H3", 55, 6)),
+    ],
+  )
+  trip.advance = 610
+  trip.approved.stops = trip.actual
+  trip.approved.fares = [
+    fare("London", "Leeds", 60, 4),
+    fare("Leeds", "London", 60, 5),
+    fare("London", "York", 70, 8),
+    fare("York", "London", 70, 9),
+  ]
+  trip.provided_meals = [ProvidedMeal { date: march(6), meal: :dinner }]
+  trip
+}
+
+test "an approved gap earns nothing, and its dates are listed" {
+  expect statement(settle(weekend_at_home(), allowances())) == """
+    Days
+      2027-03-04  Leeds  50.00  meals and incidentals of 50.00
+                         90.00  room H1
+      2027-03-05  Leeds  50.00  meals and incidentals of 50.00
+      2027-03-06          0.00  between two stops
+      2027-03-07          0.00  between two stops
+      2027-03-08  York   40.00  meals and incidentals of 40.00
+                         80.00  room H2
+      2027-03-09  York   40.00  meals and incidentals of 40.00
+
+    Fares
+      2027-03-04  London to Leeds   60.00  T1
+      2027-03-05  Leeds to York    130.00  T2 + T3
+      2027-03-09  York to London    70.00  T4
+
+    Other receipts
+      H3  0.00  55.00 not repaid: a personal cost
+
+    Totals
+      Business-only trip  610.00
+      Employer pays       610.00
+      Advance             610.00
+
+    Nobody owes anything.
+
+    """
+}
+
+test "a dropped visit's date is between two stops, if the traveler was away" {
+  var trip = trip_of([visit("okafor", "Leeds", 5, 5), visit("brandt", "York", 7, 7)], [])
+  trip.approved.stops = [trip.actual[0], visit("silva", "Hull", 6, 6), trip.actual[1]]
+  settled = settle(trip, allowances())
+  expect json.encode(settled)
+    .contains(`{"date":"2027-03-06","entitlement":{"type":"between_stops"},"paid":0.00}`)
+  expect settled.days.map(day => day.paid) == [50, 0, 40] and settled.employer_pays == 90
+}
