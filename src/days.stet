@@ -4,7 +4,7 @@ part proofs/days
 import json { Json }
 import time { Date, days_between }
 import ./allowances { Allowances, Meal, allowance_in }
-import ./itinerary { Stop, are_in_order }
+import ./itinerary { Stop, are_in_order, is_day_away }
 import ./meals { Meals, are_right_meals, meals_for }
 import ./money { Amount, add_up }
 import ./nights {
@@ -19,7 +19,8 @@ pub data Day { date: Date, entitlement: Entitlement, paid: Amount }
 pub type Entitlement =
   | business(BusinessDay)
   | personal
-  | not_traveled  // An approved stop covers the day, and no real one does.
+  | between_stops  // The traveler was away, but no real stop covers the day.
+  | not_traveled   // An approved stop covers the day, and the traveler wasn't away.
 
 pub Entitlement is Json { tag = :member("type") }
 
@@ -199,6 +200,18 @@ pub spec fn pays_split_days_once(days: [Day]) -> Bool {
         last.date == date and last.entitlement is :business(whole) and whole.counted_with is none
       }
     }
+  }
+}
+
+// Whether what the day is called is true of it.
+pub spec fn has_true_label(day: Day, trip: Trip) -> Bool {
+  is_at_a_stop = any stop in trip.actual { stop.covers_day(day.date) }
+  match day.entitlement {
+    :business(_) => trip.is_business_day(day.date)
+    :personal => is_at_a_stop and not trip.is_business_day(day.date)
+    :between_stops => is_day_away(trip.actual, day.date) and not is_at_a_stop
+    :not_traveled => not is_day_away(trip.actual, day.date)
+      and any stop in trip.approved.stops { stop.covers_day(day.date) }
   }
 }
 

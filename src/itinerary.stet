@@ -30,6 +30,11 @@ pub fn Stop.covers_night(self, date: Date) -> Bool {
   @arrive <= date < @leave
 }
 
+// Whether the date is one of those from the first stop to the last.
+pub spec fn is_day_away(stops: [Stop], date: Date) -> Bool {
+  (any stop in stops { stop.arrive <= date }) and any stop in stops { date <= stop.leave }
+}
+
 pub spec fn are_in_order(stops: [Stop]) -> Bool {
   every i in 0..stops.size {
     stops[i].arrive <= stops[i].leave and every j in 0..i { stops[j].leave <= stops[i].arrive }

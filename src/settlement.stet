@@ -1,14 +1,17 @@
 // `settle` takes a trip and the firm's allowances, and says who owes what, and why. It uses no
 // files, clock or network. Other projects reach it through travel_advance.stet.
 import json { Json }
+import time { Date }
 import ./allowances { Allowances }
 import ./changes { Change, are_right_changes, changes_between }
 import ./days {
-  Day, are_right_days, days_name_each_room_once, days_of, has_allowances, pays_split_days_once,
+  Day, are_right_days, days_name_each_room_once, days_of, has_allowances, has_true_label,
+  pays_split_days_once,
 }
 import ./extras {
   Extra, are_right_extras, extras_name_each_receipt_once, extras_of, is_caused_by_employer,
 }
+import ./itinerary { is_day_away }
 import ./legs { Leg, are_right_legs, has_direct_fares, legs_name_each_fare_once, legs_of }
 import ./money { Amount, add_up }
 import ./splits { are_right_splits, split_dates }
@@ -71,6 +74,17 @@ pub fn settle(trip: Trip, allowances: Allowances) -> Settlement uses nothing {
   claim if succeeds { result.advance == trip.advance }
   claim if succeeds {
     are_right_changes(result.changes, trip.approved.stops, trip.actual)
+  }
+
+  // They also see each date that the traveler was away, once, and no date has a false label.
+  claim if succeeds {
+    every date: Date {
+      if is_day_away(trip.actual, date) { result.days.count(day => day.date == date) == 1 }
+    }
+  }
+
+  claim if succeeds {
+    every day in result.days { has_true_label(day, trip) }
   }
 
   // No night has two lodging allowances, and no meal is deducted twice.

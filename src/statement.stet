@@ -49,6 +49,7 @@ fn day_rows(day: Day) -> List<List<Text>> {
   match day.entitlement {
     :business(business) => business_day_rows("{day.date}", business)
     :personal => [["{day.date}", "", "{day.paid}", "a personal day"]]
+    :between_stops => [["{day.date}", "", "{day.paid}", "between two stops"]]
     :not_traveled => [["{day.date}", "", "{day.paid}", "approved, but not traveled"]]
   }
 }
