@@ -54,10 +54,9 @@ they count toward the direct fare. But put it on a detour's unused tickets and o
 Otherwise one that a third party caused, as by a strike, is repaid in full on top of the direct fare.
 [NOTES.md](NOTES.md) has the finer rules and the open questions.
 
-A day between two stops, which neither of them covers, earns nothing. If an approved stop covers it,
-it's listed as "approved, but not traveled", and otherwise it's left out. So with Leeds on 4–5 March
-and York on 8–9 March, 7 March isn't listed unless it was approved, and no room is repaid for the
-nights of 5–7 March. To have such a day or night listed, or paid, enter a stop that covers it.
+The statement lists every date from the first real stop to the last. One that no real stop covers
+shows 0.00 and "between two stops" (`between_stops` in JSON), even if an approved stop covers it.
+An approved stop's date before or after the real trip is listed as "approved, but not traveled".
 
 ## A day that a detour splits
 Say that Leeds and York were approved to share a Friday, and a family weekend moves York to Monday.
@@ -90,8 +89,8 @@ personal stop in the plan or a fare that leads nowhere. If a trip has none of th
 for each business city and a direct fare for each detour, it's refused only as too large to add up.
 
 For every trip that it accepts (the claims in src/settlement.stet):
-- Each date that a stop of either itinerary covers is listed once, and no other date is. A day with
-  no business stop earns no allowance.
+- Each date from the first real stop to the last is listed once, and so is each date of an approved
+  stop. No other date is, and each has a true label. A day with no business stop earns no allowance.
 - A night on business repays its dearest business room, or the first in a tie, in full up to the
   allowance of the city where it's spent. No other room is repaid.
 - A day's meals are the allowance of its last business stop's city, less each provided meal once.

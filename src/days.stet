@@ -89,10 +89,12 @@ fn meals_to_deduct(trip: Trip, splits: SplitDates, date: Date) -> List<Meal> {
   provided
 }
 
-// A day with no business stop pays nothing. It's personal if a real stop covers it.
+// A day with no business stop pays nothing. It's personal if a real stop covers it, and otherwise
+// between two stops if the traveler was away.
 spec fn is_right_day_off(day: Day, trip: Trip) -> Bool {
   day.paid == 0
     and (every stop in trip.actual { stop.purpose == :personal or not stop.covers_day(day.date) })
+    and (day.entitlement is :not_traveled) != is_day_away(trip.actual, day.date)
     and (day.entitlement is :personal) == any stop in trip.actual { stop.covers_day(day.date) }
 }
 
@@ -135,6 +137,11 @@ pub spec fn is_right_day(day: Day, trip: Trip, allowances: Allowances, splits: S
     and has_right_total
 }
 
+fn day_off(trip: Trip, date: Date) -> Entitlement {
+  if trip.actual.any(stop => stop.covers_day(date)) { return :personal }
+  if trip.is_away_on(date) { :between_stops } else { :not_traveled }
+}
+
 fn day_for(trip: Trip, allowances: Allowances, splits: SplitDates, date: Date) -> Day {
   claim if has_allowances(trip, allowances) { succeeds or fails :too_large }
   claim if succeeds {
@@ -142,10 +149,8 @@ fn day_for(trip: Trip, allowances: Allowances, splits: SplitDates, date: Date) -
   }
 
   // The last stop of the day sets the rate, since that's where the night is spent.
-  stop = trip.actual.last_where(one => one.is_business() and one.covers_day(date)) else {
-    is_away = trip.actual.any(one => one.covers_day(date))
-    return Day { date, entitlement: if is_away { :personal } else { :not_traveled }, paid: 0 }
-  }
+  stop = trip.actual.last_where(one => one.is_business() and one.covers_day(date))
+    else return Day { date, entitlement: day_off(trip, date), paid: 0 }
 
   counted_with = splits.get(date)
   meals = if counted_with is none {
@@ -160,23 +165,28 @@ fn day_for(trip: Trip, allowances: Allowances, splits: SplitDates, date: Date) -
   Day { date, entitlement: :business(business), paid }
 }
 
-// Whether a stop of either itinerary covers the date. A day between two stops isn't covered.
-pub spec fn is_on_an_itinerary(date: Date, trip: Trip) -> Bool {
-  (any stop in trip.actual { stop.covers_day(date) })
-    or any stop in trip.approved.stops { stop.covers_day(date) }
+// A settlement lists the dates on which the traveler was away, and those of the approved stops.
+pub spec fn is_listed(date: Date, trip: Trip) -> Bool {
+  is_day_away(trip.actual, date) or any stop in trip.approved.stops { stop.covers_day(date) }
+}
+
+fn should_list(trip: Trip, date: Date) -> Bool {
+  claim result == is_listed(date, trip)
+
+  trip.is_away_on(date) or trip.approved.stops.any(stop => stop.covers_day(date))
 }
 
 fn dates_of(trip: Trip) -> List<Date> {
   claim every i in 1..result.size { result[i - 1] < result[i] }
-  claim every date: Date { result.has(date) == is_on_an_itinerary(date, trip) }
+  claim every date: Date { result.has(date) == is_listed(date, trip) }
 
   stops = trip.actual + trip.approved.stops
   first = stops.map(stop => stop.arrive).min() else return []
   last = stops.map(stop => stop.leave).max() else return []
-  first.through(last).filter(date => stops.any(stop => stop.covers_day(date)))
+  first.through(last).filter(date => should_list(trip, date))
 }
 
-// The dates of both itineraries are listed once each, no other is, and each is paid rightly.
+// Those dates are listed once each, no other is, and each is paid rightly.
 pub spec fn are_right_days(
   days: [Day],
   trip: Trip,
@@ -184,9 +194,7 @@ pub spec fn are_right_days(
   splits: SplitDates,
 ) -> Bool {
   is_in_order = every i in 1..days.size { days[i - 1].date < days[i].date }
-  is_complete = every date: Date {
-    days.any(day => day.date == date) == is_on_an_itinerary(date, trip)
-  }
+  is_complete = every date: Date { days.any(day => day.date == date) == is_listed(date, trip) }
 
   is_in_order and is_complete and every day in days { is_right_day(day, trip, allowances, splits) }
 }

@@ -30,11 +30,11 @@ test "a postponed trip lists the days that were approved, and not the wait betwe
   expect days_of(trip, allowances())[0].entitlement == :not_traveled
 }
 
-test "a day between two stops pays nothing, and is listed only if it was approved" {
+test "a day between two stops pays nothing, and is called that even if it was approved" {
   var trip = trip_of([visit("a", "Leeds", 4, 5), visit("b", "York", 8, 9)], [])
   trip.approved.stops = [visit("a", "Leeds", 4, 5), visit("b", "York", 5, 6)]
-  expect paid_by_day(trip) == [(4, 50), (5, 50), (6, 0), (8, 40), (9, 40)]
-  expect days_of(trip, allowances())[2].entitlement == :not_traveled
+  expect paid_by_day(trip) == [(4, 50), (5, 50), (6, 0), (7, 0), (8, 40), (9, 40)]
+  expect days_of(trip, allowances())[2..4].all(day => day.entitlement == :between_stops)
 }
 
 test "a hotel's breakfast is deducted the next morning, and once if a host gave one too" {

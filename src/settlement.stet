@@ -5,8 +5,8 @@ import time { Date }
 import ./allowances { Allowances }
 import ./changes { Change, are_right_changes, changes_between }
 import ./days {
-  Day, are_right_days, days_name_each_room_once, days_of, has_allowances, has_true_label,
-  pays_split_days_once,
+  Day, are_right_days, days_list_each_date_once, days_name_each_room_once, days_of, has_allowances,
+  has_true_label, pays_split_days_once,
 }
 import ./extras {
   Extra, are_right_extras, extras_name_each_receipt_once, extras_of, is_caused_by_employer,
@@ -81,6 +81,8 @@ pub fn settle(trip: Trip, allowances: Allowances) -> Settlement uses nothing {
     every date: Date {
       if is_day_away(trip.actual, date) { result.days.count(day => day.date == date) == 1 }
     }
+  } by {
+    days_list_each_date_once(result.days, date)
   }
 
   claim if succeeds {
@@ -173,11 +175,13 @@ pub fn work_out(trip: Trip, allowances: Allowances) -> Settlement uses nothing {
   }
 
   claim if succeeds {
-    result.employer_pays
-      == result.days.sum(day => day.paid)
-        + result.extras.sum(extra => extra.paid)
-        + result.legs.sum(leg => leg.paid)
+    besides_fares = result.days.sum(day => day.paid) + result.extras.sum(extra => extra.paid)
+    result.employer_pays == besides_fares + result.legs.sum(leg => leg.paid)
+      and result.business_only_cost
+        == besides_fares + result.legs.sum(leg => leg.business_only_cost())
   }
+
+  claim if succeeds { result.employer_pays <= result.business_only_cost }
 
   days = days_of(trip, allowances)
   legs = legs_of(trip)
@@ -187,6 +191,7 @@ pub fn work_out(trip: Trip, allowances: Allowances) -> Settlement uses nothing {
   for_extras = add_up(extras.map(extra => extra.paid))
   for_legs = add_up(legs.map(leg => leg.paid))
   for_direct_legs = add_up(legs.map(leg => leg.business_only_cost()))
+  prove for_legs <= for_direct_legs
   employer_pays = add_up([for_days, for_extras, for_legs])
   Settlement {
     changes: changes_between(trip.approved.stops, trip.actual),

@@ -2,7 +2,7 @@
 import json { Json }
 import time { Date }
 import ./fares { Fare }
-import ./itinerary { Stop, check_stops, home_id, is_itinerary }
+import ./itinerary { Stop, check_stops, home_id, is_day_away, is_itinerary }
 import ./meals { ProvidedMeal }
 import ./money { Amount }
 import ./problems { Problem }
@@ -67,6 +67,12 @@ pub fn Trip.is_business_day(self, date: Date) -> Bool {
   claim result == any stop in @actual { stop.purpose == :business and stop.covers_day(date) }
 
   @actual.any(stop => stop.is_business() and stop.covers_day(date))
+}
+
+pub fn Trip.is_away_on(self, date: Date) -> Bool {
+  claim result == is_day_away(@actual, date)
+
+  @actual.any(stop => stop.arrive <= date) and @actual.any(stop => date <= stop.leave)
 }
 
 // What the traveler paid for business fares, in hundredths.

@@ -42,3 +42,10 @@ pub proof fn days_name_each_room_once(
     day.names_room(receipt.id) == (is_repaid_room(receipt, trip) and is_room_for(receipt, day.date))
   }
 }
+
+pub proof fn days_list_each_date_once(days: [Day], date: Date) {
+  require every i in 1..days.size { days[i - 1].date < days[i].date }
+  claim days.count(day => day.date == date) == Int(days.any(day => day.date == date))
+
+  dates_rise(days)
+}
