@@ -1,7 +1,7 @@
 // Trips that leave something out, or have it mistyped.
 import json
 import ./meals { ProvidedMeal }
-import ./samples { allowances, fare, march, personal, room, ticket, trip_of, visit }
+import ./samples { allowances, fare, march, personal, room, ticket, trip_of, visit, weekend_trip }
 import ./settlement { settle }
 import ./statement { statement }
 import ./trips { Trip }
@@ -69,4 +69,48 @@ test "a dropped visit's date is between two stops, if the traveler was away" {
   expect json.encode(settled)
     .contains(`{"date":"2027-03-06","entitlement":{"type":"between_stops"},"paid":0.00}`)
   expect settled.days.map(day => day.paid) == [50, 0, 40] and settled.employer_pays == 90
+}
+
+// The words that a trip is refused in, or none if it's settled.
+fn refusal(trip: Trip) -> Text? {
+  _ = settle(trip, allowances()) catch problem { return problem.text() }
+  none
+}
+
+test "a weekend that wasn't entered is refused" {
+  var trip = weekend_trip()
+  trip.actual.retain(stop => stop.id != "family")
+  trip.receipts[1] = ticket("T2", 20, "brandt")
+  expect refusal(trip)
+    == "no stop covers the night of 2027-03-05, between 'okafor' and 'brandt', "
+      + "so extend a stop or add one"
+}
+
+test "a gap that outlasts the approved one is refused at its first unapproved night" {
+  var trip = weekend_at_home()
+  trip.actual[1] = visit("brandt", "York", 9, 10)
+  trip.receipts[5] = room("H2", 80, 9)
+  expect refusal(trip)
+    == "no stop covers the night of 2027-03-08, between 'okafor' and 'brandt', "
+      + "so extend a stop or add one"
+}
+
+test "a room for a gap night is refused, even if the gap was approved" {
+  var trip = trip_of(
+    [visit("okafor", "Leeds", 4, 4), visit("brandt", "York", 5, 5)],
+    [
+      ticket("T1", 60, "okafor"),
+      ticket("T2", 15, "brandt"),
+      ticket("T3", 70, "home"),
+      room("H1", 90, 4),
+    ],
+  )
+  trip.approved.stops = trip.actual
+  expect refusal(trip)
+    == "receipt 'H1' is a room for the night of 2027-03-04, which no stop covers, "
+      + "so extend a stop, add one, or mark the room personal"
+
+  // With Leeds extended, the traveler has the 90.00.
+  trip.actual[0].leave = march(5)
+  expect settle(trip, allowances()).employer_pays == 325
 }

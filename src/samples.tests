@@ -66,3 +66,30 @@ pub fn fare(from: Str, to: Str, amount: Amount, day: Int) -> Fare {
 pub fn ticket(id: Str, amount: Amount, to: Str) -> Receipt {
   receipt(id, amount, :fare(Ticket { to }))
 }
+
+// Leeds and York were approved to share Friday the 5th, and a family weekend came between them.
+pub fn weekend_trip() -> Trip {
+  var trip = trip_of(
+    [
+      visit("okafor", "Leeds", 4, 5),
+      personal_stop("family", "Whitby", 5, 8),
+      visit("brandt", "York", 8, 9),
+    ],
+    [
+      ticket("T1", 60, "okafor"),
+      ticket("T2", 20, "family"),
+      ticket("T3", 18, "brandt"),
+      ticket("T4", 70, "home"),
+      room("H1", 90, 4),
+      room("H2", 80, 8),
+    ],
+  )
+  trip.advance = 445
+  trip.approved.stops = [visit("okafor", "Leeds", 4, 5), visit("brandt", "York", 5, 6)]
+  trip.approved.fares = [
+    fare("London", "Leeds", 60, 4),
+    fare("Leeds", "York", 15, 5),
+    fare("York", "London", 70, 6),
+  ]
+  trip
+}

@@ -4,7 +4,7 @@ import ./meals { ProvidedMeal }
 import ./money { Amount }
 import ./samples {
   allowances, expense, fare, march, personal_stop, room, room_with_breakfast, ticket, trip_of,
-  visit,
+  visit, weekend_trip,
 }
 import ./settlement { settle }
 import ./statement { statement }
@@ -63,33 +63,6 @@ test "a later date that's split again joins the same day, and any other date sta
 
   apart = [a(4, 5), away(5, 8), c(8, 9), away(9, 11), b(11, 12)]
   expect splits_of([a(4, 5), c(5, 6), b(6, 7)], apart) == [(5, 8), (9, 11)]
-}
-
-// Leeds and York were approved to share Friday the 5th, and a family weekend came between them.
-fn weekend_trip() -> Trip {
-  var trip = trip_of(
-    [
-      visit("okafor", "Leeds", 4, 5),
-      personal_stop("family", "Whitby", 5, 8),
-      visit("brandt", "York", 8, 9),
-    ],
-    [
-      ticket("T1", 60, "okafor"),
-      ticket("T2", 20, "family"),
-      ticket("T3", 18, "brandt"),
-      ticket("T4", 70, "home"),
-      room("H1", 90, 4),
-      room("H2", 80, 8),
-    ],
-  )
-  trip.advance = 445
-  trip.approved.stops = [visit("okafor", "Leeds", 4, 5), visit("brandt", "York", 5, 6)]
-  trip.approved.fares = [
-    fare("London", "Leeds", 60, 4),
-    fare("Leeds", "York", 15, 5),
-    fare("York", "London", 70, 6),
-  ]
-  trip
 }
 
 test "a weekend between two visits costs the employer no extra day" {
