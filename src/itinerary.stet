@@ -35,6 +35,18 @@ pub spec fn is_day_away(stops: [Stop], date: Date) -> Bool {
   (any stop in stops { stop.arrive <= date }) and any stop in stops { date <= stop.leave }
 }
 
+// Whether the night is one of those from the first stop to the last.
+pub spec fn is_night_away(stops: [Stop], night: Date) -> Bool {
+  (any stop in stops { stop.arrive <= night }) and any stop in stops { night < stop.leave }
+}
+
+// Whether the night is between two of the stops, and none of them covers it.
+pub spec fn is_gap_night(stops: [Stop], night: Date) -> Bool {
+  (any stop in stops { stop.leave <= night })
+    and (any stop in stops { night < stop.arrive })
+    and every stop in stops { not stop.covers_night(night) }
+}
+
 pub spec fn are_in_order(stops: [Stop]) -> Bool {
   every i in 0..stops.size {
     stops[i].arrive <= stops[i].leave and every j in 0..i { stops[j].leave <= stops[i].arrive }

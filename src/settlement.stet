@@ -11,7 +11,7 @@ import ./days {
 import ./extras {
   Extra, are_right_extras, extras_name_each_receipt_once, extras_of, is_caused_by_employer,
 }
-import ./itinerary { is_day_away }
+import ./itinerary { is_day_away, is_gap_night, is_night_away }
 import ./legs { Leg, are_right_legs, has_direct_fares, legs_name_each_fare_once, legs_of }
 import ./money { Amount, add_up }
 import ./splits { are_right_splits, split_dates }
@@ -87,6 +87,25 @@ pub fn settle(trip: Trip, allowances: Allowances) -> Settlement uses nothing {
 
   claim if succeeds {
     every day in result.days { has_true_label(day, trip) }
+  }
+
+  // Every night away is accounted for, so no detour hides in one that nobody approved.
+  claim if succeeds {
+    every night: Date {
+      if is_night_away(trip.actual, night) {
+        trip.actual.any(stop => stop.covers_night(night))
+          or is_gap_night(trip.approved.stops, night)
+      }
+    }
+  }
+
+  // Nobody loses a room on the way for want of a stop.
+  claim if succeeds {
+    every receipt in trip.receipts {
+      if receipt.item.value is :lodging(room) and is_night_away(trip.actual, room.night) {
+        receipt.purpose == :personal or trip.actual.any(stop => stop.covers_night(room.night))
+      }
+    }
   }
 
   // No night has two lodging allowances, and no meal is deducted twice.
