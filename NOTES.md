@@ -16,16 +16,11 @@ The figures use examples/allowances.json. In the first two, a detour does raise 
    4–5 March, and York on the 5th and on 8–9 March, earn 170.00. If a weekend moves the first York
    visit to the 8th, they earn 130.00, for four dates of work. That's the rule as it was given. The
    alternative is to pay both dates.
-4. **Should days and nights between two stops be refused, or paid?** Today they earn nothing. With
-   Leeds on the 4th and York on the 5th, the room in between "wasn't spent on business", and an
-   approved day in such a gap is "not traveled" though the traveler is away. A weekend that's left
-   out, and not entered as personal, escapes both the cap and the split. Refusing a trip with a
-   gap would catch all three, but a night train would then need a stop.
-5. **Should a detour within one city be capped at a fare that's listed for that city?** Today its
+4. **Should a detour within one city be capped at a fare that's listed for that city?** Today its
    cap is nothing. If 8.00 was approved between two visits in Leeds, a personal stop between them
    loses the traveler the 8.00, unless it's entered as an expense. Using the listed fare would also
    pay it toward a weekend away from one visit there, since a fare doesn't name its leg.
-6. **Should two likely slips be refused?** A cancellation with no `purpose` counts as business, so
+5. **Should two likely slips be refused?** A cancellation with no `purpose` counts as business, so
    if a strike caused it on a detour, the employer pays. And a provided meal whose date is outside
    the trip, as with a wrong year, is ignored without a word, so it isn't deducted.
 
@@ -41,6 +36,8 @@ The figures use examples/allowances.json. In the first two, a detour does raise 
 7. Putting personal stops into an approved trip, and moving its visits only to make room, never
    increases what the employer pays. Open questions 1 and 2 have the limits on this and on rule 3.
 8. A day that a detour split is paid exactly once. README.md says when a day is split.
+9. In a settled trip, every night away is in a real stop or is an approved gap night, and every date
+   away is listed once, with a true label.
 
 ## Other rules
 - All amounts are in one currency, with two decimal places, and none is negative or rounded.
@@ -49,7 +46,7 @@ The figures use examples/allowances.json. In the first two, a detour does raise 
   day earns them on its last date, so its earlier dates need no allowance for their cities.
 - The visits on either side of a detour may split a day even if the plan had them in the other
   order, or had another visit between them.
-- A night on business with no receipt repays nothing, and nor does a night in transit between stops.
+- A night on business with no receipt repays nothing.
 - Of several rooms for one night, the dearest is repaid, and the first listed in a tie.
 - A provided meal on a date with no business is ignored.
 - A room's breakfast is deducted the next day, and only if that room is the one that's repaid.

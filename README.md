@@ -54,9 +54,20 @@ they count toward the direct fare. But put it on a detour's unused tickets and o
 Otherwise one that a third party caused, as by a strike, is repaid in full on top of the direct fare.
 [NOTES.md](NOTES.md) has the finer rules and the open questions.
 
+## Nights that no stop covers
+A *gap night* is a night between two stops of an itinerary that none of them covers. A trip is
+refused if it has one that isn't also a gap night of the approved itinerary, since a detour could
+hide there. The message names the earliest, and the stops on either side. Extend a stop, or add one.
+
+An approved gap night, such as on a night train or a weekend at home, is accepted and earns nothing.
+A room for any real gap night is refused, unless it's marked personal.
+
 The statement lists every date from the first real stop to the last. One that no real stop covers
 shows 0.00 and "between two stops" (`between_stops` in JSON), even if an approved stop covers it.
 An approved stop's date before or after the real trip is listed as "approved, but not traveled".
+
+**The rule's limit.** It goes by dates. So a gap that moved needs a stop, a trip with an unapproved
+return home is settled as two trips, and a detour that's left out within an approved gap isn't seen.
 
 ## A day that a detour splits
 Say that Leeds and York were approved to share a Friday, and a family weekend moves York to Monday.
@@ -91,6 +102,7 @@ for each business city and a direct fare for each detour, it's refused only as t
 For every trip that it accepts (the claims in src/settlement.stet):
 - Each date from the first real stop to the last is listed once, and so is each date of an approved
   stop. No other date is, and each has a true label. A day with no business stop earns no allowance.
+- Every night away is in a real stop, or is an approved gap night. A room for a gap night is personal.
 - A night on business repays its dearest business room, or the first in a tie, in full up to the
   allowance of the city where it's spent. No other room is repaid.
 - A day's meals are the allowance of its last business stop's city, less each provided meal once.

@@ -17,7 +17,8 @@ import ./src/receipts
 import ./src/settlement
 import ./src/trips
 
-// Says who owes what, and why. Fails with a Problem if the input has a mistake or a gap.
+// Says who owes what, and why. Fails with a Problem if the input has a mistake, or leaves something
+// out.
 pub fn settle(trip: Trip, rates: Allowances) -> Settlement fails Problem uses nothing {
   // It adds nothing of its own, so what's proved of src/settlement.stet is true of it too.
   claim never panics

@@ -4,7 +4,7 @@ import ./allowances { Meal }
 import ./meals { ProvidedMeal }
 import ./money { Amount, Money }
 import ./samples
-import ./settlement { Settlement, settle }
+import ./settlement { Settlement, work_out }
 import ./trips { Trip }
 
 type Few = Int where 0 <= it <= 2
@@ -114,10 +114,11 @@ fn as_approved(outline: Outline) -> Trip {
   trip_of(Outline { visits, detour_home: [], days_early: 0 })
 }
 
-// Settles a real trip against the outline's approved one.
+// Prices a real trip against the outline's approved one. `settle` would refuse those in which a gap
+// moved, and gives the same amounts for the rest.
 fn settled(take real: Trip, outline: Outline) -> Settlement {
   real.approved.stops = as_approved(outline).actual
-  settle(real, samples.allowances())
+  work_out(real, samples.allowances())
 }
 
 test "personal stops never raise what the employer pays for an approved trip" (outline: Outline) {

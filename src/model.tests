@@ -3,14 +3,15 @@
 // It counts in hundredths.
 import json
 import time { Date }
-import ./allowances { Allowance, Meal }
+import ./allowances { Allowance, Allowances, Meal }
 import ./fares { Fare }
 import ./itinerary { Purpose, Stop }
 import ./meals { ProvidedMeal }
 import ./money { Amount, Money }
+import ./problems { Problem }
 import ./receipts { Cause, Receipt }
 import ./samples
-import ./settlement { Settlement, settle }
+import ./settlement { Settlement, settle, work_out }
 import ./statement { statement }
 import ./trips { Trip }
 
@@ -168,9 +169,13 @@ fn allowance_of(city: City) -> Allowance {
   }
 }
 
-fn settled(trip: Trip) -> Settlement {
-  settle(trip, Map.of(City.all, city => ("{city.text}", allowance_of(city))))
+fn allowances() -> Allowances {
+  Map.of(City.all, city => ("{city.text}", allowance_of(city)))
 }
+
+// Many sketches have an omission, and their amounts are still worth comparing. So this skips the
+// checks, and `expect_refusal_as_in_model` tries those.
+fn settled(trip: Trip) -> Settlement { work_out(trip, allowances()) }
 
 // Looks further and further from `day`, and takes the cheapest of the first fares that it finds.
 fn direct_price(sketch: Sketch, from: Str, to: Str, day: Int) -> Int {
@@ -316,6 +321,64 @@ test "the total matches the model when visits and detours take turns" (drawn: Sk
   }
 
   expect_as_in_model(sketch)
+}
+
+// Each night that's left between one stop and the next, in order, with the ids of those stops.
+fn model_gaps(stops: [Stop]) -> Map<Int, (Text, Text)> {
+  var gaps = Map<Int, (Text, Text)>()
+  for at in 1..stops.size {
+    for night in Int(stops[at - 1].leave.day)..Int(stops[at].arrive.day) {
+      gaps[night] = (stops[at - 1].id, stops[at].id)
+    }
+  }
+
+  gaps
+}
+
+// Any one of these may be the reason for refusing the trip.
+fn model_omissions(sketch: Sketch) -> List<Problem> {
+  gaps = model_gaps(stops_of(sketch))
+  approved_gaps = model_gaps(approved_stops_of(sketch))
+  var found = List<Problem>()
+  for night, (earlier, later) in gaps {
+    if approved_gaps.has(night) { continue }
+    found.push(:unapproved_gap(samples.march(night), earlier, later))
+    break
+  }
+
+  for at, bill in sketch.bills {
+    if bill.cost is :room(night, _) and gaps.has(night) and bill.purpose != :personal {
+      found.push(:room_in_gap("bill {at}", samples.march(night)))
+    }
+  }
+
+  found
+}
+
+fn expect_refusal_as_in_model(sketch: Sketch) {
+  trip = trip_of(sketch)
+  omissions = model_omissions(sketch)
+  settlement = settle(trip, allowances()) catch problem {
+    expect omissions.has(problem)
+    return
+  }
+
+  expect omissions == []
+  expect settlement == settled(trip)
+}
+
+test "a trip is refused just when the model finds an omission, which is named" (sketch: Sketch) {
+  expect_refusal_as_in_model(sketch)
+}
+
+// Few sketches have a gap that was approved, so this one approves each stay on its real dates.
+test "so is a trip whose gaps were all approved" (drawn: Sketch) {
+  var sketch = Sketch { ..drawn, approved_delay: 0 }
+  for edit stay in sketch.stays {
+    stay.approval = Approval { nights: stay.nights, follows_a_gap: stay.follows_a_gap, turn: 0 }
+  }
+
+  expect_refusal_as_in_model(sketch)
 }
 
 test "each receipt is named exactly once" (sketch: Sketch) {

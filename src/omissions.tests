@@ -1,7 +1,9 @@
 // Trips that leave something out, or have it mistyped.
 import json
 import ./meals { ProvidedMeal }
-import ./samples { allowances, fare, march, personal, room, ticket, trip_of, visit, weekend_trip }
+import ./samples {
+  allowances, fare, march, personal, personal_stop, room, ticket, trip_of, visit, weekend_trip,
+}
 import ./settlement { settle }
 import ./statement { statement }
 import ./trips { Trip }
@@ -113,4 +115,35 @@ test "a room for a gap night is refused, even if the gap was approved" {
   // With Leeds extended, the traveler has the 90.00.
   trip.actual[0].leave = march(5)
   expect settle(trip, allowances()).employer_pays == 325
+}
+
+test "of several unapproved nights the earliest is named, with the nearest stop on each side" {
+  var trip = trip_of(
+    [
+      visit("a", "Leeds", 1, 2),
+      personal_stop("b", "Whitby", 2, 2),
+      visit("c", "York", 7, 7),
+      visit("d", "Hull", 7, 8),
+      visit("e", "Hull", 10, 10),
+    ],
+    [],
+  )
+  trip.approved.stops = [
+    visit("a", "Leeds", 1, 2),
+    visit("c", "York", 4, 5),
+    visit("d", "Hull", 6, 6),
+  ]
+  expect settle(trip, allowances()) fails :unapproved_gap(night, "b", "c") and night == march(4)
+}
+
+test "a night before or after the approved trip isn't an approved gap" {
+  var trip = trip_of([visit("a", "Leeds", 4, 4), visit("b", "York", 5, 5)], [])
+  trip.approved.stops = each([], [visit("a", "Leeds", 4, 4)], [visit("b", "York", 5, 5)])
+  expect settle(trip, allowances()) fails :unapproved_gap(_, "a", "b")
+}
+
+test "a room before or after the real trip is in no gap, and is turned down as a line" {
+  var trip = weekend_at_home()
+  trip.receipts.push(room("H4", 70, each(3, 9)))
+  expect settle(trip, allowances()).extras[1].reason == :not_a_business_night
 }

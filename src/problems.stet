@@ -1,5 +1,5 @@
-// The reasons why a trip can't be settled. Each is a mistake or a gap in the input, where a guess
-// could pay the wrong amount.
+// The reasons why a trip can't be settled. Each is a mistake or an omission in the input, where a
+// guess could pay the wrong amount.
 import time { Date }
 
 pub type Problem =
@@ -12,6 +12,8 @@ pub type Problem =
   | repeated_receipt(id: Text)
   | no_direct_fare(from: Text, to: Text, date: Date)
   | unknown_destination(receipt: Text, to: Text)
+  | unapproved_gap(night: Date, earlier: Text, later: Text)
+  | room_in_gap(receipt: Text, night: Date)
   | too_large
 
 pub Problem is Shown {
@@ -29,6 +31,12 @@ pub Problem is Shown {
         "to cap a detour, add a fare quote from '{from}' to '{to}' for {date}"
       :unknown_destination(receipt, to) =>
         "receipt '{receipt}' is a fare to '{to}', which isn't on the actual itinerary"
+      :unapproved_gap(night, earlier, later) =>
+        "no stop covers the night of {night}, between '{earlier}' and '{later}', "
+          + "so extend a stop or add one"
+      :room_in_gap(receipt, night) =>
+        "receipt '{receipt}' is a room for the night of {night}, which no stop covers, "
+          + "so extend a stop, add one, or mark the room personal"
       :too_large => "the amounts are too large to add up"
     }
   }

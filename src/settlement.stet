@@ -14,6 +14,7 @@ import ./extras {
 import ./itinerary { is_day_away, is_gap_night, is_night_away }
 import ./legs { Leg, are_right_legs, has_direct_fares, legs_name_each_fare_once, legs_of }
 import ./money { Amount, add_up }
+import ./omissions { has_no_omissions }
 import ./splits { are_right_splits, split_dates }
 import ./trips { Trip }
 
@@ -53,15 +54,18 @@ fn balance_of(employer_pays: Amount, advance: Amount) -> Balance {
   Balance { owed_by: :nobody, amount: 0 }
 }
 
-// Fails with a Problem if the input has a mistake or a gap.
+// Fails with a Problem if the input has a mistake, or leaves something out.
 pub fn settle(trip: Trip, allowances: Allowances) -> Settlement uses nothing {
   claim never panics
 
-  // A trip with a mistake is never settled.
-  claim if succeeds { trip.is_valid() }
+  // A trip with a mistake or an omission is never settled.
+  claim if succeeds { trip.is_valid() and has_no_omissions(trip) }
 
-  // One with no mistake and no gap is always settled, unless its amounts are too large to add up.
-  claim if trip.is_valid() and has_allowances(trip, allowances) and has_direct_fares(trip) {
+  // Any other is settled, unless a price is missing or its amounts are too large to add up.
+  claim if trip.is_valid()
+      and has_no_omissions(trip)
+      and has_allowances(trip, allowances)
+      and has_direct_fares(trip) {
     succeeds or fails :too_large
   }
 

@@ -5,6 +5,7 @@ import ./fares { Fare }
 import ./itinerary { Stop, check_stops, home_id, is_day_away, is_itinerary }
 import ./meals { ProvidedMeal }
 import ./money { Amount }
+import ./omissions { check_omissions, has_no_omissions }
 import ./problems { Problem }
 import ./receipts { Receipt, are_distinct, check_receipts, is_business_fare }
 
@@ -22,7 +23,7 @@ pub Trip is Json
 
 pub data Plan { stops: List<Stop>, fares: List<Fare> = [] }
 
-// Whether the trip has none of the mistakes that can be seen without working out an amount.
+// Whether the trip's stops and receipts fit together, so that it can be priced.
 pub spec fn Trip.is_valid(self) -> Bool {
   fares_lead_somewhere = every receipt in @receipts {
     if receipt.item.value is :fare(ticket) {
@@ -38,7 +39,7 @@ pub spec fn Trip.is_valid(self) -> Bool {
 }
 
 pub fn Trip.check(self) fails Problem {
-  claim succeeds == @is_valid()
+  claim succeeds == (@is_valid() and has_no_omissions(self))
 
   check_stops(@approved.stops)
   check_stops(@actual)
@@ -55,6 +56,8 @@ pub fn Trip.check(self) fails Problem {
       fail Problem.unknown_destination(receipt.id, ticket.to)
     }
   }
+
+  check_omissions(self)
 }
 
 fn Trip.went_to(self, id: Str) -> Bool {

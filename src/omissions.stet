@@ -1,0 +1,80 @@
+// Refuses a trip that leaves out something which its balance depends on. Such a trip could be
+// priced, but only by guessing what was meant.
+import time { Date }
+import ./itinerary { Stop, are_in_order, is_gap_night }
+import ./problems { Problem }
+import ./trips { Trip }
+
+spec fn is_unapproved_gap(trip: Trip, night: Date) -> Bool {
+  is_gap_night(trip.actual, night) and not is_gap_night(trip.approved.stops, night)
+}
+
+pub spec fn has_no_omissions(trip: Trip) -> Bool {
+  gaps_are_approved = every night: Date { not is_unapproved_gap(trip, night) }
+  rooms_have_stops = every receipt in trip.receipts {
+    if receipt.item.value is :lodging(room) and is_gap_night(trip.actual, room.night) {
+      receipt.purpose == :personal
+    }
+  }
+
+  gaps_are_approved and rooms_have_stops
+}
+
+pub fn check_omissions(trip: Trip) {
+  claim if are_in_order(trip.actual) { succeeds == has_no_omissions(trip) }
+
+  check_gaps(trip)
+  for receipt in trip.receipts {
+    // With no stop for its night, a room has no city to set its allowance.
+    if receipt.item.value is :lodging(room)
+        and receipt.purpose == :business
+        and is_in_a_gap(trip.actual, room.night) {
+      fail Problem.room_in_gap(receipt.id, room.night)
+    }
+  }
+}
+
+fn is_in_a_gap(stops: [Stop], night: Date) -> Bool {
+  claim result == is_gap_night(stops, night)
+
+  stops.any(stop => stop.leave <= night)
+    and stops.any(stop => night < stop.arrive)
+    and not stops.any(stop => stop.covers_night(night))
+}
+
+// A gap that the plan doesn't have may be a detour, which would escape its cap and its split day.
+fn check_gaps(trip: Trip) {
+  claim if are_in_order(trip.actual) {
+    succeeds == every night: Date { not is_unapproved_gap(trip, night) }
+  }
+
+  // It names the earliest such night, and the stops on either side.
+  claim if are_in_order(trip.actual) and fails :unapproved_gap(night, earlier, later) {
+    is_unapproved_gap(trip, night)
+      and (every other: Date {
+        if other < night { not is_unapproved_gap(trip, other) }
+      })
+      and any at in 1..trip.actual.size {
+        trip.actual[at - 1].id == earlier
+          and trip.actual[at].id == later
+          and trip.actual[at - 1].leave <= night < trip.actual[at].arrive
+      }
+  }
+
+  stops = trip.actual
+  for at in 1..stops.size {
+    invariant if are_in_order(stops) and at <= stops.size {
+      every night: Date {
+        if night < stops[at - 1].leave { not is_unapproved_gap(trip, night) }
+      }
+    }
+
+    earlier = stops[at - 1]
+    later = stops[at]
+    dates = earlier.leave.through(later.arrive)
+    unapproved = dates.first_where(
+      night => night < later.arrive and not is_in_a_gap(trip.approved.stops, night)
+    )
+    if unapproved is some(night) { fail Problem.unapproved_gap(night, earlier.id, later.id) }
+  }
+}
