@@ -1,6 +1,7 @@
 // Trips that leave something out, or have it mistyped.
 import json
 import ./meals { ProvidedMeal }
+import ./receipts { Receipt }
 import ./samples {
   allowances, fare, march, personal, personal_stop, room, ticket, trip_of, visit, weekend_trip,
 }
@@ -146,4 +147,45 @@ test "a room before or after the real trip is in no gap, and is turned down as a
   var trip = weekend_at_home()
   trip.receipts.push(room("H4", 70, each(3, 9)))
   expect settle(trip, allowances()).extras[1].reason == :not_a_business_night
+}
+
+// The family weekend, with more receipts. They're in JSON, as a traveler would hand them in.
+fn weekend_with(receipts: Str) -> Trip {
+  var trip = weekend_trip()
+  trip.receipts.append(json.decode_strict<List<Receipt>>("[{receipts}]"))
+  trip
+}
+
+test "a cancellation that a third party caused is refused if it states no purpose" {
+  trip =
+    weekend_with(`{"id": "C1", "amount": 96, "type": "cancellation", "caused_by": "third_party"}`)
+  expect refusal(trip)
+    == "receipt 'C1' is a cancellation that a third party caused, "
+      + "so give its purpose as 'business' or 'personal'"
+}
+
+test "it's settled by the purpose that it states, and no other cancellation needs one" {
+  trip = weekend_with(`
+    {"id": "C1", "amount": 96, "type": "cancellation", "caused_by": "third_party",
+      "purpose": "personal"},
+    {"id": "C2", "amount": 30, "type": "cancellation", "caused_by": "third_party",
+      "purpose": "business"},
+    {"id": "C3", "amount": 12, "type": "cancellation", "caused_by": "employer"},
+    {"id": "C4", "amount": 7, "type": "cancellation", "caused_by": "employee"}
+    `)
+  expect statement(settle(trip, allowances())).ends_with("""
+    Other receipts
+      C1   0.00  96.00 not repaid: a personal cost
+      C2  30.00  a third party caused a change to the business trip
+      C3  12.00  the employer caused the change
+      C4   0.00  7.00 not repaid: the employee caused the change
+
+    Totals
+      Business-only trip  487.00
+      Employer pays       487.00
+      Advance             445.00
+
+    The employer owes the employee 42.00.
+
+    """)
 }
