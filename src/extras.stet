@@ -28,7 +28,8 @@ table cancellation_reason(cause: Cause, booking: Purpose) -> Reason {
 
 fn reason_for(trip: Trip, receipt: Receipt) -> Reason? {
   match receipt.item.value {
-    :cancellation(cancellation) => cancellation_reason(cancellation.caused_by, receipt.purpose)
+    :cancellation(cancellation) =>
+      cancellation_reason(cancellation.caused_by, receipt.purpose else :business)
     _ if receipt.purpose == :personal => :personal
     :fare(_) => none
     :lodging(room) => match repaid_room(trip, room.night) {
@@ -53,7 +54,7 @@ pub spec fn stands_alone(receipt: Receipt, trip: Trip) -> Bool {
 
 // Whether it's a cancellation or an expense that the employer owes.
 pub spec fn is_owed(receipt: Receipt, trip: Trip) -> Bool {
-  is_for_business = receipt.purpose == :business
+  is_for_business = receipt.purpose != :personal
   match receipt.item.value {
     :cancellation(cancellation) => cancellation.caused_by == :employer
       or (cancellation.caused_by == :third_party and is_for_business)
@@ -69,7 +70,7 @@ spec fn is_true_of(reason: Reason, receipt: Receipt, trip: Trip) -> Bool {
     :canceled_by_employer => item is :cancellation(one) and one.caused_by == :employer
     :canceled_by_third_party => item is :cancellation(one) and one.caused_by == :third_party
     :canceled_by_employee => item is :cancellation(one) and one.caused_by == :employee
-    :business_expense => item is :expense(_) and receipt.purpose == :business
+    :business_expense => item is :expense(_) and receipt.purpose != :personal
     :personal => receipt.purpose == :personal
     :not_a_business_day => item is :expense(expense) and not trip.is_business_day(expense.date)
     :not_a_business_night => item is :lodging(room) and not is_business_night(trip, room.night)
@@ -116,7 +117,7 @@ fn extra_for(trip: Trip, receipt: Receipt) -> Extra? {
   claim if result is some(extra) { extra.receipt == receipt.id and extra.paid <= receipt.amount }
   claim if result is some(extra) and extra.paid > 0 {
     is_caused_by_employer(receipt)
-      or (receipt.purpose == :business and receipt.item.value is :cancellation(_) | :expense(_))
+      or (receipt.purpose != :personal and receipt.item.value is :cancellation(_) | :expense(_))
   }
 
   reason = try reason_for(trip, receipt)

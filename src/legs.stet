@@ -37,14 +37,14 @@ fn is_ticket_for(receipt: Receipt, stops: [Stop], start: Size, end: Size) -> Boo
 
   :fare(ticket) = receipt.item.value else return false
   destination = stops.get(end)?.id else home_id
-  receipt.purpose == :business
+  receipt.purpose != :personal
     and (ticket.to == destination or stops[start..end].any(stop => stop.id == ticket.to))
 }
 
 // Whether the receipt is a business fare that leads to one of the positions from `start` to `end`.
 spec fn is_on_leg(receipt: Receipt, stops: [Stop], start: Int, end: Int) -> Bool {
   :fare(ticket) = receipt.item.value else return false
-  receipt.purpose == :business
+  receipt.purpose != :personal
     and ((end == stops.size and ticket.to == home_id)
       or any at, stop in stops { start <= at <= end and stop.id == ticket.to })
 }

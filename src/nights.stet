@@ -14,7 +14,7 @@ pub fn business_stop_at_night(trip: Trip, night: Date) -> read Stop? {
 }
 
 fn is_room_claimed_for(receipt: Receipt, night: Date) -> Bool {
-  receipt.purpose == :business and receipt.item.value is :lodging(room) and room.night == night
+  receipt.purpose != :personal and receipt.item.value is :lodging(room) and room.night == night
 }
 
 pub spec fn is_business_night(trip: Trip, night: Date) -> Bool {
@@ -23,7 +23,7 @@ pub spec fn is_business_night(trip: Trip, night: Date) -> Bool {
 
 pub spec fn is_room_for(receipt: Receipt, night: Date) -> Bool {
   :lodging(room) = receipt.item.value else return false
-  room.night == night and receipt.purpose == :business
+  room.night == night and receipt.purpose != :personal
 }
 
 // Of the business rooms for a night, the dearest is the one to repay, and the first in a tie.
@@ -65,7 +65,7 @@ pub spec fn is_one_room(paid: Amount, trip: Trip, allowances: Allowances, night:
   }
 
   is_receipted = any receipt in trip.receipts {
-    receipt.purpose == :business
+    receipt.purpose != :personal
       and paid <= receipt.amount
       and receipt.item.value is :lodging(room)
       and room.night == night

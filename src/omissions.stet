@@ -27,7 +27,7 @@ pub fn check_omissions(trip: Trip) {
   for receipt in trip.receipts {
     // With no stop for its night, a room has no city to set its allowance.
     if receipt.item.value is :lodging(room)
-        and receipt.purpose == :business
+        and receipt.purpose != :personal
         and is_in_a_gap(trip.actual, room.night) {
       fail Problem.room_in_gap(receipt.id, room.night)
     }

@@ -40,7 +40,7 @@ spec fn amount_owed(receipt: Receipt, trip: Trip) -> Int {
 // Whether a room, an expense or a cancellation would have been paid for on the `direct` trip too.
 spec fn is_needed_on(receipt: Receipt, direct: Trip) -> Bool {
   is_caused_by_employer(receipt)
-    or (receipt.purpose == :business and match receipt.item.value {
+    or (receipt.purpose != :personal and match receipt.item.value {
       :lodging(room) => any stop in direct.actual { stop.covers_night(room.night) }
       :expense(expense) => any stop in direct.actual { stop.covers_day(expense.date) }
       :cancellation(_) => true
@@ -161,7 +161,7 @@ pub spec fn takes_rooms_along(trip: Trip, as_approved: Trip) -> Bool {
     every approved: Date {
       every room in trip.receipts {
         if room.item.value is :lodging(booked)
-            and room.purpose == :business
+            and room.purpose != :personal
             and planned.covers_night(approved)
             and moved_with(k, trip, approved, booked.night) {
           any other in as_approved.receipts {

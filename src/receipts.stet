@@ -7,9 +7,11 @@ import ./itinerary { Purpose }
 import ./money { Amount }
 import ./problems { Problem }
 
-pub data Receipt { id: Text, amount: Amount, purpose: Purpose = :business, item: Flat<Item> }
+// `purpose` is none if it wasn't stated. Such a receipt counts as business, so compare it with
+// `:personal` and not with `:business`.
+pub data Receipt { id: Text, amount: Amount, purpose: Purpose? = none, item: Flat<Item> }
 
-pub Receipt is Json
+pub Receipt is Json { null_is_none = false }
 
 pub type Item =
   | fare(Ticket)  // One that was used. An unused ticket is a cancellation.
@@ -28,7 +30,7 @@ pub data Cancellation { caused_by: Cause }
 pub data Expense { date: Date }
 
 pub spec fn is_business_fare(receipt: Receipt) -> Bool {
-  receipt.purpose == :business and receipt.item.value is :fare(_)
+  receipt.purpose != :personal and receipt.item.value is :fare(_)
 }
 
 pub spec fn are_distinct(receipts: [Receipt]) -> Bool {

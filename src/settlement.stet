@@ -150,11 +150,23 @@ pub fn settle(trip: Trip, allowances: Allowances) -> Settlement uses nothing {
     }
   }
 
+  // One that a third party caused falls on whoever it's stated to be for, and never by a guess.
+  claim if succeeds {
+    every receipt in trip.receipts {
+      if receipt.item.value is :cancellation(one) and one.caused_by == :third_party {
+        receipt.purpose is some(stated) and any extra in result.extras {
+          extra.receipt == receipt.id
+            and extra.paid == (if stated == :business { receipt.amount } else { 0 })
+        }
+      }
+    }
+  }
+
   // Nothing personal is repaid, unless the employer caused its cancellation.
   claim if succeeds {
     every extra in result.extras {
       any receipt in trip.receipts {
-        is_due = receipt.purpose == :business or is_caused_by_employer(receipt)
+        is_due = receipt.purpose != :personal or is_caused_by_employer(receipt)
         receipt.id == extra.receipt and extra.paid <= (if is_due { receipt.amount } else { 0 })
       }
     }

@@ -29,7 +29,13 @@ test "a fare has to lead to a place where the traveler went" {
 test "a receipt is read from one flat object, with nothing unknown or negative in it" {
   written = `{"id": "e", "amount": 9.50, "type": "expense", "date": "2027-03-01"}`
   expect json.decode_strict<Receipt>(written) == expense("e", 9.50, 1)
-  for (good, bad) in [("9.50", "-1"), ("9.50", "9.505"), (`"id"`, `"purpse": "personal", "id"`)] {
+  slips = [
+    ("9.50", "-1"),
+    ("9.50", "9.505"),
+    (`"id"`, `"purpse": "personal", "id"`),
+    (`"id"`, `"purpose": null, "id"`),
+  ]
+  for (good, bad) in slips {
     expect json.decode_strict<Receipt>(written.replace(good, bad)) fails json.Error { .. }
   }
 }
