@@ -20,9 +20,8 @@ The figures use examples/allowances.json. In the first two, a detour does raise 
    cap is nothing. If 8.00 was approved between two visits in Leeds, a personal stop between them
    loses the traveler the 8.00, unless it's entered as an expense. Using the listed fare would also
    pay it toward a weekend away from one visit there, since a fare doesn't name its leg.
-5. **Should two likely slips be refused?** A cancellation with no `purpose` counts as business, so
-   if a strike caused it on a detour, the employer pays. And a provided meal whose date is outside
-   the trip, as with a wrong year, is ignored without a word, so it isn't deducted.
+5. **Should a likely slip be refused?** A provided meal whose date is outside the trip, as with a
+   wrong year, is ignored without a word, so it isn't deducted.
 
 ## Rules that must always hold
 1. No night gets more than one lodging allowance.
@@ -30,7 +29,8 @@ The figures use examples/allowances.json. In the first two, a detour does raise 
    of a split day.
 3. A personal detour never makes the employer pay more than the business-only trip would have cost.
    When the employer cancels a personal booking, its change caused that cost and the detour didn't.
-4. If the employer caused a change, the employer pays all of its cancellation costs.
+4. If the employer caused a change, the employer pays all of its cancellation costs, whether or not
+   they state a purpose.
 5. No receipt is repaid twice, or for more than it says, and none is dropped without a reason.
 6. The balance is exactly what the employer pays less the advance, and only one side owes.
 7. Putting personal stops into an approved trip, and moving its visits only to make room, never

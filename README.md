@@ -50,8 +50,9 @@ and `incidentals`. [A trip](examples/trip.json) has these fields, of which the l
 
 A receipt with `"purpose": "personal"`, such as a companion's ticket, isn't repaid, unless it's a
 cancellation that the employer caused. So leave that off the traveler's own fares on a detour, and
-they count toward the direct fare. But put it on a detour's unused tickets and other cancellations.
-Otherwise one that a third party caused, as by a strike, is repaid in full on top of the direct fare.
+they count toward the direct fare. A receipt with no `purpose` counts as business, except that a
+cancellation that a third party caused, as by a strike, is refused unless it states one. A detour's
+unused ticket is `personal`. If it's marked `business`, it's repaid in full on top of the direct fare.
 [NOTES.md](NOTES.md) has the finer rules and the open questions.
 
 ## Nights that no stop covers
@@ -112,7 +113,8 @@ For every trip that it accepts (the claims in src/settlement.stet):
 - A leg has just the business tickets that lead to its stops. A direct leg repays them in full, and
   a leg with a personal stop repays the lesser of their sum and the direct fare.
 - Every other receipt is repaid in full or not at all, as the table above says, with a reason that's
-  true of it. So every cancellation that the employer caused is repaid in full.
+  true of it. So every cancellation that the employer caused is repaid in full, whether or not it
+  states a purpose. One that a third party caused always states its purpose, and is settled by that.
 - Each receipt is named on exactly one line, so none is repaid twice or dropped.
 - Every personal stop and every added, moved or dropped visit is listed as a change, and nothing
   else.

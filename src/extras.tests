@@ -1,4 +1,6 @@
-import ./samples { cancellation, expense, personal, personal_stop, receipt, room, trip_of, visit }
+import ./samples {
+  business, cancellation, expense, personal, personal_stop, receipt, room, trip_of, visit,
+}
 
 fn ruling(submitted: Receipt) -> (Amount, Reason) {
   trip = trip_of([visit("a", "Leeds", 4, 5), personal_stop("family", "York", 5, 7)], [submitted])
@@ -16,7 +18,7 @@ test "the employee pays for their own change of mind" {
 }
 
 test "a third party's cancellation falls on whoever the booking was for" {
-  expect ruling(cancellation("c", 40, :third_party)) == (40, :canceled_by_third_party)
+  expect ruling(business(cancellation("c", 40, :third_party))) == (40, :canceled_by_third_party)
   expect ruling(personal(cancellation("c", 40, :third_party))) == (0, :personal)
 }
 

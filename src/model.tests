@@ -58,7 +58,7 @@ type Cost =
   | cancellation(Cause)
   | meal
 
-data Bill { cost: Cost, price: Price, purpose: Purpose }
+data Bill { cost: Cost, price: Price, purpose: Purpose? }
 
 data Sketch {
   stays: List<Stay>,
@@ -283,7 +283,7 @@ fn model_rest(sketch: Sketch) -> Int {
   }
 
   for bill in sketch.bills {
-    is_business = bill.purpose == :business
+    is_business = bill.purpose != :personal
     is_paid = match bill.cost {
       :cancellation(cause) => cause == :employer or (cause == :third_party and is_business)
       :expense(day) => is_business and day_in.has(day)
@@ -349,6 +349,10 @@ fn model_omissions(sketch: Sketch) -> List<Problem> {
   for at, bill in sketch.bills {
     if bill.cost is :room(night, _) and gaps.has(night) and bill.purpose != :personal {
       found.push(:room_in_gap("bill {at}", samples.march(night)))
+    }
+
+    if bill.cost == :cancellation(:third_party) and bill.purpose is none {
+      found.push(:no_purpose("bill {at}"))
     }
   }
 
@@ -426,7 +430,7 @@ test "reporting every meal again changes nothing" (sketch: Sketch) {
 // detour's, and nothing personal was bought, apart from what the employer then canceled.
 fn without_detours(sketch: Sketch) -> Trip {
   bills =
-    sketch.bills.filter(bill => bill.purpose == :business or bill.cost == :cancellation(:employer))
+    sketch.bills.filter(bill => bill.purpose != :personal or bill.cost == :cancellation(:employer))
   var trip = trip_of(Sketch { ..sketch, bills })
   trip.receipts.retain(receipt => receipt.item.value is not :fare(_))
   trip.actual.retain(stop => stop.purpose == :business)
@@ -453,7 +457,7 @@ test "the employer pays no more than if the detours had never been made" (sketch
 test "the employer's cancellation adds its whole cost to any trip" (
   sketch: Sketch,
   price: Price,
-  purpose: Purpose,
+  purpose: Purpose?,
 ) {
   bills = sketch.bills + [Bill { cost: :cancellation(:employer), price, purpose }]
   expect settled(trip_of(Sketch { ..sketch, bills })).employer_pays

@@ -3,6 +3,7 @@
 import time { Date }
 import ./itinerary { Stop, are_in_order, is_gap_night }
 import ./problems { Problem }
+import ./receipts { Receipt }
 import ./trips { Trip }
 
 spec fn is_unapproved_gap(trip: Trip, night: Date) -> Bool {
@@ -17,20 +18,33 @@ pub spec fn has_no_omissions(trip: Trip) -> Bool {
     }
   }
 
-  gaps_are_approved and rooms_have_stops
+  purposes_are_stated = every receipt in trip.receipts {
+    if receipt.item.value is :cancellation(one) and one.caused_by == :third_party {
+      receipt.purpose is not none
+    }
+  }
+
+  gaps_are_approved and rooms_have_stops and purposes_are_stated
 }
 
 pub fn check_omissions(trip: Trip) {
   claim if are_in_order(trip.actual) { succeeds == has_no_omissions(trip) }
 
   check_gaps(trip)
-  for receipt in trip.receipts {
+  for receipt in trip.receipts { check_receipt(receipt, trip.actual) }
+}
+
+fn check_receipt(receipt: Receipt, stops: [Stop]) {
+  match receipt.item.value {
     // With no stop for its night, a room has no city to set its allowance.
-    if receipt.item.value is :lodging(room)
-        and receipt.purpose != :personal
-        and is_in_a_gap(trip.actual, room.night) {
+    :lodging(room) => if receipt.purpose != :personal and is_in_a_gap(stops, room.night) {
       fail Problem.room_in_gap(receipt.id, room.night)
     }
+    // Its purpose alone decides who pays, and it has no date or stop to show that it's a detour's.
+    :cancellation(one) => if one.caused_by == :third_party and receipt.purpose is none {
+      fail Problem.no_purpose(receipt.id)
+    }
+    :fare(_) | :meal | :expense(_) => {}
   }
 }
 

@@ -14,6 +14,7 @@ pub type Problem =
   | unknown_destination(receipt: Text, to: Text)
   | unapproved_gap(night: Date, earlier: Text, later: Text)
   | room_in_gap(receipt: Text, night: Date)
+  | no_purpose(receipt: Text)
   | too_large
 
 pub Problem is Shown {
@@ -37,6 +38,8 @@ pub Problem is Shown {
       :room_in_gap(receipt, night) =>
         "receipt '{receipt}' is a room for the night of {night}, which no stop covers, "
           + "so extend a stop, add one, or mark the room personal"
+      :no_purpose(receipt) => "receipt '{receipt}' is a cancellation that a third party caused, "
+        + "so give its purpose as 'business' or 'personal'"
       :too_large => "the amounts are too large to add up"
     }
   }

@@ -8,7 +8,7 @@ import ./money { Amount }
 import ./problems { Problem }
 
 // `purpose` is none if it wasn't stated. Such a receipt counts as business, so compare it with
-// `:personal` and not with `:business`.
+// `:personal` and not with `:business`. A cancellation that a third party caused has to state one.
 pub data Receipt { id: Text, amount: Amount, purpose: Purpose? = none, item: Flat<Item> }
 
 pub Receipt is Json { null_is_none = false }

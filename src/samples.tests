@@ -36,6 +36,8 @@ pub fn receipt(id: Str, amount: Amount, take item: Item) -> Receipt {
   Receipt { id, amount, item: Flat(item) }
 }
 
+pub fn business(take paid_for: Receipt) -> Receipt { Receipt { ..paid_for, purpose: :business } }
+
 pub fn personal(take paid_for: Receipt) -> Receipt { Receipt { ..paid_for, purpose: :personal } }
 
 pub fn expense(id: Str, amount: Amount, day: Int) -> Receipt {

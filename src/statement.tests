@@ -1,8 +1,8 @@
 import ./extras { Reason }
 import ./money { Money }
 import ./samples {
-  allowances, cancellation, expense, fare, personal, personal_stop, receipt, room, ticket, trip_of,
-  visit,
+  allowances, business, cancellation, expense, fare, personal, personal_stop, receipt, room, ticket,
+  trip_of, visit,
 }
 import ./settlement { settle }
 import ./trips { Trip }
@@ -56,7 +56,7 @@ test "each ruling on a receipt is given in its own words" {
     [visit("a", "York", 2, 3)],
     [
       cancellation("C1", 10, :employer),
-      cancellation("C2", 11, :third_party),
+      business(cancellation("C2", 11, :third_party)),
       cancellation("C3", 12, :employee),
       expense("E1", 13, 2),
       personal(expense("E2", 14, 2)),
