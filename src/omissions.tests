@@ -1,5 +1,6 @@
 // Trips that leave something out, or have it mistyped.
 import json
+import time { Date }
 import ./meals { ProvidedMeal }
 import ./receipts { Receipt }
 import ./samples {
@@ -188,4 +189,31 @@ test "it's settled by the purpose that it states, and no other cancellation need
     The employer owes the employee 42.00.
 
     """)
+}
+
+fn with_dinner_on(date: Date, trip: Trip) -> Trip {
+  Trip { ..trip, provided_meals: [ProvidedMeal { date, meal: :dinner }] }
+}
+
+test "a provided meal with the wrong year is refused" {
+  mistyped = Date.of(2026, 3, 4) else panic("that's a date")
+  expect refusal(with_dinner_on(mistyped, weekend_trip()))
+    == "a provided meal is dated 2026-03-04, which isn't a date of the trip, "
+      + "so correct the date or remove the meal"
+  expect settle(with_dinner_on(march(4), weekend_trip()), allowances()).employer_pays == 445 - 25
+}
+
+test "a provided meal is ignored on a listed date with no business, and refused on any other" {
+  // It was approved for the 2nd and 3rd, and put off until the 10th.
+  var trip = trip_of([visit("a", "Leeds", 10, 10), personal_stop("p", "Leeds", 10, 11)], [])
+  trip.approved.stops = [visit("a", "Leeds", 2, 3)]
+  trip.fare_quotes = [fare("Leeds", "London", 60, 10)]
+  for day in [2, 3, 11] {
+    expect settle(with_dinner_on(march(day), trip), allowances()) == settle(trip, allowances())
+  }
+
+  for day in [1, 4, 9, 12] {
+    expect refusal(with_dinner_on(march(day), trip)) is some(words)
+      and words.contains("{march(day)}")
+  }
 }
