@@ -112,6 +112,11 @@ pub fn settle(trip: Trip, allowances: Allowances) -> Settlement uses nothing {
     }
   }
 
+  // No provided meal is lost. Its date is listed, so it's deducted if that day earns any meals.
+  claim if succeeds {
+    every provided in trip.provided_meals { result.days.any(day => day.date == provided.date) }
+  }
+
   // No night has two lodging allowances, and no meal is deducted twice.
   claim if succeeds {
     are_right_days(result.days, trip, allowances, split_dates(trip))
