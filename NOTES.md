@@ -20,8 +20,6 @@ The figures use examples/allowances.json. In the first two, a detour does raise 
    cap is nothing. If 8.00 was approved between two visits in Leeds, a personal stop between them
    loses the traveler the 8.00, unless it's entered as an expense. Using the listed fare would also
    pay it toward a weekend away from one visit there, since a fare doesn't name its leg.
-5. **Should a likely slip be refused?** A provided meal whose date is outside the trip, as with a
-   wrong year, is ignored without a word, so it isn't deducted.
 
 ## Rules that must always hold
 1. No night gets more than one lodging allowance.
@@ -48,7 +46,7 @@ The figures use examples/allowances.json. In the first two, a detour does raise 
   order, or had another visit between them.
 - A night on business with no receipt repays nothing.
 - Of several rooms for one night, the dearest is repaid, and the first listed in a tie.
-- A provided meal on a date with no business is ignored.
+- A provided meal on a listed date with no business is ignored.
 - A room's breakfast is deducted the next day, and only if that room is the one that's repaid.
 - The direct fare is the approved or quoted fare for that route and direction whose date is nearest
   to the leg's, and the cheaper in a tie. Quotes are trusted, so they should come from the firm.

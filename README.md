@@ -37,7 +37,7 @@ and `incidentals`. [A trip](examples/trip.json) has these fields, of which the l
 | `approved` | The plan's `stops`, which are all business, and its `fares`: `date`, `from`, `to`, `amount` |
 | `actual` | The stops that were made, in order: `id`, `city`, `arrive`, `leave`, and a `purpose` of `business` or `personal`. A visit keeps its id from the plan. To stay on in a city, add a personal stop there |
 | `fare_quotes` | Direct fares that the plan lacks, in the same form as its `fares` |
-| `provided_meals` | Each has a `date`, and a `meal` of `breakfast`, `lunch` or `dinner` |
+| `provided_meals` | Each has a `date`, and a `meal` of `breakfast`, `lunch` or `dinner`. A date that the statement wouldn't list is refused |
 | `receipts` | Each has an `id`, an `amount` and a `type`. Enter one for each night or leg of a bill |
 
 | Receipt `type` | Its fields | What's repaid |
@@ -108,6 +108,7 @@ For every trip that it accepts (the claims in src/settlement.stet):
   allowance of the city where it's spent. No other room is repaid.
 - A day's meals are the allowance of its last business stop's city, less each provided meal once.
   That includes the breakfast of the room that was repaid for the night before, and of no other.
+  Every provided meal is on a listed date.
 - A day is split exactly when the three conditions above hold. Its meals are paid just on its last
   date, less each meal provided on any of its dates.
 - A leg has just the business tickets that lead to its stops. A direct leg repays them in full, and

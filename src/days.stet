@@ -170,7 +170,7 @@ pub spec fn is_listed(date: Date, trip: Trip) -> Bool {
   is_day_away(trip.actual, date) or any stop in trip.approved.stops { stop.covers_day(date) }
 }
 
-fn should_list(trip: Trip, date: Date) -> Bool {
+pub fn should_list(trip: Trip, date: Date) -> Bool {
   claim result == is_listed(date, trip)
 
   trip.is_away_on(date) or trip.approved.stops.any(stop => stop.covers_day(date))

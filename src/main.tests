@@ -69,6 +69,22 @@ test "a mistake in an itinerary is refused, in words that name it" with scenario
   })
 }
 
+test "a trip that leaves something out exits with 1, and prints no settlement" with scenarios {
+  with_example(() => {
+    (before, after, named) = each(
+      (
+        `"arrive": "2027-03-05"`,
+        `"arrive": "2027-03-06"`,
+        "2027-03-05, between 'brandt' and 'family'",
+      ),
+      (`"employer"`, `"third_party"`, "receipt 'C1'"),
+      (`"2027-03-05", "meal"`, `"2026-03-05", "meal"`, "2026-03-05"),
+    )
+    result = run_with_edit(before, after)
+    expect result.exit_code == 1 and result.stdout == "" and result.stderr.contains(named)
+  })
+}
+
 test "a city can't have two allowances" with scenarios {
   with_example(() => {
     write_file("twice", example_allowances.replace("York", "Leeds"))

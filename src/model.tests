@@ -356,6 +356,17 @@ fn model_omissions(sketch: Sketch) -> List<Problem> {
     }
   }
 
+  var listed = Set<Date>()
+  for stop in approved_stops_of(sketch) { listed.add_all(days_in(stop)) }
+  stops = stops_of(sketch)
+  if stops.first() is some(first) and stops.last() is some(last) {
+    listed.extend(first.arrive.through(last.leave))
+  }
+
+  for (day, _) in sketch.meals {
+    if not listed.has(samples.march(day)) { found.push(:meal_outside_trip(samples.march(day))) }
+  }
+
   found
 }
 

@@ -1,6 +1,7 @@
-// Refuses a trip that leaves out something which its balance depends on. Such a trip could be
-// priced, but only by guessing what was meant.
+// Refuses a trip that leaves out or mistypes something which its balance depends on. Such a trip
+// could be priced, but only by guessing what was meant.
 import time { Date }
+import ./days { is_listed, should_list }
 import ./itinerary { Stop, are_in_order, is_gap_night }
 import ./problems { Problem }
 import ./receipts { Receipt }
@@ -24,7 +25,8 @@ pub spec fn has_no_omissions(trip: Trip) -> Bool {
     }
   }
 
-  gaps_are_approved and rooms_have_stops and purposes_are_stated
+  meals_have_days = every provided in trip.provided_meals { is_listed(provided.date, trip) }
+  gaps_are_approved and rooms_have_stops and purposes_are_stated and meals_have_days
 }
 
 pub fn check_omissions(trip: Trip) {
@@ -32,6 +34,11 @@ pub fn check_omissions(trip: Trip) {
 
   check_gaps(trip)
   for receipt in trip.receipts { check_receipt(receipt, trip.actual) }
+
+  // A meal with a mistyped date would never be deducted.
+  for provided in trip.provided_meals {
+    if not should_list(trip, provided.date) { fail Problem.meal_outside_trip(provided.date) }
+  }
 }
 
 fn check_receipt(receipt: Receipt, stops: [Stop]) {

@@ -15,6 +15,7 @@ pub type Problem =
   | unapproved_gap(night: Date, earlier: Text, later: Text)
   | room_in_gap(receipt: Text, night: Date)
   | no_purpose(receipt: Text)
+  | meal_outside_trip(date: Date)
   | too_large
 
 pub Problem is Shown {
@@ -40,6 +41,9 @@ pub Problem is Shown {
           + "so extend a stop, add one, or mark the room personal"
       :no_purpose(receipt) => "receipt '{receipt}' is a cancellation that a third party caused, "
         + "so give its purpose as 'business' or 'personal'"
+      :meal_outside_trip(date) =>
+        "a provided meal is dated {date}, which isn't a date of the trip, "
+          + "so correct the date or remove the meal"
       :too_large => "the amounts are too large to add up"
     }
   }
