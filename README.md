@@ -97,8 +97,10 @@ returns. They take the input's word for what was business, who caused a change a
 costs.
 
 `settle` never panics. It refuses every trip with stops out of order, a repeated or reserved id, a
-personal stop in the plan or a fare that leads nowhere. If a trip has none of those, an allowance
-for each business city and a direct fare for each detour, it's refused only as too large to add up.
+personal stop in the plan, a fare that leads nowhere, an unapproved gap night, a room for a gap night
+that isn't personal, a third party's cancellation with no purpose, or a provided meal on an unlisted
+date. If a trip has none of those, an allowance for each business city and a direct fare for each
+detour, it's refused only as too large to add up.
 
 For every trip that it accepts (the claims in src/settlement.stet):
 - Each date from the first real stop to the last is listed once, and so is each date of an approved
@@ -121,7 +123,10 @@ For every trip that it accepts (the claims in src/settlement.stet):
   else.
 - The total is the sum of its lines, and the balance is exactly its difference from the advance.
 
-For two trips that it accepts, with the same allowances (src/proved.stet):
+For a trip that it accepts, against another with the same allowances (src/proved.stet). The other is
+priced by the same code, but isn't refused for a gap, a room in one, a missing purpose or a meal's
+date. So these hold for a detour between two visits too, which leaves a gap when it's taken out.
+That trip has a price if each of its cities has an allowance, and its total fits.
 - **Against the same dates without the personal stops,** and with or without what was bought on
   them, a trip pays no more for meals, and the same for rooms, expenses and cancellations. A
   cancellation that the employer caused counts on both sides. If the other trip paid the direct fare
@@ -141,5 +146,6 @@ For two trips that it accepts, with the same allowances (src/proved.stet):
   doesn't fit is only tested, and so are which `Problem` a refusal names and that the changes are
   listed once each, in order.
 - Each leg and both totals are also compared with a plain model, on generated trips that have
-  hundredths, several fares for each route, and visits out of their approved order.
+  hundredths, several fares for each route, and visits out of their approved order. So is whether
+  a trip is refused for what it leaves out, and which night, stops, receipt or date is named.
 - Time isn't proved. It grows with the square of a trip's length, and scripts settle ten-year trips.

@@ -6,7 +6,7 @@ import ./receipts { Receipt }
 import ./samples {
   allowances, fare, march, personal, personal_stop, room, ticket, trip_of, visit, weekend_trip,
 }
-import ./settlement { settle }
+import ./settlement { settle, work_out }
 import ./statement { statement }
 import ./trips { Trip }
 
@@ -88,6 +88,18 @@ test "a weekend that wasn't entered is refused" {
   expect refusal(trip)
     == "no stop covers the night of 2027-03-05, between 'okafor' and 'brandt', "
       + "so extend a stop or add one"
+}
+
+test "the same trip without its weekend is refused, but still has a price to compare with" {
+  var direct = weekend_trip()
+  direct.actual.retain(stop => stop.id != "family")
+  direct.receipts.retain(receipt => receipt.id != "T2")
+  direct.receipts[1] = ticket("T3", 15, "brandt")
+  expect settle(direct, allowances()) fails :unapproved_gap(_, "okafor", "brandt")
+
+  // It keeps the real dates, so it pays the Friday that the weekend split.
+  expect work_out(direct, allowances()).employer_pays
+    == settle(weekend_trip(), allowances()).employer_pays + 50
 }
 
 test "a gap that outlasts the approved one is refused at its first unapproved night" {
