@@ -52,8 +52,10 @@ A receipt with `"purpose": "personal"`, such as a companion's ticket, isn't repa
 cancellation that the employer caused. So leave that off the traveler's own fares on a detour, and
 they count toward the direct fare. A receipt with no `purpose` counts as business, except that a
 cancellation that a third party caused, as by a strike, is refused unless it states one. A detour's
-unused ticket is `personal`. If it's marked `business`, it's repaid in full on top of the direct fare.
-[NOTES.md](NOTES.md) has the finer rules and the open questions.
+unused ticket is `personal`. Marked `business`, it's repaid in full on top of the direct fare.
+
+A detour that ends in the city where it began has a direct fare of nothing, even if one is listed.
+So enter travel within a city as an `expense`. [NOTES.md](NOTES.md) has the finer rules.
 
 ## Nights that no stop covers
 A *gap night* is a night between two stops of an itinerary that none of them covers. A trip is
@@ -87,9 +89,22 @@ reaches outside its approved dates.
 If the firm or a referee moved the visit and the traveler filled the wait with a personal stop, the
 day is still split, and the traveler gets one day's meals for two dates of work. The other way
 round, a detour splits nothing if it's beside an added visit, or if both visits stay within their
-approved dates. Both dates are then paid, even if the detour was the cause. A visit that's resumed
-after a detour has a new id, so it counts as added. And a ticket or a room that's dearer on a moved
-visit's new date is repaid by the usual rules, so it can still raise the total.
+approved dates. Both dates are then paid, even if the detour was the cause.
+
+A date earns meals only once, so a split day adds nothing if its last date already earns them for
+another visit. Leeds on 4–5 March, and York on the 5th and on 8–9 March, earn 170.00. If a weekend
+moves the first York visit to the 8th, they earn 130.00, for four dates of work.
+
+## Where a detour can raise what the employer pays
+The input can't say who moved a visit, or which visit a stop resumes. So besides the limits above,
+these two let a personal detour make the employer pay more than for the approved trip.
+
+- **Dearer prices on the new dates are paid.** A direct leg is repaid in full, a detour's cap is the
+  fare nearest to the leg's new date, and a room is repaid up to the allowance. If a weekend moves
+  the ticket home from 70.00 to a day when it's 120.00, the employer pays 50.00 more.
+- **A visit that's resumed after a detour counts as added,** since it has a new id, so no day is
+  split. Leeds on 4–6 March earns 150.00 for meals. On 4–5 and 8–9 March, around a personal stop, it
+  earns 200.00.
 
 ## What's proved
 The proofs are about `settle`, and stop at the `Trip` that it's given and the `Settlement` that it
@@ -105,7 +120,8 @@ detour, it's refused only as too large to add up.
 For every trip that it accepts (the claims in src/settlement.stet):
 - Each date from the first real stop to the last is listed once, and so is each date of an approved
   stop. No other date is, and each has a true label. A day with no business stop earns no allowance.
-- Every night away is in a real stop, or is an approved gap night. A room for a gap night is personal.
+- Every night away is in a real stop, or is an approved gap night. Any room for a gap night was
+  marked personal.
 - A night on business repays its dearest business room, or the first in a tie, in full up to the
   allowance of the city where it's spent. No other room is repaid.
 - A day's meals are the allowance of its last business stop's city, less each provided meal once.
@@ -126,7 +142,7 @@ For every trip that it accepts (the claims in src/settlement.stet):
 For a trip that it accepts, against another with the same allowances (src/proved.stet). The other is
 priced by the same code, but isn't refused for a gap, a room in one, a missing purpose or a meal's
 date. So these hold for a detour between two visits too, which leaves a gap when it's taken out.
-That trip has a price if each of its cities has an allowance, and its total fits.
+If each of its cities has an allowance, it's priced, or else called too large to add up.
 - **Against the same dates without the personal stops,** and with or without what was bought on
   them, a trip pays no more for meals, and the same for rooms, expenses and cancellations. A
   cancellation that the employer caused counts on both sides. If the other trip paid the direct fare
@@ -137,7 +153,7 @@ That trip has a price if each of its cities has an allowance, and its total fits
   rose. This covers a trip that makes just the approved visits, in order, each in its city and for
   as long, and parts two that shared a day only by a personal stop. Its rooms have to be no dearer,
   and the meals that would have been provided still have to be. It says nothing of a visit that was
-  added, cut short or reordered, where the rule's limit above applies.
+  added, cut short or reordered, where the limits above apply.
 
 ## What's only tested or checked
 - Reading and writing JSON, the statement, the messages and the exit codes are only tested. On

@@ -182,6 +182,32 @@ test "both dates are paid if the second visit was added, or was approved for ano
   expect_pay(trip, [(4, 50 + 90), (5, 50), (8, 40 + 80), (9, 40)], 495)
 }
 
+test "a dearer ticket on a moved visit's new date is repaid, though the detour moved it" {
+  var trip = weekend_trip()
+  trip.receipts[3] = ticket("T4", 120, "home")
+  expect settle(trip, allowances()).employer_pays == 445 + 50
+}
+
+// What a trip with no receipts pays.
+fn meals_of(take approved: List<Stop>, take actual: List<Stop>) -> Amount {
+  var trip = Trip { ..weekend_trip(), actual, receipts: [] }
+  trip.approved.stops = approved
+  settle(trip, allowances()).employer_pays
+}
+
+test "a visit that's resumed after a detour earns both dates" {
+  plan = [a(4, 6)]
+  expect meals_of(plan, plan) == 150
+  expect meals_of(plan, [a(4, 5), away(5, 8), c(8, 9)]) == 200
+}
+
+test "a split day adds nothing on a date that earns meals for another visit" {
+  later = visit("later", "York", 8, 9)
+  plan = [a(4, 5), b(5, 5), later]
+  expect meals_of(plan, plan) == 170
+  expect meals_of(plan, [a(4, 5), away(5, 8), b(8, 8), later]) == 130
+}
+
 test "JSON has counted_with on the earlier date alone" {
   text = json.encode(settle(weekend_trip(), allowances()))
   expect text.count("counted_with") == 1
