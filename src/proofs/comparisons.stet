@@ -78,6 +78,8 @@ proof fn same_best_rooms(trip: Trip, direct: Trip, night: Date) {
     is_best_room(receipt, direct.receipts, night) == is_best_room(receipt, trip.receipts, night)
   } by {
     filter_keeps_best_room(receipt, trip.receipts, night, one => is_needed_on(one, direct))
+
+    // The same goes for `direct`, and the two trips keep the same receipts.
     filter_keeps_best_room(receipt, direct.receipts, night, one => is_needed_on(one, direct))
   }
 }
@@ -197,9 +199,11 @@ proof fn same_extras_are_paid(extras: [Extra], plain: [Extra], trip: Trip, direc
 
   same_stops(trip, direct)
 
-  // Each side pays what's owed for the receipts that `direct` needs, and those are the same.
+  // Each side pays what's owed for its receipts.
   extras_pay_what_is_owed(extras, trip)
   extras_pay_what_is_owed(plain, direct)
+
+  // Just those that `direct` needs are owed anything, and both sides have the same ones.
   only_needed_receipts_are_owed(trip, direct)
   only_needed_receipts_are_owed(direct, direct)
 }

@@ -175,8 +175,6 @@ proof fn moved_room_is_no_dearer(
   require is_right_lodging(found, as_approved, allowances, approved_date(trip, date))
   claim found is some(plain) and lodging.paid <= plain.paid
 
-  prove trip.is_business_day(date)
-
   k = last_visit(trip, date)
   approved = approved_date(trip, date)
   visit = trip.actual[visits_in(trip.actual)[k]]
