@@ -1,7 +1,13 @@
 # Notes
 
 ## Open questions for the owner
-None.
+1. Should a leg beside an approved gap be held when the employee moved only the visit that it leads
+   to? Say that Leeds ends on the 5th, and the employee brings York forward from the 8th to the 6th.
+   The ticket holds a leg by the stop that it leaves, so this direct leg is repaid in full, however
+   dear it has become. Rule 10 takes it as a leg that didn't move.
+2. Should a held leg prefer the plan's fare to a quote? The ticket finds the fare as before, by the
+   nearest date. So if the plan dates a fare on another day than its leg's, or leaves it out, a dear
+   quote for the new date can become the cap. Rule 10 needs each approved fare on its leg's date.
 
 ## Rules that must always hold
 1. No night gets more than one lodging allowance.
@@ -9,20 +15,24 @@ None.
    of a split day.
 3. A personal detour never makes the employer pay more than the business-only trip would have cost.
    When the employer cancels a personal booking, its change caused that cost and the detour didn't.
-   The business-only trip has the real dates and visits, so a detour that moves a visit to dearer
-   fares or rooms, or breaks one visit in two, can raise what the employer pays.
+   The business-only trip has the real dates and visits, with approved prices only where the employee
+   is said to have moved a stop. So without `moved_by` and `resumes`, a detour that moves a visit to
+   dearer fares or rooms, or breaks one visit in two, can raise what the employer pays.
 4. If the employer caused a change, the employer pays all of its cancellation costs, whether or not
    they state a purpose.
 5. No receipt is repaid twice, or for more than it says, and none is dropped without a reason.
 6. The balance is exactly what the employer pays less the advance, and only one side owes.
 7. Putting personal stops into an approved trip, and moving its visits only to make room, never
-   increases what the employer pays, with two limits. Fares and rooms are paid at their prices on
-   the new dates, and a visit that's resumed after a detour earns meals as an added one. Both can
-   raise what the employer pays, while the input can't say who moved a visit or which visit a stop
-   resumes.
+   increases what the employer pays, with two limits. Without `moved_by`, fares and rooms are paid
+   at their prices on the new dates. Without `resumes`, a visit that's carried on after a detour
+   earns meals as an added one. Rule 10 has neither limit.
 8. A day that a detour split is paid exactly once. README.md says when a day is split.
 9. In a settled trip, every night away is in a real stop or is an approved gap night, and every date
    away is listed once, with a true label.
+10. Personal stops that only make room, between visits or within one, never raise what the employer
+    pays above the trip as approved, however dear the new fares and rooms, if each stop that they
+    move says `employee` and has a room rate.
+11. If every stop that moved says `employer` or `third_party`, no day is split and no price is held.
 
 ## Other rules
 - All amounts are in one currency, with two decimal places, and none is negative or rounded.
@@ -38,7 +48,12 @@ None.
 - The direct fare is the approved or quoted fare for that route and direction whose date is nearest
   to the leg's, and the cheaper in a tie. Quotes are trusted, so they should come from the firm.
 - A leg's date is the day on which its business stop ends, or from home, the day the next one begins.
-- A fare on a direct leg is repaid even if it's above the approved fare.
+- A fare on a direct leg is repaid even if it's above the approved fare, unless the leg is held.
+- A held leg needs its direct fare, and adds it to the business-only total, even if no ticket was
+  claimed. If it's also a detour, the detour's `direct_fare` is the held one.
+- A visit that the employer or a third party moved to another city is resumed in that city.
+- A visit's nights are counted over all of its parts, whoever moved them, once the employee has
+  moved any one.
 - A saving never pays for a detour. Each leg between business stops has its own cap, and hotel
   nights or meals that a detour saves don't raise it.
 - The employer pays if it cancels part of a personal detour, as when someone is called back from a
@@ -50,4 +65,5 @@ None.
 - Cities and ids are matched by their exact spelling.
 - Nothing is guessed. A trip is refused if it needs an allowance or a direct fare that isn't given,
   if stops are out of order or share a night, if an id is repeated, if a fare leads to a stop that
-  wasn't made, or if a total doesn't fit. The command also refuses a field that it doesn't know.
+  wasn't made, or if a total doesn't fit. The command also refuses a field that it doesn't know,
+  and a null for `purpose`, `moved_by`, `resumes` or `room_rate`.
