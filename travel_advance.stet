@@ -43,6 +43,7 @@ pub type Trip = trips.Trip
 pub type Plan = trips.Plan
 pub type Stop = itinerary.Stop
 pub type Purpose = itinerary.Purpose
+pub type Cause = itinerary.Cause
 pub type Fare = fares.Fare
 pub type ProvidedMeal = meals.ProvidedMeal
 pub type Receipt = receipts.Receipt
@@ -50,7 +51,6 @@ pub type Item = receipts.Item
 pub type Ticket = receipts.Ticket
 pub type Room = receipts.Room
 pub type Cancellation = receipts.Cancellation
-pub type Cause = receipts.Cause
 pub type Expense = receipts.Expense
 
 // Its settlement, or why it has none.

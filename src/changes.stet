@@ -20,7 +20,9 @@ spec fn is_real_change(change: Change, approved: [Stop], actual: [Stop]) -> Bool
       and actual.has(move.actual)
       and move.actual.purpose == :business
       and move.actual.id == move.approved.id
-      and move.actual != move.approved
+      and (move.actual.city != move.approved.city
+        or move.actual.arrive != move.approved.arrive
+        or move.actual.leave != move.approved.leave)
     :dropped(planned) => approved.has(planned)
       and every stop in actual { stop.id != planned.id or stop.purpose == :personal }
   }
@@ -53,8 +55,10 @@ pub fn changes_between(approved: [Stop], actual: [Stop]) -> List<Change> {
   changes
 }
 
-fn change_at(stop: Stop, approved: [Stop]) -> Change? {
+pub fn change_at(stop: Stop, approved: [Stop]) -> Change? {
   if not stop.is_business() { return :personal(stop) }
   planned = approved.first_where(one => one.id == stop.id) else return :added(stop)
-  if planned == stop { none } else { :moved(Move { approved: planned, actual: stop }) }
+  is_as_planned =
+    planned.city == stop.city and planned.arrive == stop.arrive and planned.leave == stop.leave
+  if is_as_planned { none } else { :moved(Move { approved: planned, actual: stop }) }
 }

@@ -1,8 +1,8 @@
 // Rules on the receipts that stand alone, outside the daily allowances and the legs of the journey.
-import ./itinerary { Purpose }
+import ./itinerary { Cause, Purpose }
 import ./money { Amount }
 import ./nights { is_business_night, is_repaid_room, is_room_for, repaid_room }
-import ./receipts { Cause, Receipt, are_distinct, is_business_fare }
+import ./receipts { Receipt, are_distinct, is_business_fare }
 import ./trips { Trip }
 
 pub table Reason          | is_paid: Bool | text: Str {

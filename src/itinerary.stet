@@ -9,11 +9,21 @@ pub const home_id = "home"
 
 pub type Purpose = business | personal
 
+// Who moved a visit, or caused a cancellation.
+pub type Cause = employer | employee | third_party
+
 // A stop covers the days from `arrive` to `leave`, and the nights between them. A visit has the
 // same id in the approved itinerary and the actual one.
-pub data Stop { id: Text, city: Text, arrive: Date, leave: Date, purpose: Purpose }
+pub data Stop {
+  id: Text,
+  city: Text,
+  arrive: Date,
+  leave: Date,
+  purpose: Purpose,
+  moved_by: Cause? = none,  // Only on a real stop.
+}
 
-pub Stop is Json
+pub Stop is Json { null_is_none = false }
 
 pub fn Stop.is_business(self) -> Bool { @purpose == :business }
 

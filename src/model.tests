@@ -5,11 +5,11 @@ import json
 import time { Date }
 import ./allowances { Allowance, Allowances, Meal }
 import ./fares { Fare }
-import ./itinerary { Purpose, Stop }
+import ./itinerary { Cause, Purpose, Stop }
 import ./meals { ProvidedMeal }
 import ./money { Amount, Money }
 import ./problems { Problem }
-import ./receipts { Cause, Receipt }
+import ./receipts { Receipt }
 import ./samples
 import ./settlement { Settlement, settle, work_out }
 import ./statement { statement }

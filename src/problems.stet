@@ -16,6 +16,8 @@ pub type Problem =
   | room_in_gap(receipt: Text, night: Date)
   | no_purpose(receipt: Text)
   | meal_outside_trip(date: Date)
+  | not_for_approved_stop(id: Text, field: Text)
+  | not_moved(id: Text)
   | too_large
 
 pub Problem is Shown {
@@ -44,6 +46,10 @@ pub Problem is Shown {
       :meal_outside_trip(date) =>
         "a provided meal is dated {date}, which isn't a date of the trip, "
           + "so correct the date or remove the meal"
+      :not_for_approved_stop(id, field) =>
+        "approved stop '{id}' has '{field}', so put that on the actual stop or remove it"
+      :not_moved(id) => "stop '{id}' is neither an approved visit that moved nor a resumed one, "
+        + "so remove its 'moved_by'"
       :too_large => "the amounts are too large to add up"
     }
   }

@@ -3,7 +3,7 @@
 import format { Flat }
 import json { Json }
 import time { Date }
-import ./itinerary { Purpose }
+import ./itinerary { Cause, Purpose }
 import ./money { Amount }
 import ./problems { Problem }
 
@@ -21,8 +21,6 @@ pub type Item =
   | expense(Expense)  // Anything else, such as a taxi or a records fee.
 
 pub Item is Json { tag = :member("type") }
-
-pub type Cause = employer | employee | third_party
 
 pub data Ticket { to: Text }  // The id of the stop that it led to, or `home_id`.
 pub data Room { night: Date, includes_breakfast: Bool = false }

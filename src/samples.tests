@@ -4,9 +4,9 @@ import format { Flat }
 import time { Date }
 import ./allowances { Allowance, Allowances }
 import ./fares { Fare }
-import ./itinerary { Stop }
+import ./itinerary { Cause, Stop }
 import ./money { Amount }
-import ./receipts { Cancellation, Cause, Expense, Item, Receipt, Room, Ticket }
+import ./receipts { Cancellation, Expense, Item, Receipt, Room, Ticket }
 import ./trips { Plan, Trip }
 
 // A day's meals and incidentals come to 50.
@@ -31,6 +31,8 @@ pub fn visit(id: Str, city: Str, arrive: Int, leave: Int) -> Stop {
 pub fn personal_stop(id: Str, city: Str, arrive: Int, leave: Int) -> Stop {
   Stop { ..visit(id, city, arrive, leave), purpose: :personal }
 }
+
+pub fn moved_by(mover: Cause, take stop: Stop) -> Stop { Stop { ..stop, moved_by: mover } }
 
 pub fn receipt(id: Str, amount: Amount, take item: Item) -> Receipt {
   Receipt { id, amount, item: Flat(item) }

@@ -14,6 +14,7 @@ import ./extras {
 import ./itinerary { is_day_away, is_gap_night, is_night_away }
 import ./legs { Leg, are_right_legs, has_direct_fares, legs_name_each_fare_once, legs_of }
 import ./money { Amount, add_up }
+import ./moves { has_sound_moves }
 import ./omissions { has_no_omissions }
 import ./splits { are_right_splits, split_dates }
 import ./trips { Trip }
@@ -59,10 +60,13 @@ pub fn settle(trip: Trip, allowances: Allowances) -> Settlement uses nothing {
   claim never panics
 
   // A trip with a mistake or an omission is never settled.
-  claim if succeeds { trip.is_valid() and has_no_omissions(trip) }
+  claim if succeeds {
+    trip.is_valid() and has_sound_moves(trip) and has_no_omissions(trip)
+  }
 
   // Any other is settled, unless a price is missing or its amounts are too large to add up.
   claim if trip.is_valid()
+      and has_sound_moves(trip)
       and has_no_omissions(trip)
       and has_allowances(trip, allowances)
       and has_direct_fares(trip) {

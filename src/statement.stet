@@ -4,7 +4,7 @@ import unicode { Align, format_table }
 import ./changes { Change }
 import ./days { BusinessDay, Day }
 import ./extras { Extra }
-import ./itinerary { Stop }
+import ./itinerary { Cause, Stop }
 import ./legs { Leg }
 import ./nights { Lodging }
 import ./settlement { Balance, Settlement }
@@ -38,12 +38,22 @@ fn change_row(change: Change) -> List<Text> {
     :moved(move) => [
       "moved",
       move.actual.id,
-      "{where_and_when(move.actual)} (approved: {where_and_when(move.approved)})",
+      "{where_and_when(move.actual)} (approved: {where_and_when(move.approved)})"
+        + by_whom(move.actual.moved_by),
     ]
   }
 }
 
 fn where_and_when(stop: Stop) -> Text { "{stop.city}, {stop.arrive} to {stop.leave}" }
+
+fn by_whom(mover: Cause?) -> Str {
+  match mover {
+    none => ""
+    some(:employer) => ", by the employer"
+    some(:employee) => ", by the employee"
+    some(:third_party) => ", by a third party"
+  }
+}
 
 fn day_rows(day: Day) -> List<List<Text>> {
   match day.entitlement {

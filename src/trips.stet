@@ -5,6 +5,7 @@ import ./fares { Fare }
 import ./itinerary { Stop, check_stops, home_id, is_day_away, is_itinerary }
 import ./meals { ProvidedMeal }
 import ./money { Amount }
+import ./moves { check_moves, has_sound_moves }
 import ./omissions { check_omissions, has_no_omissions }
 import ./problems { Problem }
 import ./receipts { Receipt, are_distinct, check_receipts, is_business_fare }
@@ -39,7 +40,7 @@ pub spec fn Trip.is_valid(self) -> Bool {
 }
 
 pub fn Trip.check(self) fails Problem {
-  claim succeeds == (@is_valid() and has_no_omissions(self))
+  claim succeeds == (@is_valid() and has_sound_moves(self) and has_no_omissions(self))
 
   check_stops(@approved.stops)
   check_stops(@actual)
@@ -57,6 +58,7 @@ pub fn Trip.check(self) fails Problem {
     }
   }
 
+  check_moves(self)
   check_omissions(self)
 }
 
