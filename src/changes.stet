@@ -3,7 +3,7 @@
 import json { Json }
 import ./itinerary { Stop, have_own_ids }
 
-pub type Change = added(Stop) | moved(Move) | dropped(Stop) | personal(Stop)
+pub type Change = added(Stop) | moved(Move) | dropped(Stop) | personal(Stop) | resumed(Stop)
 
 pub Change is Json { tag = :member("type") }
 
@@ -13,12 +13,15 @@ pub data Move { approved: Stop, actual: Stop }
 spec fn is_real_change(change: Change, approved: [Stop], actual: [Stop]) -> Bool {
   match change {
     :personal(stop) => actual.has(stop) and stop.purpose == :personal
+    :resumed(stop) => actual.has(stop) and stop.purpose == :business and stop.resumes is not none
     :added(stop) => actual.has(stop)
       and stop.purpose == :business
+      and stop.resumes is none
       and every planned in approved { planned.id != stop.id }
     :moved(move) => approved.has(move.approved)
       and actual.has(move.actual)
       and move.actual.purpose == :business
+      and move.actual.resumes is none
       and move.actual.id == move.approved.id
       and (move.actual.city != move.approved.city
         or move.actual.arrive != move.approved.arrive
@@ -57,6 +60,7 @@ pub fn changes_between(approved: [Stop], actual: [Stop]) -> List<Change> {
 
 pub fn change_at(stop: Stop, approved: [Stop]) -> Change? {
   if not stop.is_business() { return :personal(stop) }
+  if stop.resumes is not none { return :resumed(stop) }
   planned = approved.first_where(one => one.id == stop.id) else return :added(stop)
   is_as_planned =
     planned.city == stop.city and planned.arrive == stop.arrive and planned.leave == stop.leave

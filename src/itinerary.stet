@@ -21,6 +21,8 @@ pub data Stop {
   leave: Date,
   purpose: Purpose,
   moved_by: Cause? = none,  // Only on a real stop.
+  // Only on a real stop. It's the id of the approved visit that this carries on.
+  resumes: Text? = none,
 }
 
 pub Stop is Json { null_is_none = false }

@@ -14,14 +14,33 @@ spec fn is_moved(stop: Stop, approved: [Stop]) -> Bool {
   }
 }
 
+// Whether the stop at `at` is business with an id of its own, and carries on an approved visit that
+// an earlier business stop made in its city.
+spec fn may_resume(trip: Trip, at: Int, visit: Str) -> Bool {
+  stop = trip.actual.get(at) else return false
+  stop.purpose == :business
+    and (every planned in trip.approved.stops { planned.id != stop.id })
+    and (any planned in trip.approved.stops { planned.id == visit })
+    and any i, earlier in trip.actual {
+      i < at and earlier.id == visit and earlier.purpose == :business and earlier.city == stop.city
+    }
+}
+
 pub spec fn has_sound_moves(trip: Trip) -> Bool {
   plan = trip.approved.stops
-  fields_are_in_place = every planned in plan { planned.moved_by is none }
-  movers_moved_something = every stop in trip.actual {
-    stop.moved_by is none or is_moved(stop, plan)
+  fields_are_in_place = every planned in plan {
+    planned.moved_by is none and planned.resumes is none
   }
 
-  fields_are_in_place and movers_moved_something
+  visits_may_be_resumed = every at, stop in trip.actual {
+    if stop.resumes is some(visit) { may_resume(trip, at, visit) }
+  }
+
+  movers_moved_something = every stop in trip.actual {
+    stop.moved_by is none or stop.resumes is not none or is_moved(stop, plan)
+  }
+
+  fields_are_in_place and visits_may_be_resumed and movers_moved_something
 }
 
 pub fn check_moves(trip: Trip) {
@@ -29,12 +48,29 @@ pub fn check_moves(trip: Trip) {
 
   for planned in trip.approved.stops {
     if planned.moved_by is not none { fail Problem.not_for_approved_stop(planned.id, "moved_by") }
+    if planned.resumes is not none { fail Problem.not_for_approved_stop(planned.id, "resumes") }
+  }
+
+  for at, stop in trip.actual {
+    check_resumption(stop, trip.actual[..at], trip.approved.stops)
   }
 
   for stop in trip.actual { check_mover(stop, trip) }
 }
 
+fn check_resumption(stop: Stop, earlier: [Stop], approved: [Stop]) {
+  visit = stop.resumes else return
+  if not stop.is_business() { fail Problem.personal_stop_resumes(stop.id) }
+  if approved.any(planned => planned.id == stop.id) { fail Problem.approved_visit_resumes(stop.id) }
+
+  was_begun = approved.any(planned => planned.id == visit)
+    and earlier.any(one => one.id == visit and one.is_business() and one.city == stop.city)
+  if not was_begun { fail Problem.nothing_to_resume(stop.id, visit) }
+}
+
 fn check_mover(stop: Stop, trip: Trip) {
   if stop.moved_by is none { return }
-  if change_at(stop, trip.approved.stops) is not some(:moved(_)) { fail Problem.not_moved(stop.id) }
+  if change_at(stop, trip.approved.stops) is not some(:moved(_) | :resumed(_)) {
+    fail Problem.not_moved(stop.id)
+  }
 }

@@ -1,7 +1,9 @@
-// What a stop may say about how it was moved.
+// What a stop may say about who moved it, and which visit it resumes.
 import json
 import ./itinerary { Cause }
-import ./samples { allowances, moved_by, personal_stop, trip_of, visit, weekend_trip }
+import ./samples {
+  allowances, moved_by, personal_stop, resumed_trip, resuming, trip_of, visit, weekend_trip,
+}
 import ./settlement { settle }
 import ./statement { statement }
 
@@ -48,4 +50,51 @@ test "an approved stop can't say who moved it" {
     "a",
     "moved_by",
   )
+}
+
+fn a_again(arrive: Int, leave: Int) -> Stop {
+  resuming("a", visit("a-{arrive}", "Leeds", arrive, leave))
+}
+
+test "a stop that carries on a visit is listed as resumed, and not as added" {
+  settled = settle(resumed_trip(), allowances())
+  expect statement(settled).contains(
+    "  resumed   okafor-2  Leeds, 2027-03-08 to 2027-03-09 (resumes okafor), by the employee\n"
+  )
+  expect json.encode(settled.changes[2])
+    == `{"type":"resumed","id":"okafor-2","city":"Leeds","arrive":"2027-03-08","leave":"2027-03-09",`
+      + `"purpose":"business","moved_by":"employee","resumes":"okafor"}`
+}
+
+test "a visit may be resumed twice, after another visit, or in the city that it was moved to" {
+  check_trip([a(4, 6)], [a(4, 5), a_again(6, 6), visit("b", "York", 6, 8), a_again(8, 9)])
+  check_trip([visit("a", "York", 4, 6)], [a(4, 5), moved_by(:employer, a_again(8, 9))])
+}
+
+test "an approved stop, a personal one and an approved visit can't resume anything" {
+  b = visit("b", "Leeds", 8, 9)
+  expect check_trip([a(4, 5), resuming("a", b)], []) fails :not_for_approved_stop("b", "resumes")
+  expect check_trip(
+    [a(4, 5)],
+    [a(4, 5), resuming("a", personal_stop("p", "Leeds", 8, 9))],
+  ) fails :personal_stop_resumes("p")
+  expect check_trip(
+    [a(4, 5), b],
+    [a(4, 5), resuming(each("a", "b"), b)],
+  ) fails :approved_visit_resumes("b")
+}
+
+test "only an approved visit that was begun earlier, on business and in that city, is resumed" {
+  plan = [a(4, 6)]
+  expect check_trip([], [a(4, 5), a_again(8, 9)]) fails :nothing_to_resume("a-8", "a")
+  expect check_trip(plan, [a_again(8, 9)]) fails :nothing_to_resume("a-8", "a")
+  expect check_trip(plan, [a_again(1, 2), a(4, 5)]) fails :nothing_to_resume("a-1", "a")
+
+  begun = each(personal_stop("a", "Leeds", 4, 5), visit("a", "York", 4, 5))
+  expect check_trip(plan, [begun, a_again(8, 9)]) fails :nothing_to_resume("a-8", "a")
+  expect check_trip(plan, [
+    a(4, 5),
+    a_again(6, 6),
+    resuming("a-6", visit("b", "Leeds", 8, 9)),
+  ]) fails :nothing_to_resume("b", "a-6")
 }

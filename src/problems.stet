@@ -18,6 +18,9 @@ pub type Problem =
   | meal_outside_trip(date: Date)
   | not_for_approved_stop(id: Text, field: Text)
   | not_moved(id: Text)
+  | personal_stop_resumes(id: Text)
+  | approved_visit_resumes(id: Text)
+  | nothing_to_resume(id: Text, visit: Text)
   | too_large
 
 pub Problem is Shown {
@@ -50,6 +53,13 @@ pub Problem is Shown {
         "approved stop '{id}' has '{field}', so put that on the actual stop or remove it"
       :not_moved(id) => "stop '{id}' is neither an approved visit that moved nor a resumed one, "
         + "so remove its 'moved_by'"
+      :personal_stop_resumes(id) =>
+        "stop '{id}' is personal, so remove its 'resumes' or mark it as business"
+      :approved_visit_resumes(id) =>
+        "stop '{id}' is an approved visit of its own, so remove its 'resumes' or give it a new id"
+      :nothing_to_resume(id, visit) =>
+        "stop '{id}' resumes '{visit}', which isn't an approved visit that an earlier business "
+          + "stop made in the same city, so correct or remove its 'resumes'"
       :too_large => "the amounts are too large to add up"
     }
   }

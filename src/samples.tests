@@ -34,6 +34,8 @@ pub fn personal_stop(id: Str, city: Str, arrive: Int, leave: Int) -> Stop {
 
 pub fn moved_by(mover: Cause, take stop: Stop) -> Stop { Stop { ..stop, moved_by: mover } }
 
+pub fn resuming(id: Str, take stop: Stop) -> Stop { Stop { ..stop, resumes: id } }
+
 pub fn receipt(id: Str, amount: Amount, take item: Item) -> Receipt {
   Receipt { id, amount, item: Flat(item) }
 }
@@ -95,5 +97,28 @@ pub fn weekend_trip() -> Trip {
     fare("Leeds", "York", 15, 5),
     fare("York", "London", 70, 6),
   ]
+  trip
+}
+
+// Leeds was approved for 4 to 6 March, and is resumed after a family weekend.
+pub fn resumed_trip() -> Trip {
+  var trip = trip_of(
+    [
+      visit("okafor", "Leeds", 4, 5),
+      personal_stop("family", "Whitby", 5, 8),
+      moved_by(:employee, resuming("okafor", visit("okafor-2", "Leeds", 8, 9))),
+    ],
+    [
+      ticket("T1", 60, "okafor"),
+      ticket("T2", 20, "family"),
+      ticket("T3", 20, "okafor-2"),
+      ticket("T4", 95, "home"),
+      room("H1", 90, 4),
+      room("H2", 98, 8),
+    ],
+  )
+  trip.advance = 450
+  trip.approved.stops = [visit("okafor", "Leeds", 4, 6)]
+  trip.approved.fares = [fare("London", "Leeds", 60, 4), fare("Leeds", "London", 60, 6)]
   trip
 }

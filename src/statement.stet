@@ -35,6 +35,11 @@ fn change_row(change: Change) -> List<Text> {
     :added(stop) => ["added", stop.id, where_and_when(stop)]
     :dropped(stop) => ["dropped", stop.id, where_and_when(stop)]
     :personal(stop) => ["personal", stop.id, where_and_when(stop)]
+    :resumed(stop) => [
+      "resumed",
+      stop.id,
+      where_and_when(stop) + what_it_resumes(stop) + by_whom(stop.moved_by),
+    ]
     :moved(move) => [
       "moved",
       move.actual.id,
@@ -45,6 +50,10 @@ fn change_row(change: Change) -> List<Text> {
 }
 
 fn where_and_when(stop: Stop) -> Text { "{stop.city}, {stop.arrive} to {stop.leave}" }
+
+fn what_it_resumes(stop: Stop) -> Text {
+  if stop.resumes is some(visit) { " (resumes {visit})" } else { "" }
+}
 
 fn by_whom(mover: Cause?) -> Str {
   match mover {
