@@ -1,7 +1,7 @@
 // An itinerary is a list of stops, in the order that they're made. The traveler sets out from home
 // for the first one, and goes home after the last.
 import json { Json }
-import time { Date }
+import time { Date, days_between }
 import ./problems { Problem }
 
 // A fare names the stop that it leads to. This is the name for the way home.
@@ -28,6 +28,27 @@ pub data Stop {
 pub Stop is Json { null_is_none = false }
 
 pub fn Stop.is_business(self) -> Bool { @purpose == :business }
+
+// Whether this real stop makes the visit that was `planned`, or a part of it.
+pub fn Stop.is_part_of(self, planned: Stop) -> Bool {
+  claim result
+    == (@purpose == :business
+      and (@resumes == planned.id or (@resumes is none and @id == planned.id)))
+
+  @is_business() and if @resumes is some(visit) { visit == planned.id } else { @id == planned.id }
+}
+
+// The visit from which a real stop takes its approved city, dates and room rate.
+pub fn Stop.approved_visit(self, approved: [Stop]) -> read Stop? {
+  approved.first_where(planned => @is_part_of(planned))
+}
+
+// The same, but only for a stop that the employee moved, which is held to that visit's prices.
+pub fn Stop.held_to(self, approved: [Stop]) -> read Stop? {
+  if @moved_by == :employee { @approved_visit(approved) } else { none }
+}
+
+pub fn Stop.nights(self) -> Int { days_between(@arrive, @leave) }
 
 pub fn Stop.covers_day(self, date: Date) -> Bool {
   claim result == (@arrive <= date and date <= @leave)

@@ -1,5 +1,6 @@
 // Refuses a trip whose stops say something that doesn't fit the two itineraries. Otherwise a field
 // in the wrong place would be ignored without a word, or would set a price that it shouldn't.
+import time { days_between }
 import ./changes { change_at }
 import ./itinerary { Stop, have_own_ids }
 import ./problems { Problem }
@@ -26,6 +27,11 @@ spec fn may_resume(trip: Trip, at: Int, visit: Str) -> Bool {
     }
 }
 
+// The nights that all the parts of a visit took.
+spec fn nights_at(planned: Stop, actual: [Stop]) -> Int {
+  actual.filter(stop => stop.is_part_of(planned)).sum(stop => days_between(stop.arrive, stop.leave))
+}
+
 pub spec fn has_sound_moves(trip: Trip) -> Bool {
   plan = trip.approved.stops
   fields_are_in_place = every planned in plan {
@@ -40,7 +46,19 @@ pub spec fn has_sound_moves(trip: Trip) -> Bool {
     stop.moved_by is none or stop.resumes is not none or is_moved(stop, plan)
   }
 
-  fields_are_in_place and visits_may_be_resumed and movers_moved_something
+  employee_only_moved_dates = every stop in trip.actual {
+    every planned in plan {
+      if stop.moved_by == :employee and stop.is_part_of(planned) {
+        stop.city == planned.city
+          and nights_at(planned, trip.actual) <= days_between(planned.arrive, planned.leave)
+      }
+    }
+  }
+
+  fields_are_in_place
+    and visits_may_be_resumed
+    and movers_moved_something
+    and employee_only_moved_dates
 }
 
 pub fn check_moves(trip: Trip) {
@@ -73,4 +91,10 @@ fn check_mover(stop: Stop, trip: Trip) {
   if change_at(stop, trip.approved.stops) is not some(:moved(_) | :resumed(_)) {
     fail Problem.not_moved(stop.id)
   }
+
+  // Approved prices mean nothing in another city, or for nights that nobody approved.
+  planned = stop.held_to(trip.approved.stops) else return
+  if stop.city != planned.city { fail Problem.moved_out_of_city(stop.id, planned.city) }
+  nights = trip.actual.filter(one => one.is_part_of(planned)).sum(one => i128(one.nights()))
+  if nights > planned.nights() { fail Problem.too_many_nights(stop.id, planned.id) }
 }

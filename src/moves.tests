@@ -98,3 +98,32 @@ test "only an approved visit that was begun earlier, on business and in that cit
     resuming("a-6", visit("b", "Leeds", 8, 9)),
   ]) fails :nothing_to_resume("b", "a-6")
 }
+
+test "the employee can't move a visit, or a part of one, out of its approved city" {
+  plan = [visit("a", "York", 4, 6)]
+  expect check_trip(plan, [moved_by(:employee, a(4, 6))]) fails :moved_out_of_city("a", "York")
+  expect check_trip(plan, [
+    moved_by(:employer, a(4, 5)),
+    moved_by(:employee, a_again(8, 9)),
+  ]) fails :moved_out_of_city("a-8", "York")
+}
+
+test "a visit that the employee moved has no more nights in all than were approved" {
+  plan = [a(4, 6)]
+  check_trip(plan, [moved_by(:employee, a(8, each(8, 9, 10)))])
+  check_trip(plan, [a(4, 5), moved_by(:employee, a_again(8, 9)), visit("added", "Leeds", 9, 10)])
+  expect check_trip(plan, [moved_by(:employee, a(8, 11))]) fails :too_many_nights("a", "a")
+  expect check_trip(plan, [a(4, 5), moved_by(:employee, a_again(8, 10))]) fails :too_many_nights(
+    "a-8",
+    "a",
+  )
+  expect check_trip(plan, [
+    moved_by(:employee, a(1, 2)),
+    moved_by(:employer, a_again(8, 10)),
+  ]) fails :too_many_nights("a", "a")
+}
+
+test "a visit may grow if anyone else moved it, or if nobody is named" {
+  mover: Cause? = each(none, some(Cause.employer), some(Cause.third_party))
+  check_trip([a(4, 6)], [a(4, 5), Stop { ..a_again(8, 12), moved_by: mover }])
+}

@@ -21,6 +21,8 @@ pub type Problem =
   | personal_stop_resumes(id: Text)
   | approved_visit_resumes(id: Text)
   | nothing_to_resume(id: Text, visit: Text)
+  | moved_out_of_city(id: Text, approved_city: Text)
+  | too_many_nights(id: Text, visit: Text)
   | too_large
 
 pub Problem is Shown {
@@ -60,6 +62,12 @@ pub Problem is Shown {
       :nothing_to_resume(id, visit) =>
         "stop '{id}' resumes '{visit}', which isn't an approved visit that an earlier business "
           + "stop made in the same city, so correct or remove its 'resumes'"
+      :moved_out_of_city(id, approved_city) =>
+        "the employee moved stop '{id}' outside its approved city of '{approved_city}', "
+          + "so correct its city, or enter its nights as a separate stop with a new id"
+      :too_many_nights(id, visit) =>
+        "the employee moved stop '{id}', and visit '{visit}' has more nights in all than were "
+          + "approved, so enter the extra nights as a separate stop"
       :too_large => "the amounts are too large to add up"
     }
   }
