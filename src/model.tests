@@ -50,6 +50,8 @@ data Stay {
   follows_a_gap: Bool,
   fare: Price,
   approval: Approval?,
+  moved_by: Cause?,
+  resumes: Few?,  // How many stays back the visit is that it names. It may name itself, or nothing.
 }
 
 type Cost =
@@ -68,6 +70,14 @@ data Sketch {
   bills: List<Bill>,
   meals: List<(DayOfMonth, Meal)>,
 } where stays.size <= 8  // More might not fit in March.
+
+// The same trip, with nothing said of who moved a stop or which visit it resumes.
+fn unmarked(sketch: Sketch) -> Sketch {
+  Sketch {
+    ..sketch,
+    stays: sketch.stays.map(stay => Stay { ..stay, moved_by: none, resumes: none }),
+  }
+}
 
 fn amount_of(units: Int) -> Amount { Money.units(units) }
 
@@ -101,7 +111,8 @@ fn stops_of(sketch: Sketch) -> List<Stop> {
   for at, stay in sketch.stays {
     if stay.follows_a_gap { day += 1 }
     visit = samples.visit("stop {at}", stay.city.text, day, day + stay.nights)
-    stops.push(Stop { ..visit, purpose: stay.purpose })
+    resumes = stay.resumes.map(back => "stop {at - back}")
+    stops.push(Stop { ..visit, purpose: stay.purpose, moved_by: stay.moved_by, resumes })
     day += stay.nights
   }
 
@@ -120,6 +131,12 @@ fn approved_stops_of(sketch: Sketch) -> List<Stop> {
   }
 
   stops
+}
+
+// The approved visit that a real stop makes or carries on.
+fn plan_for(sketch: Sketch, stop: Stop) -> Stop? {
+  if stop.purpose == :personal { return none }
+  Map.of(approved_stops_of(sketch), one => (one.id, one)).get(stop.resumes else stop.id)
 }
 
 fn receipt_of(bill: Bill, id: Str) -> Receipt {
@@ -220,19 +237,30 @@ fn model_legs(sketch: Sketch) -> List<ModelLeg> {
 
 fn days_in(stop: Stop) -> Set<Date> { Set.of(stop.arrive.through(stop.leave)) }
 
+fn model_gave_way(stop: Stop, planned: Stop) -> Bool {
+  match stop.moved_by {
+    none => not days_in(planned).has_all(days_in(stop))
+    some(:employee) => true
+    some(:employer | :third_party) => false
+  }
+}
+
 // The pairs of dates that count as one day, in order.
 fn model_splits(sketch: Sketch) -> List<(Int, Int)> {
   stops = stops_of(sketch)
-  approved_days = Map.of(approved_stops_of(sketch), stop => (stop.id, days_in(stop)))
   var splits = List<(Int, Int)>()
   for i, first in stops {
     for j, second in stops {
       if j < i + 2 or first.purpose == :personal or second.purpose == :personal { continue }
       if stops[i + 1..j].any(stop => stop.purpose == :business) { continue }
-      first_plan = approved_days.get(first.id) else continue
-      second_plan = approved_days.get(second.id) else continue
-      if not first_plan.has_any(second_plan) or days_in(first).has_any(days_in(second)) { continue }
-      if first_plan.has_all(days_in(first)) and second_plan.has_all(days_in(second)) { continue }
+      first_plan = plan_for(sketch, first) else continue
+      second_plan = plan_for(sketch, second) else continue
+      shared_a_day = first_plan == second_plan or days_in(first_plan).has_any(days_in(second_plan))
+      if not shared_a_day or days_in(first).has_any(days_in(second)) { continue }
+      if not model_gave_way(first, first_plan) and not model_gave_way(second, second_plan) {
+        continue
+      }
+
       splits.push((first.leave.day, second.arrive.day))
     }
   }
@@ -305,7 +333,10 @@ fn expect_as_in_model(sketch: Sketch) {
   expect settlement.business_only_cost.units == legs.sum(leg => leg.direct) + model_rest(sketch)
 }
 
-test "the total matches the model" (sketch: Sketch) { expect_as_in_model(sketch) }
+test "the total matches the model" (sketch: Sketch) {
+  expect_as_in_model(sketch)
+  expect_as_in_model(unmarked(sketch))
+}
 
 // Few sketches have a split day, so this one makes every other stay personal, and approves the
 // rest.
@@ -321,6 +352,65 @@ test "the total matches the model when visits and detours take turns" (drawn: Sk
   }
 
   expect_as_in_model(sketch)
+  expect_as_in_model(unmarked(sketch))
+}
+
+// Few sketches say only what `settle` would accept of their moves. This one resumes a visit in its
+// own city, and drops whatever else the model objects to.
+fn with_sound_moves(drawn: Sketch) -> Sketch {
+  var sketch = copy drawn
+  for at, stay in drawn.stays {
+    if stay.resumes is some(back) and 0 < back <= at and stay.purpose == :business {
+      sketch.stays[at].approval = none
+      sketch.stays[at].city = sketch.stays[at - back].city
+    }
+  }
+
+  for at in 0..sketch.stays.size {
+    if model_bad_resumption(sketch, at) is not none { sketch.stays[at].resumes = none }
+  }
+
+  for at in 0..sketch.stays.size {
+    if model_bad_mover(sketch, at) is not none { sketch.stays[at].moved_by = none }
+  }
+
+  sketch
+}
+
+test "the total matches the model when the moves are sound" (sketch: Sketch) {
+  expect_as_in_model(with_sound_moves(sketch))
+}
+
+fn model_bad_resumption(sketch: Sketch, at: Size) -> Problem? {
+  stay = sketch.stays[at]
+  back = try stay.resumes
+  if stay.purpose == :personal { return :personal_stop_resumes("stop {at}") }
+  if stay.approval is not none { return :approved_visit_resumes("stop {at}") }
+  if back > 0
+      and sketch.stays.get(at - back) is some(begun)
+      and begun.approval is not none
+      and begun.purpose == :business
+      and begun.city == stay.city {
+    return none
+  }
+
+  :nothing_to_resume("stop {at}", "stop {at - back}")
+}
+
+fn model_bad_mover(sketch: Sketch, at: Size) -> Problem? {
+  stops = stops_of(sketch)
+  stop = stops[at]
+  mover = try stop.moved_by
+  planned = plan_for(sketch, stop) else return :not_moved(stop.id)
+  if stop.resumes is none and stop.city == planned.city and days_in(stop) == days_in(planned) {
+    return :not_moved(stop.id)
+  }
+
+  if mover != :employee { return none }
+  if stop.city != planned.city { return :moved_out_of_city(stop.id, planned.city) }
+  parts = stops.filter(one => plan_for(sketch, one) == planned)
+  if parts.sum(one => days_in(one).size - 1) < days_in(planned).size { return none }
+  :too_many_nights(stop.id, planned.id)
 }
 
 // Each night that's left between one stop and the next, in order, with the ids of those stops.
@@ -356,6 +446,11 @@ fn model_omissions(sketch: Sketch) -> List<Problem> {
     }
   }
 
+  for at in 0..sketch.stays.size {
+    if model_bad_resumption(sketch, at) is some(problem) { found.push(problem) }
+    if model_bad_mover(sketch, at) is some(problem) { found.push(problem) }
+  }
+
   var listed = Set<Date>()
   for stop in approved_stops_of(sketch) { listed.add_all(days_in(stop)) }
   stops = stops_of(sketch)
@@ -384,6 +479,7 @@ fn expect_refusal_as_in_model(sketch: Sketch) {
 
 test "a trip is refused just when the model finds an omission, which is named" (sketch: Sketch) {
   expect_refusal_as_in_model(sketch)
+  expect_refusal_as_in_model(unmarked(sketch))
 }
 
 // Few sketches have a gap that was approved, so this one approves each stay on its real dates.
@@ -393,6 +489,27 @@ test "so is a trip whose gaps were all approved" (drawn: Sketch) {
     stay.approval = Approval { nights: stay.nights, follows_a_gap: stay.follows_a_gap, turn: 0 }
   }
 
+  expect_refusal_as_in_model(sketch)
+  expect_refusal_as_in_model(unmarked(sketch))
+}
+
+// Here nothing else is wrong with the trip, so that one stop's moves decide.
+test "so is a trip in which one stop may have an unsound move" (drawn: Sketch, doubtful: u8) {
+  var sketch = with_sound_moves(Sketch {
+    ..drawn,
+    stays: drawn.stays.map(stay => Stay { ..stay, follows_a_gap: false }),
+    bills: [],
+    meals: [],
+  })
+
+  expect model_omissions(sketch) == []
+  expect_refusal_as_in_model(sketch)
+
+  if sketch.stays.is_empty() { return }
+  at = Int(doubtful) % sketch.stays.size
+  sketch.stays[at].moved_by = drawn.stays[at].moved_by
+  expect_refusal_as_in_model(sketch)
+  sketch.stays[at].resumes = drawn.stays[at].resumes
   expect_refusal_as_in_model(sketch)
 }
 

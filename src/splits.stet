@@ -1,5 +1,6 @@
 // Finds the days that a personal detour split. Two visits that were approved to share a day take up
-// two dates if a detour comes between them, and those dates still count as one day.
+// two dates if a detour comes between them, and those dates still count as one day. So do two parts
+// of one visit.
 import time { Date }
 import ./itinerary { Stop, are_in_order, have_own_ids }
 import ./trips { Trip }
@@ -13,9 +14,11 @@ fn share_a_day(one: Stop, other: Stop) -> Bool {
   max(one.arrive, other.arrive) <= min(one.leave, other.leave)
 }
 
-fn reaches_outside(visit: Stop, planned: Stop) -> Bool {
-  claim if visit.arrive <= visit.leave { result == has_an_unapproved_day(visit, planned) }
+// If the stop doesn't say who moved it, its dates decide.
+fn made_room(visit: Stop, planned: Stop) -> Bool {
+  claim if visit.arrive <= visit.leave { result == gave_way(visit, planned) }
 
+  if visit.moved_by is some(mover) { return mover == :employee }
   visit.arrive < planned.arrive or planned.leave < visit.leave
 }
 
@@ -27,11 +30,11 @@ fn detour_splits_a_day(first: Stop, second: Stop, approved: [Stop]) -> Bool {
     result == were_pulled_apart(first, second, approved)
   }
 
-  first_planned = approved.first_where(stop => stop.id == first.id) else return false
-  second_planned = approved.first_where(stop => stop.id == second.id) else return false
+  first_planned = first.approved_visit(approved) else return false
+  second_planned = second.approved_visit(approved) else return false
   share_a_day(first_planned, second_planned)
     and not share_a_day(first, second)
-    and (reaches_outside(first, first_planned) or reaches_outside(second, second_planned))
+    and (made_room(first, first_planned) or made_room(second, second_planned))
 }
 
 spec fn have_a_common_day(one: Stop, other: Stop) -> Bool {
@@ -42,16 +45,20 @@ spec fn has_an_unapproved_day(visit: Stop, planned: Stop) -> Bool {
   any date: Date { visit.covers_day(date) and not planned.covers_day(date) }
 }
 
-// The owner's three conditions: the visits share a day in the approved trip, share none in the real
-// one, and at least one now reaches outside its approved dates.
+// The stop was moved by the employee, or names nobody and reaches outside its approved dates.
+spec fn gave_way(visit: Stop, planned: Stop) -> Bool {
+  visit.moved_by == :employee or (visit.moved_by is none and has_an_unapproved_day(visit, planned))
+}
+
+// The owner's three conditions: the visits share a day in the approved trip, as two parts of one
+// always do, they share none in the real one, and at least one gave way.
 spec fn were_pulled_apart(first: Stop, second: Stop, approved: [Stop]) -> Bool {
   not have_a_common_day(first, second) and any first_planned in approved {
     any second_planned in approved {
-      first_planned.id == first.id
-        and second_planned.id == second.id
+      first.is_part_of(first_planned)
+        and second.is_part_of(second_planned)
         and have_a_common_day(first_planned, second_planned)
-        and (has_an_unapproved_day(first, first_planned)
-          or has_an_unapproved_day(second, second_planned))
+        and (gave_way(first, first_planned) or gave_way(second, second_planned))
     }
   }
 }

@@ -1,10 +1,11 @@
 // A personal detour between two visits that shared a day in the approved trip.
 import json
+import ./itinerary { Cause }
 import ./meals { ProvidedMeal }
 import ./money { Amount }
 import ./samples {
-  allowances, expense, fare, march, personal_stop, room, room_with_breakfast, ticket, trip_of,
-  visit, weekend_trip,
+  allowances, expense, fare, march, moved_by, personal_stop, resuming, room, room_with_breakfast,
+  ticket, trip_of, visit, weekend_trip,
 }
 import ./settlement { settle }
 import ./statement { statement }
@@ -63,6 +64,29 @@ test "a later date that's split again joins the same day, and any other date sta
 
   apart = [a(4, 5), away(5, 8), c(8, 9), away(9, 11), b(11, 12)]
   expect splits_of([a(4, 5), c(5, 6), b(6, 7)], apart) == [(5, 8), (9, 11)]
+}
+
+test "a stop that the employee moved splits the day, even within its approved dates" {
+  plan = [a(3, 5), b(5, 7)]
+  expect splits_of(plan, [moved_by(:employee, a(3, 4)), away(4, 5), b(5, 7)]) == [(4, 5)]
+  expect splits_of(plan, [a(3, 5), away(5, 6), moved_by(:employee, b(6, 7))]) == [(5, 6)]
+}
+
+test "a stop that someone else moved splits nothing, though the other stop may" {
+  plan = [a(4, 5), b(5, 6)]
+  postponed = moved_by(each(Cause.employer, Cause.third_party), b(8, 9))
+  expect splits_of(plan, [a(4, 5), away(5, 8), postponed]) == []
+  expect splits_of(plan, [a(3, 4), away(4, 8), postponed]) == [(4, 8)]
+  expect splits_of(plan, [moved_by(:employee, a(4, 4)), away(4, 8), postponed]) == [(4, 8)]
+}
+
+test "two parts of one visit count as sharing a day, and each has the visit's approved dates" {
+  again = resuming("a", c(8, 9))
+  expect splits_of([a(4, 6)], [a(4, 5), away(5, 8), again]) == [(5, 8)]
+  expect splits_of([a(4, 9)], [a(4, 5), away(5, 8), again]) == []
+  expect splits_of([a(4, 9)], [a(4, 5), away(5, 8), moved_by(:employee, again)]) == [(5, 8)]
+  expect splits_of([a(4, 6), b(6, 7)], [a(4, 5), away(5, 8), again, away(9, 11), b(11, 12)])
+    == [(5, 8), (9, 11)]
 }
 
 test "a weekend between two visits costs the employer no extra day" {
@@ -195,10 +219,11 @@ fn meals_of(take approved: List<Stop>, take actual: List<Stop>) -> Amount {
   settle(trip, allowances()).employer_pays
 }
 
-test "a visit that's resumed after a detour earns both dates" {
+test "a visit that's carried on after a detour earns both dates, unless it's said to be resumed" {
   plan = [a(4, 6)]
   expect meals_of(plan, plan) == 150
   expect meals_of(plan, [a(4, 5), away(5, 8), c(8, 9)]) == 200
+  expect meals_of(plan, [a(4, 5), away(5, 8), resuming("a", c(8, 9))]) == 150
 }
 
 test "a split day adds nothing on a date that earns meals for another visit" {
