@@ -67,6 +67,7 @@ pub type Deduction = meals.Deduction
 pub type Lodging = nights.Lodging
 pub type Leg = legs.Leg
 pub type Detour = legs.Detour
+pub type Held = legs.Held
 pub type Extra = extras.Extra
 pub type Reason = extras.Reason
 pub type Problem = problems.Problem

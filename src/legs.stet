@@ -1,6 +1,7 @@
 // Takes the personal stops out of the journey. What's left are the legs of the business-only trip:
 // from home to each business stop in turn, and home again. A leg that really went by way of
-// personal stops is a detour, and is repaid only up to the direct fare.
+// personal stops is a detour, and is repaid only up to the direct fare. A leg that the employee
+// moved is held, and is repaid only up to the direct fare for its approved date.
 part proofs/legs
 
 import time { Date }
@@ -17,16 +18,27 @@ pub data Leg {
   receipts: List<Text>,
   billed: Amount,
   detour: Detour?,
+  held: Held? = none,
   paid: Amount,
 }
 
 // `via` has the cities of the personal stops.
 pub data Detour { via: List<Text>, direct_fare: Amount }
 
-pub fn Leg.business_only_cost(self) -> Amount {
-  claim result == if @detour is some(detour) { detour.direct_fare } else { @billed }
+// The leg's approved date, and that day's fare. If the leg is a detour too, it has the same fare.
+pub data Held { date: Date, direct_fare: Amount }
 
-  @detour?.direct_fare else @billed
+// The most that's repaid. It's none for a direct leg that isn't held.
+pub fn Leg.cap(self) -> Amount? { @held?.direct_fare else @detour?.direct_fare }
+
+pub fn Leg.business_only_cost(self) -> Amount {
+  claim result == match (@held, @detour) {
+    (some(held), _) => held.direct_fare
+    (none, some(detour)) => detour.direct_fare
+    (none, none) => @billed
+  }
+
+  @cap() else @billed
 }
 
 // In this module a leg is a range of the actual stops. Those in `start..end` are personal, and the
@@ -49,7 +61,33 @@ spec fn is_on_leg(receipt: Receipt, stops: [Stop], start: Int, end: Int) -> Bool
       or any at, stop in stops { start <= at <= end and stop.id == ticket.to })
 }
 
-// A leg repays its own tickets. If it has a personal stop, it repays no more than the direct fare.
+// Whether the employee moved the stop that the leg leaves, whose visit was to end on `date`. From
+// home, it's the visit that the leg leads to, which was to begin then.
+spec fn is_held_to(date: Date, trip: Trip, start: Size, end: Size) -> Bool {
+  stop = trip.actual.get(if start == 0 { end } else { start - 1 }) else return false
+  stop.moved_by == :employee and any planned in trip.approved.stops {
+    stop.is_part_of(planned) and date == (if start == 0 { planned.arrive } else { planned.leave })
+  }
+}
+
+spec fn is_held(trip: Trip, start: Size, end: Size) -> Bool {
+  any date: Date { is_held_to(date, trip, start, end) }
+}
+
+fn held_date(trip: Trip, start: Size, end: Size) -> Date? {
+  claim if result is some(date) {
+    is_held_to(date, trip, start, end)
+  } else {
+    not is_held(trip, start, end)
+  }
+
+  plan = trip.approved.stops
+  if trip.actual.get(start - 1) is some(origin) { return origin.held_to(plan)?.leave }
+  (try trip.actual.get(end)).held_to(plan)?.arrive
+}
+
+// A leg repays its own tickets. If it has a personal stop or is held, it repays no more than the
+// direct fare.
 spec fn is_right_leg(leg: Leg, trip: Trip, start: Size, end: Size) -> Bool {
   stops = trip.actual
   if not (start <= end <= stops.size) { return false }
@@ -62,21 +100,29 @@ spec fn is_right_leg(leg: Leg, trip: Trip, start: Size, end: Size) -> Bool {
   has_right_tickets = leg.receipts == tickets.map(ticket => ticket.id)
     and leg.billed == tickets.map(ticket => ticket.amount).sum()
   fares = trip.approved.fares + trip.fare_quotes
+  has_right_hold = match leg.held {
+    none => not is_held(trip, start, end)
+    some(held) => is_held_to(held.date, trip, start, end)
+      and is_direct_fare(held.direct_fare, fares, leg.from, leg.to, held.date)
+      and leg.paid == min(leg.billed, held.direct_fare)
+  }
+
   has_right_pay = match leg.detour {
-    none => start == end and leg.paid == leg.billed
+    none => start == end and (leg.held is not none or leg.paid == leg.billed)
     some(detour) => start < end
       and detour.via == stops[start..end].map(stop => stop.city)
-      and is_direct_fare(detour.direct_fare, fares, leg.from, leg.to, leg.date)
+      and is_direct_fare(detour.direct_fare, fares, leg.from, leg.to, leg.held?.date else leg.date)
       and leg.paid == min(leg.billed, detour.direct_fare)
   }
 
-  has_right_ends and has_right_tickets and has_right_pay
+  has_right_ends and has_right_tickets and has_right_hold and has_right_pay
 }
 
-// Whether a leg goes straight there, stays in one city, or has a direct fare to be capped at.
+// Whether a leg needs no cap, stays in one city, or has a direct fare to be capped at.
 spec fn has_direct_fare(trip: Trip, start: Size, end: Size) -> Bool {
   stops = trip.actual
-  if not (start < end <= stops.size) { return true }
+  if not (start <= end <= stops.size) { return true }
+  if start == end and not is_held(trip, start, end) { return true }
 
   from = if start == 0 { trip.home } else { stops[start - 1].city }
   to = if end == stops.size { trip.home } else { stops[end].city }
@@ -84,15 +130,15 @@ spec fn has_direct_fare(trip: Trip, start: Size, end: Size) -> Bool {
     or any fare in trip.approved.fares + trip.fare_quotes { fare.from == from and fare.to == to }
 }
 
-// Whether that's so for each run of personal stops, taken whole.
+// Whether that's so for each leg, with its run of personal stops taken whole.
 pub spec fn has_direct_fares(trip: Trip) -> Bool {
   stops = trip.actual
   every end in 0..=stops.size {
-    every start in 0..end {
-      is_detour = (start == 0 or stops[start - 1].purpose == :business)
+    every start in 0..=end {
+      is_leg = (start == 0 or stops[start - 1].purpose == :business)
         and (end == stops.size or stops[end].purpose == :business)
         and every at in start..end { stops[at].purpose == :personal }
-      if is_detour { has_direct_fare(trip, start, end) }
+      if is_leg { has_direct_fare(trip, start, end) }
     }
   }
 }
@@ -112,13 +158,16 @@ fn leg_for(trip: Trip, start: Size, end: Size) -> Leg {
   tickets = trip.receipts.filter(receipt => is_ticket_for(receipt, stops, start, end))
   billed = add_up(tickets.map(ticket => ticket.amount))
   receipts = tickets.map(ticket => ticket.id)
-  if start == end {
+  approved_date = held_date(trip, start, end)
+  if start == end and approved_date is none {
     return Leg { date, from, to, receipts, billed, detour: none, paid: billed }
   }
 
-  cap = direct_fare(trip.known_fares(), from, to, date)
-  detour = Detour { via: stops[start..end].map(stop => stop.city), direct_fare: cap }
-  Leg { date, from, to, receipts, billed, detour, paid: min(billed, cap) }
+  cap = direct_fare(trip.known_fares(), from, to, approved_date else date)
+  via = stops[start..end].map(stop => stop.city)
+  detour: Detour? = if start == end { none } else { Detour { via, direct_fare: cap } }
+  held = approved_date.map(day => Held { date: day, direct_fare: cap })
+  Leg { date, from, to, receipts, billed, detour, held, paid: min(billed, cap) }
 }
 
 // The positions at which the business-only trip arrives: each business stop, and then home.

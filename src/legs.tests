@@ -1,4 +1,7 @@
-import ./samples { fare, march, personal, personal_stop, ticket, trip_of, visit }
+import ./itinerary { Cause }
+import ./samples {
+  fare, march, moved_by, personal, personal_stop, resumed_trip, ticket, trip_of, visit,
+}
 
 // The approved fares are 60 each way between London and Leeds.
 fn trip_with(take stops: List<Stop>, take tickets: List<Receipt>) -> Trip {
@@ -65,4 +68,60 @@ test "a detour from an added visit needs a quote" {
 
   trip.fare_quotes = [fare("York", "London", 72, 5)]
   expect paid_by_leg(trip) == [0, 72]
+}
+
+// Leeds was approved for 3 to 5 March and took place on 8 to 10, when every fare is 90.
+fn postponed_by(mover: Cause) -> Trip {
+  var trip = trip_with(
+    [moved_by(mover, visit("a", "Leeds", 8, 10))],
+    [ticket("t", 55, "a"), ticket("u", 90, "home")],
+  )
+  trip.approved.stops = [visit("a", "Leeds", 3, 5)]
+  trip.fare_quotes = [fare("London", "Leeds", 90, 8), fare("Leeds", "London", 90, 10)]
+  trip
+}
+
+test "the legs from home and from a visit that the employee moved are held to their approved dates" {
+  legs = legs_of(postponed_by(:employee))
+  expect legs.map(leg => (leg.date, leg.paid, leg.business_only_cost()))
+    == [(march(8), 55, 60), (march(10), 60, 60)]
+  expect legs[0].held == Held { date: march(3), direct_fare: 60 }
+  expect legs[1].held == Held { date: march(5), direct_fare: 60 }
+}
+
+test "no leg is held if someone else moved the visit" {
+  trip = postponed_by(each(Cause.employer, Cause.third_party))
+  expect paid_by_leg(trip) == [55, 90]
+  expect legs_of(trip).all(leg => leg.held is none)
+}
+
+test "a held detour has the fare for the approved date, whether that's cheaper or dearer" {
+  var trip = postponed_by(:employee)
+  trip.actual.push(personal_stop("p", "York", 10, 12))
+  trip.fare_quotes[1].amount = each(40, 90)
+  leg = legs_of(trip)[1]
+  expect leg.paid == 60 and leg.detour == Detour { via: ["York"], direct_fare: 60 }
+}
+
+test "a leg between two visits is held by the one that it leaves, and not by the other" {
+  var trip = postponed_by(:employee)
+  trip.approved.stops.insert(0, visit("b", "York", 2, 3))
+  trip.actual.insert(0, moved_by(:employer, visit("b", "York", 7, 8)))
+  expect legs_of(trip).map(leg => leg.held?.date) == [none, none, march(5)]
+}
+
+test "a resumed stop is held to the end of its visit, and a held leg within one city repays nothing" {
+  var trip = resumed_trip()
+  expect legs_of(trip)[2].held == Held { date: march(6), direct_fare: 60 }
+
+  trip.actual = [moved_by(:employee, visit("okafor", "Leeds", 7, 8)), trip.actual[2]]
+  expect legs_of(trip)[1].billed == 20 and paid_by_leg(trip) == [60, 0, 60]
+}
+
+test "a held leg needs a direct fare, even if it has no ticket" {
+  var trip = postponed_by(:employee)
+  trip.approved.fares.truncate(1)
+  trip.fare_quotes.clear()
+  trip.receipts.truncate(each(1, 2))
+  expect legs_of(trip) fails :no_direct_fare("Leeds", "London", date) and date == march(5)
 }

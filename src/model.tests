@@ -207,31 +207,38 @@ fn direct_price(sketch: Sketch, from: Str, to: Str, day: Int) -> Int {
   panic("there's a quote for the 1st")
 }
 
-// `direct` is what was spent, if the leg had no personal stop.
+// `direct` is what was spent, if the leg had no personal stop and wasn't held.
 data ModelLeg { to: Text, spent: Int, direct: Int }
+
+// The approved visit of a stop that the employee moved.
+fn plan_held_to(sketch: Sketch, stop: Stop) -> Stop? {
+  if stop.moved_by == :employee { plan_for(sketch, stop) } else { none }
+}
 
 // Walks the journey, and ends a leg at each business stop and at home.
 fn model_legs(sketch: Sketch) -> List<ModelLeg> {
   if sketch.stays.is_empty() { return [] }
-  var legs = List<ModelLeg>(), spent = 0, from = "London", left_on: Int? = none, strayed = false
+  var legs = List<ModelLeg>(), spent = 0, from = "London", left_on: Int? = none, is_capped = false
   for at, stop in stops_of(sketch) {
     spent += sketch.stays[at].fare.units()
     if stop.purpose == :personal {
-      strayed = true
+      is_capped = true
       continue
     }
 
-    day = left_on else stop.arrive.day
-    direct = if strayed { direct_price(sketch, from, stop.city, day) } else { spent }
+    planned = plan_held_to(sketch, stop)
+    if left_on is none and planned is not none { is_capped = true }
+    day = left_on else (planned else stop).arrive.day
+    direct = if is_capped { direct_price(sketch, from, stop.city, day) } else { spent }
     legs.push(ModelLeg { to: stop.id, spent, direct })
     spent = 0
     from = stop.city
-    left_on = Int(stop.leave.day)
-    strayed = false
+    left_on = Int((planned else stop).leave.day)
+    is_capped = planned is not none
   }
 
   spent += sketch.fare_home.units()
-  direct = if strayed { direct_price(sketch, from, "London", left_on else 1) } else { spent }
+  direct = if is_capped { direct_price(sketch, from, "London", left_on else 1) } else { spent }
   legs + [ModelLeg { to: "home", spent, direct }]
 }
 

@@ -127,3 +127,13 @@ test "a visit may grow if anyone else moved it, or if nobody is named" {
   mover: Cause? = each(none, some(Cause.employer), some(Cause.third_party))
   check_trip([a(4, 6)], [a(4, 5), Stop { ..a_again(8, 12), moved_by: mover }])
 }
+
+test "a held leg names its approved date, and no other leg does" {
+  settled = settle(resumed_trip(), allowances())
+  expect statement(settled).contains(
+    "2027-03-09  Leeds to London  60.00  T4 cost 95.00, capped at the direct fare of 60.00 for 2027-03-06\n"
+  )
+  text = json.encode(settled)
+  expect text.count("held") == 1
+    and text.contains(`"held":{"date":"2027-03-06","direct_fare":60.00}`)
+}

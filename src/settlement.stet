@@ -25,7 +25,7 @@ pub data Settlement {
   days: List<Day>,
   legs: List<Leg>,
   extras: List<Extra>,
-  business_only_cost: Amount,  // The total if each detour had been a direct leg.
+  business_only_cost: Amount,  // The total if each detour and held leg had cost its direct fare.
   employer_pays: Amount,
   advance: Amount,
   balance: Balance,

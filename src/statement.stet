@@ -108,10 +108,11 @@ fn leg_row(leg: Leg) -> List<Text> {
 fn leg_reason(leg: Leg) -> Text {
   if leg.receipts.is_empty() { return "no fare was claimed" }
   tickets = leg.receipts.join(" + ")
-  detour = leg.detour else return tickets
+  cap = leg.cap() else return tickets
   outcome = if leg.paid < leg.billed { "capped at" } else { "within" }
-  via = detour.via.join(", ")
-  "{tickets} via {via} cost {leg.billed}, {outcome} the direct fare of {detour.direct_fare}"
+  via = if leg.detour is some(detour) { " via {detour.via.join(", ")}" } else { "" }
+  when = if leg.held is some(held) { " for {held.date}" } else { "" }
+  "{tickets}{via} cost {leg.billed}, {outcome} the direct fare of {cap}{when}"
 }
 
 fn extra_row(extra: Extra) -> List<Text> {
