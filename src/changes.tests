@@ -1,8 +1,13 @@
-import ./samples { personal_stop, visit }
+import ./samples { at_rate, personal_stop, visit }
 
 test "a trip that went to plan has no changes" {
   stops = [visit("a", "Leeds", 1, 2), visit("b", "York", 2, 3)]
   expect changes_between(stops, stops) == []
+}
+
+test "a room rate doesn't make a visit count as moved" {
+  stop = visit("a", "Leeds", 1, 2)
+  expect changes_between([at_rate(90, stop)], [stop]) == []
 }
 
 test "visits are matched by id" {

@@ -2,6 +2,7 @@
 // for the first one, and goes home after the last.
 import json { Json }
 import time { Date, days_between }
+import ./money { Amount }
 import ./problems { Problem }
 
 // A fare names the stop that it leads to. This is the name for the way home.
@@ -20,9 +21,9 @@ pub data Stop {
   arrive: Date,
   leave: Date,
   purpose: Purpose,
-  moved_by: Cause? = none,  // Only on a real stop.
-  // Only on a real stop. It's the id of the approved visit that this carries on.
-  resumes: Text? = none,
+  moved_by: Cause? = none,    // Only on a real stop.
+  resumes: Text? = none,      // Only on a real stop: the id of the visit that it carries on.
+  room_rate: Amount? = none,  // Only on an approved stop: the price of one night.
 }
 
 pub Stop is Json { null_is_none = false }

@@ -38,6 +38,7 @@ data Approval {
   nights: Few,
   follows_a_gap: Bool,
   turn: Few,  // The plan is in the order of these, so the real visits may be in another.
+  room_rate: Price? = none,
 }
 
 // What every route costs on one day, on top of its base price.
@@ -126,7 +127,8 @@ fn approved_stops_of(sketch: Sketch) -> List<Stop> {
     stay = sketch.stays[at]
     approval = stay.approval else continue
     if approval.follows_a_gap { day += 1 }
-    stops.push(samples.visit("stop {at}", stay.city.text, day, day + approval.nights))
+    visit = samples.visit("stop {at}", stay.city.text, day, day + approval.nights)
+    stops.push(Stop { ..visit, room_rate: approval.room_rate.map(rate => amount_of(rate.units())) })
     day += approval.nights
   }
 
@@ -277,17 +279,18 @@ fn model_splits(sketch: Sketch) -> List<(Int, Int)> {
 
 // Fills in a calendar, and then pays each day and each other bill.
 fn model_rest(sketch: Sketch) -> Int {
-  var day_in = Map<Int, City>(), night_in = Map<Int, City>()
+  var day_in = Map<Int, City>(), room_caps = Map<Int, Int>()
   for at, stop in stops_of(sketch) {
     if stop.purpose == :personal { continue }
     city = sketch.stays[at].city
     for day in Int(stop.arrive.day)..=Int(stop.leave.day) { day_in[day] = city }
-    for night in Int(stop.arrive.day)..Int(stop.leave.day) { night_in[night] = city }
+    cap = min(city.lodging, plan_held_to(sketch, stop)?.room_rate?.units else city.lodging)
+    for night in Int(stop.arrive.day)..Int(stop.leave.day) { room_caps[night] = cap }
   }
 
   var total = 0, provided = Set<(Int, Meal)>()
   for (day, meal) in sketch.meals { provided.add((day, meal)) }
-  for night, city in night_in {
+  for night, cap in room_caps {
     var dearest = -1, has_breakfast = false
     for bill in sketch.bills {
       :room(booked, includes_breakfast) = bill.cost else continue
@@ -296,7 +299,7 @@ fn model_rest(sketch: Sketch) -> Int {
       has_breakfast = includes_breakfast
     }
 
-    if dearest >= 0 { total += min(dearest, city.lodging) }
+    if dearest >= 0 { total += min(dearest, cap) }
     if has_breakfast { provided.add((night + 1, :breakfast)) }
   }
 

@@ -34,9 +34,8 @@ spec fn nights_at(planned: Stop, actual: [Stop]) -> Int {
 
 pub spec fn has_sound_moves(trip: Trip) -> Bool {
   plan = trip.approved.stops
-  fields_are_in_place = every planned in plan {
-    planned.moved_by is none and planned.resumes is none
-  }
+  fields_are_in_place = (every stop in trip.actual { stop.room_rate is none })
+    and every planned in plan { planned.moved_by is none and planned.resumes is none }
 
   visits_may_be_resumed = every at, stop in trip.actual {
     if stop.resumes is some(visit) { may_resume(trip, at, visit) }
@@ -70,6 +69,7 @@ pub fn check_moves(trip: Trip) {
   }
 
   for at, stop in trip.actual {
+    if stop.room_rate is not none { fail Problem.room_rate_on_actual_stop(stop.id) }
     check_resumption(stop, trip.actual[..at], trip.approved.stops)
   }
 

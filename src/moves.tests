@@ -2,7 +2,8 @@
 import json
 import ./itinerary { Cause }
 import ./samples {
-  allowances, moved_by, personal_stop, resumed_trip, resuming, trip_of, visit, weekend_trip,
+  allowances, at_rate, moved_by, personal_stop, resumed_trip, resuming, trip_of, visit,
+  weekend_trip,
 }
 import ./settlement { settle }
 import ./statement { statement }
@@ -136,4 +137,15 @@ test "a held leg names its approved date, and no other leg does" {
   text = json.encode(settled)
   expect text.count("held") == 1
     and text.contains(`"held":{"date":"2027-03-06","direct_fare":60.00}`)
+}
+
+test "a real stop can't have a room rate" {
+  expect check_trip([a(4, 5)], [at_rate(90, a(4, 5))]) fails :room_rate_on_actual_stop("a")
+}
+
+test "a resumed stop takes its visit's room rate, which only a night that's held to it names" {
+  settled = settle(resumed_trip(), allowances())
+  expect statement(settled).contains("90.00  room H2 cost 98.00, capped at the approved rate\n")
+  expect json.encode(settled).contains(`{"allowance":100.00,"receipt":"H1",`)
+  expect json.encode(settled).contains(`{"allowance":100.00,"room_rate":90.00,"receipt":"H2",`)
 }

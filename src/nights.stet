@@ -1,13 +1,36 @@
 // Lodging. A night on business repays one room, up to the allowance of the city where it's spent.
+// If the employee moved the stop, the approved room rate caps it too.
 import time { Date }
 import ./allowances { Allowances, allowance_in }
-import ./itinerary { Stop }
+import ./itinerary { Stop, have_own_ids }
 import ./money { Amount }
 import ./receipts { Receipt }
 import ./trips { Trip }
 
 // `receipt` is none if no room was claimed, as on a night with friends.
-pub data Lodging { allowance: Amount, receipt: Text?, billed: Amount, paid: Amount }
+pub data Lodging {
+  allowance: Amount,
+  room_rate: Amount? = none,  // Only if the night is held to it, and it's below the allowance.
+  receipt: Text?,
+  billed: Amount,
+  paid: Amount,
+}
+
+// The rate that caps a night at this stop, where that's stricter than the allowance.
+pub fn held_rate(stop: Stop, approved: [Stop], allowance: Amount) -> Amount? {
+  claim if result is some(rate) { rate < allowance }
+  claim if have_own_ids(approved) {
+    every rate: Amount {
+      (result == rate)
+        == (stop.moved_by == :employee
+          and rate < allowance
+          and any planned in approved { stop.is_part_of(planned) and planned.room_rate == rate })
+    }
+  }
+
+  rate = try stop.held_to(approved)?.room_rate
+  if rate < allowance { rate } else { none }
+}
 
 pub fn business_stop_at_night(trip: Trip, night: Date) -> read Stop? {
   trip.actual.first_where(stop => stop.is_business() and stop.covers_night(night))
@@ -75,7 +98,7 @@ pub spec fn is_one_room(paid: Amount, trip: Trip, allowances: Allowances, night:
 }
 
 // Just the nights on business have lodging. It pays the whole of the best room, up to the allowance
-// of the city where the night is spent.
+// of the city where the night is spent, or to a lower rate that its stop is held to.
 pub spec fn is_right_lodging(
   found: Lodging?,
   trip: Trip,
@@ -88,6 +111,7 @@ pub spec fn is_right_lodging(
       and stop.covers_night(night)
       and allowances.get(stop.city) is some(allowance)
       and lodging.allowance == allowance.lodging
+      and lodging.room_rate == held_rate(stop, trip.approved.stops, allowance.lodging)
   }
 
   has_right_room = match lodging.receipt {
@@ -100,7 +124,8 @@ pub spec fn is_right_lodging(
     }
   }
 
-  has_right_allowance and has_right_room and lodging.paid == min(lodging.billed, lodging.allowance)
+  cap = min(lodging.allowance, lodging.room_rate else lodging.allowance)
+  has_right_allowance and has_right_room and lodging.paid == min(lodging.billed, cap)
 }
 
 // Returns none if the night wasn't spent on business.
@@ -112,7 +137,9 @@ pub fn lodging_for(trip: Trip, allowances: Allowances, night: Date) -> Lodging? 
 
   stop = try business_stop_at_night(trip, night)
   allowance = allowance_in(allowances, stop.city).lodging
+  room_rate = held_rate(stop, trip.approved.stops, allowance)
   room = repaid_room(trip, night)
-    else return Lodging { allowance, receipt: none, billed: 0, paid: 0 }
-  Lodging { allowance, receipt: room.id, billed: room.amount, paid: min(room.amount, allowance) }
+    else return Lodging { allowance, room_rate, receipt: none, billed: 0, paid: 0 }
+  paid = min(room.amount, room_rate else allowance)
+  Lodging { allowance, room_rate, receipt: room.id, billed: room.amount, paid }
 }

@@ -1,3 +1,4 @@
+import ./itinerary { Cause }
 import ./samples { allowances, march, personal, personal_stop, room, trip_of, visit }
 
 // Leeds on the night of the 3rd, York on the 4th, and the family on the 5th.
@@ -32,4 +33,28 @@ test "a personal night, or one outside the trip, has no allowance" {
 test "a city with no allowance is refused" {
   trip = trip_of([visit("a", "Atlantis", 3, 4)], [])
   expect lodging_for(trip, allowances(), march(3)) fails :no_allowance("Atlantis")
+}
+
+// York, whose allowance is 80, was moved from the night of the 1st to that of the 4th.
+fn moved_night(mover: Cause?, room_rate: Amount?, rooms: [Receipt]) -> Lodging? {
+  var trip = trip_of([Stop { ..visit("b", "York", 4, 5), moved_by: mover }], rooms)
+  trip.approved.stops = [Stop { ..visit("b", "York", 1, 2), room_rate }]
+  lodging_for(trip, allowances(), march(4))
+}
+
+test "a night that the employee moved is repaid up to a room rate that's below the allowance" {
+  (rate, paid): (Amount, Amount) = each((0, 0), (65, 65), (79.99, 75))
+  expect moved_night(:employee, rate, [room("h", 75, 4)])
+    == Lodging { allowance: 80, room_rate: rate, receipt: "h", billed: 75, paid }
+  expect moved_night(:employee, rate, [])
+    == Lodging { allowance: 80, room_rate: rate, receipt: none, billed: 0, paid: 0 }
+}
+
+test "the allowance alone caps it if the rate is no lower, or if anyone else moved the stop" {
+  capped = Lodging { allowance: 80, receipt: "h", billed: 95, paid: 80 }
+  rooms = [room("h", 95, 4)]
+  expect moved_night(:employee, none, rooms) == capped
+  expect moved_night(:employee, each(80, 90), rooms) == capped
+  expect moved_night(each(Cause.employer, Cause.third_party), 65, rooms) == capped
+  expect moved_night(none, 65, rooms) == capped
 }

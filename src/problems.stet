@@ -17,6 +17,7 @@ pub type Problem =
   | no_purpose(receipt: Text)
   | meal_outside_trip(date: Date)
   | not_for_approved_stop(id: Text, field: Text)
+  | room_rate_on_actual_stop(id: Text)
   | not_moved(id: Text)
   | personal_stop_resumes(id: Text)
   | approved_visit_resumes(id: Text)
@@ -53,6 +54,8 @@ pub Problem is Shown {
           + "so correct the date or remove the meal"
       :not_for_approved_stop(id, field) =>
         "approved stop '{id}' has '{field}', so put that on the actual stop or remove it"
+      :room_rate_on_actual_stop(id) =>
+        "actual stop '{id}' has 'room_rate', so put that on the approved stop or remove it"
       :not_moved(id) => "stop '{id}' is neither an approved visit that moved nor a resumed one, "
         + "so remove its 'moved_by'"
       :personal_stop_resumes(id) =>

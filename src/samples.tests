@@ -36,6 +36,8 @@ pub fn moved_by(mover: Cause, take stop: Stop) -> Stop { Stop { ..stop, moved_by
 
 pub fn resuming(id: Str, take stop: Stop) -> Stop { Stop { ..stop, resumes: id } }
 
+pub fn at_rate(room_rate: Amount, take stop: Stop) -> Stop { Stop { ..stop, room_rate } }
+
 pub fn receipt(id: Str, amount: Amount, take item: Item) -> Receipt {
   Receipt { id, amount, item: Flat(item) }
 }
@@ -118,7 +120,7 @@ pub fn resumed_trip() -> Trip {
     ],
   )
   trip.advance = 450
-  trip.approved.stops = [visit("okafor", "Leeds", 4, 6)]
+  trip.approved.stops = [at_rate(90, visit("okafor", "Leeds", 4, 6))]
   trip.approved.fares = [fare("London", "Leeds", 60, 4), fare("Leeds", "London", 60, 6)]
   trip
 }

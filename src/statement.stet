@@ -98,7 +98,8 @@ fn meals_reason(day: BusinessDay) -> Text {
 fn lodging_reason(lodging: Lodging) -> Text {
   receipt = lodging.receipt else return "no room was claimed"
   if lodging.paid == lodging.billed { return "room {receipt}" }
-  "room {receipt} cost {lodging.billed}, capped at the allowance"
+  cap = if lodging.room_rate is none { "allowance" } else { "approved rate" }
+  "room {receipt} cost {lodging.billed}, capped at the {cap}"
 }
 
 fn leg_row(leg: Leg) -> List<Text> {
