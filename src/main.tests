@@ -5,6 +5,7 @@ import ./settlement { Settlement }
 const example_allowances: [u8] = embed "../examples/allowances.json"
 const example_trip: [u8] = embed "../examples/trip.json"
 const example_statement: [u8] = embed "../examples/statement.txt"
+const example_weekend: [u8] = embed "../examples/weekend.json"
 
 fn with_example(scene: fn()) {
   files = [("rates", example_allowances), ("trip", example_trip)]
@@ -82,6 +83,57 @@ test "a trip that leaves something out exits with 1, and prints no settlement" w
     )
     result = run_with_edit(before, after)
     expect result.exit_code == 1 and result.stdout == "" and result.stderr.contains(named)
+  })
+}
+
+fn run_weekend_with(before: Str, after: Str) -> CommandResult {
+  write_file("edited", example_weekend.replace(before, after))
+  run_command("rates edited")
+}
+
+test "the example weekend costs the employer just the advance" with scenarios {
+  with_example(() => {
+    write_file("weekend", example_weekend)
+    expect run_command("rates weekend").stdout.ends_with("  450.00\n\nNobody owes anything.\n")
+  })
+}
+
+test "a field on the wrong stop is refused, in words that say what to put right" with scenarios {
+  with_example(() => {
+    expect run_weekend_with(`"room_rate": 90`, `"moved_by": "employer"`) == refusal(
+      "approved stop 'okafor' has 'moved_by', so put that on the actual stop or remove it"
+    )
+    expect run_weekend_with(`"moved_by": "employee"`, `"room_rate": 90`) == refusal(
+      "actual stop 'okafor-2' has 'room_rate', so put that on the approved stop or remove it"
+    )
+    expect run_weekend_with(`"resumes": "okafor", `, "") == refusal(
+      "stop 'okafor-2' is neither an approved visit that moved nor a resumed one, "
+        + "so remove its 'moved_by'"
+    )
+    expect run_weekend_with(`"personal"`, `"personal", "resumes": "okafor"`)
+      == refusal("stop 'family' is personal, so remove its 'resumes' or mark it as business")
+    expect run_weekend_with(`"business"}`, `"business", "resumes": "okafor"}`) == refusal(
+      "stop 'okafor' is an approved visit of its own, so remove its 'resumes' or give it a new id"
+    )
+    expect run_weekend_with(`"resumes": "okafor"`, `"resumes": "family"`) == refusal(
+      "stop 'okafor-2' resumes 'family', which isn't an approved visit that an earlier "
+        + "business stop made in the same city, so correct or remove its 'resumes'"
+    )
+  })
+}
+
+test "so is a move that the employee can't make" with scenarios {
+  with_example(() => {
+    expect run_weekend_with(`"leave": "2027-03-09"`, `"leave": "2027-03-10"`) == refusal(
+      "the employee moved stop 'okafor-2', and visit 'okafor' has more nights in all than were "
+        + "approved, so enter the extra nights as a separate stop"
+    )
+
+    approved = `"Leeds", "arrive": "2027-03-04", "leave": "2027-03-06"`
+    expect run_weekend_with(approved, approved.replace("Leeds", "York")) == refusal(
+      "the employee moved stop 'okafor-2' outside its approved city of 'York', "
+        + "so correct its city, or enter its nights as a separate stop with a new id"
+    )
   })
 }
 

@@ -2,8 +2,8 @@
 import format { Flat }
 import time { Date }
 import travel_advance {
-  Allowance, Amount, Balance, Cancellation, Expense, Fare, Item, Plan, ProvidedMeal, Receipt, Room,
-  Settlement, Stop, Ticket, Trip, settle,
+  Allowance, Amount, Balance, Cancellation, Expense, Fare, Held, Item, Plan, ProvidedMeal, Receipt,
+  Room, Settlement, Stop, Ticket, Trip, settle,
 }
 
 fn march(day: Int) -> Date { Date.of(2027, 3, day) else panic("March has no day {day}") }
@@ -58,4 +58,14 @@ test "a caller can tell why a trip was refused" {
   var trip = full_trip()
   trip.approved.fares.clear()
   expect settled(trip) fails :no_direct_fare("Leeds", "London", _)
+}
+
+test "a caller can say who moved a visit and what it resumes, and read the prices that were held" {
+  var trip = full_trip()
+  trip.approved.stops[0].room_rate = 85
+  trip.actual.push(Stop { ..stop("again", 6, 7), resumes: "okafor", moved_by: :employee })
+  settlement = settled(trip)
+  expect settlement.changes[2] == :resumed(trip.actual[2])
+  expect settlement.days[3].entitlement is :business(day) and day.lodging?.room_rate == 85
+  expect settlement.legs[2].held == Held { date: march(5), direct_fare: 60 }
 }
