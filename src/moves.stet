@@ -95,6 +95,6 @@ fn check_mover(stop: Stop, trip: Trip) {
   // Approved prices mean nothing in another city, or for nights that nobody approved.
   planned = stop.held_to(trip.approved.stops) else return
   if stop.city != planned.city { fail Problem.moved_out_of_city(stop.id, planned.city) }
-  nights = trip.actual.filter(one => one.is_part_of(planned)).sum(one => i128(one.nights()))
+  nights = trip.actual.sum(one => if one.is_part_of(planned) { i128(one.nights()) } else { 0 })
   if nights > planned.nights() { fail Problem.too_many_nights(stop.id, planned.id) }
 }
