@@ -63,18 +63,19 @@ spec fn is_on_leg(receipt: Receipt, stops: [Stop], start: Int, end: Int) -> Bool
 
 // Whether the employee moved the stop that the leg leaves, whose visit was to end on `date`. From
 // home, it's the visit that the leg leads to, which was to begin then.
-spec fn is_held_to(date: Date, trip: Trip, start: Size, end: Size) -> Bool {
+spec fn is_held_to(date: Date, trip: Trip, start: Int, end: Int) -> Bool {
   stop = trip.actual.get(if start == 0 { end } else { start - 1 }) else return false
   stop.moved_by == :employee and any planned in trip.approved.stops {
     stop.is_part_of(planned) and date == (if start == 0 { planned.arrive } else { planned.leave })
   }
 }
 
-spec fn is_held(trip: Trip, start: Size, end: Size) -> Bool {
+spec fn is_held(trip: Trip, start: Int, end: Int) -> Bool {
   any date: Date { is_held_to(date, trip, start, end) }
 }
 
 fn held_date(trip: Trip, start: Size, end: Size) -> Date? {
+  require start <= end <= trip.actual.size
   claim if result is some(date) {
     is_held_to(date, trip, start, end)
   } else {
@@ -88,9 +89,9 @@ fn held_date(trip: Trip, start: Size, end: Size) -> Date? {
 
 // A leg repays its own tickets. If it has a personal stop or is held, it repays no more than the
 // direct fare.
-spec fn is_right_leg(leg: Leg, trip: Trip, start: Size, end: Size) -> Bool {
+spec fn is_right_leg(leg: Leg, trip: Trip, start: Int, end: Int) -> Bool {
   stops = trip.actual
-  if not (start <= end <= stops.size) { return false }
+  if not (0 <= start <= end <= stops.size) { return false }
 
   has_right_ends = leg.from == (if start == 0 { trip.home } else { stops[start - 1].city })
     and leg.to == (if end == stops.size { trip.home } else { stops[end].city })
@@ -184,6 +185,12 @@ pub spec fn are_right_legs(legs: [Leg], trip: Trip) -> Bool {
 spec fn are_legs_to(legs: [Leg], trip: Trip, ends: [Int]) -> Bool {
   legs.size == ends.size and every i, leg in legs {
     is_right_leg(leg, trip, if i == 0 { 0 } else { ends[i - 1] + 1 }, ends[i])
+  }
+}
+
+pub spec fn are_within_holds(legs: [Leg]) -> Bool {
+  every leg in legs {
+    if leg.held is some(held) { leg.billed <= held.direct_fare }
   }
 }
 

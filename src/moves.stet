@@ -15,10 +15,11 @@ spec fn is_moved(stop: Stop, approved: [Stop]) -> Bool {
   }
 }
 
-// Whether the stop at `at` is business with an id of its own, and carries on an approved visit that
-// an earlier business stop made in its city.
-spec fn may_resume(trip: Trip, at: Int, visit: Str) -> Bool {
+// If the stop at `at` resumes anything, it's business with an id of its own, and names an approved
+// visit that an earlier business stop made in its city.
+spec fn has_sound_resumption(trip: Trip, at: Int) -> Bool {
   stop = trip.actual.get(at) else return false
+  visit = stop.resumes else return true
   stop.purpose == :business
     and (every planned in trip.approved.stops { planned.id != stop.id })
     and (any planned in trip.approved.stops { planned.id == visit })
@@ -32,32 +33,24 @@ spec fn nights_at(planned: Stop, actual: [Stop]) -> Int {
   actual.filter(stop => stop.is_part_of(planned)).sum(stop => days_between(stop.arrive, stop.leave))
 }
 
-pub spec fn has_sound_moves(trip: Trip) -> Bool {
+// A stop that names its mover was moved or resumed. If that's the employee, it's in its approved
+// city, and its visit has no more nights than were approved.
+spec fn has_sound_mover(stop: Stop, trip: Trip) -> Bool {
   plan = trip.approved.stops
-  fields_are_in_place = (every stop in trip.actual { stop.room_rate is none })
-    and every planned in plan { planned.moved_by is none and planned.resumes is none }
-
-  visits_may_be_resumed = every at, stop in trip.actual {
-    if stop.resumes is some(visit) { may_resume(trip, at, visit) }
-  }
-
-  movers_moved_something = every stop in trip.actual {
-    stop.moved_by is none or stop.resumes is not none or is_moved(stop, plan)
-  }
-
-  employee_only_moved_dates = every stop in trip.actual {
-    every planned in plan {
-      if stop.moved_by == :employee and stop.is_part_of(planned) {
-        stop.city == planned.city
-          and nights_at(planned, trip.actual) <= days_between(planned.arrive, planned.leave)
-      }
+  is_resumed = stop.purpose == :business and stop.resumes is not none
+  (stop.moved_by is none or is_resumed or is_moved(stop, plan)) and every planned in plan {
+    if stop.moved_by == :employee and stop.is_part_of(planned) {
+      stop.city == planned.city
+        and nights_at(planned, trip.actual) <= days_between(planned.arrive, planned.leave)
     }
   }
+}
 
-  fields_are_in_place
-    and visits_may_be_resumed
-    and movers_moved_something
-    and employee_only_moved_dates
+pub spec fn has_sound_moves(trip: Trip) -> Bool {
+  (every planned in trip.approved.stops { planned.moved_by is none and planned.resumes is none })
+    and every at, stop in trip.actual {
+      stop.room_rate is none and has_sound_resumption(trip, at) and has_sound_mover(stop, trip)
+    }
 }
 
 pub fn check_moves(trip: Trip) {
@@ -70,23 +63,32 @@ pub fn check_moves(trip: Trip) {
 
   for at, stop in trip.actual {
     if stop.room_rate is not none { fail Problem.room_rate_on_actual_stop(stop.id) }
-    check_resumption(stop, trip.actual[..at], trip.approved.stops)
+    check_resumption(trip, at)
   }
 
   for stop in trip.actual { check_mover(stop, trip) }
 }
 
-fn check_resumption(stop: Stop, earlier: [Stop], approved: [Stop]) {
+fn check_resumption(trip: Trip, at: Size) {
+  require at < trip.actual.size
+  claim succeeds == has_sound_resumption(trip, at)
+
+  stop = trip.actual[at]
+  approved = trip.approved.stops
   visit = stop.resumes else return
   if not stop.is_business() { fail Problem.personal_stop_resumes(stop.id) }
   if approved.any(planned => planned.id == stop.id) { fail Problem.approved_visit_resumes(stop.id) }
 
   was_begun = approved.any(planned => planned.id == visit)
-    and earlier.any(one => one.id == visit and one.is_business() and one.city == stop.city)
+    and trip.actual[..at].any(
+      one => one.id == visit and one.is_business() and one.city == stop.city
+    )
   if not was_begun { fail Problem.nothing_to_resume(stop.id, visit) }
 }
 
 fn check_mover(stop: Stop, trip: Trip) {
+  claim if have_own_ids(trip.approved.stops) { succeeds == has_sound_mover(stop, trip) }
+
   if stop.moved_by is none { return }
   if change_at(stop, trip.approved.stops) is not some(:moved(_) | :resumed(_)) {
     fail Problem.not_moved(stop.id)

@@ -13,7 +13,8 @@ import ./days {
 }
 import ./extras { Extra, are_right_extras, is_caused_by_employer, is_owed, stands_alone }
 import ./itinerary { Stop }
-import ./legs { direct_legs_repay_every_fare }
+import ./legs { are_within_holds, direct_legs_repay_every_fare, has_direct_fares }
+import ./moves { has_sound_moves }
 import ./nights { Lodging, is_best_room, is_business_night, is_right_lodging, is_room_for }
 import ./receipts { Receipt }
 import ./settlement { settle, work_out }
@@ -49,7 +50,8 @@ spec fn is_needed_on(receipt: Receipt, direct: Trip) -> Bool {
 }
 
 // Whether `direct` is `trip` with its personal stops taken out, and its visits left where they are.
-// It has its own tickets, and may leave out whatever was bought or provided on a detour.
+// It has its own tickets, and may leave out whatever was bought or provided on a detour. If the
+// employee moved a stop, it has the same plan to hold that stop to.
 pub spec fn is_without_detours(direct: Trip, trip: Trip) -> Bool {
   has_same_meals = every date: Date {
     every meal: Meal {
@@ -64,13 +66,17 @@ pub spec fn is_without_detours(direct: Trip, trip: Trip) -> Bool {
     and direct.receipts.filter(receipt => is_needed_on(receipt, direct))
       == trip.receipts.filter(receipt => is_needed_on(receipt, direct))
     and has_same_meals
+    and (direct.approved.stops == trip.approved.stops
+      or every stop in trip.actual { stop.moved_by != :employee })
 }
 
 pub proof fn detours_add_nothing(trip: Trip, direct: Trip, allowances: Allowances) {
   require is_without_detours(direct, trip), direct.is_valid()
 
-  // There's always a price to compare with, whatever the detours leave behind them.
-  claim if has_allowances(direct, allowances) {
+  // There's always a price to compare with, whatever the detours leave behind them. Only a leg
+  // that's held needs a direct fare.
+  claim has_direct_fares(direct) or any stop in direct.actual { stop.moved_by == :employee }
+  claim if has_allowances(direct, allowances) and has_direct_fares(direct) {
     work_out(direct, allowances) returns _ or work_out(direct, allowances) fails :too_large
   }
 
@@ -82,10 +88,11 @@ pub proof fn detours_add_nothing(trip: Trip, direct: Trip, allowances: Allowance
   }
 
   // Say that `direct` had the same tickets on each direct leg, and paid the direct fare for each
-  // other. Then it costs the employer at least as much, and it costs just the business-only total
-  // unless a day was split.
+  // detour and each held leg. Then it costs the employer at least as much, and it costs just the
+  // business-only total unless a day was split.
   claim if settle(trip, allowances) returns real
       and work_out(direct, allowances) returns plain
+      and are_within_holds(plain.legs)
       and direct.spent_on_fares() == real.legs.sum(leg => leg.business_only_cost().units) {
     real.employer_pays <= real.business_only_cost <= plain.employer_pays
       and (if split_dates(trip).is_empty() { real.business_only_cost == plain.employer_pays })
@@ -96,7 +103,7 @@ pub proof fn detours_add_nothing(trip: Trip, direct: Trip, allowances: Allowance
     no_splits = split_dates(direct)
     same_days_are_paid(real.days, plain.days, trip, direct, allowances, splits, no_splits)
     same_extras_are_paid(real.extras, plain.extras, trip, direct)
-    direct_legs_repay_every_fare(plain.legs, direct)
+    if are_within_holds(plain.legs) { direct_legs_repay_every_fare(plain.legs, direct) }
     days_pay_meals_and_rooms(real.days, trip, allowances, splits)
     days_pay_meals_and_rooms(plain.days, direct, allowances, no_splits)
   }
@@ -116,7 +123,8 @@ spec fn visits_in(stops: [Stop]) -> [Int] {
 }
 
 // Whether the real trip makes just the approved visits, in their order, each in its city and for as
-// long. Two that shared a day still do, unless a personal stop was put between them.
+// long. Two that shared a day still do, unless a personal stop was put between them. None
+// is said to have been moved by anyone but the employee.
 pub spec fn only_makes_room(trip: Trip) -> Bool {
   plan = trip.approved.stops
   visits = visits_in(trip.actual)
@@ -124,6 +132,8 @@ pub spec fn only_makes_room(trip: Trip) -> Bool {
     visit = trip.actual[visits[k]]
     shared_a_day = k + 1 < plan.size and planned.leave == plan[k + 1].arrive
     visit.id == planned.id
+      and visit.resumes is none
+      and (visit.moved_by is none or visit.moved_by == :employee)
       and visit.city == planned.city
       and days_between(visit.arrive, visit.leave) == days_between(planned.arrive, planned.leave)
       and if shared_a_day and visits[k + 1] == visits[k] + 1 {

@@ -102,6 +102,36 @@ proof fn same_meals(trip: Trip, direct: Trip, date: Date) {
   }
 }
 
+proof fn same_room_is_paid(
+  lodging: Lodging,
+  found: Lodging?,
+  trip: Trip,
+  direct: Trip,
+  allowances: Allowances,
+  night: Date,
+) {
+  require is_without_detours(direct, trip), trip.is_valid()
+  require is_right_lodging(lodging, trip, allowances, night),
+    is_right_lodging(found, direct, allowances, night)
+  claim found is some(plain) and lodging.paid == plain.paid
+
+  same_stops(trip, direct)
+  same_best_rooms(trip, direct, night)
+  stop =
+    trip.actual.first_where(one => one.purpose == :business and one.covers_night(night)) else return
+  prove every one in trip.actual {
+    if one.covers_night(night) { one == stop }
+  }
+
+  prove every one in direct.actual {
+    if one.covers_night(night) { one == stop }
+  }
+
+  prove found is some(plain) and lodging.allowance == plain.allowance
+  prove found is some(plain) and lodging.room_rate == plain.room_rate
+  prove found is some(plain) and lodging.billed == plain.billed
+}
+
 proof fn same_day_is_paid(
   day: Day,
   plain: Day,
@@ -123,7 +153,9 @@ proof fn same_day_is_paid(
   :business(business) = day.entitlement else return
   filter_keeps_last_city(business.city, trip, day.date)
   same_meals(trip, direct, day.date)
-  if is_business_night(trip, day.date) { same_best_rooms(trip, direct, day.date) }
+  if business.lodging is some(lodging) and plain.entitlement is :business(other) {
+    same_room_is_paid(lodging, other.lodging, trip, direct, allowances, day.date)
+  }
 }
 
 proof fn same_days_are_paid(

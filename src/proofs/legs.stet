@@ -30,10 +30,11 @@ proof fn first_legs_name_each_fare_once(
   chosen_ids_count_once(trip.receipts, receipt, one => is_on_leg(one, trip.actual, start, end))
 }
 
-// On a trip with no personal stops, the legs repay every business fare in full.
+// On a trip with no personal stops, the legs repay every business fare in full, unless one that's
+// held cost more than its direct fare.
 pub proof fn direct_legs_repay_every_fare(legs: [Leg], trip: Trip) {
   require trip.is_valid(), are_right_legs(legs, trip)
-  require every stop in trip.actual { stop.purpose == :business }
+  require every stop in trip.actual { stop.purpose == :business }, are_within_holds(legs)
   claim legs.sum(leg => leg.paid.units) == trip.spent_on_fares()
 
   if trip.actual.is_empty() { return }
@@ -50,7 +51,7 @@ pub proof fn direct_legs_repay_every_fare(legs: [Leg], trip: Trip) {
 
 proof fn first_direct_legs_repay_their_fares(legs: [Leg], trip: Trip, count: Int) {
   require have_own_ids(trip.actual), 0 <= count <= legs.size, legs.size == trip.actual.size + 1
-  require every i, leg in legs { is_right_leg(leg, trip, i, i) }
+  require every i, leg in legs { is_right_leg(leg, trip, i, i) }, are_within_holds(legs)
   claim legs[..count].sum(leg => leg.paid.units)
     == trip.receipts
       .filter(one => is_on_leg(one, trip.actual, 0, count - 1))
@@ -59,4 +60,10 @@ proof fn first_direct_legs_repay_their_fares(legs: [Leg], trip: Trip, count: Int
   if count == 0 { return }
   first_direct_legs_repay_their_fares(legs, trip, count - 1)
   prove is_right_leg(legs[count - 1], trip, count - 1, count - 1)
+  leg = legs[count - 1]
+  prove leg.paid == leg.billed
+  prove leg.billed.units
+    == trip.receipts
+      .filter(one => is_on_leg(one, trip.actual, count - 1, count - 1))
+      .sum(one => one.amount.units)
 }

@@ -3,7 +3,10 @@
 part of proved
 
 spec fn is_made_room(trip: Trip, splits: SplitDates) -> Bool {
-  trip.is_valid() and only_makes_room(trip) and are_right_splits(splits, trip, 0)
+  trip.is_valid()
+    and has_sound_moves(trip)
+    and only_makes_room(trip)
+    and are_right_splits(splits, trip, 0)
 }
 
 spec fn paid_on(date: Date, splits: SplitDates) -> Date { splits.get(date) else date }
@@ -171,6 +174,7 @@ proof fn moved_room_is_no_dearer(
   date: Date,
 ) {
   require trip.is_valid(), only_makes_room(trip), as_approved.actual == trip.approved.stops
+  require has_sound_moves(trip)
   require takes_rooms_along(trip, as_approved), is_right_lodging(lodging, trip, allowances, date)
   require is_right_lodging(found, as_approved, allowances, approved_date(trip, date))
   claim found is some(plain) and lodging.paid <= plain.paid
