@@ -1,12 +1,13 @@
-// Rules that compare the settlements of two trips. Nothing here is built. An Int that stands for an
-// amount is in hundredths.
+// Rules that compare the settlements of two trips, or that hold for one kind of trip. Nothing here
+// is built. An Int that stands for an amount is in hundredths.
 //
 // The trip to compare with is priced by `work_out`. With `settle`, a rule would say nothing
 // wherever that trip is refused.
-part proofs/comparisons, proofs/making_room
+part proofs/comparisons, proofs/making_room, proofs/others
 
 import time { Date, date_of_epoch_day, days_between, epoch_day }
 import ./allowances { Allowances, Meal }
+import ./changes { Change, Move, are_right_changes }
 import ./days {
   Day, are_right_days, dates_rise, has_allowances, is_deducted, is_last_city, is_right_day,
   meals_had, was_provided,
@@ -212,5 +213,48 @@ pub proof fn making_room_adds_nothing(trip: Trip, as_approved: Trip, allowances:
     // On both trips, the other receipts are repaid as they're owed.
     extras_pay_what_is_owed(real.extras, trip)
     extras_pay_what_is_owed(plain.extras, as_approved)
+  }
+}
+
+// Whether each stop that's listed as moved or resumed says `employer` or `third_party`. A resumed
+// one that names nobody didn't move if it's within its visit's approved dates.
+spec fn only_others_moved(changes: [Change], trip: Trip) -> Bool {
+  every change in changes {
+    match change {
+      :moved(move) => move.actual.moved_by is some(:employer | :third_party)
+      :resumed(stop) => stop.moved_by is some(:employer | :third_party)
+        or (stop.moved_by is none and every planned in trip.approved.stops {
+          if stop.resumes == planned.id {
+            planned.arrive <= stop.arrive and stop.leave <= planned.leave
+          }
+        })
+      :added(_) | :dropped(_) | :personal(_) => true
+    }
+  }
+}
+
+pub proof fn others_moves_cost_the_traveler_nothing(trip: Trip, allowances: Allowances) {
+  // No day is split, and each room is repaid up to the whole allowance.
+  claim if settle(trip, allowances) returns real and only_others_moved(real.changes, trip) {
+    every day in real.days {
+      if day.entitlement is :business(business) {
+        business.counted_with is none
+          and if business.lodging is some(lodging) {
+            lodging.room_rate is none and lodging.paid == min(lodging.billed, lodging.allowance)
+          }
+      }
+    }
+  }
+
+  // No leg is held, so each direct one is repaid in full.
+  claim if settle(trip, allowances) returns real and only_others_moved(real.changes, trip) {
+    every leg in real.legs {
+      leg.held is none and (leg.detour is not none or leg.paid == leg.billed)
+    }
+  }
+
+  if settle(trip, allowances) returns real and only_others_moved(real.changes, trip) {
+    nobody_gave_way(real.changes, trip)
+    prove every date: Date { not split_dates(trip).has(date) }
   }
 }
