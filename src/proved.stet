@@ -13,10 +13,13 @@ import ./days {
   meals_had, was_provided,
 }
 import ./extras { Extra, are_right_extras, is_caused_by_employer, is_owed, stands_alone }
-import ./itinerary { Stop }
+import ./itinerary { Stop, are_in_order }
 import ./legs { are_within_holds, direct_legs_repay_every_fare, has_direct_fares }
+import ./money { Amount }
 import ./moves { has_sound_moves }
-import ./nights { Lodging, is_best_room, is_business_night, is_right_lodging, is_room_for }
+import ./nights {
+  Lodging, held_rate, is_best_room, is_business_night, is_right_lodging, is_room_for,
+}
 import ./receipts { Receipt }
 import ./settlement { settle, work_out }
 import ./splits { SplitDates, are_right_splits, is_split_between, split_dates }
@@ -123,42 +126,66 @@ spec fn visits_in(stops: [Stop]) -> [Int] {
   range_list(0, stops.size).filter(at => stops[at].purpose == :business)
 }
 
-// Whether the real trip makes just the approved visits, in their order, each in its city and for as
-// long. Two that shared a day still do, unless a personal stop was put between them. None
-// is said to have been moved by anyone but the employee.
-pub spec fn only_makes_room(trip: Trip) -> Bool {
+// The approved dates of one real stop: all of the plan's visit number `visit`, or a stretch of it.
+pub spec data Part { visit: Int, arrive: Date, leave: Date }
+
+// Whether the parts make up the plan's visits, in order. Each ends its visit, or else ends on the
+// day that the next part begins.
+pub spec fn is_cut_into(plan: [Stop], parts: [Part]) -> Bool {
+  parts.is_empty() == plan.is_empty() and every k, part in parts {
+    is_first = k == 0 or parts[k - 1].visit != part.visit
+    is_last = k + 1 == parts.size or parts[k + 1].visit != part.visit
+    plan.get(part.visit) is some(planned)
+      and planned.arrive <= part.arrive <= part.leave <= planned.leave
+      and (if is_first {
+        part.arrive == planned.arrive
+          and part.visit == (if k == 0 { 0 } else { parts[k - 1].visit + 1 })
+      })
+      and part.leave == (if is_last { planned.leave } else { parts[k + 1].arrive })
+      and (k + 1 < parts.size or part.visit + 1 == plan.size)
+  }
+}
+
+// Whether the real trip makes just those parts, in their order, each in its city and for as long.
+// Only a personal stop breaks a visit, or comes between two that shared a day. A stop that had to
+// move says `employee`, though a whole visit may name nobody.
+pub spec fn only_makes_room(trip: Trip, parts: [Part]) -> Bool {
   plan = trip.approved.stops
   visits = visits_in(trip.actual)
-  visits.size == plan.size and every k, planned in plan {
-    visit = trip.actual[visits[k]]
-    shared_a_day = k + 1 < plan.size and planned.leave == plan[k + 1].arrive
-    visit.id == planned.id
-      and visit.resumes is none
-      and (visit.moved_by is none or visit.moved_by == :employee)
-      and visit.city == planned.city
-      and days_between(visit.arrive, visit.leave) == days_between(planned.arrive, planned.leave)
-      and if shared_a_day and visits[k + 1] == visits[k] + 1 {
-        visit.leave == trip.actual[visits[k + 1]].arrive
+  is_cut_into(plan, parts) and visits.size == parts.size and every k, part in parts {
+    stop = trip.actual[visits[k]]
+    plan.get(part.visit) is some(planned)
+      and stop.is_part_of(planned)
+      and stop.city == planned.city
+      and days_between(stop.arrive, stop.leave) == days_between(part.arrive, part.leave)
+      and (stop.arrive == part.arrive
+        or stop.moved_by == :employee
+        or (stop.moved_by is none
+          and part.arrive == planned.arrive
+          and part.leave == planned.leave))
+      and if k + 1 < parts.size and visits[k + 1] == visits[k] + 1 {
+        parts[k + 1].visit != part.visit
+          and (part.leave < parts[k + 1].arrive or stop.leave == trip.actual[visits[k + 1]].arrive)
       }
   }
 }
 
-// Whether `approved` is a date of the plan's visit number `k`, and moved with that visit to `real`.
-spec fn moved_with(k: Int, trip: Trip, approved: Date, real: Date) -> Bool {
-  planned = trip.approved.stops.get(k) else return false
+// Whether `approved` is a date of part number `k`, and moved with that part to `real`.
+spec fn moved_with(k: Int, trip: Trip, parts: [Part], approved: Date, real: Date) -> Bool {
+  part = parts.get(k) else return false
   at = visits_in(trip.actual).get(k) else return false
-  planned.covers_day(approved)
-    and days_between(trip.actual[at].arrive, real) == days_between(planned.arrive, approved)
+  part.arrive <= approved <= part.leave
+    and days_between(trip.actual[at].arrive, real) == days_between(part.arrive, approved)
 }
 
 // Whether each meal that `as_approved` provides on a visit is still provided when the visit moves.
-pub spec fn takes_meals_along(trip: Trip, as_approved: Trip) -> Bool {
+pub spec fn takes_meals_along(trip: Trip, parts: [Part], as_approved: Trip) -> Bool {
   every approved: Date {
     every meal: Meal {
       if as_approved.is_business_day(approved) and was_provided(meal, as_approved, approved) {
-        any k in 0..trip.approved.stops.size {
+        any k in 0..parts.size {
           any real: Date {
-            moved_with(k, trip, approved, real) and was_provided(meal, trip, real)
+            moved_with(k, trip, parts, approved, real) and was_provided(meal, trip, real)
           }
         }
       }
@@ -166,17 +193,26 @@ pub spec fn takes_meals_along(trip: Trip, as_approved: Trip) -> Bool {
   }
 }
 
-// Whether no room on a visit is dearer than the one that `as_approved` has for that night of it.
-pub spec fn takes_rooms_along(trip: Trip, as_approved: Trip) -> Bool {
-  every k, planned in trip.approved.stops {
+// The room rate of part number `k`, if its stop says that the employee moved it.
+spec fn rate_if_moved(k: Int, trip: Trip, parts: [Part]) -> Amount? {
+  at = try visits_in(trip.actual).get(k)
+  planned = try trip.approved.stops.get((try parts.get(k)).visit)
+  if trip.actual[at].moved_by == :employee { planned.room_rate } else { none }
+}
+
+// Whether `as_approved` has a room for each night of a visit that has one in `trip`. It costs as
+// much as the real one, or else, where the employee moved the stop, as much as the room rate.
+pub spec fn takes_rooms_along(trip: Trip, parts: [Part], as_approved: Trip) -> Bool {
+  every k, part in parts {
     every approved: Date {
       every room in trip.receipts {
         if room.item.value is :lodging(booked)
             and room.purpose != :personal
-            and planned.covers_night(approved)
-            and moved_with(k, trip, approved, booked.night) {
+            and approved < part.leave
+            and moved_with(k, trip, parts, approved, booked.night) {
           any other in as_approved.receipts {
-            is_room_for(other, approved) and room.amount <= other.amount
+            is_room_for(other, approved)
+              and min(room.amount, rate_if_moved(k, trip, parts) else room.amount) <= other.amount
           }
         }
       }
@@ -184,9 +220,16 @@ pub spec fn takes_rooms_along(trip: Trip, as_approved: Trip) -> Bool {
   }
 }
 
-pub proof fn making_room_adds_nothing(trip: Trip, as_approved: Trip, allowances: Allowances) {
-  require as_approved.actual == trip.approved.stops, as_approved.is_valid(), only_makes_room(trip)
-  require takes_meals_along(trip, as_approved), takes_rooms_along(trip, as_approved)
+pub proof fn making_room_adds_nothing(
+  trip: Trip,
+  parts: [Part],
+  as_approved: Trip,
+  allowances: Allowances,
+) {
+  require as_approved.actual == trip.approved.stops,
+    as_approved.is_valid(),
+    only_makes_room(trip, parts)
+  require takes_meals_along(trip, parts, as_approved), takes_rooms_along(trip, parts, as_approved)
 
   // Meals and rooms come to no more than on the approved trip.
   claim if settle(trip, allowances) returns real
@@ -207,7 +250,10 @@ pub proof fn making_room_adds_nothing(trip: Trip, as_approved: Trip, allowances:
     splits = split_dates(trip)
     no_splits = split_dates(as_approved)
     nothing_is_split(as_approved, no_splits)
-    moved_days_pay_no_more(real.days, plain.days, trip, as_approved, allowances, splits, no_splits)
+    parts_rise(trip.approved.stops, parts, parts.size)
+    moved_days_pay_no_more(
+      real.days, plain.days, trip, parts, as_approved, allowances, splits, no_splits,
+    )
     direct_legs_repay_every_fare(plain.legs, as_approved)
 
     // On both trips, the other receipts are repaid as they're owed.

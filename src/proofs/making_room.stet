@@ -2,10 +2,29 @@
 // with the approved date that moved to it, along with the day's last visit.
 part of proved
 
-spec fn is_made_room(trip: Trip, splits: SplitDates) -> Bool {
+spec fn parts_are_in_order(parts: [Part], count: Int) -> Bool {
+  every j, later in parts {
+    every i in 0..j {
+      if j < count { parts[i].leave <= later.arrive }
+    }
+  }
+}
+
+proof fn parts_rise(plan: [Stop], parts: [Part], count: Int) {
+  require are_in_order(plan), is_cut_into(plan, parts), count <= parts.size
+  claim parts_are_in_order(parts, count)
+  decreases count
+
+  if count < 2 { return }
+  parts_rise(plan, parts, count - 1)
+  prove parts[count - 2].arrive <= parts[count - 2].leave <= parts[count - 1].arrive
+}
+
+spec fn is_made_room(trip: Trip, parts: [Part], splits: SplitDates) -> Bool {
   trip.is_valid()
     and has_sound_moves(trip)
-    and only_makes_room(trip)
+    and only_makes_room(trip, parts)
+    and parts_are_in_order(parts, parts.size)
     and are_right_splits(splits, trip, 0)
 }
 
@@ -28,53 +47,61 @@ spec fn last_visit(trip: Trip, date: Date) -> Int {
   visits_in(trip.actual).find_last_where(at => trip.actual[at].covers_day(date)) else -1
 }
 
-spec fn approved_date(trip: Trip, date: Date) -> Date {
+spec fn approved_date(trip: Trip, parts: [Part], date: Date) -> Date {
   opaque
 
-  claim if only_makes_room(trip) and trip.is_business_day(date) {
-    moved_with(last_visit(trip, date), trip, result, date)
+  claim if only_makes_room(trip, parts) and trip.is_business_day(date) {
+    moved_with(last_visit(trip, date), trip, parts, result, date)
   }
 
   k = last_visit(trip, date)
-  planned = trip.approved.stops.get(k) else return date
+  part = parts.get(k) else return date
   at = visits_in(trip.actual).get(k) else return date
-  date_of_epoch_day(epoch_day(planned.arrive) + epoch_day(date) - epoch_day(trip.actual[at].arrive))
+  date_of_epoch_day(epoch_day(part.arrive) + epoch_day(date) - epoch_day(trip.actual[at].arrive))
 }
 
-// Two visits in a row that were approved to share a day either still do, or that day is split.
+// Two parts in a row that were approved to share a day either still do, or that day is split.
 proof fn shared_day_is_kept_or_split(
   trip: Trip,
+  parts: [Part],
   splits: SplitDates,
   k: Int,
   first: Stop,
   second: Stop,
 ) {
-  require is_made_room(trip, splits), 0 <= k, k + 1 < trip.approved.stops.size
-  require trip.approved.stops[k].leave == trip.approved.stops[k + 1].arrive
+  require is_made_room(trip, parts, splits), 0 <= k, k + 1 < parts.size
+  require parts[k].leave == parts[k + 1].arrive
   require first == trip.actual[visits_in(trip.actual)[k]],
     second == trip.actual[visits_in(trip.actual)[k + 1]]
   claim first.leave == second.arrive or splits.get(first.leave) == paid_on(second.arrive, splits)
 
   if first.leave == second.arrive { return }
   visits = visits_in(trip.actual)
-  plan = trip.approved.stops
+  first_planned = trip.approved.stops[parts[k].visit]
+  second_planned = trip.approved.stops[parts[k + 1].visit]
   prove first.leave < second.arrive
   prove every at in visits[k] + 1..visits[k + 1] { trip.actual[at].purpose == :personal }
-  prove plan[k].covers_day(plan[k].leave) and plan[k + 1].covers_day(plan[k].leave)
+  prove first_planned.covers_day(parts[k].leave) and second_planned.covers_day(parts[k].leave)
+  prove first.is_part_of(first_planned) and second.is_part_of(second_planned)
   prove first.covers_day(first.arrive)
     and first.covers_day(first.leave)
     and second.covers_day(second.arrive)
     and second.covers_day(second.leave)
-  prove not (plan[k].covers_day(first.arrive)
-    and plan[k].covers_day(first.leave)
-    and plan[k + 1].covers_day(second.arrive)
-    and plan[k + 1].covers_day(second.leave))
+  prove first.arrive != parts[k].arrive or second.arrive != parts[k + 1].arrive
+  prove first.moved_by == :employee
+    or second.moved_by == :employee
+    or (first.moved_by is none
+      and not (first_planned.covers_day(first.arrive) and first_planned.covers_day(first.leave)))
+    or (second.moved_by is none
+      and not (second_planned.covers_day(second.arrive)
+        and second_planned.covers_day(second.leave)))
   prove is_split_between(trip, visits[k], visits[k + 1])
 }
 
 // Wherever the visits of one approved date took it, it's paid on one real date.
 proof fn one_date_pays(
   trip: Trip,
+  parts: [Part],
   splits: SplitDates,
   j: Int,
   k: Int,
@@ -82,8 +109,8 @@ proof fn one_date_pays(
   earlier: Date,
   later: Date,
 ) {
-  require is_made_room(trip, splits), j <= k
-  require moved_with(j, trip, approved, earlier), moved_with(k, trip, approved, later)
+  require is_made_room(trip, parts, splits), j <= k
+  require moved_with(j, trip, parts, approved, earlier), moved_with(k, trip, parts, approved, later)
   claim paid_on(earlier, splits) == paid_on(later, splits)
   decreases k - j
 
@@ -91,73 +118,104 @@ proof fn one_date_pays(
   visits = visits_in(trip.actual)
   first = trip.actual[visits[j]]
   second = trip.actual[visits[j + 1]]
-  prove trip.approved.stops[j].leave == approved and trip.approved.stops[j + 1].arrive == approved
+  prove parts[j].leave == approved and parts[j + 1].arrive == approved
   prove first.leave == earlier
-  shared_day_is_kept_or_split(trip, splits, j, first, second)
-  one_date_pays(trip, splits, j + 1, k, approved, second.arrive, later)
+  shared_day_is_kept_or_split(trip, parts, splits, j, first, second)
+  one_date_pays(trip, parts, splits, j + 1, k, approved, second.arrive, later)
 }
 
 // On a date that pays its own meals, the last visit was also the last on its approved date.
-proof fn last_visit_was_last(trip: Trip, splits: SplitDates, date: Date) {
-  require is_made_room(trip, splits), trip.is_business_day(date), not splits.has(date)
-  claim every j, planned in trip.approved.stops {
-    if j > last_visit(trip, date) { approved_date(trip, date) < planned.arrive }
+proof fn last_visit_was_last(trip: Trip, parts: [Part], splits: SplitDates, date: Date) {
+  require is_made_room(trip, parts, splits), trip.is_business_day(date), not splits.has(date)
+  claim every j, part in parts {
+    if j > last_visit(trip, date) { approved_date(trip, parts, date) < part.arrive }
   }
 
   k = last_visit(trip, date)
-  plan = trip.approved.stops
   visits = visits_in(trip.actual)
-  prove moved_with(k, trip, approved_date(trip, date), date)
-  if k + 1 < plan.size and plan[k + 1].arrive <= approved_date(trip, date) {
-    prove plan[k].leave == approved_date(trip, date) and plan[k + 1].arrive == plan[k].leave
+  prove moved_with(k, trip, parts, approved_date(trip, parts, date), date)
+  if k + 1 < parts.size and parts[k + 1].arrive <= approved_date(trip, parts, date) {
+    prove parts[k].leave == approved_date(trip, parts, date)
+      and parts[k + 1].arrive == parts[k].leave
     prove trip.actual[visits[k]].leave == date
-    shared_day_is_kept_or_split(trip, splits, k, trip.actual[visits[k]], trip.actual[visits[k + 1]])
+    shared_day_is_kept_or_split(
+      trip,
+      parts,
+      splits,
+      k,
+      trip.actual[visits[k]],
+      trip.actual[visits[k + 1]],
+    )
     prove trip.actual[visits[k + 1]].covers_day(date)
   }
 }
 
-proof fn approved_dates_rise(trip: Trip, splits: SplitDates, earlier: Date, later: Date) {
-  require is_made_room(trip, splits), earlier < later, not splits.has(earlier)
+proof fn approved_dates_rise(
+  trip: Trip,
+  parts: [Part],
+  splits: SplitDates,
+  earlier: Date,
+  later: Date,
+) {
+  require is_made_room(trip, parts, splits), earlier < later, not splits.has(earlier)
   require trip.is_business_day(earlier), trip.is_business_day(later)
-  claim approved_date(trip, earlier) < approved_date(trip, later)
+  claim approved_date(trip, parts, earlier) < approved_date(trip, parts, later)
 
-  last_visit_was_last(trip, splits, earlier)
+  last_visit_was_last(trip, parts, splits, earlier)
   prove last_visit(trip, earlier) <= last_visit(trip, later)
 }
 
-proof fn same_city(trip: Trip, splits: SplitDates, date: Date, city: Str, approved_city: Str) {
-  require is_made_room(trip, splits), trip.is_business_day(date), not splits.has(date)
+proof fn same_city(
+  trip: Trip,
+  parts: [Part],
+  splits: SplitDates,
+  date: Date,
+  city: Str,
+  approved_city: Str,
+) {
+  require is_made_room(trip, parts, splits), trip.is_business_day(date), not splits.has(date)
   require is_last_city(city, trip.actual, date)
-  require is_last_city(approved_city, trip.approved.stops, approved_date(trip, date))
+  require is_last_city(approved_city, trip.approved.stops, approved_date(trip, parts, date))
   claim city == approved_city
 
-  last_visit_was_last(trip, splits, date)
+  last_visit_was_last(trip, parts, splits, date)
   k = last_visit(trip, date)
   prove city == trip.actual[visits_in(trip.actual)[k]].city
+  approved = approved_date(trip, parts, date)
+  plan = trip.approved.stops
+  visit = parts[k].visit
+  prove moved_with(k, trip, parts, approved, date)
+  prove plan[visit].covers_day(approved)
+  prove k + 1 == parts.size or approved < parts[k + 1].arrive
+  prove visit + 1 == plan.size or approved < plan[visit + 1].arrive
+  prove every j in visit + 1..plan.size { approved < plan[j].arrive }
+  prove approved_city == plan[visit].city
 }
 
 proof fn provided_meal_is_deducted(
   trip: Trip,
+  parts: [Part],
   as_approved: Trip,
   splits: SplitDates,
   date: Date,
   meal: Meal,
 ) {
-  require is_made_room(trip, splits), trip.is_business_day(date), not splits.has(date)
-  require as_approved.actual == trip.approved.stops, takes_meals_along(trip, as_approved)
-  require was_provided(meal, as_approved, approved_date(trip, date))
+  require is_made_room(trip, parts, splits), trip.is_business_day(date), not splits.has(date)
+  require as_approved.actual == trip.approved.stops, takes_meals_along(trip, parts, as_approved)
+  require was_provided(meal, as_approved, approved_date(trip, parts, date))
   claim is_deducted(meal, trip, splits, date)
 
-  approved = approved_date(trip, date)
-  last_visit_was_last(trip, splits, date)
-  prove moved_with(last_visit(trip, date), trip, approved, date)
+  approved = approved_date(trip, parts, date)
+  last_visit_was_last(trip, parts, splits, date)
+  prove moved_with(last_visit(trip, date), trip, parts, approved, date)
+  prove trip.approved.stops[parts[last_visit(trip, date)].visit].covers_day(approved)
   prove as_approved.is_business_day(approved)
-  prove every j in 0..trip.approved.stops.size {
+  prove every j in 0..parts.size {
     every real: Date {
-      if moved_with(j, trip, approved, real) { paid_on(real, splits) == date }
+      if moved_with(j, trip, parts, approved, real) { paid_on(real, splits) == date }
     }
   } by {
-    one_date_pays(trip, splits, j, last_visit(trip, date), approved, real, date)
+    one_date_pays(trip, parts, splits, j, last_visit(trip, date), approved, real, date)
   }
 
   prove any real: Date {
@@ -169,28 +227,42 @@ proof fn moved_room_is_no_dearer(
   lodging: Lodging,
   found: Lodging?,
   trip: Trip,
+  parts: [Part],
   as_approved: Trip,
   allowances: Allowances,
   date: Date,
 ) {
-  require trip.is_valid(), only_makes_room(trip), as_approved.actual == trip.approved.stops
+  require trip.is_valid(), only_makes_room(trip, parts), as_approved.actual == trip.approved.stops
   require has_sound_moves(trip)
-  require takes_rooms_along(trip, as_approved), is_right_lodging(lodging, trip, allowances, date)
-  require is_right_lodging(found, as_approved, allowances, approved_date(trip, date))
+  require takes_rooms_along(trip, parts, as_approved),
+    is_right_lodging(lodging, trip, allowances, date)
+  require is_right_lodging(found, as_approved, allowances, approved_date(trip, parts, date))
   claim found is some(plain) and lodging.paid <= plain.paid
 
   k = last_visit(trip, date)
-  approved = approved_date(trip, date)
+  approved = approved_date(trip, parts, date)
   visit = trip.actual[visits_in(trip.actual)[k]]
-  prove moved_with(k, trip, approved, date)
+  prove moved_with(k, trip, parts, approved, date)
   prove every stop in trip.actual {
     if stop.purpose == :business and stop.covers_night(date) { stop == visit }
   }
 
-  prove trip.approved.stops[k].covers_night(approved)
+  planned = trip.approved.stops[parts[k].visit]
+  prove visit.covers_night(date)
+  prove approved < parts[k].leave
+  prove planned.covers_night(approved)
+  prove every stop in as_approved.actual {
+    if stop.covers_night(approved) { stop == planned }
+  }
+
   prove is_business_night(as_approved, approved)
   prove found is some(plain) and lodging.allowance == plain.allowance
-  prove found is some(plain) and lodging.billed <= plain.billed
+  prove found is some(plain) and plain.room_rate is none
+  rate = rate_if_moved(k, trip, parts)
+  prove visit.is_part_of(planned)
+  prove lodging.room_rate == held_rate(visit, trip.approved.stops, lodging.allowance)
+  prove if rate is some(limit) { lodging.paid <= limit }
+  prove found is some(plain) and min(lodging.billed, rate else lodging.billed) <= plain.billed
 }
 
 proof fn earlier_date_pays_nothing(
@@ -209,16 +281,17 @@ proof fn moved_day_pays_no_more(
   day: Day,
   plain: Day,
   trip: Trip,
+  parts: [Part],
   as_approved: Trip,
   allowances: Allowances,
   splits: SplitDates,
   no_splits: SplitDates,
 ) {
-  require is_made_room(trip, splits), as_approved.actual == trip.approved.stops
-  require takes_meals_along(trip, as_approved), takes_rooms_along(trip, as_approved)
+  require is_made_room(trip, parts, splits), as_approved.actual == trip.approved.stops
+  require takes_meals_along(trip, parts, as_approved), takes_rooms_along(trip, parts, as_approved)
   require trip.is_business_day(day.date),
     not splits.has(day.date),
-    plain.date == approved_date(trip, day.date)
+    plain.date == approved_date(trip, parts, day.date)
   require is_right_day(day, trip, allowances, splits),
     is_right_day(plain, as_approved, allowances, no_splits)
   require every date: Date { not no_splits.has(date) }
@@ -226,11 +299,11 @@ proof fn moved_day_pays_no_more(
 
   :business(real) = day.entitlement else return
   :business(approved) = plain.entitlement else return
-  same_city(trip, splits, day.date, real.city, approved.city)
+  same_city(trip, parts, splits, day.date, real.city, approved.city)
   prove every meal: Meal {
     if was_provided(meal, as_approved, plain.date) { is_deducted(meal, trip, splits, day.date) }
   } by {
-    provided_meal_is_deducted(trip, as_approved, splits, day.date, meal)
+    provided_meal_is_deducted(trip, parts, as_approved, splits, day.date, meal)
   }
 
   if allowances.get(real.city) is some(allowance) {
@@ -242,7 +315,9 @@ proof fn moved_day_pays_no_more(
   }
 
   if real.lodging is some(lodging) {
-    moved_room_is_no_dearer(lodging, approved.lodging, trip, as_approved, allowances, day.date)
+    moved_room_is_no_dearer(
+      lodging, approved.lodging, trip, parts, as_approved, allowances, day.date,
+    )
   }
 }
 
@@ -250,13 +325,14 @@ proof fn moved_days_pay_no_more(
   days: [Day],
   plain: [Day],
   trip: Trip,
+  parts: [Part],
   as_approved: Trip,
   allowances: Allowances,
   splits: SplitDates,
   no_splits: SplitDates,
 ) {
-  require is_made_room(trip, splits), as_approved.actual == trip.approved.stops
-  require takes_meals_along(trip, as_approved), takes_rooms_along(trip, as_approved)
+  require is_made_room(trip, parts, splits), as_approved.actual == trip.approved.stops
+  require takes_meals_along(trip, parts, as_approved), takes_rooms_along(trip, parts, as_approved)
   require are_right_days(days, trip, allowances, splits),
     are_right_days(plain, as_approved, allowances, no_splits)
   require every date: Date { not no_splits.has(date) }
@@ -272,23 +348,33 @@ proof fn moved_days_pay_no_more(
   prove every j in 0..days.size {
     every i in 0..j {
       if days[i].paid > 0 and days[j].paid > 0 {
-        approved_date(trip, days[i].date) < approved_date(trip, days[j].date)
+        approved_date(trip, parts, days[i].date) < approved_date(trip, parts, days[j].date)
       }
     }
   } by {
-    approved_dates_rise(trip, splits, days[i].date, days[j].date)
+    approved_dates_rise(trip, parts, splits, days[i].date, days[j].date)
   }
 
   prove every day in days {
     if day.paid > 0 {
       any other in plain {
-        other.date == approved_date(trip, day.date) and day.paid <= other.paid
+        other.date == approved_date(trip, parts, day.date) and day.paid <= other.paid
       }
     }
   } by {
-    prove moved_with(last_visit(trip, day.date), trip, approved_date(trip, day.date), day.date)
-    if plain.first_where(one => one.date == approved_date(trip, day.date)) is some(found) {
-      moved_day_pays_no_more(day, found, trip, as_approved, allowances, splits, no_splits)
+    prove moved_with(
+      last_visit(trip, day.date),
+      trip,
+      parts,
+      approved_date(trip, parts, day.date),
+      day.date,
+    )
+    prove trip.approved.stops[parts[last_visit(trip, day.date)].visit].covers_day(
+      approved_date(trip, parts, day.date)
+    )
+    prove plain.any(one => one.date == approved_date(trip, parts, day.date))
+    if plain.first_where(one => one.date == approved_date(trip, parts, day.date)) is some(found) {
+      moved_day_pays_no_more(day, found, trip, parts, as_approved, allowances, splits, no_splits)
     }
   }
 
@@ -296,6 +382,16 @@ proof fn moved_days_pay_no_more(
     days,
     plain,
     day => day.paid.units,
-    day => epoch_day(approved_date(trip, day.date)),
+    day => epoch_day(approved_date(trip, parts, day.date)),
   )
+}
+
+// Any plan can be left whole, so the comparison covers each trip that resumes nothing.
+pub proof fn whole_visits_are_parts(plan: [Stop], parts: [Part]) {
+  require are_in_order(plan), parts.size == plan.size
+  require every k, part in parts {
+    part.visit == k and part.arrive == plan[k].arrive and part.leave == plan[k].leave
+  }
+
+  claim is_cut_into(plan, parts)
 }
