@@ -63,7 +63,7 @@ spec fn is_on_leg(receipt: Receipt, stops: [Stop], start: Int, end: Int) -> Bool
 
 // Whether the employee moved the stop that the leg leaves, whose visit was to end on `date`. From
 // home, it's the visit that the leg leads to, which was to begin then.
-spec fn is_held_to(date: Date, trip: Trip, start: Int, end: Int) -> Bool {
+pub spec fn is_held_to(date: Date, trip: Trip, start: Int, end: Int) -> Bool {
   stop = trip.actual.get(if start == 0 { end } else { start - 1 }) else return false
   stop.moved_by == :employee and any planned in trip.approved.stops {
     stop.is_part_of(planned) and date == (if start == 0 { planned.arrive } else { planned.leave })
@@ -89,7 +89,7 @@ fn held_date(trip: Trip, start: Size, end: Size) -> Date? {
 
 // A leg repays its own tickets. If it has a personal stop or is held, it repays no more than the
 // direct fare.
-spec fn is_right_leg(leg: Leg, trip: Trip, start: Int, end: Int) -> Bool {
+pub spec fn is_right_leg(leg: Leg, trip: Trip, start: Int, end: Int) -> Bool {
   stops = trip.actual
   if not (0 <= start <= end <= stops.size) { return false }
 
@@ -172,7 +172,7 @@ fn leg_for(trip: Trip, start: Size, end: Size) -> Leg {
 }
 
 // The positions at which the business-only trip arrives: each business stop, and then home.
-spec fn arrivals(stops: [Stop], upto: Int) -> List<Int> {
+pub spec fn arrivals(stops: [Stop], upto: Int) -> List<Int> {
   range_list(0, upto).filter(at => at >= stops.size or stops[at].purpose == :business)
 }
 

@@ -3,7 +3,7 @@
 //
 // The trip to compare with is priced by `work_out`. With `settle`, a rule would say nothing
 // wherever that trip is refused.
-part proofs/comparisons, proofs/making_room, proofs/others
+part proofs/comparisons, proofs/held_fares, proofs/making_room, proofs/others
 
 import time { Date, date_of_epoch_day, days_between, epoch_day }
 import ./allowances { Allowances, Meal }
@@ -13,8 +13,12 @@ import ./days {
   meals_had, was_provided,
 }
 import ./extras { Extra, are_right_extras, is_caused_by_employer, is_owed, stands_alone }
+import ./fares { is_direct_fare }
 import ./itinerary { Stop, are_in_order }
-import ./legs { are_within_holds, direct_legs_repay_every_fare, has_direct_fares }
+import ./legs {
+  Leg, are_right_legs, arrivals, is_held_to, is_right_leg, are_within_holds,
+  direct_legs_repay_every_fare, has_direct_fares,
+}
 import ./money { Amount }
 import ./moves { has_sound_moves }
 import ./nights {
@@ -220,6 +224,45 @@ pub spec fn takes_rooms_along(trip: Trip, parts: [Part], as_approved: Trip) -> B
   }
 }
 
+spec fn has_moved(k: Int, trip: Trip, parts: [Part]) -> Bool {
+  visits_in(trip.actual).get(k) is some(at)
+    and parts.get(k) is some(part)
+    and trip.actual[at].arrive != part.arrive
+}
+
+pub spec fn each_move_says_employee(trip: Trip, parts: [Part]) -> Bool {
+  every k, at in visits_in(trip.actual) {
+    if has_moved(k, trip, parts) { trip.actual[at].moved_by == :employee }
+  }
+}
+
+// Whether each leg of the approved trip cost at least a fare that the plan lists for its date.
+pub spec fn paid_approved_fares(approved_legs: [Leg], trip: Trip) -> Bool {
+  every leg in approved_legs {
+    leg.from == leg.to or any fare in trip.approved.fares {
+      fare.from == leg.from
+        and fare.to == leg.to
+        and fare.date == leg.date
+        and fare.amount <= leg.billed
+    }
+  }
+}
+
+// The number of the approved leg to the visit that real leg number `k` leads to, or to home.
+spec fn approved_leg(k: Int, trip: Trip, parts: [Part]) -> Int {
+  parts.get(k)?.visit else trip.approved.stops.size
+}
+
+// Whether each direct leg that's still on its approved date cost no more than on the approved trip.
+pub spec fn kept_other_fares(legs: [Leg], approved_legs: [Leg], trip: Trip, parts: [Part]) -> Bool {
+  every k, leg in legs {
+    if leg.detour is none and not has_moved(max(k - 1, 0), trip, parts) {
+      approved_legs.get(approved_leg(k, trip, parts)) is some(approved)
+        and leg.billed <= approved.billed
+    }
+  }
+}
+
 pub proof fn making_room_adds_nothing(
   trip: Trip,
   parts: [Part],
@@ -246,6 +289,19 @@ pub proof fn making_room_adds_nothing(
     real.employer_pays <= plain.employer_pays
   }
 
+  // If each stop that moved says `employee`, the direct fares can't have risen. That's so whatever
+  // was quoted, and whatever was paid for a detour or for a leg on a new date.
+  claim if settle(trip, allowances) returns real
+      and work_out(as_approved, allowances) returns plain
+      and as_approved.home == trip.home
+      and each_move_says_employee(trip, parts)
+      and paid_approved_fares(plain.legs, trip)
+      and kept_other_fares(real.legs, plain.legs, trip, parts)
+      and trip.receipts.sum(one => amount_owed(one, trip))
+        <= as_approved.receipts.sum(one => amount_owed(one, as_approved)) {
+    real.employer_pays <= plain.employer_pays
+  }
+
   if settle(trip, allowances) returns real and work_out(as_approved, allowances) returns plain {
     splits = split_dates(trip)
     no_splits = split_dates(as_approved)
@@ -255,6 +311,9 @@ pub proof fn making_room_adds_nothing(
       real.days, plain.days, trip, parts, as_approved, allowances, splits, no_splits,
     )
     direct_legs_repay_every_fare(plain.legs, as_approved)
+    if are_comparable(real.legs, plain.legs, trip, parts, as_approved) {
+      moved_legs_cost_no_more(real.legs, plain.legs, trip, parts, as_approved)
+    }
 
     // On both trips, the other receipts are repaid as they're owed.
     extras_pay_what_is_owed(real.extras, trip)

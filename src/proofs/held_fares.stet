@@ -1,0 +1,189 @@
+// Lemmas for comparing a trip's legs with the approved ones. A leg within a visit costs nothing,
+// and each other is matched with the approved leg between the same two visits.
+part of proved
+
+spec fn are_comparable(
+  legs: [Leg],
+  plain: [Leg],
+  trip: Trip,
+  parts: [Part],
+  as_approved: Trip,
+) -> Bool {
+  trip.is_valid()
+    and has_sound_moves(trip)
+    and only_makes_room(trip, parts)
+    and each_move_says_employee(trip, parts)
+    and as_approved.actual == trip.approved.stops
+    and as_approved.home == trip.home
+    and paid_approved_fares(plain, trip)
+    and kept_other_fares(legs, plain, trip, parts)
+}
+
+spec fn leg_start(k: Int, stops: [Stop]) -> Int { (visits_in(stops).get(k - 1) else -1) + 1 }
+spec fn leg_end(k: Int, stops: [Stop]) -> Int { visits_in(stops).get(k) else stops.size }
+
+spec fn go_between_visits(legs: [Leg], trip: Trip) -> Bool {
+  legs.size == visits_in(trip.actual).size + 1 and every k, leg in legs {
+    is_right_leg(leg, trip, leg_start(k, trip.actual), leg_end(k, trip.actual))
+  }
+}
+
+spec fn go_between_stops(legs: [Leg], trip: Trip) -> Bool {
+  legs.size == trip.actual.size + 1 and every k, leg in legs { is_right_leg(leg, trip, k, k) }
+}
+
+proof fn legs_go_between_visits(legs: [Leg], trip: Trip) {
+  require are_right_legs(legs, trip), not trip.actual.is_empty()
+  claim go_between_visits(legs, trip)
+
+  stops = trip.actual
+  prove visits_in(stops) == arrivals(stops, stops.size) by { unfold visits_in(stops) }
+  prove arrivals(stops, stops.size + 1) == visits_in(stops) + [stops.size]
+}
+
+proof fn direct_legs_go_between_stops(legs: [Leg], trip: Trip) {
+  require are_right_legs(legs, trip), not trip.actual.is_empty()
+  require every stop in trip.actual { stop.purpose == :business }
+  claim go_between_stops(legs, trip)
+
+  prove arrivals(trip.actual, trip.actual.size + 1) == range_list(0, trip.actual.size + 1)
+}
+
+spec fn is_within_a_visit(k: Int, parts: [Part]) -> Bool {
+  0 < k < parts.size and parts[k - 1].visit == parts[k].visit
+}
+
+// A leg's cap is the direct fare for its approved date, whether it's held or didn't move.
+proof fn leg_keeps_its_approved_date(
+  leg: Leg,
+  approved: Leg,
+  trip: Trip,
+  parts: [Part],
+  as_approved: Trip,
+  k: Int,
+) {
+  require trip.is_valid(), only_makes_room(trip, parts), each_move_says_employee(trip, parts)
+  require as_approved.actual == trip.approved.stops, as_approved.home == trip.home
+  require 0 <= k <= parts.size, not parts.is_empty(), not is_within_a_visit(k, parts)
+  require is_right_leg(leg, trip, leg_start(k, trip.actual), leg_end(k, trip.actual))
+  require is_right_leg(
+    approved,
+    as_approved,
+    approved_leg(k, trip, parts),
+    approved_leg(k, trip, parts),
+  )
+  claim leg.from == approved.from and leg.to == approved.to
+  claim (leg.held?.date else leg.date) == approved.date
+  claim leg.held is not none or not has_moved(max(k - 1, 0), trip, parts)
+
+  part = parts[max(k - 1, 0)]
+  stop = trip.actual[visits_in(trip.actual)[max(k - 1, 0)]]
+  planned = trip.approved.stops[part.visit]
+  prove stop.is_part_of(planned)
+  prove every other in trip.approved.stops {
+    if stop.is_part_of(other) { other == planned }
+  }
+
+  if k == 0 {
+    prove part.visit == 0 and part.arrive == planned.arrive and approved.date == planned.arrive
+    prove is_held_to(planned.arrive, trip, 0, leg_end(k, trip.actual))
+      == (stop.moved_by == :employee)
+  } else {
+    prove approved_leg(k, trip, parts) == part.visit + 1
+    prove part.leave == planned.leave and approved.date == planned.leave
+    prove is_held_to(planned.leave, trip, leg_start(k, trip.actual), leg_end(k, trip.actual))
+      == (stop.moved_by == :employee)
+  }
+}
+
+proof fn moved_leg_costs_no_more(
+  legs: [Leg],
+  plain: [Leg],
+  trip: Trip,
+  parts: [Part],
+  as_approved: Trip,
+  k: Int,
+) {
+  require are_comparable(legs, plain, trip, parts, as_approved),
+    0 <= k < legs.size,
+    not parts.is_empty()
+  require go_between_visits(legs, trip), go_between_stops(plain, as_approved)
+  claim 0 <= approved_leg(k, trip, parts) < plain.size
+  claim legs[k].business_only_cost()
+    <= if is_within_a_visit(k, parts) { 0 } else { plain[approved_leg(k, trip, parts)].billed }
+
+  leg = legs[k]
+  prove is_right_leg(leg, trip, leg_start(k, trip.actual), leg_end(k, trip.actual))
+  if is_within_a_visit(k, parts) {
+    prove leg_start(k, trip.actual) < leg_end(k, trip.actual)
+    prove leg.from == leg.to
+    return
+  }
+
+  approved = plain[approved_leg(k, trip, parts)]
+  leg_keeps_its_approved_date(leg, approved, trip, parts, as_approved, k)
+  if leg.held is none and leg.detour is none { return }
+  fares = trip.approved.fares + trip.fare_quotes
+  prove is_direct_fare(leg.business_only_cost(), fares, approved.from, approved.to, approved.date)
+  if approved.from == approved.to { return }
+  prove any fare in fares {
+    fare.from == approved.from
+      and fare.to == approved.to
+      and fare.date == approved.date
+      and fare.amount <= approved.billed
+  }
+}
+
+proof fn first_legs_cost_no_more(
+  legs: [Leg],
+  plain: [Leg],
+  trip: Trip,
+  parts: [Part],
+  as_approved: Trip,
+  last: Int,
+) {
+  require are_comparable(legs, plain, trip, parts, as_approved),
+    0 <= last < legs.size,
+    not parts.is_empty()
+  require go_between_visits(legs, trip), go_between_stops(plain, as_approved)
+  claim 0 <= approved_leg(last, trip, parts) < plain.size
+    and legs[..last + 1].sum(leg => leg.business_only_cost().units)
+      <= plain[..approved_leg(last, trip, parts) + 1].sum(leg => leg.billed.units)
+
+  moved_leg_costs_no_more(legs, plain, trip, parts, as_approved, last)
+  if last == 0 {
+    prove approved_leg(0, trip, parts) == 0
+    return
+  }
+
+  first_legs_cost_no_more(legs, plain, trip, parts, as_approved, last - 1)
+  prove approved_leg(last, trip, parts)
+    == approved_leg(last - 1, trip, parts) + Int(not is_within_a_visit(last, parts))
+}
+
+proof fn moved_legs_cost_no_more(
+  legs: [Leg],
+  plain: [Leg],
+  trip: Trip,
+  parts: [Part],
+  as_approved: Trip,
+) {
+  require are_comparable(legs, plain, trip, parts, as_approved)
+  require are_right_legs(legs, trip), are_right_legs(plain, as_approved)
+  claim legs.sum(leg => leg.business_only_cost().units) <= plain.sum(leg => leg.paid.units)
+
+  if trip.actual.is_empty() { return }
+  legs_go_between_visits(legs, trip)
+
+  // With no visits, the one leg goes from home to home.
+  if parts.is_empty() {
+    prove is_right_leg(legs[0], trip, 0, trip.actual.size)
+    prove legs[0].business_only_cost() == 0
+    return
+  }
+
+  direct_legs_go_between_stops(plain, as_approved)
+  first_legs_cost_no_more(legs, plain, trip, parts, as_approved, parts.size)
+  prove every leg in plain { leg.paid == leg.billed }
+  prove plain.sum(leg => leg.paid.units) == plain.sum(leg => leg.billed.units)
+}
