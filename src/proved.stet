@@ -131,7 +131,7 @@ spec fn visits_in(stops: [Stop]) -> [Int] {
 }
 
 // The approved dates of one real stop: all of the plan's visit number `visit`, or a stretch of it.
-pub spec data Part { visit: Int, arrive: Date, leave: Date }
+pub data Part { visit: Int, arrive: Date, leave: Date }
 
 // Whether the parts make up the plan's visits, in order. Each ends its visit, or else ends on the
 // day that the next part begins.
