@@ -258,3 +258,23 @@ test "an added visit can't say who moved it" {
   trip.actual[2].moved_by = :employee
   expect statement_of(trip) fails :not_moved("brandt")
 }
+
+// These two are the open questions in NOTES.md.
+test "a direct leg from a visit that didn't move is repaid in full, though the next came forward" {
+  var trip = dear_weekend(:employee)
+  trip.approved.stops[1] = at_rate(65, visit("brandt", "York", 8, 9))
+  trip.actual = [
+    visit("okafor", "Leeds", 4, 5),
+    moved_by(:employee, visit("brandt", "York", 6, 7)),
+    personal_stop("family", "Whitby", 7, 9),
+  ]
+  trip.receipts = [ticket("T2", 45, "brandt")]
+  leg = settle(trip, allowances()).legs[1]
+  expect leg.held is none and leg.paid == 45
+}
+
+test "a quote caps a held leg if it's nearer to the approved date than the plan's fare" {
+  var trip = dear_weekend(:employee)
+  trip.approved.fares[2].date = march(1)
+  expect settle(trip, allowances()).employer_pays == 430 + 70
+}
