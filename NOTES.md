@@ -46,7 +46,8 @@
 - A provided meal on a listed date with no business is ignored.
 - A room's breakfast is deducted the next day, and only if that room is the one that's repaid.
 - The direct fare is the approved or quoted fare for that route and direction whose date is nearest
-  to the leg's, and the cheaper in a tie. Quotes are trusted, so they should come from the firm.
+  to the leg's, or to a held leg's approved date, and the cheaper in a tie. Quotes are trusted, so
+  they should come from the firm.
 - A leg's date is the day on which its business stop ends, or from home, the day the next one begins.
 - A fare on a direct leg is repaid even if it's above the approved fare, unless the leg is held.
 - A held leg needs its direct fare, and adds it to the business-only total, even if no ticket was

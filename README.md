@@ -34,16 +34,16 @@ and `incidentals`. [A trip](examples/trip.json) has these fields, of which the l
 | Field | What it holds |
 |-|-|
 | `home`, `advance` | The city where the trip starts and ends, and the amount that was advanced |
-| `approved` | The plan's `stops`, which are all business, and its `fares`: `date`, `from`, `to`, `amount` |
-| `actual` | The stops that were made, in order: `id`, `city`, `arrive`, `leave`, and a `purpose` of `business` or `personal`. A visit keeps its id from the plan. To stay on in a city, add a personal stop there |
+| `approved` | The plan's `stops`, which are all business, and its `fares`: `date`, `from`, `to`, `amount`. A stop may have a `room_rate` |
+| `actual` | The stops that were made, in order: `id`, `city`, `arrive`, `leave`, and a `purpose` of `business` or `personal`. A visit keeps its id from the plan. To stay on in a city, add a personal stop there. A stop may have `moved_by` and `resumes` |
 | `fare_quotes` | Direct fares that the plan lacks, in the same form as its `fares` |
 | `provided_meals` | Each has a `date`, and a `meal` of `breakfast`, `lunch` or `dinner`. A date that the statement wouldn't list is refused |
 | `receipts` | Each has an `id`, an `amount` and a `type`. Enter one for each night or leg of a bill |
 
 | Receipt `type` | Its fields | What's repaid |
 |-|-|-|
-| `fare` | `to`: a stop's id, or `home` | All of it on a direct leg. By way of personal stops, the leg's fares together get at most the direct fare |
-| `lodging` | `night`, and optionally `includes_breakfast` | One room for each night on business, up to that city's allowance |
+| `fare` | `to`: a stop's id, or `home` | All of it on a direct leg. By way of personal stops, or if the leg is held, its fares together get at most the direct fare |
+| `lodging` | `night`, and optionally `includes_breakfast` | One room for each night on business, up to that city's allowance, and to the room rate if the employee moved the stop |
 | `cancellation` | `caused_by`: `employer`, `employee` or `third_party` | All of it if the employer caused it, or if a third party did and the booking was for business |
 | `expense` | `date` | All of it, on a day with business |
 | `meal` | | Nothing. Each day with business earns flat amounts for incidentals and for each meal that wasn't provided |
@@ -56,6 +56,38 @@ unused ticket is `personal`. Marked `business`, it's repaid in full on top of th
 
 A detour that ends in the city where it began has a direct fare of nothing, even if one is listed.
 So enter travel within a city as an `expense`. [NOTES.md](NOTES.md) has the finer rules.
+
+## Who moved a visit, and which visit a stop resumes
+| Optional field | Where it goes | What it says |
+|-|-|-|
+| `moved_by` | A real stop that's listed as moved or resumed | `employer`, `employee` or `third_party` |
+| `resumes` | A real business stop whose own id isn't approved | The approved visit that it carries on, which an earlier business stop made in the same city. The stop takes that visit's approved city, dates and room rate |
+| `room_rate` | An approved stop | The approved price of one night. It never makes a visit count as moved |
+
+In [examples/weekend.json](examples/weekend.json), Leeds was approved for 4–6 March, with a
+`room_rate` of 90. The traveler spends a family weekend in the middle of it:
+
+```json
+"actual": [
+  {"id": "okafor", "city": "Leeds", "arrive": "2027-03-04", "leave": "2027-03-05", "purpose": "business"},
+  {"id": "family", "city": "Whitby", "arrive": "2027-03-05", "leave": "2027-03-08", "purpose": "personal"},
+  {"id": "okafor-2", "city": "Leeds", "arrive": "2027-03-08", "leave": "2027-03-09", "purpose": "business", "resumes": "okafor", "moved_by": "employee"}
+]
+```
+
+The 5th and the 8th count as one day. Monday's room of 98.00 is repaid at 90.00, and the ticket home
+of 95.00 at the approved 60.00. So the employer pays 450.00, as it would have without the weekend.
+
+- **Fares.** A leg is *held* if the employee moved the stop that it leaves, or from home, the visit
+  that it leads to. It's repaid up to the direct fare for the day that visit was to end, or from
+  home, to begin. That's nothing within one city, and the trip is refused if there's no such fare.
+  The leg shows its real date, and the business-only total counts that fare. In JSON the leg has
+  `held`, with the approved `date` and its `direct_fare`.
+- **Rooms.** A night at a stop that the employee moved is repaid up to the lesser of the allowance
+  and the room rate. If the rate is the lower, the night's `lodging` has `room_rate` in JSON.
+- **Refusals.** A field is refused anywhere but where the table puts it. So is a stop that the
+  employee moved, if it's outside its approved city, or if its visit's parts together have more
+  nights than were approved. Enter the extra nights as a separate stop.
 
 ## Nights that no stop covers
 A *gap night* is a night between two stops of an itinerary that none of them covers. A trip is
@@ -75,8 +107,9 @@ return home is settled as two trips, and a detour that's left out within an appr
 ## A day that a detour splits
 Say that Leeds and York were approved to share a Friday, and a family weekend moves York to Monday.
 Friday and Monday then count as one day. A detour splits a day when the business visits on either
-side of it share a day in the approved trip, share none in the real one, and at least one now
-reaches outside its approved dates.
+side of it share a day in the approved trip, share none in the real one, and at least one was
+moved by the employee, or has no `moved_by` and reaches outside its approved dates. Two parts of one
+visit count as sharing a day in the approved trip.
 
 - The first visit's last date and the second's first date earn one day's meals and incidentals, paid
   on the later date at that date's rate. If that date is split again, all are paid on the last.
@@ -85,37 +118,46 @@ reaches outside its approved dates.
 - An earlier date shows 0.00 and names the date that pays. In JSON that's `counted_with`, beside the
   day's `city`, and no other day has it.
 
-**The rule's limit.** The input can't always say why a visit moved, so the rule goes by dates alone.
-If the firm or a referee moved the visit and the traveler filled the wait with a personal stop, the
-day is still split, and the traveler gets one day's meals for two dates of work. The other way
-round, a detour splits nothing if it's beside an added visit, or if both visits stay within their
-approved dates. Both dates are then paid, even if the detour was the cause.
+**The rule's limit.** Without `moved_by`, the rule goes by dates alone. If the firm or a referee
+moved the visit and the traveler filled the wait with a personal stop, the day is then still split,
+and the traveler gets one day's meals for two dates of work. The other way round, a detour splits
+nothing if it's beside an added visit, or if both visits stay within their approved dates and
+neither says `employee`. Both dates are then paid, even if the detour was the cause.
 
 A date earns meals only once, so a split day adds nothing if its last date already earns them for
 another visit. Leeds on 4–5 March, and York on the 5th and on 8–9 March, earn 170.00. If a weekend
 moves the first York visit to the 8th, they earn 130.00, for four dates of work.
 
 ## Where a detour can raise what the employer pays
-The input can't say who moved a visit, or which visit a stop resumes. So besides the limits above,
-these two let a personal detour make the employer pay more than for the approved trip.
+The three fields are trusted, and nothing requires them. Whoever signs off should check who is said
+to have moved each visit. Besides the limits above, these let a personal detour make the employer
+pay more than for the approved trip.
 
-- **Dearer prices on the new dates are paid.** A direct leg is repaid in full, a detour's cap is the
-  fare nearest to the leg's new date, and a room is repaid up to the allowance. If a weekend moves
-  the ticket home from 70.00 to a day when it's 120.00, the employer pays 50.00 more.
-- **A visit that's resumed after a detour counts as added,** since it has a new id, so no day is
-  split. Leeds on 4–6 March earns 150.00 for meals. On 4–5 and 8–9 March, around a personal stop, it
-  earns 200.00.
+- **Unless a stop says `employee`, dearer prices on its new dates are paid.** A direct leg is repaid
+  in full, a detour's cap is the fare nearest to the leg's new date, and a room is repaid up to the
+  allowance, as it is with no `room_rate`. If a weekend moves the ticket home from 70.00 to a day
+  when it's 120.00, the employer pays 50.00 more.
+- **Without `resumes`, a visit that's carried on after a detour counts as added,** since it has a
+  new id, so no day is split. Leeds on 4–6 March earns 150.00 for meals. On 4–5 and 8–9 March,
+  around a personal stop, it earns 200.00.
+- **A direct leg from a visit that didn't move isn't held,** even if the employee brought the next
+  visit forward into an approved gap.
+- **A held leg's cap may be a quote,** if the plan has no fare for that route on the approved date.
+- **Only prices are held.** If the move loses a provided meal, or a room's breakfast, that meal is
+  paid. Expenses and cancellations are settled as on any trip.
 
 ## What's proved
 The proofs are about `settle`, and stop at the `Trip` that it's given and the `Settlement` that it
-returns. They take the input's word for what was business, who caused a change and what a fare
-costs.
+returns. They take the input's word for what was business, who caused a change or moved a
+stop, which visit a stop resumes, and what a fare costs.
 
 `settle` never panics. It refuses every trip with stops out of order, a repeated or reserved id, a
-personal stop in the plan, a fare that leads nowhere, an unapproved gap night, a room for a gap night
-that isn't personal, a third party's cancellation with no purpose, or a provided meal on an unlisted
-date. If a trip has none of those, an allowance for each business city and a direct fare for each
-detour, it's refused only as too large to add up.
+personal stop in the plan, a fare that leads nowhere, an unapproved gap night, a room for a gap
+night that isn't personal, a third party's cancellation with no purpose, a provided meal on an
+unlisted date, a `moved_by`, `resumes` or `room_rate` where it doesn't belong, or a stop that the
+employee moved to another city or with extra nights. If a trip has none of those, an allowance for
+each business city and a direct fare for each detour and held leg, it's refused only as too large to
+add up.
 
 For every trip that it accepts (the claims in src/settlement.stet):
 - Each date from the first real stop to the last is listed once, and so is each date of an approved
@@ -123,37 +165,49 @@ For every trip that it accepts (the claims in src/settlement.stet):
 - Every night away is in a real stop, or is an approved gap night. Any room for a gap night was
   marked personal.
 - A night on business repays its dearest business room, or the first in a tie, in full up to the
-  allowance of the city where it's spent. No other room is repaid.
+  allowance of the city where it's spent, or to a lower room rate if the employee moved its stop. No
+  other room is repaid.
 - A day's meals are the allowance of its last business stop's city, less each provided meal once.
   That includes the breakfast of the room that was repaid for the night before, and of no other.
   Every provided meal is on a listed date.
 - A day is split exactly when the three conditions above hold. Its meals are paid just on its last
   date, less each meal provided on any of its dates.
-- A leg has just the business tickets that lead to its stops. A direct leg repays them in full, and
-  a leg with a personal stop repays the lesser of their sum and the direct fare.
+- A leg has just the business tickets that lead to its stops. A leg is held exactly when the rule
+  above says. One that's held or has a personal stop repays the lesser of their sum and the direct
+  fare, which is that of the approved date if it's held. Any other repays them in full.
 - Every other receipt is repaid in full or not at all, as the table above says, with a reason that's
   true of it. So every cancellation that the employer caused is repaid in full, whether or not it
   states a purpose. One that a third party caused always states its purpose, and is settled by that.
 - Each receipt is named on exactly one line, so none is repaid twice or dropped.
-- Every personal stop and every added, moved or dropped visit is listed as a change, and nothing
-  else.
+- Every personal stop and every added, moved, resumed or dropped visit is listed as a change, and
+  nothing else.
 - The total is the sum of its lines, and the balance is exactly its difference from the advance.
+- If every stop that's listed as moved or resumed says `employer` or `third_party`, no day is split
+  and no fare or room is held. A resumed stop may also name nobody, if it's within its visit's
+  approved dates. This claim is in src/proved.stet.
 
 For a trip that it accepts, against another with the same allowances (src/proved.stet). The other is
-priced by the same code, but isn't refused for a gap, a room in one, a missing purpose or a meal's
-date. So these hold for a detour between two visits too, which leaves a gap when it's taken out.
-If each of its cities has an allowance, it's priced, or else called too large to add up.
+priced by the same code, but isn't refused for a gap, a room in one, a missing purpose, a meal's
+date or what its stops say of their moves. So these hold for a detour between two visits too, which
+leaves a gap when it's taken out. If each of its cities has an allowance, and each held leg a direct
+fare, it's priced, or else called too large to add up.
 - **Against the same dates without the personal stops,** and with or without what was bought on
   them, a trip pays no more for meals, and the same for rooms, expenses and cancellations. A
-  cancellation that the employer caused counts on both sides. If the other trip paid the direct fare
-  in place of each detour's tickets, it costs at least as much in all, and exactly the business-only
-  total unless a day was split.
+  cancellation that the employer caused counts on both sides, and so does a room rate. If the other
+  trip paid the direct fare in place of the tickets of each detour and held leg, it costs at least
+  as much in all, and exactly the business-only total unless a day was split.
 - **Against the approved trip,** putting in personal stops never raises what's paid for meals and
   rooms. Nor does it raise the total, unless expenses, cancellations or the cost of going direct
   rose. This covers a trip that makes just the approved visits, in order, each in its city and for
-  as long, and parts two that shared a day only by a personal stop. Its rooms have to be no dearer,
-  and the meals that would have been provided still have to be. It says nothing of a visit that was
+  as long in all. Only a personal stop breaks a visit, or parts two that shared a day. Each stop
+  whose nights moved says `employee`, though a whole visit may name nobody. The meals that would
+  have been provided still have to be. Its rooms have to be no dearer, except where the employee
+  moved a stop and the approved trip paid that stop's room rate. It says nothing of a visit that was
   added, cut short or reordered, where the limits above apply.
+- **If each stop that such a trip moved says `employee`,** the total is no higher however dear its
+  detours, its quotes and the tickets on its new dates are. The plan has to list each leg's fare on
+  that leg's date, and the approved trip has to have paid it. Direct legs that didn't move, expenses
+  and cancellations have to cost no more than they would have.
 
 ## What's only tested or checked
 - Reading and writing JSON, the statement, the messages and the exit codes are only tested. On
@@ -162,6 +216,8 @@ If each of its cities has an allowance, it's priced, or else called too large to
   doesn't fit is only tested, and so are which `Problem` a refusal names and that the changes are
   listed once each, in order.
 - Each leg and both totals are also compared with a plain model, on generated trips that have
-  hundredths, several fares for each route, and visits out of their approved order. So is whether
-  a trip is refused for what it leaves out, and which night, stops, receipt or date is named.
+  hundredths, several fares for each route, visits out of their approved order, and moved and
+  resumed stops. So is whether a trip is refused for what it leaves out or says of its moves, and
+  which night, stops, receipt or date is named.
+- That a traveler who only made room loses none of the approved trip's allowances is only tested.
 - Time isn't proved. It grows with the square of a trip's length, and scripts settle ten-year trips.
