@@ -129,7 +129,6 @@ proof fn same_room_is_paid(
 
   prove found is some(plain) and lodging.allowance == plain.allowance
   prove found is some(plain) and lodging.room_rate == plain.room_rate
-  prove found is some(plain) and lodging.billed == plain.billed
 }
 
 proof fn same_day_is_paid(
@@ -228,8 +227,6 @@ proof fn same_extras_are_paid(extras: [Extra], plain: [Extra], trip: Trip, direc
     are_right_extras(extras, trip),
     are_right_extras(plain, direct)
   claim extras.sum(extra => extra.paid.units) == plain.sum(extra => extra.paid.units)
-
-  same_stops(trip, direct)
 
   // Each side pays what's owed for its receipts.
   extras_pay_what_is_owed(extras, trip)

@@ -38,15 +38,12 @@ proof fn legs_go_between_visits(legs: [Leg], trip: Trip) {
 
   stops = trip.actual
   prove visits_in(stops) == arrivals(stops, stops.size) by { unfold visits_in(stops) }
-  prove arrivals(stops, stops.size + 1) == visits_in(stops) + [stops.size]
 }
 
 proof fn direct_legs_go_between_stops(legs: [Leg], trip: Trip) {
   require are_right_legs(legs, trip), not trip.actual.is_empty()
   require every stop in trip.actual { stop.purpose == :business }
   claim go_between_stops(legs, trip)
-
-  prove arrivals(trip.actual, trip.actual.size + 1) == range_list(0, trip.actual.size + 1)
 }
 
 spec fn is_within_a_visit(k: Int, parts: [Part]) -> Bool {
@@ -86,8 +83,6 @@ proof fn leg_keeps_its_approved_date(
 
   if k == 0 {
     prove part.visit == 0 and part.arrive == planned.arrive and approved.date == planned.arrive
-    prove is_held_to(planned.arrive, trip, 0, leg_end(k, trip.actual))
-      == (stop.moved_by == :employee)
   } else {
     prove approved_leg(k, trip, parts) == part.visit + 1
     prove part.leave == planned.leave and approved.date == planned.leave
@@ -113,10 +108,9 @@ proof fn moved_leg_costs_no_more(
     <= if is_within_a_visit(k, parts) { 0 } else { plain[approved_leg(k, trip, parts)].billed }
 
   leg = legs[k]
-  prove is_right_leg(leg, trip, leg_start(k, trip.actual), leg_end(k, trip.actual))
   if is_within_a_visit(k, parts) {
-    prove leg_start(k, trip.actual) < leg_end(k, trip.actual)
-    prove leg.from == leg.to
+    // It's a detour that ends in the city where it began.
+    prove leg_start(k, trip.actual) < leg_end(k, trip.actual) and leg.from == leg.to
     return
   }
 
@@ -151,12 +145,11 @@ proof fn first_legs_cost_no_more(
       <= plain[..approved_leg(last, trip, parts) + 1].sum(leg => leg.billed.units)
 
   moved_leg_costs_no_more(legs, plain, trip, parts, as_approved, last)
-  if last == 0 {
-    prove approved_leg(0, trip, parts) == 0
-    return
-  }
+  if last == 0 { return }
 
   first_legs_cost_no_more(legs, plain, trip, parts, as_approved, last - 1)
+
+  // Just the legs between visits move on to the next approved leg, so none is matched twice.
   prove approved_leg(last, trip, parts)
     == approved_leg(last - 1, trip, parts) + Int(not is_within_a_visit(last, parts))
 }
@@ -185,5 +178,4 @@ proof fn moved_legs_cost_no_more(
   direct_legs_go_between_stops(plain, as_approved)
   first_legs_cost_no_more(legs, plain, trip, parts, as_approved, parts.size)
   prove every leg in plain { leg.paid == leg.billed }
-  prove plain.sum(leg => leg.paid.units) == plain.sum(leg => leg.billed.units)
 }

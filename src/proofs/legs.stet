@@ -26,7 +26,6 @@ proof fn first_legs_name_each_fare_once(
   first_legs_name_each_fare_once(legs, trip, ends, receipt, count - 1)
   start = if count == 1 { 0 } else { ends[count - 2] + 1 }
   end = ends[count - 1]
-  prove is_right_leg(legs[count - 1], trip, start, end)
   chosen_ids_count_once(trip.receipts, receipt, one => is_on_leg(one, trip.actual, start, end))
 }
 
@@ -62,8 +61,4 @@ proof fn first_direct_legs_repay_their_fares(legs: [Leg], trip: Trip, count: Int
   prove is_right_leg(legs[count - 1], trip, count - 1, count - 1)
   leg = legs[count - 1]
   prove leg.paid == leg.billed
-  prove leg.billed.units
-    == trip.receipts
-      .filter(one => is_on_leg(one, trip.actual, count - 1, count - 1))
-      .sum(one => one.amount.units)
 }

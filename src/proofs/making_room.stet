@@ -17,7 +17,6 @@ proof fn parts_rise(plan: [Stop], parts: [Part], count: Int) {
 
   if count < 2 { return }
   parts_rise(plan, parts, count - 1)
-  prove parts[count - 2].arrive <= parts[count - 2].leave <= parts[count - 1].arrive
 }
 
 spec fn is_made_room(trip: Trip, parts: [Part], splits: SplitDates) -> Bool {
@@ -82,12 +81,13 @@ proof fn shared_day_is_kept_or_split(
   prove first.leave < second.arrive
   prove every at in visits[k] + 1..visits[k + 1] { trip.actual[at].purpose == :personal }
   prove first_planned.covers_day(parts[k].leave) and second_planned.covers_day(parts[k].leave)
-  prove first.is_part_of(first_planned) and second.is_part_of(second_planned)
   prove first.covers_day(first.arrive)
     and first.covers_day(first.leave)
     and second.covers_day(second.arrive)
     and second.covers_day(second.leave)
-  prove first.arrive != parts[k].arrive or second.arrive != parts[k + 1].arrive
+
+  // One of them moved, so it says `employee`, or it's a whole visit and has left its approved
+  // dates.
   prove first.moved_by == :employee
     or second.moved_by == :employee
     or (first.moved_by is none
@@ -137,7 +137,6 @@ proof fn last_visit_was_last(trip: Trip, parts: [Part], splits: SplitDates, date
   if k + 1 < parts.size and parts[k + 1].arrive <= approved_date(trip, parts, date) {
     prove parts[k].leave == approved_date(trip, parts, date)
       and parts[k + 1].arrive == parts[k].leave
-    prove trip.actual[visits[k]].leave == date
     shared_day_is_kept_or_split(
       trip,
       parts,
@@ -189,7 +188,6 @@ proof fn same_city(
   prove k + 1 == parts.size or approved < parts[k + 1].arrive
   prove visit + 1 == plan.size or approved < plan[visit + 1].arrive
   prove every j in visit + 1..plan.size { approved < plan[j].arrive }
-  prove approved_city == plan[visit].city
 }
 
 proof fn provided_meal_is_deducted(
@@ -250,17 +248,15 @@ proof fn moved_room_is_no_dearer(
   planned = trip.approved.stops[parts[k].visit]
   prove visit.covers_night(date)
   prove approved < parts[k].leave
-  prove planned.covers_night(approved)
   prove every stop in as_approved.actual {
     if stop.covers_night(approved) { stop == planned }
   }
 
-  prove is_business_night(as_approved, approved)
   prove found is some(plain) and lodging.allowance == plain.allowance
   prove found is some(plain) and plain.room_rate is none
+
+  // However dear the real room was, the rate caps it.
   rate = rate_if_moved(k, trip, parts)
-  prove visit.is_part_of(planned)
-  prove lodging.room_rate == held_rate(visit, trip.approved.stops, lodging.allowance)
   prove if rate is some(limit) { lodging.paid <= limit }
   prove found is some(plain) and min(lodging.billed, rate else lodging.billed) <= plain.billed
 }
