@@ -1,16 +1,15 @@
 # Notes
 
 ## Open questions for the owner
-1. Should a leg beside an approved gap be held when the employee moved only the visit that it leads
-   to? Say that Leeds ends on the 5th, and the employee brings York forward from the 8th to the 6th.
-   The ticket holds a leg by the stop that it leaves, so this direct leg is repaid in full, however
-   dear it has become. Rule 10 takes it as a leg that didn't move.
-2. Should a held leg prefer the plan's fare to a quote? The ticket finds the fare as before, by the
-   nearest date. So if the plan dates a fare on another day than its leg's, or leaves it out, a dear
-   quote for the new date can become the cap. Rule 10 needs each approved fare on its leg's date.
+1. What should a night earn that's listed as with friends and also has a business room? The ticket
+   would pay the flat sum and repay the room, against rule 1. Either entry could be the mistake, so
+   the trip is refused, and the message says how to put it right.
+2. Should a flat sum be paid in full at a stop that the employee moved, if it's more than a room
+   there could earn? Say that York's sum is 22.50, and its room was approved at 20.00. The ticket
+   would pay 2.50 more than the approved trip, against rule 10. So the night earns 20.00.
 
 ## Rules that must always hold
-1. No night gets more than one lodging allowance.
+1. No night gets more than one lodging allowance. A flat sum for a night with friends is one.
 2. A meal that was provided is deducted once, however often it's reported, even on two dates
    of a split day.
 3. A personal detour never makes the employer pay more than the business-only trip would have cost.
@@ -31,8 +30,13 @@
    away is listed once, with a true label.
 10. Personal stops that only make room, between visits or within one, never raise what the employer
     pays above the trip as approved, however dear the new fares and rooms, if each stop that they
-    move says `employee` and has a room rate.
+    move says `employee` and has a room rate. There are two limits. A direct leg from a visit that
+    didn't move isn't held, even beside an approved gap. A held leg takes the nearest fare, whether
+    approved or quoted.
 11. If every stop that moved says `employer` or `third_party`, no day is split and no price is held.
+12. A flat sum is paid only for a listed night on business, and the statement shows every one that's
+    paid.
+13. A trip that lists no night with friends gives the same output, whatever flat sums the firm has.
 
 ## Other rules
 - All amounts are in one currency, with two decimal places, and none is negative or rounded.
@@ -41,7 +45,9 @@
   day earns them on its last date, so its earlier dates need no allowance for their cities.
 - The visits on either side of a detour may split a day even if the plan had them in the other
   order, or had another visit between them.
-- A night on business with no receipt repays nothing.
+- A night on business with no receipt earns nothing, unless it's listed as with friends.
+- A night with friends earns one flat sum, however often it's listed. It may be above the city's
+  `lodging`, unless the employee moved the stop and it has a room rate.
 - Of several rooms for one night, the dearest is repaid, and the first listed in a tie.
 - A provided meal on a listed date with no business is ignored.
 - A room's breakfast is deducted the next day, and only if that room is the one that's repaid.
@@ -67,4 +73,5 @@
 - Nothing is guessed. A trip is refused if it needs an allowance or a direct fare that isn't given,
   if stops are out of order or share a night, if an id is repeated, if a fare leads to a stop that
   wasn't made, or if a total doesn't fit. The command also refuses a field that it doesn't know,
-  and a null for `purpose`, `moved_by`, `resumes` or `room_rate`.
+  and a null for `purpose`, `moved_by`, `resumes`, `room_rate`, `with_friends` or
+  `nights_with_friends`.
