@@ -5,16 +5,17 @@ import ./problems { Problem }
 
 pub type Meal = breakfast | lunch | dinner
 
-// Lodging is the most that's repaid for a night. The rest are flat amounts for a day.
+// Lodging is the most that's repaid for a night. Meals and incidentals are flat amounts for a day.
 pub data Allowance {
   lodging: Amount,
   breakfast: Amount,
   lunch: Amount,
   dinner: Amount,
   incidentals: Amount,
+  with_friends: Amount? = none,  // The flat sum for one night with friends.
 }
 
-pub Allowance is Json
+pub Allowance is Json { null_is_none = false }
 
 // The key is the city, spelled as the itineraries spell it.
 pub type Allowances = Map<Text, Allowance>

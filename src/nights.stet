@@ -1,9 +1,12 @@
 // Lodging. A night on business repays one room, up to the allowance of the city where it's spent.
-// If the employee moved the stop, the approved room rate caps it too.
+// If the employee moved the stop, the approved room rate caps it too. A night with friends earns
+// that city's flat sum instead.
+import json { Json }
 import time { Date }
 import ./allowances { Allowances, allowance_in }
 import ./itinerary { Stop, have_own_ids }
 import ./money { Amount }
+import ./problems { Problem }
 import ./receipts { Receipt }
 import ./trips { Trip }
 
@@ -14,7 +17,10 @@ pub data Lodging {
   receipt: Text?,
   billed: Amount,
   paid: Amount,
+  with_friends: Bool = false,  // Whether what's paid is the flat sum.
 }
+
+pub Lodging is Json { omits_defaults = true }
 
 // The rate that caps a night at this stop, where that's stricter than the allowance.
 pub fn held_rate(stop: Stop, approved: [Stop], allowance: Amount) -> Amount? {
@@ -136,10 +142,16 @@ pub fn lodging_for(trip: Trip, allowances: Allowances, night: Date) -> Lodging? 
   }
 
   stop = try business_stop_at_night(trip, night)
-  allowance = allowance_in(allowances, stop.city).lodging
+  rates = allowance_in(allowances, stop.city)
+  allowance = rates.lodging
   room_rate = held_rate(stop, trip.approved.stops, allowance)
-  room = repaid_room(trip, night)
-    else return Lodging { allowance, room_rate, receipt: none, billed: 0, paid: 0 }
-  paid = min(room.amount, room_rate else allowance)
-  Lodging { allowance, room_rate, receipt: room.id, billed: room.amount, paid }
+  if repaid_room(trip, night) is some(room) {
+    paid = min(room.amount, room_rate else allowance)
+    return Lodging { allowance, room_rate, receipt: room.id, billed: room.amount, paid }
+  }
+
+  unclaimed = Lodging { allowance, room_rate, receipt: none, billed: 0, paid: 0 }
+  if not trip.nights_with_friends.has(night) { return unclaimed }
+  flat_sum = rates.with_friends else fail Problem.no_flat_sum(stop.city)
+  Lodging { ..unclaimed, paid: flat_sum, with_friends: true }
 }

@@ -24,6 +24,7 @@ pub type Problem =
   | nothing_to_resume(id: Text, visit: Text)
   | moved_out_of_city(id: Text, approved_city: Text)
   | too_many_nights(id: Text, visit: Text)
+  | no_flat_sum(city: Text)
   | too_large
 
 pub Problem is Shown {
@@ -71,6 +72,8 @@ pub Problem is Shown {
       :too_many_nights(id, visit) =>
         "the employee moved stop '{id}', and visit '{visit}' has more nights in all than were "
           + "approved, so enter the extra nights as a separate stop"
+      :no_flat_sum(city) => "the firm has no flat sum for a night with friends in '{city}', "
+        + "so add 'with_friends' to that city's allowances or take the night off the list"
       :too_large => "the amounts are too large to add up"
     }
   }

@@ -96,6 +96,7 @@ fn meals_reason(day: BusinessDay) -> Text {
 }
 
 fn lodging_reason(lodging: Lodging) -> Text {
+  if lodging.with_friends { return "flat sum for a night with friends" }
   receipt = lodging.receipt else return "no room was claimed"
   if lodging.paid == lodging.billed { return "room {receipt}" }
   cap = if lodging.room_rate is none { "allowance" } else { "approved rate" }

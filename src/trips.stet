@@ -17,7 +17,8 @@ pub data Trip {
   actual: List<Stop>,  // This is empty if the trip was called off.
   provided_meals: List<ProvidedMeal> = [],
   receipts: List<Receipt> = [],
-  fare_quotes: List<Fare> = [],  // Direct fares for routes or dates that the plan lacks.
+  fare_quotes: List<Fare> = [],          // Direct fares for routes or dates that the plan lacks.
+  nights_with_friends: List<Date> = [],  // The dates on which they began, in any order.
 }
 
 pub Trip is Json
