@@ -250,3 +250,19 @@ test "a flat sum is read as any other amount is" {
     written.replace("22.50", each("-1", "22.505", "null"))
   ) fails json.Error { .. }
 }
+
+test "a listed night that no real stop covers is refused" {
+  night = each(3, 6, 31)
+  expect statement_of(with_friends_on([5, night], leeds_trip())) fails :friends_outside_stops(named)
+    and named == march(night)
+}
+
+test "so is one in an approved gap, or on a trip that was called off" {
+  var trip = with_friends_on([5], hull_trip())
+  trip.actual[1] = visit("ward", "Hull", 6, 7)
+  trip.approved.stops = trip.actual
+  expect statement_of(trip) fails :friends_outside_stops(_)
+
+  called_off = Trip { ..with_friends_on([5], leeds_trip()), actual: [], receipts: [] }
+  expect statement_of(called_off) fails :friends_outside_stops(_)
+}

@@ -137,6 +137,28 @@ test "so is a move that the employee can't make" with scenarios {
   })
 }
 
+fn run_with_friends_on(nights: Str) -> CommandResult {
+  run_with_edit(`"receipts"`, `"nights_with_friends": ` + nights + `, "receipts"`)
+}
+
+test "a night with friends that can't be settled is refused, in words that say why" with scenarios {
+  with_example(() => {
+    expect run_with_friends_on(`["2027-03-07"]`) == refusal(
+      "the night of 2027-03-07 is listed as with friends, but no stop covers it, "
+        + "so correct the date, take it off the list, or extend or add a stop"
+    )
+    expect run_with_friends_on("null").exit_code == 1
+
+    // Here York's room is for a personal night.
+    listed = example_trip.replace(`"receipts"`, `"nights_with_friends": ["2027-03-04"], "receipts"`)
+    write_file("listed", listed.replace(`"night": "2027-03-04"`, `"night": "2027-03-06"`))
+    expect run_command("rates listed") == refusal(
+      "the firm has no flat sum for a night with friends in 'York', "
+        + "so add 'with_friends' to that city's allowances or take the night off the list"
+    )
+  })
+}
+
 test "a city can't have two allowances" with scenarios {
   with_example(() => {
     write_file("twice", example_allowances.replace("York", "Leeds"))

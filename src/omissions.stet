@@ -26,7 +26,15 @@ pub spec fn has_no_omissions(trip: Trip) -> Bool {
   }
 
   meals_have_days = every provided in trip.provided_meals { is_listed(provided.date, trip) }
-  gaps_are_approved and rooms_have_stops and purposes_are_stated and meals_have_days
+  friends_have_stops = every night in trip.nights_with_friends {
+    any stop in trip.actual { stop.covers_night(night) }
+  }
+
+  gaps_are_approved
+    and rooms_have_stops
+    and purposes_are_stated
+    and meals_have_days
+    and friends_have_stops
 }
 
 pub fn check_omissions(trip: Trip) {
@@ -38,6 +46,15 @@ pub fn check_omissions(trip: Trip) {
   // A meal with a mistyped date would never be deducted.
   for provided in trip.provided_meals {
     if not should_list(trip, provided.date) { fail Problem.meal_outside_trip(provided.date) }
+  }
+
+  for night in trip.nights_with_friends { check_night_with_friends(trip, night) }
+}
+
+fn check_night_with_friends(trip: Trip, night: Date) {
+  // With no stop, the night has no city or purpose to say what it earns.
+  if not trip.actual.any(stop => stop.covers_night(night)) {
+    fail Problem.friends_outside_stops(night)
   }
 }
 

@@ -25,6 +25,7 @@ pub type Problem =
   | moved_out_of_city(id: Text, approved_city: Text)
   | too_many_nights(id: Text, visit: Text)
   | no_flat_sum(city: Text)
+  | friends_outside_stops(night: Date)
   | too_large
 
 pub Problem is Shown {
@@ -74,6 +75,9 @@ pub Problem is Shown {
           + "approved, so enter the extra nights as a separate stop"
       :no_flat_sum(city) => "the firm has no flat sum for a night with friends in '{city}', "
         + "so add 'with_friends' to that city's allowances or take the night off the list"
+      :friends_outside_stops(night) =>
+        "the night of {night} is listed as with friends, but no stop covers it, "
+          + "so correct the date, take it off the list, or extend or add a stop"
       :too_large => "the amounts are too large to add up"
     }
   }
