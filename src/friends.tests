@@ -4,8 +4,8 @@ import ./allowances { Allowance, Allowances }
 import ./meals { ProvidedMeal }
 import ./money { Money }
 import ./samples {
-  cancellation, fare, march, moved_by, personal_stop, room, room_with_breakfast, ticket, trip_of,
-  visit, weekend_trip,
+  cancellation, fare, march, moved_by, personal, personal_stop, room, room_with_breakfast, ticket,
+  trip_of, visit, weekend_trip,
 }
 import ./settlement { settle }
 import ./statement { statement }
@@ -265,4 +265,24 @@ test "so is one in an approved gap, or on a trip that was called off" {
 
   called_off = Trip { ..with_friends_on([5], leeds_trip()), actual: [], receipts: [] }
   expect statement_of(called_off) fails :friends_outside_stops(_)
+}
+
+test "a night can't have both the flat sum and a room, whichever is dearer" {
+  var trip = with_friends_on([4], leeds_trip())
+  trip.receipts[2] = room_with_breakfast("H1", each(0, 20, 90), 4)
+  expect statement_of(trip) fails :room_with_friends("H1", night) and night == march(4)
+}
+
+test "a room that wouldn't be repaid is no obstacle, and nor is one that was canceled" {
+  var trip = with_friends_on([5, 6], leeds_trip())
+  trip.actual.push(personal_stop("sister", "Leeds", 6, 7))
+  trip.receipts.extend([
+    personal(room_with_breakfast("H2", 70, 5)),
+    room("H3", 70, 6),
+    cancellation("C1", 15, :employer),
+  ])
+  settled = settle(trip, allowances())
+  expect settled.extras.map(extra => extra.reason)
+    == [:personal, :not_a_business_night, :canceled_by_employer]
+  expect settled.employer_pays == 390 + 15
 }

@@ -147,6 +147,10 @@ test "a night with friends that can't be settled is refused, in words that say w
       "the night of 2027-03-07 is listed as with friends, but no stop covers it, "
         + "so correct the date, take it off the list, or extend or add a stop"
     )
+    expect run_with_friends_on(`["2027-03-03"]`) == refusal(
+      "receipt 'H1' is a room for the night of 2027-03-03, which is listed as with friends, "
+        + "so take the night off the list, mark the room personal, or enter it as a cancellation"
+    )
     expect run_with_friends_on("null").exit_code == 1
 
     // Here York's room is for a personal night.

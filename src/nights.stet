@@ -134,7 +134,8 @@ pub spec fn is_right_lodging(
   has_right_allowance and has_right_room and lodging.paid == min(lodging.billed, cap)
 }
 
-// Returns none if the night wasn't spent on business.
+// Returns none if the night wasn't spent on business. `settle` refuses a night with both a room and
+// friends, and here it gets just the room.
 pub fn lodging_for(trip: Trip, allowances: Allowances, night: Date) -> Lodging? {
   claim if succeeds { is_right_lodging(result, trip, allowances, night) }
   claim if succeeds and result is some(lodging) {

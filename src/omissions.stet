@@ -3,6 +3,7 @@
 import time { Date }
 import ./days { is_listed, should_list }
 import ./itinerary { Stop, are_in_order, is_gap_night }
+import ./nights { is_business_night, is_room_for, repaid_room }
 import ./problems { Problem }
 import ./receipts { Receipt }
 import ./trips { Trip }
@@ -30,11 +31,18 @@ pub spec fn has_no_omissions(trip: Trip) -> Bool {
     any stop in trip.actual { stop.covers_night(night) }
   }
 
+  friends_have_no_rooms = every night in trip.nights_with_friends {
+    if is_business_night(trip, night) {
+      every receipt in trip.receipts { not is_room_for(receipt, night) }
+    }
+  }
+
   gaps_are_approved
     and rooms_have_stops
     and purposes_are_stated
     and meals_have_days
     and friends_have_stops
+    and friends_have_no_rooms
 }
 
 pub fn check_omissions(trip: Trip) {
@@ -56,6 +64,9 @@ fn check_night_with_friends(trip: Trip, night: Date) {
   if not trip.actual.any(stop => stop.covers_night(night)) {
     fail Problem.friends_outside_stops(night)
   }
+
+  // A night gets one lodging allowance, and nothing says whether that's the room or the flat sum.
+  if repaid_room(trip, night) is some(room) { fail Problem.room_with_friends(room.id, night) }
 }
 
 fn check_receipt(receipt: Receipt, stops: [Stop]) {

@@ -26,6 +26,7 @@ pub type Problem =
   | too_many_nights(id: Text, visit: Text)
   | no_flat_sum(city: Text)
   | friends_outside_stops(night: Date)
+  | room_with_friends(receipt: Text, night: Date)
   | too_large
 
 pub Problem is Shown {
@@ -78,6 +79,9 @@ pub Problem is Shown {
       :friends_outside_stops(night) =>
         "the night of {night} is listed as with friends, but no stop covers it, "
           + "so correct the date, take it off the list, or extend or add a stop"
+      :room_with_friends(receipt, night) =>
+        "receipt '{receipt}' is a room for the night of {night}, which is listed as with friends, "
+          + "so take the night off the list, mark the room personal, or enter it as a cancellation"
       :too_large => "the amounts are too large to add up"
     }
   }
