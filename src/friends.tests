@@ -1,8 +1,9 @@
 // Nights with friends, from the trip to its statement and its JSON.
 import json
 import ./allowances { Allowance, Allowances }
+import ./itinerary { Cause }
 import ./meals { ProvidedMeal }
-import ./money { Money }
+import ./money { Amount, Money }
 import ./samples {
   cancellation, fare, march, moved_by, personal, personal_stop, room, room_with_breakfast, ticket,
   trip_of, visit, weekend_trip,
@@ -285,4 +286,42 @@ test "a room that wouldn't be repaid is no obstacle, and nor is one that was can
   expect settled.extras.map(extra => extra.reason)
     == [:personal, :not_a_business_night, :canceled_by_employer]
   expect settled.employer_pays == 390 + 15
+}
+
+// York was moved, and its first night is with friends. Its lodging allowance is 80.
+fn moved_night(mover: Cause?, room_rate: Amount?, flat_sum: Amount) -> Text {
+  var trip = with_friends_on([8], moved_trip()), rates = allowances()
+  trip.actual[2].moved_by = mover
+  trip.approved.stops[1].room_rate = room_rate
+  edit york = rates.get("York") else panic("the samples have York")
+  york.with_friends = flat_sum
+  text = statement(settle(trip, rates))
+  text.lines().first_where(line => line.contains("friends"))?.trim() else panic("it's shown")
+}
+
+test "a night that the employee moved earns no more than its approved room would have" {
+  expect moved_night(:employee, 22.49, 22.50)
+    == "22.49  flat sum for a night with friends is 22.50, capped at the approved rate"
+  expect moved_night(:employee, 0, 22.50)
+    == "0.00  flat sum for a night with friends is 22.50, capped at the approved rate"
+  expect moved_night(:employee, each(80, 100), 90)
+    == "80.00  flat sum for a night with friends is 90.00, capped at the allowance"
+}
+
+test "any other night earns the whole sum, even one of nothing or one above the allowance" {
+  expect moved_night(:employee, each(22.50, 65), 22.50)
+    == "22.50  flat sum for a night with friends"
+  expect moved_night(:employee, 65, 0) == "0.00  flat sum for a night with friends"
+
+  whole = "90.00  flat sum for a night with friends"
+  expect moved_night(:employee, none, 90) == whole
+  expect moved_night(each(Cause.employer, Cause.third_party), 20, 90) == whole
+  expect moved_night(none, 20, 90) == whole
+}
+
+test "in JSON, a sum that was capped is given in full too" {
+  var trip = with_friends_on([8], moved_trip())
+  trip.approved.stops[1].room_rate = 20
+  expect json.encode(settle(trip, allowances()))
+    .contains(`"room_rate":20.00,"billed":0.00,"paid":20.00,"with_friends":true,"full_sum":22.50}`)
 }

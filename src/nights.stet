@@ -1,6 +1,6 @@
 // Lodging. A night on business repays one room, up to the allowance of the city where it's spent.
 // If the employee moved the stop, the approved room rate caps it too. A night with friends earns
-// that city's flat sum instead.
+// that city's flat sum instead, which is capped only where there's such a rate.
 import json { Json }
 import time { Date }
 import ./allowances { Allowances, allowance_in }
@@ -18,6 +18,7 @@ pub data Lodging {
   billed: Amount,
   paid: Amount,
   with_friends: Bool = false,  // Whether what's paid is the flat sum.
+  full_sum: Amount? = none,    // The city's flat sum, only if the night is held to less.
 }
 
 pub Lodging is Json { omits_defaults = true }
@@ -154,5 +155,17 @@ pub fn lodging_for(trip: Trip, allowances: Allowances, night: Date) -> Lodging? 
   unclaimed = Lodging { allowance, room_rate, receipt: none, billed: 0, paid: 0 }
   if not trip.nights_with_friends.has(night) { return unclaimed }
   flat_sum = rates.with_friends else fail Problem.no_flat_sum(stop.city)
+
+  // The employee's move mustn't cost more than the room that was approved.
+  if stop.held_to(trip.approved.stops)?.room_rate is some(rate)
+      and min(rate, allowance) < flat_sum {
+    return Lodging {
+      ..unclaimed,
+      paid: min(rate, allowance),
+      with_friends: true,
+      full_sum: flat_sum,
+    }
+  }
+
   Lodging { ..unclaimed, paid: flat_sum, with_friends: true }
 }

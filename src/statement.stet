@@ -96,10 +96,14 @@ fn meals_reason(day: BusinessDay) -> Text {
 }
 
 fn lodging_reason(lodging: Lodging) -> Text {
-  if lodging.with_friends { return "flat sum for a night with friends" }
+  cap = if lodging.room_rate is none { "allowance" } else { "approved rate" }
+  if lodging.with_friends {
+    capped = if lodging.full_sum is some(sum) { " is {sum}, capped at the {cap}" } else { "" }
+    return "flat sum for a night with friends{capped}"
+  }
+
   receipt = lodging.receipt else return "no room was claimed"
   if lodging.paid == lodging.billed { return "room {receipt}" }
-  cap = if lodging.room_rate is none { "allowance" } else { "approved rate" }
   "room {receipt} cost {lodging.billed}, capped at the {cap}"
 }
 
