@@ -13,13 +13,14 @@ type Price = Int where 0 <= it <= 150
 data PersonalStay { nights: Few, fare: Price, room: Price }
 type Detour = List<PersonalStay> where it.size <= 2
 
-// A visit takes its rooms, meals and expense along when it moves.
+// A visit takes its rooms, friends, meals and expense along when it moves.
 data Visit {
   is_in_york: Bool,
   nights: Few,
   follows_a_gap: Bool,  // Without a gap, it shares a day with the visit before it.
   room: Price,
   includes_breakfast: Bool,
+  stays_with_friends: Bool,  // Then it has no room.
   meals_on_arriving: List<Meal>,
   meals_on_leaving: List<Meal>,
   expense: Price,
@@ -51,6 +52,7 @@ fn add_detour(edit trip: Trip, detour: Detour, start: Int) -> Int {
     trip.actual.push(samples.personal_stop(id, "Leeds", day, day + stay.nights))
     trip.receipts.push(samples.ticket("to {id}", Money(stay.fare), id))
     for night in day..day + stay.nights {
+      trip.nights_with_friends.push(samples.march(night))
       trip.receipts.push(samples.room_with_breakfast("room {night}", Money(stay.room), night))
     }
 
@@ -67,6 +69,11 @@ fn add_visit(edit trip: Trip, id: Str, visit: Visit, arrive: Int) {
   trip.actual.push(samples.visit(id, city, arrive, leave))
   trip.receipts.push(samples.expense("at {id}", Money(visit.expense), leave))
   for night in arrive..leave {
+    if visit.stays_with_friends {
+      trip.nights_with_friends.push(samples.march(night))
+      continue
+    }
+
     trip.receipts.push(
       if visit.includes_breakfast {
         samples.room_with_breakfast("room {night}", Money(visit.room), night)

@@ -1,9 +1,9 @@
 // Nights with friends, from the trip to its statement and its JSON.
 import json
-import ./allowances { Allowance, Allowances }
+import ./allowances { Allowance }
 import ./itinerary { Cause }
 import ./meals { ProvidedMeal }
-import ./money { Amount, Money }
+import ./money { Amount }
 import ./samples {
   cancellation, fare, march, moved_by, personal, personal_stop, room, room_with_breakfast, ticket,
   trip_of, visit, weekend_trip,
@@ -12,18 +12,7 @@ import ./settlement { settle }
 import ./statement { statement }
 import ./trips { Trip }
 
-// Hull has no flat sum.
-fn allowances() -> Allowances {
-  var rates = samples.allowances()
-  for (city, flat_sum) in [("Leeds", 30_00), ("York", 22_50)] {
-    edit allowance = rates.get(city) else panic("the samples have {city}")
-    allowance.with_friends = Money.units(flat_sum)
-  }
-
-  rates
-}
-
-fn statement_of(trip: Trip) -> Text { statement(settle(trip, allowances())) }
+fn statement_of(trip: Trip) -> Text { statement(settle(trip, samples.allowances())) }
 
 fn with_friends_on(nights: [Int], take trip: Trip) -> Trip {
   Trip { ..trip, nights_with_friends: nights.map(march) }
@@ -235,12 +224,12 @@ test "a night that's listed twice is paid once" {
 }
 
 test "in JSON, only a night with friends has the field" {
-  text = json.encode(settle(with_friends_on([5], leeds_trip()), allowances()))
+  text = json.encode(settle(with_friends_on([5], leeds_trip()), samples.allowances()))
   expect text.contains(
     `{"allowance":100.00,"billed":0.00,"paid":30.00,"with_friends":true}},"paid":80.00}`
   )
   expect text.count("with_friends") == 1
-  expect json.encode(settle(leeds_trip(), allowances()))
+  expect json.encode(settle(leeds_trip(), samples.allowances()))
     .contains(`{"allowance":100.00,"billed":0.00,"paid":0.00}},"paid":50.00}`)
 }
 
@@ -282,7 +271,7 @@ test "a room that wouldn't be repaid is no obstacle, and nor is one that was can
     room("H3", 70, 6),
     cancellation("C1", 15, :employer),
   ])
-  settled = settle(trip, allowances())
+  settled = settle(trip, samples.allowances())
   expect settled.extras.map(extra => extra.reason)
     == [:personal, :not_a_business_night, :canceled_by_employer]
   expect settled.employer_pays == 390 + 15
@@ -290,7 +279,7 @@ test "a room that wouldn't be repaid is no obstacle, and nor is one that was can
 
 // York was moved, and its first night is with friends. Its lodging allowance is 80.
 fn moved_night(mover: Cause?, room_rate: Amount?, flat_sum: Amount) -> Text {
-  var trip = with_friends_on([8], moved_trip()), rates = allowances()
+  var trip = with_friends_on([8], moved_trip()), rates = samples.allowances()
   trip.actual[2].moved_by = mover
   trip.approved.stops[1].room_rate = room_rate
   edit york = rates.get("York") else panic("the samples have York")
@@ -322,6 +311,6 @@ test "any other night earns the whole sum, even one of nothing or one above the 
 test "in JSON, a sum that was capped is given in full too" {
   var trip = with_friends_on([8], moved_trip())
   trip.approved.stops[1].room_rate = 20
-  expect json.encode(settle(trip, allowances()))
+  expect json.encode(settle(trip, samples.allowances()))
     .contains(`"room_rate":20.00,"billed":0.00,"paid":20.00,"with_friends":true,"full_sum":22.50}`)
 }

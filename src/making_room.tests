@@ -161,6 +161,22 @@ test "if the employee made room, the employer pays just what the approved trip c
   expect real.business_only_cost == approved.employer_pays
 }
 
+test "nor does it pay more if the moved nights are spent with friends, whatever the flat sum" (
+  outline: Outline,
+  flat_sum: Price,
+) {
+  var rates = samples.allowances(), trip = real_trip(outline, :employee)
+  for _, edit allowance in rates { allowance.with_friends = Money(flat_sum) }
+  for stop in trip.actual.filter(one => one.moved_by == :employee) {
+    for night in Int(stop.arrive.day)..Int(stop.leave.day) {
+      trip.receipts.retain(receipt => receipt.id != "room {night}")
+      trip.nights_with_friends.push(march(night))
+    }
+  }
+
+  expect work_out(trip, rates).employer_pays <= work_out(as_approved(outline), rates).employer_pays
+}
+
 test "if others moved every stop, the trip is paid as if nothing had been approved" (
   outline: Outline,
 ) {

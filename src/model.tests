@@ -27,10 +27,10 @@ type Hundredths = Int where 0 <= it <= 99
 
 fn Price.units(self) -> Int { @whole * 100 + @hundredths }
 
-table City | text: Str | lodging: Int | breakfast: Int | lunch: Int | dinner: Int
-    | incidentals: Int {
-  leeds | "Leeds" | 100_01 | 8_25 | 12_10 | 25_99 | 5_05
-  york  | "York"  | 80_50  | 6_40 | 10_01 | 20_75 | 4_33
+table City | text: Str | lodging: Int | breakfast: Int | lunch: Int | dinner: Int | incidentals: Int
+    | with_friends: Int {
+  leeds | "Leeds" | 100_01 | 8_25 | 12_10 | 25_99 | 5_05 | 30_15
+  york  | "York"  | 80_50  | 6_40 | 10_01 | 20_75 | 4_33 | 85_20
 }
 
 // How a stay was approved. A personal stay that has one is a visit that was dropped.
@@ -70,6 +70,7 @@ data Sketch {
   tariffs: List<Tariff>,
   bills: List<Bill>,
   meals: List<(DayOfMonth, Meal)>,
+  friends: List<DayOfMonth>,
 } where stays.size <= 8  // More might not fit in March.
 
 // The same trip, with nothing said of who moved a stop or which visit it resumes.
@@ -170,6 +171,7 @@ fn trip_of(sketch: Sketch) -> Trip {
     trip.provided_meals.push(ProvidedMeal { date: samples.march(day), meal })
   }
 
+  trip.nights_with_friends = sketch.friends.map(night => samples.march(night))
   for tariff in tariffs_of(sketch) {
     edit fares = if tariff.is_approved { trip.approved.fares } else { trip.fare_quotes }
     fares.append(fares_of(tariff))
@@ -185,6 +187,7 @@ fn allowance_of(city: City) -> Allowance {
     lunch: amount_of(city.lunch),
     dinner: amount_of(city.dinner),
     incidentals: amount_of(city.incidentals),
+    with_friends: amount_of(city.with_friends),
   }
 }
 
@@ -279,13 +282,23 @@ fn model_splits(sketch: Sketch) -> List<(Int, Int)> {
 
 // Fills in a calendar, and then pays each day and each other bill.
 fn model_rest(sketch: Sketch) -> Int {
-  var day_in = Map<Int, City>(), room_caps = Map<Int, Int>()
+  var day_in = Map<Int, City>(), room_caps = Map<Int, Int>(), flat_sums = Map<Int, Int>()
   for at, stop in stops_of(sketch) {
     if stop.purpose == :personal { continue }
     city = sketch.stays[at].city
     for day in Int(stop.arrive.day)..=Int(stop.leave.day) { day_in[day] = city }
-    cap = min(city.lodging, plan_held_to(sketch, stop)?.room_rate?.units else city.lodging)
-    for night in Int(stop.arrive.day)..Int(stop.leave.day) { room_caps[night] = cap }
+    rate = plan_held_to(sketch, stop)?.room_rate?.units
+    cap = min(city.lodging, rate else city.lodging)
+    for night in Int(stop.arrive.day)..Int(stop.leave.day) {
+      room_caps[night] = cap
+      if sketch.friends.any(listed => listed == night) {
+        flat_sums[night] = if rate is none {
+          city.with_friends
+        } else {
+          min(city.with_friends, cap)
+        }
+      }
+    }
   }
 
   var total = 0, provided = Set<(Int, Meal)>()
@@ -299,7 +312,7 @@ fn model_rest(sketch: Sketch) -> Int {
       has_breakfast = includes_breakfast
     }
 
-    if dearest >= 0 { total += min(dearest, cap) }
+    total += if dearest >= 0 { min(dearest, cap) } else { flat_sums.get(night) else 0 }
     if has_breakfast { provided.add((night + 1, :breakfast)) }
   }
 
@@ -435,6 +448,21 @@ fn model_gaps(stops: [Stop]) -> Map<Int, (Text, Text)> {
   gaps
 }
 
+// Why each night with friends can't be settled, if it can't.
+fn model_bad_friends(sketch: Sketch, night: DayOfMonth) -> List<Problem> {
+  stop = stops_of(sketch).first_where(one => one.arrive.day <= night < one.leave.day)
+    else return [:friends_outside_stops(samples.march(night))]
+  var found = List<Problem>()
+  for at, bill in sketch.bills {
+    if stop.purpose == :personal or bill.purpose == :personal { continue }
+    if bill.cost is :room(booked, _) and booked == night {
+      found.push(:room_with_friends("bill {at}", samples.march(night)))
+    }
+  }
+
+  found
+}
+
 // Any one of these may be the reason for refusing the trip.
 fn model_omissions(sketch: Sketch) -> List<Problem> {
   gaps = model_gaps(stops_of(sketch))
@@ -472,10 +500,17 @@ fn model_omissions(sketch: Sketch) -> List<Problem> {
     if not listed.has(samples.march(day)) { found.push(:meal_outside_trip(samples.march(day))) }
   }
 
-  found
+  found + sketch.friends.flat_map(night => model_bad_friends(sketch, night))
 }
 
+// Most lists of nights with friends have a mistake, which mustn't hide the trip's others.
 fn expect_refusal_as_in_model(sketch: Sketch) {
+  expect_same_refusal(sketch)
+  friends = sketch.friends.filter(night => model_bad_friends(sketch, night).is_empty())
+  expect_same_refusal(Sketch { ..sketch, friends })
+}
+
+fn expect_same_refusal(sketch: Sketch) {
   trip = trip_of(sketch)
   omissions = model_omissions(sketch)
   settlement = settle(trip, allowances()) catch problem {
@@ -510,6 +545,7 @@ test "so is a trip in which one stop may have an unsound move" (drawn: Sketch, d
     stays: drawn.stays.map(stay => Stay { ..stay, follows_a_gap: false }),
     bills: [],
     meals: [],
+    friends: [],
   })
 
   expect model_omissions(sketch) == []
@@ -521,6 +557,14 @@ test "so is a trip in which one stop may have an unsound move" (drawn: Sketch, d
   expect_refusal_as_in_model(sketch)
   sketch.stays[at].resumes = drawn.stays[at].resumes
   expect_refusal_as_in_model(sketch)
+}
+
+test "so is a trip in which only a night with friends may be wrong" (drawn: Sketch) {
+  stays = drawn.stays.map(stay => Stay { ..stay, follows_a_gap: false })
+  bills = drawn.bills.filter(bill => bill.cost is :room(_, _))
+  for night in drawn.friends {
+    expect_same_refusal(unmarked(Sketch { ..drawn, stays, bills, meals: [], friends: [night] }))
+  }
 }
 
 test "each receipt is named exactly once" (sketch: Sketch) {
@@ -550,6 +594,35 @@ test "the statement's lines add up to its total, and it names each receipt" (ske
   expect totals.lines().first_items(2).filter_map(first_amount)
     == [settlement.business_only_cost, settlement.employer_pays]
   for receipt in trip.receipts { expect lines.replace("\n", " ").count(" {receipt.id} ") == 1 }
+}
+
+test "the statement shows each flat sum, and only for a listed night on business" (sketch: Sketch) {
+  roomless = Sketch { ..sketch, bills: sketch.bills.filter(bill => bill.cost is not :room(_, _)) }
+  trip = trip_of(roomless)
+  lines = statement(settled(trip)).lines()
+  var nights = List<Text>(), shown: Money = 0
+  for at, line in lines {
+    if not line.contains("flat sum for a night with friends") { continue }
+    nights.push(lines[at - 1].words().first() else panic("the day's line begins with its date"))
+    shown += first_amount(line) else panic("it has an amount")
+  }
+
+  on_business = trip.nights_with_friends.filter(
+    night => trip.actual.any(
+      stop => stop.purpose == :business and stop.arrive <= night < stop.leave
+    )
+  )
+  expect nights == Set.of(on_business).keys().sorted().map(night => "{night}")
+  expect settled(trip).employer_pays
+    == settled(Trip { ..trip, nights_with_friends: [] }).employer_pays + shown
+}
+
+test "flat sums change nothing for a trip that lists no night with friends" (sketch: Sketch) {
+  trip = trip_of(Sketch { ..sketch, friends: [] })
+  var rates = allowances()
+  for _, edit allowance in rates { allowance.with_friends = none }
+  expect settled(trip) == work_out(trip, rates)
+  expect not json.encode(settled(trip)).contains("friends")
 }
 
 test "a trip and its settlement lose nothing in JSON" (sketch: Sketch) {

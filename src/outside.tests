@@ -38,7 +38,15 @@ fn full_trip() -> Trip {
 }
 
 fn settled(trip: Trip) -> Settlement {
-  leeds = Allowance { lodging: 100, breakfast: 8, lunch: 12, dinner: 25, incidentals: 5 }
+  leeds = Allowance {
+    lodging: 100,
+    breakfast: 8,
+    lunch: 12,
+    dinner: 25,
+    incidentals: 5,
+    with_friends: 30,
+  }
+
   settle(trip, Map.of_pairs([("Leeds", leeds)]))
 }
 
@@ -68,4 +76,15 @@ test "a caller can say who moved a visit and what it resumes, and read the price
   expect settlement.changes[2] == :resumed(trip.actual[2])
   expect settlement.days[3].entitlement is :business(day) and day.lodging?.room_rate == 85
   expect settlement.legs[2].held == Held { date: march(5), direct_fare: 60 }
+}
+
+test "a caller can list a night with friends, and read its flat sum" {
+  var trip = Trip { ..full_trip(), nights_with_friends: [march(4)] }
+  expect settled(trip) fails :room_with_friends("H1", _)
+
+  trip.receipts.retain(one => one.id != "H1")
+  expect settled(trip).days[1].entitlement is :business(day)
+    and day.lodging is some(lodging)
+    and lodging.with_friends
+    and lodging.paid == 30
 }

@@ -10,12 +10,26 @@ import ./receipts { Cancellation, Expense, Item, Receipt, Room, Ticket }
 import ./trips { Plan, Trip }
 
 // A day's meals and incidentals come to 50.
-pub const leeds = Allowance { lodging: 100, breakfast: 8, lunch: 12, dinner: 25, incidentals: 5 }
+pub const leeds = Allowance {
+  lodging: 100,
+  breakfast: 8,
+  lunch: 12,
+  dinner: 25,
+  incidentals: 5,
+  with_friends: 30,
+}
 
 // Here they come to 40.
-const york = Allowance { lodging: 80, breakfast: 6, lunch: 10, dinner: 20, incidentals: 4 }
+const york = Allowance {
+  lodging: 80,
+  breakfast: 6,
+  lunch: 10,
+  dinner: 20,
+  incidentals: 4,
+  with_friends: 22.50,
+}
 
-// And here to 35.
+// And here to 35. There's no flat sum for a night with friends.
 const hull = Allowance { lodging: 70, breakfast: 5, lunch: 9, dinner: 18, incidentals: 3 }
 
 pub fn allowances() -> Allowances {
