@@ -8,7 +8,8 @@ import ./itinerary { Stop, are_in_order, is_day_away }
 import ./meals { Meals, are_right_meals, meals_for }
 import ./money { Amount, add_up }
 import ./nights {
-  Lodging, is_one_room, is_repaid_room, is_right_lodging, is_room_for, lodging_for, repaid_room,
+  Lodging, is_one_allowance, is_repaid_room, is_right_lodging, is_room_for, lodging_for,
+  repaid_room,
 }
 import ./receipts { Receipt }
 import ./splits { SplitDates, has_paying_dates, split_dates }
@@ -110,8 +111,8 @@ pub spec fn is_last_city(city: Str, stops: [Stop], date: Date) -> Bool {
   }
 }
 
-// A day on business pays its last city's meals, less those provided, and at most one room. If a
-// detour split it, only its last date pays the meals.
+// A day on business pays its last city's meals, less those provided, and at most one room or
+// flat sum. If a detour split it, only its last date pays the meals.
 pub spec fn is_right_day(day: Day, trip: Trip, allowances: Allowances, splits: SplitDates) -> Bool {
   :business(business) = day.entitlement else return is_right_day_off(day, trip)
 
@@ -128,7 +129,7 @@ pub spec fn is_right_day(day: Day, trip: Trip, allowances: Allowances, splits: S
   has_right_total = match business.lodging {
     none => day.paid == business.meals.paid
     some(lodging) => day.paid == business.meals.paid + lodging.paid
-      and (lodging.paid == 0 or is_one_room(lodging.paid, trip, allowances, day.date))
+      and is_one_allowance(lodging, trip, allowances, day.date)
   }
 
   is_last_city(business.city, trip.actual, day.date)
@@ -230,9 +231,22 @@ pub spec fn Day.names_room(self, id: Str) -> Bool {
     and lodging.receipt == id
 }
 
-// Whether the firm has an allowance for the city of each business stop.
+// What the day pays for a night with friends, if it has one.
+pub spec fn Day.flat_sum(self) -> Amount? {
+  :business(business) = @entitlement else return none
+  lodging = try business.lodging
+  if lodging.with_friends { lodging.paid } else { none }
+}
+
+// Whether the firm has an allowance for the city of each business stop, with a flat sum if one of
+// the stop's nights is with friends.
 pub spec fn has_allowances(trip: Trip, allowances: Allowances) -> Bool {
-  every stop in trip.actual { stop.purpose == :personal or allowances.has(stop.city) }
+  every stop in trip.actual {
+    stop.purpose == :personal
+      or (allowances.get(stop.city) is some(allowance) and every night in trip.nights_with_friends {
+        if stop.covers_night(night) { allowance.with_friends is not none }
+      })
+  }
 }
 
 pub fn days_of(trip: Trip, allowances: Allowances) -> List<Day> {

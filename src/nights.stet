@@ -3,7 +3,7 @@
 // that city's flat sum instead, which is capped only where there's such a rate.
 import json { Json }
 import time { Date }
-import ./allowances { Allowances, allowance_in }
+import ./allowances { Allowance, Allowances, allowance_in }
 import ./itinerary { Stop, have_own_ids }
 import ./money { Amount }
 import ./problems { Problem }
@@ -104,8 +104,50 @@ pub spec fn is_one_room(paid: Amount, trip: Trip, allowances: Allowances, night:
   is_allowed and is_receipted
 }
 
+// Whether a night pays for no more than one room, or else for no room and at most one flat sum.
+pub spec fn is_one_allowance(
+  lodging: Lodging,
+  trip: Trip,
+  allowances: Allowances,
+  night: Date,
+) -> Bool {
+  if not lodging.with_friends {
+    return lodging.paid == 0 or is_one_room(lodging.paid, trip, allowances, night)
+  }
+
+  trip.nights_with_friends.has(night)
+    and (every receipt in trip.receipts { not is_room_for(receipt, night) })
+    and any stop in trip.actual {
+      stop.purpose == :business
+        and stop.arrive <= night
+        and night < stop.leave
+        and allowances.get(stop.city)?.with_friends is some(sum)
+        and lodging.paid <= sum
+    }
+}
+
+// Whether it pays the city's flat sum, or else the most that a room could earn, if that's less and
+// the stop is held to a room rate.
+spec fn pays_flat_sum(
+  lodging: Lodging,
+  stop: Stop,
+  approved: [Stop],
+  allowance: Allowance,
+) -> Bool {
+  sum = allowance.with_friends else return false
+  cap = if stop.held_to(approved)?.room_rate is some(rate) {
+    min(rate, allowance.lodging)
+  } else {
+    sum
+  }
+
+  lodging.paid == min(sum, cap)
+    and if cap < sum { lodging.full_sum == sum } else { lodging.full_sum is none }
+}
+
 // Just the nights on business have lodging. It pays the whole of the best room, up to the allowance
-// of the city where the night is spent, or to a lower rate that its stop is held to.
+// of the city where the night is spent, or to a lower rate that its stop is held to. A night with
+// friends and no room pays the flat sum.
 pub spec fn is_right_lodging(
   found: Lodging?,
   trip: Trip,
@@ -119,6 +161,7 @@ pub spec fn is_right_lodging(
       and allowances.get(stop.city) is some(allowance)
       and lodging.allowance == allowance.lodging
       and lodging.room_rate == held_rate(stop, trip.approved.stops, allowance.lodging)
+      and (not lodging.with_friends or pays_flat_sum(lodging, stop, trip.approved.stops, allowance))
   }
 
   has_right_room = match lodging.receipt {
@@ -132,7 +175,11 @@ pub spec fn is_right_lodging(
   }
 
   cap = min(lodging.allowance, lodging.room_rate else lodging.allowance)
-  has_right_allowance and has_right_room and lodging.paid == min(lodging.billed, cap)
+  has_right_allowance
+    and has_right_room
+    and lodging.with_friends == (trip.nights_with_friends.has(night) and lodging.receipt is none)
+    and (lodging.with_friends
+      or (lodging.paid == min(lodging.billed, cap) and lodging.full_sum is none))
 }
 
 // Returns none if the night wasn't spent on business. `settle` refuses a night with both a room and
@@ -140,7 +187,7 @@ pub spec fn is_right_lodging(
 pub fn lodging_for(trip: Trip, allowances: Allowances, night: Date) -> Lodging? {
   claim if succeeds { is_right_lodging(result, trip, allowances, night) }
   claim if succeeds and result is some(lodging) {
-    lodging.paid == 0 or is_one_room(lodging.paid, trip, allowances, night)
+    is_one_allowance(lodging, trip, allowances, night)
   }
 
   stop = try business_stop_at_night(trip, night)

@@ -33,6 +33,7 @@ spec fn meals_paid(day: Day) -> Int {
   if day.entitlement is :business(business) { business.meals.paid.units } else { 0 }
 }
 
+// A flat sum counts as a room.
 spec fn room_paid(day: Day) -> Int {
   if day.entitlement is :business(business) and business.lodging is some(lodging) {
     lodging.paid.units
@@ -58,8 +59,8 @@ spec fn is_needed_on(receipt: Receipt, direct: Trip) -> Bool {
 }
 
 // Whether `direct` is `trip` with its personal stops taken out, and its visits left where they are.
-// It has its own tickets, and may leave out whatever was bought or provided on a detour. If the
-// employee moved a stop, it has the same plan to hold that stop to.
+// It has its own tickets, and may leave out whatever was bought, provided or listed on a detour.
+// If the employee moved a stop, it has the same plan to hold that stop to.
 pub spec fn is_without_detours(direct: Trip, trip: Trip) -> Bool {
   has_same_meals = every date: Date {
     every meal: Meal {
@@ -70,10 +71,17 @@ pub spec fn is_without_detours(direct: Trip, trip: Trip) -> Bool {
     }
   }
 
+  has_same_friends = every night: Date {
+    if is_business_night(trip, night) {
+      direct.nights_with_friends.has(night) == trip.nights_with_friends.has(night)
+    }
+  }
+
   direct.actual == trip.actual.filter(stop => stop.purpose == :business)
     and direct.receipts.filter(receipt => is_needed_on(receipt, direct))
       == trip.receipts.filter(receipt => is_needed_on(receipt, direct))
     and has_same_meals
+    and has_same_friends
     and (direct.approved.stops == trip.approved.stops
       or every stop in trip.actual { stop.moved_by != :employee })
 }
@@ -224,6 +232,45 @@ pub spec fn takes_rooms_along(trip: Trip, parts: [Part], as_approved: Trip) -> B
   }
 }
 
+// Whether `as_approved` spends each of a visit's nights with friends the same way, or else in a
+// room. That room earns as much as the flat sum, or, where the employee moved the stop, cost the
+// room rate.
+pub spec fn takes_friends_along(
+  trip: Trip,
+  parts: [Part],
+  as_approved: Trip,
+  allowances: Allowances,
+) -> Bool {
+  every k, part in parts {
+    every approved: Date {
+      every night in trip.nights_with_friends {
+        if approved < part.leave and moved_with(k, trip, parts, approved, night) {
+          (as_approved.nights_with_friends.has(approved)
+              and every room in as_approved.receipts { not is_room_for(room, approved) })
+            or any room in as_approved.receipts {
+              is_room_for(room, approved) and covers_flat_sum(room, k, trip, parts, allowances)
+            }
+        }
+      }
+    }
+  }
+}
+
+spec fn covers_flat_sum(
+  room: Receipt,
+  k: Int,
+  trip: Trip,
+  parts: [Part],
+  allowances: Allowances,
+) -> Bool {
+  if rate_if_moved(k, trip, parts) is some(rate) and rate <= room.amount { return true }
+  parts.get(k) is some(part)
+    and trip.approved.stops.get(part.visit) is some(planned)
+    and allowances.get(planned.city) is some(allowance)
+    and allowance.with_friends is some(sum)
+    and sum <= min(room.amount, allowance.lodging)
+}
+
 spec fn has_moved(k: Int, trip: Trip, parts: [Part]) -> Bool {
   visits_in(trip.actual).get(k) is some(at)
     and parts.get(k) is some(part)
@@ -273,8 +320,9 @@ pub proof fn making_room_adds_nothing(
     as_approved.is_valid(),
     only_makes_room(trip, parts)
   require takes_meals_along(trip, parts, as_approved), takes_rooms_along(trip, parts, as_approved)
+  require takes_friends_along(trip, parts, as_approved, allowances)
 
-  // Meals and rooms come to no more than on the approved trip.
+  // Meals, rooms and flat sums come to no more than on the approved trip.
   claim if settle(trip, allowances) returns real
       and work_out(as_approved, allowances) returns plain {
     real.days.sum(day => day.paid.units) <= plain.days.sum(day => day.paid.units)
@@ -339,13 +387,18 @@ spec fn only_others_moved(changes: [Change], trip: Trip) -> Bool {
 }
 
 pub proof fn others_moves_cost_the_traveler_nothing(trip: Trip, allowances: Allowances) {
-  // No day is split, and each room is repaid up to the whole allowance.
+  // No day is split, each room is repaid up to the whole allowance, and no flat sum is capped.
   claim if settle(trip, allowances) returns real and only_others_moved(real.changes, trip) {
     every day in real.days {
       if day.entitlement is :business(business) {
         business.counted_with is none
           and if business.lodging is some(lodging) {
-            lodging.room_rate is none and lodging.paid == min(lodging.billed, lodging.allowance)
+            lodging.room_rate is none
+              and if lodging.with_friends {
+                lodging.full_sum is none
+              } else {
+                lodging.paid == min(lodging.billed, lodging.allowance)
+              }
           }
       }
     }

@@ -15,6 +15,7 @@ import ./itinerary { is_day_away, is_gap_night, is_night_away }
 import ./legs { Leg, are_right_legs, has_direct_fares, legs_name_each_fare_once, legs_of }
 import ./money { Amount, add_up }
 import ./moves { has_sound_moves }
+import ./nights { is_business_night }
 import ./omissions { has_no_omissions }
 import ./splits { are_right_splits, split_dates }
 import ./trips { Trip }
@@ -124,6 +125,34 @@ pub fn settle(trip: Trip, allowances: Allowances) -> Settlement uses nothing {
   // No night has two lodging allowances, and no meal is deducted twice.
   claim if succeeds {
     are_right_days(result.days, trip, allowances, split_dates(trip))
+  }
+
+  // A flat sum is paid for each listed night on business, and for no other.
+  claim if succeeds {
+    every night: Date {
+      result.days.any(day => day.date == night and day.flat_sum() is not none)
+        == (trip.nights_with_friends.has(night) and is_business_night(trip, night))
+    }
+  }
+
+  // It's the whole sum of that night's city, unless the employee moved the stop and its approved
+  // room would have earned less.
+  claim if succeeds {
+    every day in result.days {
+      if day.flat_sum() is some(paid) {
+        any stop in trip.actual {
+          stop.covers_night(day.date)
+            and allowances.get(stop.city) is some(allowance)
+            and allowance.with_friends is some(sum)
+            and (paid == sum
+              or (paid < sum and stop.moved_by == :employee and any planned in trip.approved.stops {
+                stop.is_part_of(planned)
+                  and planned.room_rate is some(rate)
+                  and paid == min(rate, allowance.lodging)
+              }))
+        }
+      }
+    }
   }
 
   // Just the days that a detour split are counted as one, and each is paid exactly once.

@@ -232,6 +232,7 @@ proof fn moved_room_is_no_dearer(
 ) {
   require trip.is_valid(), only_makes_room(trip, parts), as_approved.actual == trip.approved.stops
   require has_sound_moves(trip)
+  require takes_friends_along(trip, parts, as_approved, allowances)
   require takes_rooms_along(trip, parts, as_approved),
     is_right_lodging(lodging, trip, allowances, date)
   require is_right_lodging(found, as_approved, allowances, approved_date(trip, parts, date))
@@ -258,6 +259,7 @@ proof fn moved_room_is_no_dearer(
   // However dear the real room was, the rate caps it.
   rate = rate_if_moved(k, trip, parts)
   prove if rate is some(limit) { lodging.paid <= limit }
+  if lodging.with_friends { return }
   prove found is some(plain) and min(lodging.billed, rate else lodging.billed) <= plain.billed
 }
 
@@ -285,6 +287,7 @@ proof fn moved_day_pays_no_more(
 ) {
   require is_made_room(trip, parts, splits), as_approved.actual == trip.approved.stops
   require takes_meals_along(trip, parts, as_approved), takes_rooms_along(trip, parts, as_approved)
+  require takes_friends_along(trip, parts, as_approved, allowances)
   require trip.is_business_day(day.date),
     not splits.has(day.date),
     plain.date == approved_date(trip, parts, day.date)
@@ -329,6 +332,7 @@ proof fn moved_days_pay_no_more(
 ) {
   require is_made_room(trip, parts, splits), as_approved.actual == trip.approved.stops
   require takes_meals_along(trip, parts, as_approved), takes_rooms_along(trip, parts, as_approved)
+  require takes_friends_along(trip, parts, as_approved, allowances)
   require are_right_days(days, trip, allowances, splits),
     are_right_days(plain, as_approved, allowances, no_splits)
   require every date: Date { not no_splits.has(date) }
