@@ -362,17 +362,9 @@ proof fn moved_days_pay_no_more(
       }
     }
   } by {
-    prove moved_with(
-      last_visit(trip, day.date),
-      trip,
-      parts,
-      approved_date(trip, parts, day.date),
-      day.date,
-    )
     prove trip.approved.stops[parts[last_visit(trip, day.date)].visit].covers_day(
       approved_date(trip, parts, day.date)
     )
-    prove plain.any(one => one.date == approved_date(trip, parts, day.date))
     if plain.first_where(one => one.date == approved_date(trip, parts, day.date)) is some(found) {
       moved_day_pays_no_more(day, found, trip, parts, as_approved, allowances, splits, no_splits)
     }
