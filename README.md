@@ -29,7 +29,8 @@ pub fn balance_for(trip_json: Str, allowances: Allowances) -> Balance {
 
 ## The input
 [Allowances](examples/allowances.json) map each city to its `lodging`, `breakfast`, `lunch`, `dinner`
-and `incidentals`. [A trip](examples/trip.json) has these fields, of which the last three are optional.
+and `incidentals`, and optionally `with_friends`. [A trip](examples/trip.json) has these fields, of
+which the last four are optional.
 
 | Field | What it holds |
 |-|-|
@@ -39,6 +40,7 @@ and `incidentals`. [A trip](examples/trip.json) has these fields, of which the l
 | `fare_quotes` | Direct fares that the plan lacks, in the same form as its `fares` |
 | `provided_meals` | Each has a `date`, and a `meal` of `breakfast`, `lunch` or `dinner`. A date that the statement wouldn't list is refused |
 | `receipts` | Each has an `id`, an `amount` and a `type`. Enter one for each night or leg of a bill |
+| `nights_with_friends` | The dates on which those nights began, in any order |
 
 | Receipt `type` | Its fields | What's repaid |
 |-|-|-|
@@ -88,6 +90,22 @@ of 95.00 at the approved 60.00. So the employer pays 450.00, as it would have wi
 - **Refusals.** A field is refused anywhere but where the table puts it. So is a stop that the
   employee moved, if it's outside its approved city, or if its visit's parts together have more
   nights than were approved. Enter the extra nights as a separate stop.
+
+## A night with friends
+A city's `with_friends` is its flat sum for one night, as in `"with_friends": 30`. A trip lists such
+nights, as in `"nights_with_friends": ["2027-03-05"]`.
+
+Each listed night at a business stop earns the sum of the city where it's spent. It needs no
+receipt, provides no breakfast, and counts in both totals. The statement calls it a "flat sum for a
+night with friends". In JSON, its `lodging` has `"with_friends": true`, the sum as `paid`, and 0 as
+`billed`. A listed night at a personal stop earns nothing, and needs no flat sum.
+
+- **Refusals.** A trip is refused if no real stop covers a listed night. So it is if a listed night
+  on business is in a city with no flat sum, or also has a room that isn't marked personal, since a
+  night gets one lodging allowance. Enter a room that went unused as a `cancellation`.
+- **At a stop that the employee moved,** if it has a `room_rate`, the night earns no more than a
+  room could: the lesser of that rate and the `lodging` allowance. If that cuts the sum, the
+  statement says so, and in JSON the `lodging` has the city's sum as `full_sum`.
 
 ## Nights that no stop covers
 A *gap night* is a night between two stops of an itinerary that none of them covers. A trip is
@@ -143,21 +161,23 @@ pay more than for the approved trip.
 - **A direct leg from a visit that didn't move isn't held,** even if the employee brought the next
   visit forward into an approved gap.
 - **A held leg's cap may be a quote,** if the plan has no fare for that route on the approved date.
+  It takes the nearest fare, whether approved or quoted.
 - **Only prices are held.** If the move loses a provided meal, or a room's breakfast, that meal is
   paid. Expenses and cancellations are settled as on any trip.
 
 ## What's proved
 The proofs are about `settle`, and stop at the `Trip` that it's given and the `Settlement` that it
 returns. They take the input's word for what was business, who caused a change or moved a
-stop, which visit a stop resumes, and what a fare costs.
+stop, which visit a stop resumes, which nights were with friends, and what a fare costs.
 
 `settle` never panics. It refuses every trip with stops out of order, a repeated or reserved id, a
 personal stop in the plan, a fare that leads nowhere, an unapproved gap night, a room for a gap
 night that isn't personal, a third party's cancellation with no purpose, a provided meal on an
-unlisted date, a `moved_by`, `resumes` or `room_rate` where it doesn't belong, or a stop that the
-employee moved to another city or with extra nights. If a trip has none of those, an allowance for
-each business city and a direct fare for each detour and held leg, it's refused only as too large to
-add up.
+unlisted date, a `moved_by`, `resumes` or `room_rate` where it doesn't belong, a stop that the
+employee moved to another city or with extra nights, or a night with friends that has no real stop,
+or is on business and has a business room. If a trip has none of those, an allowance for each
+business city, a flat sum for each listed night on business, and a direct fare for each detour and
+held leg, it's refused only as too large to add up.
 
 For every trip that it accepts (the claims in src/settlement.stet):
 - Each date from the first real stop to the last is listed once, and so is each date of an approved
@@ -167,6 +187,8 @@ For every trip that it accepts (the claims in src/settlement.stet):
 - A night on business repays its dearest business room, or the first in a tie, in full up to the
   allowance of the city where it's spent, or to a lower room rate if the employee moved its stop. No
   other room is repaid.
+- A flat sum is paid for each listed night on business, and for no other night. It's the sum of that
+  night's city, capped only as above, and that night repays no room.
 - A day's meals are the allowance of its last business stop's city, less each provided meal once.
   That includes the breakfast of the room that was repaid for the night before, and of no other.
   Every provided meal is on a listed date.
@@ -183,27 +205,31 @@ For every trip that it accepts (the claims in src/settlement.stet):
   nothing else.
 - The total is the sum of its lines, and the balance is exactly its difference from the advance.
 - If every stop that's listed as moved or resumed says `employer` or `third_party`, no day is split
-  and no fare or room is held. A resumed stop may also name nobody, if it's within its visit's
-  approved dates. This claim is in src/proved.stet.
+  and no fare, room or flat sum is held. A resumed stop may also name nobody, if it's within its
+  visit's approved dates. This claim is in src/proved.stet.
 
 For a trip that it accepts, against another with the same allowances (src/proved.stet). The other is
 priced by the same code, but isn't refused for a gap, a room in one, a missing purpose, a meal's
-date or what its stops say of their moves. So these hold for a detour between two visits too, which
-leaves a gap when it's taken out. If each of its cities has an allowance, and each held leg a direct
-fare, it's priced, or else called too large to add up.
+date, a wrongly listed night or what its stops say of their moves. So these hold for a detour between
+two visits too, which leaves a gap when it's taken out. If each of its cities has an allowance and
+any flat sum that it needs, and each held leg a direct fare, it's priced, or else called too large
+to add up. Here a flat sum counts as a room.
 - **Against the same dates without the personal stops,** and with or without what was bought on
   them, a trip pays no more for meals, and the same for rooms, expenses and cancellations. A
-  cancellation that the employer caused counts on both sides, and so does a room rate. If the other
-  trip paid the direct fare in place of the tickets of each detour and held leg, it costs at least
-  as much in all, and exactly the business-only total unless a day was split.
+  cancellation that the employer caused counts on both sides, and so do a room rate and a night with
+  friends on business. If the other trip paid the direct fare in place of the tickets of each detour
+  and held leg, it costs at least as much in all, and exactly the business-only total unless a day
+  was split.
 - **Against the approved trip,** putting in personal stops never raises what's paid for meals and
   rooms. Nor does it raise the total, unless expenses, cancellations or the cost of going direct
   rose. This covers a trip that makes just the approved visits, in order, each in its city and for
   as long in all. Only a personal stop breaks a visit, or parts two that shared a day. Each stop
   whose nights moved says `employee`, though a whole visit may name nobody. The meals that would
   have been provided still have to be. Its rooms have to be no dearer, except where the employee
-  moved a stop and the approved trip paid that stop's room rate. It says nothing of a visit that was
-  added, cut short or reordered, where the limits above apply.
+  moved a stop and the approved trip paid that stop's room rate. A night with friends has to have
+  been with friends on the approved trip too, or in a room that earned at least the flat sum or,
+  where the employee moved the stop, cost the room rate. It says nothing of a visit that was added,
+  cut short or reordered, where the limits above apply.
 - **If each stop that such a trip moved says `employee`,** the total is no higher however dear its
   detours, its quotes and the tickets on its new dates are. The plan has to list each leg's fare on
   that leg's date, and the approved trip has to have paid it. Direct legs that didn't move, expenses
@@ -211,13 +237,15 @@ fare, it's priced, or else called too large to add up.
 
 ## What's only tested or checked
 - Reading and writing JSON, the statement, the messages and the exit codes are only tested. On
-  generated trips, the statement's lines add up to the total and name each receipt once.
+  generated trips, the statement's lines add up to the total, name each receipt once, and show each
+  flat sum that's paid. That flat sums change nothing for a trip that lists no night is tested too.
 - Sums are checked for overflow on every call. That a trip is called too large only when a total
   doesn't fit is only tested, and so are which `Problem` a refusal names and that the changes are
   listed once each, in order.
 - Each leg and both totals are also compared with a plain model, on generated trips that have
-  hundredths, several fares for each route, visits out of their approved order, and moved and
-  resumed stops. So is whether a trip is refused for what it leaves out or says of its moves, and
-  which night, stops, receipt or date is named.
+  hundredths, several fares for each route, visits out of their approved order, moved and resumed
+  stops, and nights with friends. So is whether a trip is refused for what it leaves out or says of
+  its moves or its friends, and which night, stops, receipt or date is named.
 - That a traveler who only made room loses none of the approved trip's allowances is only tested.
+  A flat sum that's above a moved stop's room rate or allowance is the exception.
 - Time isn't proved. It grows with the square of a trip's length, and scripts settle ten-year trips.
