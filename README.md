@@ -170,14 +170,23 @@ The proofs are about `settle`, and stop at the `Trip` that it's given and the `S
 returns. They take the input's word for what was business, who caused a change or moved a
 stop, which visit a stop resumes, which nights were with friends, and what a fare costs.
 
-`settle` never panics. It refuses every trip with stops out of order, a repeated or reserved id, a
-personal stop in the plan, a fare that leads nowhere, an unapproved gap night, a room for a gap
-night that isn't personal, a third party's cancellation with no purpose, a provided meal on an
-unlisted date, a `moved_by`, `resumes` or `room_rate` where it doesn't belong, a stop that the
-employee moved to another city or with extra nights, or a night with friends that has no real stop,
-or is on business and has a business room. If a trip has none of those, an allowance for each
-business city, a flat sum for each listed night on business, and a direct fare for each detour and
-held leg, it's refused only as too large to add up.
+**The proofs don't know of a return home in mid-trip.** To them, a leg runs from one business stop
+straight to the next, and every ticket to `home` is on the trip's last leg. So on a trip with an
+approved weekend at home, a detour can escape its cap, and an approved fare can go unpaid.
+[REVIEWS.md](REVIEWS.md) has the cases.
+
+`settle` never panics. It refuses every trip that has any of these:
+- stops out of order, a repeated or reserved id, a personal stop in the plan, or a fare that leads
+  nowhere;
+- an unapproved gap night, or a room for a gap night that isn't marked personal;
+- a third party's cancellation with no purpose, or a provided meal on an unlisted date;
+- a `moved_by`, `resumes` or `room_rate` where it doesn't belong, or a stop that the employee moved
+  to another city or with extra nights;
+- a night with friends that has no real stop, or that's on business and has a business room.
+
+Any other trip is settled, unless it's called too large to add up or a price is missing. It needs an
+allowance for each business city, a flat sum for each night with friends on business, and a direct
+fare for each detour and held leg.
 
 For every trip that it accepts (the claims in src/settlement.stet):
 - Each date from the first real stop to the last is listed once, and so is each date of an approved
@@ -187,20 +196,23 @@ For every trip that it accepts (the claims in src/settlement.stet):
 - A night on business repays its dearest business room, or the first in a tie, in full up to the
   allowance of the city where it's spent, or to a lower room rate if the employee moved its stop. No
   other room is repaid.
-- A flat sum is paid for each listed night on business, and for no other night. It's the sum of that
-  night's city, capped only as above, and that night repays no room.
+- A flat sum is paid for each night with friends on business, and for no other night. That night
+  repays no room. It earns its city's whole sum, even above the lodging allowance, unless the
+  employee moved the stop and it has a room rate. Then that rate and the allowance both cap it.
 - A day's meals are the allowance of its last business stop's city, less each provided meal once.
   That includes the breakfast of the room that was repaid for the night before, and of no other.
   Every provided meal is on a listed date.
-- A day is split exactly when the three conditions above hold. Its meals are paid just on its last
+- A day is split exactly as "A day that a detour splits" says. Its meals are paid just on its last
   date, less each meal provided on any of its dates.
-- A leg has just the business tickets that lead to its stops. A leg is held exactly when the rule
-  above says. One that's held or has a personal stop repays the lesser of their sum and the direct
-  fare, which is that of the approved date if it's held. Any other repays them in full.
+- A leg has just the business tickets that lead to its stops. It's held exactly when the employee
+  moved the stop that it leaves, or from home, the visit that it leads to. A leg that's held or has
+  a personal stop repays its tickets up to the direct fare, which is that of the approved date if
+  it's held. Any other repays them in full.
 - Every other receipt is repaid in full or not at all, as the table above says, with a reason that's
   true of it. So every cancellation that the employer caused is repaid in full, whether or not it
   states a purpose. One that a third party caused always states its purpose, and is settled by that.
-- Each receipt is named on exactly one line, so none is repaid twice or dropped.
+- Each receipt is named on exactly one line, so none is repaid twice or dropped. A bill that's
+  entered under two ids counts as two receipts.
 - Every personal stop and every added, moved, resumed or dropped visit is listed as a change, and
   nothing else.
 - The total is the sum of its lines, and the balance is exactly its difference from the advance.
@@ -208,32 +220,38 @@ For every trip that it accepts (the claims in src/settlement.stet):
   and no fare, room or flat sum is held. A resumed stop may also name nobody, if it's within its
   visit's approved dates. This claim is in src/proved.stet.
 
-For a trip that it accepts, against another with the same allowances (src/proved.stet). The other is
-priced by the same code, but isn't refused for a gap, a room in one, a missing purpose, a meal's
-date, a wrongly listed night or what its stops say of their moves. So these hold for a detour between
-two visits too, which leaves a gap when it's taken out. If each of its cities has an allowance and
-any flat sum that it needs, and each held leg a direct fare, it's priced, or else called too large
-to add up. Here a flat sum counts as a room.
-- **Against the same dates without the personal stops,** and with or without what was bought on
-  them, a trip pays no more for meals, and the same for rooms, expenses and cancellations. A
-  cancellation that the employer caused counts on both sides, and so do a room rate and a night with
-  friends on business. If the other trip paid the direct fare in place of the tickets of each detour
-  and held leg, it costs at least as much in all, and exactly the business-only total unless a day
-  was split.
+Three more rules compare a trip that it accepts with another that has the same allowances
+(src/proved.stet). In them, a flat sum counts as a room. The other trip is priced by the same code,
+but without the checks on its input, so it isn't refused for the gap that a detour leaves when it's
+taken out. It gets a total unless a price is missing or it's called too large to add up.
+- **Against the same dates without the personal stops,** a trip pays no more for meals, and the same
+  for rooms, expenses and cancellations.
+  - The other trip may drop what was bought on a detour, but not all of it. It keeps each
+    cancellation that the employer caused. Unless they're marked personal, it also keeps every other
+    cancellation, and every expense on a day with business, even one that was for the detour. Room
+    rates and nights with friends on business are the same on both trips.
+  - If the other trip paid the direct fare in place of the tickets of each detour and held leg, it
+    costs at least as much in all. Unless a day was split, it costs exactly the business-only total.
 - **Against the approved trip,** putting in personal stops never raises what's paid for meals and
   rooms. Nor does it raise the total, unless expenses, cancellations or the cost of going direct
-  rose. This covers a trip that makes just the approved visits, in order, each in its city and for
-  as long in all. Only a personal stop breaks a visit, or parts two that shared a day. Each stop
-  whose nights moved says `employee`, though a whole visit may name nobody. The meals that would
-  have been provided still have to be. Its rooms have to be no dearer, except where the employee
-  moved a stop and the approved trip paid that stop's room rate. A night with friends has to have
-  been with friends on the approved trip too, or in a room that earned at least the flat sum or,
-  where the employee moved the stop, cost the room rate. It says nothing of a visit that was added,
-  cut short or reordered, where the limits above apply.
-- **If each stop that such a trip moved says `employee`,** the total is no higher however dear its
-  detours, its quotes and the tickets on its new dates are. The plan has to list each leg's fare on
-  that leg's date, and the approved trip has to have paid it. Direct legs that didn't move, expenses
-  and cancellations have to cost no more than they would have.
+  rose. This is proved only where all of these hold:
+  - The trip makes just the approved visits, in order, each in its city and for as long in all. None
+    is added, dropped or cut short.
+  - Only a personal stop breaks a visit, or parts two that shared a day.
+  - Each stop that moved says `employee`, though a visit that moved in one piece may name nobody.
+  - The meals that would have been provided still are, including a room's breakfast.
+  - No room is dearer than on the approved trip, except where the employee moved the stop and the
+    approved trip paid its room rate.
+  - Each night with friends was with friends on the approved trip too, or in a room that earned at
+    least the flat sum. Where the employee moved the stop, a room that cost the room rate will do.
+- **If each stop that such a trip moved says `employee`,** the total is no higher than the approved
+  trip's, however dear its detours, its quotes and the tickets on its held legs are. This is proved
+  only where these hold too:
+  - The plan lists each leg's fare on that leg's date, and the approved trip paid it. Between two
+    visits, that date is the day on which the first ends, even if a gap follows. If the plan dates
+    the fare later, a quote can raise a detour's cap.
+  - Expenses and cancellations cost no more than they would have. Nor does a direct leg from a visit
+    that didn't move, even if it leads to one that did, or from home to a visit that didn't move.
 
 ## What's only tested or checked
 - Reading and writing JSON, the statement, the messages and the exit codes are only tested. On
@@ -247,5 +265,6 @@ to add up. Here a flat sum counts as a room.
   stops, and nights with friends. So is whether a trip is refused for what it leaves out or says of
   its moves or its friends, and which night, stops, receipt or date is named.
 - That a traveler who only made room loses none of the approved trip's allowances is only tested.
-  A flat sum that's above a moved stop's room rate or allowance is the exception.
+  There are two exceptions: a flat sum that's above a moved stop's room rate or allowance, and a
+  split day whose last date already earns meals for another visit.
 - Time isn't proved. It grows with the square of a trip's length, and scripts settle ten-year trips.
