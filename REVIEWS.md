@@ -99,3 +99,93 @@ The traveler gets less:
 - **A split day whose last date has another visit** earns nothing: 130.00 against 170.00.
 - **Someone called back from a weekend to the city that they left** gets none of the fare back, as
   that detour's direct fare is nothing.
+
+## 2027-01-09, second review, of commit 0eb6369
+
+**Tried,** where the first review didn't look:
+- **The library,** from a separate project, with trips built in code and read from JSON. Trips,
+  allowances and settlements all came back equal from their JSON.
+- **4,000 random trips that only make room,** with dear new fares and rooms, each against the trip as
+  approved. Half could have approved gaps. The plans dated each fare on its leg's date and had no
+  ticket home in mid-trip, which keeps clear of bugs 1 to 3. None cost the employer more. 348 paid
+  the traveler less, and each of those had bug 5 or the tie of fares below.
+- **The same trips with mixed movers, meals and other receipts.** The statement and the JSON were
+  byte for byte those of the program before nights with friends, as the ticket requires. The
+  statement's lines added up. Shuffling the lists, repeating meals and quotes, and shifting the dates
+  over a new year or a leap day changed no total.
+- **Files and sizes.** Links, pipes, odd names, a byte-order mark, UTF-16, a doubled file, its own
+  output as input and a full disk were each handled rightly. A year's trip with 200,000 quotes took
+  about 1 s, as did a year mistyped as 0027.
+
+I found two small bugs, numbered on from the first review's, and another way into bug 2. Bugs 1 to 3
+are still open.
+
+### Bugs
+Each trip has `"home": "London"` and `"advance": 0`, uses examples/allowances.json, and exits with 0.
+
+**2, again. The weekend's fares are also lost when there's no personal stop in the weekend.** It's
+enough that the employee moved the visit before it.
+- *Input:* the first review's trip, with T2 `"to": "b"`. Add a personal stop in Leeds on 3–4 March,
+  before `a`. Move `a` to 4–6 March, with `"moved_by": "employee"`. No ticket changes.
+- *Right:* 530.00, since each ticket is an approved one at its approved price.
+- *Got:* **415.00**, with `T2 + T3 cost 130.00, capped at the direct fare of 15.00 for 2027-03-05`.
+  If both visits are in Leeds, and all four fares are 60, no quote is asked for, and the weekend's
+  tickets are capped at 0.00. That pays 420.00 against 540.00.
+
+**4. A room for which nothing is repaid still has its breakfast deducted.** So handing in the
+receipt leaves the traveler worse off.
+- *Input:* a night that was approved at no cost is moved, and the traveler pays for a hotel.
+  ```json
+  {"home": "London", "advance": 0,
+   "approved": {
+    "stops": [{"id": "a", "city": "Leeds", "arrive": "2027-03-03", "leave": "2027-03-04", "purpose": "business", "room_rate": 0}],
+    "fares": [
+     {"date": "2027-03-03", "from": "London", "to": "Leeds", "amount": 60},
+     {"date": "2027-03-04", "from": "Leeds", "to": "London", "amount": 60}]},
+   "actual": [
+    {"id": "f", "city": "Leeds", "arrive": "2027-03-03", "leave": "2027-03-04", "purpose": "personal"},
+    {"id": "a", "city": "Leeds", "arrive": "2027-03-04", "leave": "2027-03-05", "purpose": "business", "moved_by": "employee"}],
+   "receipts": [
+    {"id": "T1", "amount": 60, "type": "fare", "to": "f"},
+    {"id": "T2", "amount": 60, "type": "fare", "to": "home"},
+    {"id": "H1", "amount": 90, "type": "lodging", "night": "2027-03-04", "includes_breakfast": true}]}
+  ```
+- *Right:* 220.00, which the program pays if H1 is left out or marked personal. The traveler bought
+  that breakfast, and README.md and NOTES.md deduct a room's breakfast only if the room is repaid.
+- *Got:* **212.00**. The room's line pays 0.00, and the next day is `less 8.00 for a provided
+  breakfast`. The same happens with no move, in a city whose `lodging` is 0.
+
+**5. A traveler who only made room loses a day's meals, if the move closes an approved gap.**
+- *Input:* Leeds is approved for 3–5 March and York for 6–8 March, with a night train between. The
+  plan has London to Leeds on the 3rd for 60, Leeds to York on the 5th for 15, and York to London on
+  the 8th for 70. There are no receipts, and as approved it pays 270.00. Add a personal stop in Leeds
+  on 3–4 March, and move the Leeds visit to 4–6 March, with `"moved_by": "employee"`.
+- *Right:* 270.00, by README.md, which says that such a traveler "loses none of the approved trip's
+  allowances". Neither of its two exceptions applies, as there's no flat sum and no day is split.
+- *Got:* **220.00**, since both visits now use the 6th. That's fair for five dates of work, so the
+  owner may prefer to make it a third exception.
+
+### More known gaps, for the owner to decide
+README.md or NOTES.md gives each of these answers, and the first review didn't list them.
+
+The traveler gets less:
+- **Five days of work can earn one day's meals.** Leeds is approved for 1–5 March. The traveler works
+  on each of those dates, and spends each night with family in Whitby, entered as a personal stop.
+  If each resumed part says `employee`, all five dates count as one split day, and earn 50.00. With
+  no `moved_by` they earn 250.00, as approved. One such night costs 50.00. Should a day be split
+  when both stops stay within their approved dates?
+- **The firm postpones a visit and sends the traveler home.** The trip is refused, with "extend a
+  stop or add one". Adding a personal stop at home then repays 15.00 of 130.00 in tickets. README.md
+  says to settle it as two trips, but the message doesn't.
+- **The firm calls off the only visit,** after the traveler went there early for a family weekend.
+  The two approved tickets, of 120.00 in all, were used, so they aren't cancellations, and earn 0.00.
+- **A tie of fares.** The plan has York to Leeds twice on one date, for 45 and later for 15. A
+  personal stop in York on the first of those legs caps its approved 45.00 ticket at 15.00.
+- **A business expense on the day before the trip,** such as a 40.00 records fee, isn't repaid.
+
+The employer pays more:
+- **A weekend before an added visit.** An added visit can't say `moved_by`, so no day is split and
+  no fare is held. With York added after Leeds, the trip costs 325.00. With a weekend between them,
+  and the ticket home at 120 in place of 70, it costs 425.00, which is also called the business-only
+  total. SPEC.md's own story has both an added visit and a family weekend.
+- **One ticket entered under two ids,** on a direct leg, is repaid twice: 120.00 for a 60.00 fare.
