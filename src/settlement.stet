@@ -11,7 +11,7 @@ import ./days {
 import ./extras {
   Extra, are_right_extras, extras_name_each_receipt_once, extras_of, is_caused_by_employer,
 }
-import ./itinerary { is_day_away, is_gap_night, is_night_away }
+import ./itinerary { home_id, is_day_away, is_gap_night, is_night_away }
 import ./legs { Leg, are_right_legs, has_direct_fares, legs_name_each_fare_once, legs_of }
 import ./money { Amount, add_up }
 import ./moves { has_sound_moves }
@@ -115,6 +115,16 @@ pub fn settle(trip: Trip, allowances: Allowances) -> Settlement uses nothing {
         receipt.purpose == :personal or trip.actual.any(stop => stop.covers_night(room.night))
       }
     }
+  }
+
+  // Where the plan lets the traveler go home in mid-trip, at most one ticket says `home`. So the
+  // last leg never has both its own ticket home and an earlier one.
+  claim if succeeds and any night: Date { is_gap_night(trip.approved.stops, night) } {
+    trip.receipts.count(
+      receipt => receipt.purpose != :personal
+        and receipt.item.value is :fare(ticket)
+        and ticket.to == home_id
+    ) <= 1
   }
 
   // No provided meal is lost. Its date is listed, so it's deducted if that day earns any meals.
