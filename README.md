@@ -115,6 +115,11 @@ hide there. The message names the earliest, and the stops on either side. Extend
 An approved gap night, such as on a night train or a weekend at home, is accepted and earns nothing.
 A room for any real gap night is refused, unless it's marked personal.
 
+A fare to `home` means the end of the trip, so a ticket home in mid-trip takes the next visit's id.
+If the plan has a gap night, a trip is refused if more than one fare that isn't marked personal
+leads to `home`. The message names the first listed. Give it the next visit's id, or enter the last
+leg's tickets as one. A lone ticket to `home` is on the last leg, whenever it was used.
+
 The statement lists every date from the first real stop to the last. One that no real stop covers
 shows 0.00 and "between two stops" (`between_stops` in JSON), even if an approved stop covers it.
 An approved stop's date before or after the real trip is listed as "approved, but not traveled".

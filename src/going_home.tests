@@ -1,7 +1,5 @@
 // Generates plans with a gap between each visit and the next, and trips that take detours in those
 // gaps and put their visits off. These tests know nothing of how a leg's cap is found.
-import ./fares { Fare }
-import ./itinerary { Stop }
 import ./money { Amount, Money }
 import ./samples { allowances, fare, moved_by, personal_stop, ticket, visit }
 import ./settlement { settle }

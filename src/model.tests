@@ -67,6 +67,7 @@ data Sketch {
   stays: List<Stay>,
   approved_delay: Few,  // How much later than the real trip the approved one sets out.
   fare_home: Price,
+  second_fare_home: (Price, Purpose?)?,
   tariffs: List<Tariff>,
   bills: List<Bill>,
   meals: List<(DayOfMonth, Meal)>,
@@ -165,6 +166,10 @@ fn trip_of(sketch: Sketch) -> Trip {
 
   if not sketch.stays.is_empty() {
     trip.receipts.push(samples.ticket("fare home", amount_of(sketch.fare_home.units()), "home"))
+    if sketch.second_fare_home is some((price, purpose)) {
+      second = samples.ticket("second fare", amount_of(price.units()), "home")
+      trip.receipts.push(Receipt { ..second, purpose })
+    }
   }
 
   for (day, meal) in sketch.meals {
@@ -220,6 +225,15 @@ fn plan_held_to(sketch: Sketch, stop: Stop) -> Stop? {
   if stop.moved_by == :employee { plan_for(sketch, stop) } else { none }
 }
 
+fn business_fares_home(sketch: Sketch) -> List<Int> {
+  var fares: List<Int> = [sketch.fare_home.units()]
+  if sketch.second_fare_home is some((price, purpose)) and purpose != :personal {
+    fares.push(price.units())
+  }
+
+  fares
+}
+
 // Walks the journey, and ends a leg at each business stop and at home.
 fn model_legs(sketch: Sketch) -> List<ModelLeg> {
   if sketch.stays.is_empty() { return [] }
@@ -242,7 +256,7 @@ fn model_legs(sketch: Sketch) -> List<ModelLeg> {
     is_capped = planned is not none
   }
 
-  spent += sketch.fare_home.units()
+  spent += business_fares_home(sketch).sum()
   direct = if is_capped { direct_price(sketch, from, "London", left_on else 1) } else { spent }
   legs + [ModelLeg { to: "home", spent, direct }]
 }
@@ -474,6 +488,10 @@ fn model_omissions(sketch: Sketch) -> List<Problem> {
     break
   }
 
+  if not approved_gaps.is_empty() and business_fares_home(sketch).size > 1 {
+    found.push(:several_fares_home("fare home"))
+  }
+
   for at, bill in sketch.bills {
     if bill.cost is :room(night, _) and gaps.has(night) and bill.purpose != :personal {
       found.push(:room_in_gap("bill {at}", samples.march(night)))
@@ -503,11 +521,13 @@ fn model_omissions(sketch: Sketch) -> List<Problem> {
   found + sketch.friends.flat_map(night => model_bad_friends(sketch, night))
 }
 
-// Most lists of nights with friends have a mistake, which mustn't hide the trip's others.
+// Most lists of nights with friends have a mistake, which mustn't hide the trip's others. Nor must
+// a second fare home.
 fn expect_refusal_as_in_model(sketch: Sketch) {
   expect_same_refusal(sketch)
   friends = sketch.friends.filter(night => model_bad_friends(sketch, night).is_empty())
   expect_same_refusal(Sketch { ..sketch, friends })
+  expect_same_refusal(Sketch { ..sketch, friends, second_fare_home: none })
 }
 
 fn expect_same_refusal(sketch: Sketch) {
@@ -546,6 +566,7 @@ test "so is a trip in which one stop may have an unsound move" (drawn: Sketch, d
     bills: [],
     meals: [],
     friends: [],
+    second_fare_home: none,
   })
 
   expect model_omissions(sketch) == []
@@ -562,8 +583,9 @@ test "so is a trip in which one stop may have an unsound move" (drawn: Sketch, d
 test "so is a trip in which only a night with friends may be wrong" (drawn: Sketch) {
   stays = drawn.stays.map(stay => Stay { ..stay, follows_a_gap: false })
   bills = drawn.bills.filter(bill => bill.cost is :room(_, _))
+  sketch = Sketch { ..drawn, stays, bills, meals: [], second_fare_home: none }
   for night in drawn.friends {
-    expect_same_refusal(unmarked(Sketch { ..drawn, stays, bills, meals: [], friends: [night] }))
+    expect_same_refusal(unmarked(Sketch { ..sketch, friends: [night] }))
   }
 }
 

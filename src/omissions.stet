@@ -2,7 +2,7 @@
 // could be priced, but only by guessing what was meant.
 import time { Date }
 import ./days { is_listed, should_list }
-import ./itinerary { Stop, are_in_order, is_gap_night }
+import ./itinerary { Stop, are_in_order, home_id, is_gap_night }
 import ./nights { is_business_night, is_room_for, repaid_room }
 import ./problems { Problem }
 import ./receipts { Receipt }
@@ -37,16 +37,22 @@ pub spec fn has_no_omissions(trip: Trip) -> Bool {
     }
   }
 
+  home_ends_the_trip = trip.receipts.count(receipt => is_fare_home(receipt)) <= 1
+    or every night: Date { not is_gap_night(trip.approved.stops, night) }
+
   gaps_are_approved
     and rooms_have_stops
     and purposes_are_stated
     and meals_have_days
     and friends_have_stops
     and friends_have_no_rooms
+    and home_ends_the_trip
 }
 
 pub fn check_omissions(trip: Trip) {
-  claim if are_in_order(trip.actual) { succeeds == has_no_omissions(trip) }
+  claim if are_in_order(trip.actual) and are_in_order(trip.approved.stops) {
+    succeeds == has_no_omissions(trip)
+  }
 
   check_gaps(trip)
   for receipt in trip.receipts { check_receipt(receipt, trip.actual) }
@@ -57,6 +63,19 @@ pub fn check_omissions(trip: Trip) {
   }
 
   for night in trip.nights_with_friends { check_night_with_friends(trip, night) }
+  check_fares_home(trip)
+}
+
+fn is_fare_home(receipt: Receipt) -> Bool {
+  receipt.purpose != :personal and receipt.item.value is :fare(ticket) and ticket.to == home_id
+}
+
+// Tickets have no dates. So if the plan has a gap, any of several to `home` may have been used in
+// mid-trip, and would be settled with the last leg instead of its own.
+fn check_fares_home(trip: Trip) {
+  [first, _, ..] = trip.receipts.filter(receipt => is_fare_home(receipt)) else return
+  plan = trip.approved.stops
+  if plan.any(stop => is_in_a_gap(plan, stop.leave)) { fail Problem.several_fares_home(first.id) }
 }
 
 fn check_night_with_friends(trip: Trip, night: Date) {

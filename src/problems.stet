@@ -27,6 +27,7 @@ pub type Problem =
   | no_flat_sum(city: Text)
   | friends_outside_stops(night: Date)
   | room_with_friends(receipt: Text, night: Date)
+  | several_fares_home(first_receipt: Text)
   | too_large
 
 pub Problem is Shown {
@@ -82,6 +83,9 @@ pub Problem is Shown {
       :room_with_friends(receipt, night) =>
         "receipt '{receipt}' is a room for the night of {night}, which is listed as with friends, "
           + "so take the night off the list, mark the room personal, or enter it as a cancellation"
+      :several_fares_home(receipt) =>
+        "receipt '{receipt}' is one of several fares to 'home', which means the end of the trip, "
+          + "so give it the next visit's id, or enter the last leg's tickets as one"
       :too_large => "the amounts are too large to add up"
     }
   }
