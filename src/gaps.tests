@@ -1,6 +1,7 @@
 // Whole trips whose plan has a gap between two visits.
-import ./samples { allowances, fare, personal, personal_stop, ticket, trip_of, visit }
+import ./samples { allowances, fare, moved_by, personal, personal_stop, ticket, trip_of, visit }
 import ./settlement { settle }
+import ./statement { statement }
 import ./trips { Trip }
 
 // The plan has a weekend at home between Leeds and York. Made as approved, it costs 530.
@@ -65,4 +66,173 @@ test "with no gap in the plan, the last leg may have several tickets" {
   var trip = samples.weekend_trip()
   trip.receipts.push(ticket("T5", 5, "home"))
   expect settle(trip, allowances()).employer_pays == 445 + 5
+}
+
+fn statement_of(trip: Trip) -> Text { statement(settle(trip, allowances())) }
+
+test "a detour on the way home is capped at the weekend's approved fares" {
+  expect statement_of(by_way_of_paris("brandt")) == """
+    Changes to the approved trip
+      personal  family  Paris, 2027-03-05 to 2027-03-07
+
+    Days
+      2027-03-03  Leeds  50.00  meals and incidentals of 50.00
+                          0.00  no room was claimed
+      2027-03-04  Leeds  50.00  meals and incidentals of 50.00
+                          0.00  no room was claimed
+      2027-03-05  Leeds  50.00  meals and incidentals of 50.00
+      2027-03-06          0.00  a personal day
+      2027-03-07          0.00  a personal day
+      2027-03-08  York   40.00  meals and incidentals of 40.00
+                          0.00  no room was claimed
+      2027-03-09  York   40.00  meals and incidentals of 40.00
+                          0.00  no room was claimed
+      2027-03-10  York   40.00  meals and incidentals of 40.00
+
+    Fares
+      2027-03-03  London to Leeds   60.00  T1
+      2027-03-05  Leeds to York    130.00  T2 + T3 + T4 via Paris cost 620.00, capped at the direct fare of 130.00
+      2027-03-10  York to London    70.00  T5
+
+    Totals
+      Business-only trip  530.00
+      Employer pays       530.00
+      Advance             530.00
+
+    Nobody owes anything.
+
+    """
+}
+
+test "staying one more night before the weekend loses none of its fares" {
+  var trip = weekend_at_home()
+  trip.actual.insert(1, personal_stop("family", "Leeds", 5, 6))
+  if each(false, true) { trip.fare_quotes.clear() }
+  expect statement_of(trip) == """
+    Changes to the approved trip
+      personal  family  Leeds, 2027-03-05 to 2027-03-06
+
+    Days
+      2027-03-03  Leeds  50.00  meals and incidentals of 50.00
+                          0.00  no room was claimed
+      2027-03-04  Leeds  50.00  meals and incidentals of 50.00
+                          0.00  no room was claimed
+      2027-03-05  Leeds  50.00  meals and incidentals of 50.00
+      2027-03-06          0.00  a personal day
+      2027-03-07          0.00  between two stops
+      2027-03-08  York   40.00  meals and incidentals of 40.00
+                          0.00  no room was claimed
+      2027-03-09  York   40.00  meals and incidentals of 40.00
+                          0.00  no room was claimed
+      2027-03-10  York   40.00  meals and incidentals of 40.00
+
+    Fares
+      2027-03-03  London to Leeds   60.00  T1
+      2027-03-05  Leeds to York    130.00  T2 + T3 via Leeds cost 130.00, within the direct fare of 130.00
+      2027-03-10  York to London    70.00  T4
+
+    Totals
+      Business-only trip  530.00
+      Employer pays       530.00
+      Advance             530.00
+
+    Nobody owes anything.
+
+    """
+}
+
+test "nor does moving the visit before it, though both visits are in one city" {
+  var trip = Trip { ..weekend_at_home(), advance: 540, fare_quotes: [] }
+  trip.approved.stops[1].city = "Leeds"
+  trip.approved.fares[2] = fare("London", "Leeds", 60, 8)
+  trip.approved.fares[3] = fare("Leeds", "London", 60, 10)
+  trip.actual = [
+    personal_stop("family", "Leeds", 3, 4),
+    moved_by(:employee, visit("okafor", "Leeds", 4, 6)),
+    visit("brandt", "Leeds", 8, 10),
+  ]
+  trip.receipts = [
+    ticket("T1", 60, "family"),
+    ticket("T2", 60, "brandt"),
+    ticket("T3", 60, "brandt"),
+    ticket("T4", 60, "home"),
+  ]
+  expect statement_of(trip) == """
+    Changes to the approved trip
+      personal  family  Leeds, 2027-03-03 to 2027-03-04
+      moved     okafor  Leeds, 2027-03-04 to 2027-03-06 (approved: Leeds, 2027-03-03 to 2027-03-05), by the employee
+
+    Days
+      2027-03-03          0.00  a personal day
+      2027-03-04  Leeds  50.00  meals and incidentals of 50.00
+                          0.00  no room was claimed
+      2027-03-05  Leeds  50.00  meals and incidentals of 50.00
+                          0.00  no room was claimed
+      2027-03-06  Leeds  50.00  meals and incidentals of 50.00
+      2027-03-07          0.00  between two stops
+      2027-03-08  Leeds  50.00  meals and incidentals of 50.00
+                          0.00  no room was claimed
+      2027-03-09  Leeds  50.00  meals and incidentals of 50.00
+                          0.00  no room was claimed
+      2027-03-10  Leeds  50.00  meals and incidentals of 50.00
+
+    Fares
+      2027-03-04  London to Leeds   60.00  T1 via Leeds cost 60.00, within the direct fare of 60.00 for 2027-03-03
+      2027-03-06  Leeds to Leeds   120.00  T2 + T3 cost 120.00, within the direct fare of 120.00 for 2027-03-05
+      2027-03-10  Leeds to London   60.00  T4
+
+    Totals
+      Business-only trip  540.00
+      Employer pays       540.00
+      Advance             540.00
+
+    Nobody owes anything.
+
+    """
+}
+
+// The traveler goes from Leeds to York by way of Whitby, and leaves there on that day.
+fn by_way_of_whitby(leave: Int) -> Trip {
+  var trip = weekend_at_home()
+  trip.actual.insert(1, personal_stop("family", "Whitby", 5, leave))
+  trip.receipts[1] = ticket("T2", 30, "family")
+  trip.receipts[2] = ticket("T3", 30, "brandt")
+  trip
+}
+
+test "if the employer moved a visit into the weekend, a detour has the nearest direct fare" {
+  var trip = by_way_of_whitby(5)
+  trip.actual[2] = moved_by(:employer, visit("brandt", "York", 5, 7))
+  expect statement_of(trip) == """
+    Changes to the approved trip
+      personal  family  Whitby, 2027-03-05 to 2027-03-05
+      moved     brandt  York, 2027-03-05 to 2027-03-07 (approved: York, 2027-03-08 to 2027-03-10), by the employer
+
+    Days
+      2027-03-03  Leeds  50.00  meals and incidentals of 50.00
+                          0.00  no room was claimed
+      2027-03-04  Leeds  50.00  meals and incidentals of 50.00
+                          0.00  no room was claimed
+      2027-03-05  York   40.00  meals and incidentals of 40.00
+                          0.00  no room was claimed
+      2027-03-06  York   40.00  meals and incidentals of 40.00
+                          0.00  no room was claimed
+      2027-03-07  York   40.00  meals and incidentals of 40.00
+      2027-03-08          0.00  approved, but not traveled
+      2027-03-09          0.00  approved, but not traveled
+      2027-03-10          0.00  approved, but not traveled
+
+    Fares
+      2027-03-03  London to Leeds  60.00  T1
+      2027-03-05  Leeds to York    15.00  T2 + T3 via Whitby cost 60.00, capped at the direct fare of 15.00
+      2027-03-07  York to London   70.00  T4
+
+    Totals
+      Business-only trip  365.00
+      Employer pays       365.00
+      Advance             530.00
+
+    The employee owes the employer 165.00.
+
+    """
 }
