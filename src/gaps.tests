@@ -236,3 +236,41 @@ test "if the employer moved a visit into the weekend, a detour has the nearest d
 
     """
 }
+
+test "a detour that fills a gap is capped at the plan's fare, though a quote is nearer" {
+  var trip = Trip { ..by_way_of_whitby(8), advance: 415 }
+  trip.approved.fares.remove_range(1, 3)
+  trip.approved.fares.insert(1, fare("Leeds", "York", 15, 8))
+  trip.fare_quotes = [fare("Leeds", "York", 50, 5)]
+  expect statement_of(trip) == """
+    Changes to the approved trip
+      personal  family  Whitby, 2027-03-05 to 2027-03-08
+
+    Days
+      2027-03-03  Leeds  50.00  meals and incidentals of 50.00
+                          0.00  no room was claimed
+      2027-03-04  Leeds  50.00  meals and incidentals of 50.00
+                          0.00  no room was claimed
+      2027-03-05  Leeds  50.00  meals and incidentals of 50.00
+      2027-03-06          0.00  a personal day
+      2027-03-07          0.00  a personal day
+      2027-03-08  York   40.00  meals and incidentals of 40.00
+                          0.00  no room was claimed
+      2027-03-09  York   40.00  meals and incidentals of 40.00
+                          0.00  no room was claimed
+      2027-03-10  York   40.00  meals and incidentals of 40.00
+
+    Fares
+      2027-03-03  London to Leeds  60.00  T1
+      2027-03-05  Leeds to York    15.00  T2 + T3 via Whitby cost 60.00, capped at the direct fare of 15.00
+      2027-03-10  York to London   70.00  T4
+
+    Totals
+      Business-only trip  415.00
+      Employer pays       415.00
+      Advance             415.00
+
+    Nobody owes anything.
+
+    """
+}
