@@ -97,3 +97,44 @@ test "a ticket home in mid-trip is settled with its own leg, or else named in a 
 
   expect settled == expected
 }
+
+test "a detour or held leg in a gap is repaid up to the plan's price for it, whatever the quote" (
+  outline: Outline,
+) {
+  legs = settle(trip_of(outline), allowances()).legs
+  var last = outline.first
+  for at, (gap, next) in outline.rest {
+    leg = legs[at + 1]
+    is_within_one_city = gap.fare_home is none and last.city() == next.city()
+    price = if is_within_one_city { 0 } else { (gap.fare_home else 0) + gap.fare_on }
+    spent = (gap.detour?.fare else 0) + (gap.fare_home else 0) + gap.fare_on + gap.surcharge
+    is_capped = gap.detour is not none or last.is_late or next.is_late
+    expect leg.paid == Money(if is_capped { min(spent, price) } else { spent })
+    expect leg.business_only_cost() == Money(if is_capped { price } else { spent })
+    last = next
+  }
+}
+
+test "detours and late visits never raise the total, and lose none of the approved tickets" (
+  drawn: Outline,
+) {
+  // A ticket within one city isn't a fare that a detour keeps, so these plans have none.
+  var outline = copy drawn, last = drawn.first
+  for edit step in outline.rest {
+    step.0.surcharge = 0
+    if step.0.fare_home is none and step.1.city() == last.city() { step.0.fare_on = 0 }
+    last = step.1
+  }
+
+  var as_approved = copy outline
+  as_approved.first.is_late = false
+  for edit step in as_approved.rest {
+    step.0.detour = none
+    step.1.is_late = false
+  }
+
+  real = settle(trip_of(outline), allowances())
+  approved = settle(trip_of(as_approved), allowances())
+  expect real.employer_pays <= approved.employer_pays
+  expect real.legs.map(leg => leg.paid) == approved.legs.map(leg => leg.paid)
+}

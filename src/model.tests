@@ -217,6 +217,39 @@ fn direct_price(sketch: Sketch, from: Str, to: Str, day: Int) -> Int {
   panic("there's a quote for the 1st")
 }
 
+// The plan's price for the gap between two real stops, if it has one that applies to them.
+fn model_gap_price(sketch: Sketch, first: Stop, second: Stop) -> Int? {
+  plan = approved_stops_of(sketch)
+  earlier = try plan_for(sketch, first)
+  later = try plan_for(sketch, second)
+  if not model_gaps(plan).values().has((earlier.id, later.id)) { return none }
+  for (stop, planned, has_its_date) in [
+    (first, earlier, first.leave == earlier.leave),
+    (second, later, second.arrive == later.arrive),
+  ] {
+    if stop.moved_by != :employee and not (stop.city == planned.city and has_its_date) {
+      return none
+    }
+  }
+
+  tariffs = sketch.tariffs.filter(
+    tariff => tariff.is_approved and earlier.leave.day <= tariff.day <= later.arrive.day
+  )
+  var prices = List<Int>()
+  for one in tariffs {
+    if earlier.city != later.city {
+      prices.push(base_price(earlier.city, later.city) + one.surcharge.units())
+    }
+
+    for other in tariffs.filter(tariff => tariff.day > one.day) {
+      home = base_price(earlier.city, "London") + one.surcharge.units()
+      prices.push(home + base_price("London", later.city) + other.surcharge.units())
+    }
+  }
+
+  prices.min()
+}
+
 // `direct` is what was spent, if the leg had no personal stop and wasn't held.
 data ModelLeg { to: Text, spent: Int, direct: Int }
 
@@ -248,7 +281,9 @@ fn model_legs(sketch: Sketch) -> List<ModelLeg> {
     planned = plan_held_to(sketch, stop)
     if left_on is none and planned is not none { is_capped = true }
     day = left_on else (planned else stop).arrive.day
-    direct = if is_capped { direct_price(sketch, from, stop.city, day) } else { spent }
+    origin = stops_of(sketch)[..at].last_where(one => one.purpose == :business)
+    for_gap = if origin is some(first) { model_gap_price(sketch, first, stop) } else { none }
+    direct = if is_capped { for_gap else direct_price(sketch, from, stop.city, day) } else { spent }
     legs.push(ModelLeg { to: stop.id, spent, direct })
     spent = 0
     from = stop.city
@@ -385,6 +420,26 @@ test "the total matches the model when visits and detours take turns" (drawn: Sk
       stay.approval else Approval { nights: stay.nights, follows_a_gap: false, turn: 1 }
     } else {
       none
+    }
+  }
+
+  expect_as_in_model(sketch)
+  expect_as_in_model(unmarked(sketch))
+}
+
+// Few sketches have a detour in a gap that the plan prices. Here each visit is approved on its real
+// dates, or just off them, so each personal stop leaves a gap in the plan.
+test "the total matches the model when the plan has fares for its gaps" (drawn: Sketch) {
+  var sketch = Sketch { ..drawn, approved_delay: drawn.approved_delay / 2 }
+  for edit tariff in sketch.tariffs { tariff.is_approved = tariff.surcharge.whole % 4 != 3 }
+  for at, edit stay in sketch.stays {
+    stay.resumes = none
+    if at % 2 == 0 {
+      stay.purpose = :business
+      stay.follows_a_gap = false
+      stay.approval = Approval { nights: stay.nights, follows_a_gap: at > 0, turn: 0 }
+    } else {
+      stay = Stay { ..stay, purpose: :personal, nights: 1, follows_a_gap: false, approval: none }
     }
   }
 
