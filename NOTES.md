@@ -15,8 +15,9 @@
 3. A personal detour never makes the employer pay more than the business-only trip would have cost.
    When the employer cancels a personal booking, its change caused that cost and the detour didn't.
    The business-only trip has the real dates and visits, with approved prices only where the employee
-   is said to have moved a stop. So without `moved_by` and `resumes`, a detour that moves a visit to
-   dearer fares or rooms, or breaks one visit in two, can raise what the employer pays.
+   is said to have moved a stop, or rule 14 applies. So without `moved_by` and `resumes`, a detour
+   that moves a visit to dearer fares or rooms, or breaks one visit in two, can raise what the
+   employer pays.
 4. If the employer caused a change, the employer pays all of its cancellation costs, whether or not
    they state a purpose.
 5. No receipt is repaid twice, or for more than it says, and none is dropped without a reason.
@@ -32,11 +33,13 @@
     pays above the trip as approved, however dear the new fares and rooms, if each stop that they
     move says `employee` and has a room rate. There are two limits. A direct leg from a visit that
     didn't move isn't held, even beside an approved gap. A held leg takes the nearest fare, whether
-    approved or quoted.
+    approved or quoted, unless rule 14 gives it a price.
 11. If every stop that moved says `employer` or `third_party`, no day is split and no price is held.
 12. A flat sum is paid only for a listed night on business, and the statement shows every one that's
     paid.
 13. A trip that lists no night with friends gives the same output, whatever flat sums the firm has.
+14. Where the plan has a price for the gap that a detour or held leg crosses, that leg is repaid its
+    tickets up to exactly that price, whatever the quotes. README.md says when the plan has one.
 
 ## Other rules
 - All amounts are in one currency, with two decimal places, and none is negative or rounded.
@@ -51,9 +54,9 @@
 - Of several rooms for one night, the dearest is repaid, and the first listed in a tie.
 - A provided meal on a listed date with no business is ignored.
 - A room's breakfast is deducted the next day, and only if that room is the one that's repaid.
-- The direct fare is the approved or quoted fare for that route and direction whose date is nearest
-  to the leg's, or to a held leg's approved date, and the cheaper in a tie. Quotes are trusted, so
-  they should come from the firm.
+- Unless it's the plan's price for a gap, the direct fare is the approved or quoted fare for that
+  route and direction whose date is nearest to the leg's, or to a held leg's approved date, and the
+  cheaper in a tie. Quotes are trusted, so they should come from the firm.
 - A leg's date is the day on which its business stop ends, or from home, the day the next one begins.
 - A fare on a direct leg is repaid even if it's above the approved fare, unless the leg is held.
 - A held leg needs its direct fare, and adds it to the business-only total, even if no ticket was

@@ -56,8 +56,9 @@ they count toward the direct fare. A receipt with no `purpose` counts as busines
 cancellation that a third party caused, as by a strike, is refused unless it states one. A detour's
 unused ticket is `personal`. Marked `business`, it's repaid in full on top of the direct fare.
 
-A detour that ends in the city where it began has a direct fare of nothing, even if one is listed.
-So enter travel within a city as an `expense`. [NOTES.md](NOTES.md) has the finer rules.
+A detour that ends in the city where it began has a direct fare of nothing, even if one is listed,
+unless the plan has fares home and out again for a gap there. So enter travel within a city as an
+`expense`. [NOTES.md](NOTES.md) has the finer rules.
 
 ## Who moved a visit, and which visit a stop resumes
 | Optional field | Where it goes | What it says |
@@ -83,8 +84,9 @@ of 95.00 at the approved 60.00. So the employer pays 450.00, as it would have wi
 - **Fares.** A leg is *held* if the employee moved the stop that it leaves, or from home, the visit
   that it leads to. It's repaid up to the direct fare for the day that visit was to end, or from
   home, to begin. That's nothing within one city, and the trip is refused if there's no such fare.
-  The leg shows its real date, and the business-only total counts that fare. In JSON the leg has
-  `held`, with the approved `date` and its `direct_fare`.
+  Across an approved gap, the plan's price for the gap comes first. The leg shows its real date, and
+  the business-only total counts that fare. In JSON the leg has `held`, with the approved `date` and
+  its `direct_fare`.
 - **Rooms.** A night at a stop that the employee moved is repaid up to the lesser of the allowance
   and the room rate. If the rate is the lower, the night's `lodging` has `room_rate` in JSON.
 - **Refusals.** A field is refused anywhere but where the table puts it. So is a stop that the
@@ -115,17 +117,33 @@ hide there. The message names the earliest, and the stops on either side. Extend
 An approved gap night, such as on a night train or a weekend at home, is accepted and earns nothing.
 A room for any real gap night is refused, unless it's marked personal.
 
-A fare to `home` means the end of the trip, so a ticket home in mid-trip takes the next visit's id.
-If the plan has a gap night, a trip is refused if more than one fare that isn't marked personal
-leads to `home`. The message names the first listed. Give it the next visit's id, or enter the last
-leg's tickets as one. A lone ticket to `home` is on the last leg, whenever it was used.
-
 The statement lists every date from the first real stop to the last. One that no real stop covers
 shows 0.00 and "between two stops" (`between_stops` in JSON), even if an approved stop covers it.
 An approved stop's date before or after the real trip is listed as "approved, but not traveled".
 
 **The rule's limit.** It goes by dates. So a gap that moved needs a stop, a trip with an unapproved
 return home is settled as two trips, and a detour that's left out within an approved gap isn't seen.
+
+## Fares across an approved gap
+A fare to `home` means the end of the trip, so a ticket home in mid-trip takes the next visit's id.
+If the plan has a gap night, a trip is refused if more than one fare that isn't marked personal
+leads to `home`. The message names the first listed. Give it the next visit's id, or enter the last
+leg's tickets as one.
+
+Take a leg from one approved visit to the plan's next, with an approved gap night between them. If
+each of its two stops says `employee`, or keeps its approved city and its approved date beside the
+gap, the leg's direct fare is *the plan's price for the gap*.
+
+- That's one approved fare straight there, or two added together: one home, and one out on a later
+  date. Of several such prices, it's the cheapest.
+- Only fares dated from the first visit's approved last day to the second's approved first day
+  count. Quotes and fares within one city don't.
+- With no such price, the direct fare is the nearest one, as on any other leg. Either way, only a
+  detour or a held leg is capped.
+
+**The rules' limits.** Tickets have no dates, so a lone ticket to `home` is on the last leg, whenever
+it was used. The plan's fares are matched by route and date alone, so one that was meant for another
+leg can price a gap, if it has the route and one of the gap's dates.
 
 ## A day that a detour splits
 Say that Leeds and York were approved to share a Friday, and a family weekend moves York to Monday.
@@ -165,8 +183,8 @@ pay more than for the approved trip.
   around a personal stop, it earns 200.00.
 - **A direct leg from a visit that didn't move isn't held,** even if the employee brought the next
   visit forward into an approved gap.
-- **A held leg's cap may be a quote,** if the plan has no fare for that route on the approved date.
-  It takes the nearest fare, whether approved or quoted.
+- **A held leg's cap may be a quote,** if the plan has no fare for that route on the approved date,
+  and no price for its gap. It takes the nearest fare, whether approved or quoted.
 - **Only prices are held.** If the move loses a provided meal, or a room's breakfast, that meal is
   paid. Expenses and cancellations are settled as on any trip.
 

@@ -1,5 +1,7 @@
 // Whole trips whose plan has a gap between two visits.
-import ./samples { allowances, fare, moved_by, personal, personal_stop, ticket, trip_of, visit }
+import ./samples {
+  allowances, fare, march, moved_by, personal, personal_stop, resuming, ticket, trip_of, visit,
+}
 import ./settlement { settle }
 import ./statement { statement }
 import ./trips { Trip }
@@ -273,4 +275,83 @@ test "a detour that fills a gap is capped at the plan's fare, though a quote is 
     Nobody owes anything.
 
     """
+}
+
+// The cap on a detour through the weekend, with these fares in the plan and the quote of 15.
+fn cap_with(take fares: List<Fare>) -> Amount? {
+  var trip = by_way_of_whitby(8)
+  trip.approved.fares = fares
+  settle(trip, allowances()).legs[1].cap()
+}
+
+fn back(amount: Amount, day: Int) -> Fare { fare("Leeds", "London", amount, day) }
+fn out(amount: Amount, day: Int) -> Fare { fare("London", "York", amount, day) }
+fn straight(amount: Amount, day: Int) -> Fare { fare("Leeds", "York", amount, day) }
+
+test "of several prices for a gap, the cheapest is taken" {
+  expect cap_with([straight(40, 5), straight(30, 8)]) == 30
+  expect cap_with([out(70, 8), straight(140, 5), back(60, 5)]) == 130
+  expect cap_with([out(70, 8), straight(120, 5), back(60, 5)]) == 120
+  expect cap_with([back(60, 5), out(20, 6), back(30, 7), out(70, 8)]) == 80
+}
+
+test "the fare out has to be later than the fare home, and both within the gap's dates" {
+  (home_on, out_on) = each((6, 6), (7, 6), (4, 8), (5, 9))
+  expect cap_with([back(60, home_on), out(70, out_on)]) == 15
+  expect cap_with([straight(40, each(4, 9))]) == 15
+}
+
+test "a quote is no part of a gap's price, and nor is a fare within one city" {
+  var trip = by_way_of_whitby(8)
+  trip.fare_quotes.push(trip.approved.fares.remove(2))
+  expect settle(trip, allowances()).legs[1].cap() == 15
+
+  gap = Gap { from: "London", to: "York", start: march(5), end: march(8) }
+  expect gap.price([fare("London", "London", 0, 5), out(70, 8)], "London") == 70
+  expect Gap { ..gap, to: "London" }.price([fare("London", "London", 9, 5)], "London") is none
+}
+
+test "a price that doesn't fit is refused, but only if it's the one to be used" {
+  most = Money.units(Int.max_value())
+  expect cap_with([back(most, 5), out(most, 8)]) fails :too_large
+  expect cap_with([back(most, 5), out(most, 8), straight(40, 6)]) == 40
+}
+
+test "a stop that someone else moved keeps the gap's price just if it's still beside the gap" {
+  var trip = by_way_of_whitby(8)
+  trip.actual[0] = moved_by(:employer, visit("okafor", "Leeds", 2, 5))
+  trip.actual[2] = visit("brandt", "York", 8, 11)
+  expect settle(trip, allowances()).legs[1].cap() == 130
+
+  trip.fare_quotes.extend([fare("Hull", "York", 15, 5), fare("Leeds", "Hull", 15, 5)])
+  match each(0, 1, 2, 3) {
+    0 => trip.actual[0].city = "Hull"
+    1 => trip.actual[2].city = "Hull"
+    2 => {
+      trip.actual[0].leave = march(6)
+      trip.actual[1].arrive = march(6)
+    }
+    else => {
+      trip.actual[1].leave = march(7)
+      trip.actual[2].arrive = march(7)
+    }
+  }
+
+  expect settle(trip, allowances()).legs[1].cap() == 15
+}
+
+test "a resumed stop has its visit's gap, but a leg that skips a visit has none" {
+  var trip = by_way_of_whitby(8)
+  trip.actual[0].leave = march(4)
+  trip.actual.insert(1, resuming("okafor", visit("okafor-2", "Leeds", 4, 5)))
+  expect settle(trip, allowances()).legs[2].cap() == 130
+
+  trip.approved.stops.insert(1, visit("silva", "Leeds", 5, 5))
+  expect settle(trip, allowances()).legs[2].cap() == 15
+}
+
+test "a direct leg that isn't held is repaid in full, even above the gap's price" {
+  var trip = weekend_at_home()
+  trip.receipts[1].amount = 90
+  expect settle(trip, allowances()).employer_pays == 530 + 30
 }

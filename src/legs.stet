@@ -1,11 +1,13 @@
 // Takes the personal stops out of the journey. What's left are the legs of the business-only trip:
 // from home to each business stop in turn, and home again. A leg that really went by way of
 // personal stops is a detour, and is repaid only up to the direct fare. A leg that the employee
-// moved is held, and is repaid only up to the direct fare for its approved date.
+// moved is held, and is repaid only up to the direct fare for its approved date. Across an
+// approved gap, the direct fare is the plan's price for that gap.
 part proofs/legs
 
 import time { Date }
 import ./fares { direct_fare, is_direct_fare }
+import ./gaps { Gap, gap_between }
 import ./itinerary { Stop, have_own_ids, home_id }
 import ./money { Amount, add_up }
 import ./receipts { Receipt, are_distinct, chosen_ids_count_once, is_business_fare }
@@ -25,7 +27,7 @@ pub data Leg {
 // `via` has the cities of the personal stops.
 pub data Detour { via: List<Text>, direct_fare: Amount }
 
-// The leg's approved date, and that day's fare. If the leg is a detour too, it has the same fare.
+// The leg's approved date, and its direct fare. If the leg is a detour too, it has the same fare.
 pub data Held { date: Date, direct_fare: Amount }
 
 // The most that's repaid. It's none for a direct leg that isn't held.
@@ -87,6 +89,28 @@ fn held_date(trip: Trip, start: Size, end: Size) -> Date? {
   (try trip.actual.get(end)).held_to(plan)?.arrive
 }
 
+pub fn gap_on_leg(trip: Trip, start: Int, end: Int) -> Gap? {
+  if start <= 0 { return none }
+  gap_between(try trip.actual.get(start - 1), try trip.actual.get(end), trip.approved.stops)
+}
+
+// The approved gap that a leg crosses, if the plan has a price for it.
+pub spec fn priced_gap(trip: Trip, start: Int, end: Int) -> Gap? {
+  gap = try gap_on_leg(trip, start, end)
+  if gap.has_price(trip.approved.fares, trip.home) { gap } else { none }
+}
+
+// Whether `cap` is the plan's price for the leg's gap, whatever the quotes, or with no such price,
+// the fare that's nearest to the leg's date, or to the date that it's held to.
+pub spec fn is_right_cap(cap: Amount, leg: Leg, trip: Trip, start: Int, end: Int) -> Bool {
+  if priced_gap(trip, start, end) is some(gap) {
+    return gap.is_cheapest(cap, trip.approved.fares, trip.home)
+  }
+
+  fares = trip.approved.fares + trip.fare_quotes
+  is_direct_fare(cap, fares, leg.from, leg.to, leg.held?.date else leg.date)
+}
+
 // A leg repays its own tickets. If it has a personal stop or is held, it repays no more than the
 // direct fare.
 pub spec fn is_right_leg(leg: Leg, trip: Trip, start: Int, end: Int) -> Bool {
@@ -100,11 +124,10 @@ pub spec fn is_right_leg(leg: Leg, trip: Trip, start: Int, end: Int) -> Bool {
   tickets = trip.receipts.filter(receipt => is_on_leg(receipt, stops, start, end))
   has_right_tickets = leg.receipts == tickets.map(ticket => ticket.id)
     and leg.billed == tickets.map(ticket => ticket.amount).sum()
-  fares = trip.approved.fares + trip.fare_quotes
   has_right_hold = match leg.held {
     none => not is_held(trip, start, end)
     some(held) => is_held_to(held.date, trip, start, end)
-      and is_direct_fare(held.direct_fare, fares, leg.from, leg.to, held.date)
+      and is_right_cap(held.direct_fare, leg, trip, start, end)
       and leg.paid == min(leg.billed, held.direct_fare)
   }
 
@@ -112,7 +135,7 @@ pub spec fn is_right_leg(leg: Leg, trip: Trip, start: Int, end: Int) -> Bool {
     none => start == end and (leg.held is not none or leg.paid == leg.billed)
     some(detour) => start < end
       and detour.via == stops[start..end].map(stop => stop.city)
-      and is_direct_fare(detour.direct_fare, fares, leg.from, leg.to, leg.held?.date else leg.date)
+      and is_right_cap(detour.direct_fare, leg, trip, start, end)
       and leg.paid == min(leg.billed, detour.direct_fare)
   }
 
@@ -128,6 +151,7 @@ spec fn has_direct_fare(trip: Trip, start: Size, end: Size) -> Bool {
   from = if start == 0 { trip.home } else { stops[start - 1].city }
   to = if end == stops.size { trip.home } else { stops[end].city }
   from == to
+    or priced_gap(trip, start, end) is not none
     or any fare in trip.approved.fares + trip.fare_quotes { fare.from == from and fare.to == to }
 }
 
@@ -164,7 +188,8 @@ fn leg_for(trip: Trip, start: Size, end: Size) -> Leg {
     return Leg { date, from, to, receipts, billed, detour: none, paid: billed }
   }
 
-  cap = direct_fare(trip.known_fares(), from, to, approved_date else date)
+  cap = gap_on_leg(trip, start, end)?.price(trip.approved.fares, trip.home)
+    else direct_fare(trip.known_fares(), from, to, approved_date else date)
   via = stops[start..end].map(stop => stop.city)
   detour: Detour? = if start == end { none } else { Detour { via, direct_fare: cap } }
   held = approved_date.map(day => Held { date: day, direct_fare: cap })
