@@ -2,8 +2,8 @@
 import ./itinerary { Cause }
 import ./meals { ProvidedMeal }
 import ./samples {
-  allowances, at_rate, fare, march, moved_by, personal_stop, resumed_trip, room, ticket, visit,
-  weekend_trip,
+  allowances, at_rate, fare, march, moved_by, personal_stop, resumed_trip, resuming, room, ticket,
+  visit, weekend_trip,
 }
 import ./settlement { settle }
 import ./statement { statement }
@@ -195,6 +195,58 @@ test "a visit that's resumed within its approved dates, and names nobody, is pai
       Advance             870.00
 
     The employee owes the employer 327.00.
+
+    """
+}
+
+test "working every approved date earns every day's meals, though each night is with family" {
+  var trip = samples.trip_of(
+    [moved_by(:employee, visit("okafor", "Leeds", 1, 1))],
+    [ticket("T1", 60, "okafor"), ticket("T2", 60, "home")],
+  )
+  trip.advance = 370
+  trip.approved.stops = [visit("okafor", "Leeds", 1, 5)]
+  trip.approved.fares = [fare("London", "Leeds", 60, 1), fare("Leeds", "London", 60, 5)]
+  for day in 2..=5 {
+    trip.actual.push(personal_stop("family-{day - 1}", "Whitby", day - 1, day))
+    trip.actual.push(
+      moved_by(:employee, resuming("okafor", visit("okafor-{day}", "Leeds", day, day)))
+    )
+  }
+
+  expect statement_of(trip) == """
+    Changes to the approved trip
+      moved     okafor    Leeds, 2027-03-01 to 2027-03-01 (approved: Leeds, 2027-03-01 to 2027-03-05), by the employee
+      personal  family-1  Whitby, 2027-03-01 to 2027-03-02
+      resumed   okafor-2  Leeds, 2027-03-02 to 2027-03-02 (resumes okafor), by the employee
+      personal  family-2  Whitby, 2027-03-02 to 2027-03-03
+      resumed   okafor-3  Leeds, 2027-03-03 to 2027-03-03 (resumes okafor), by the employee
+      personal  family-3  Whitby, 2027-03-03 to 2027-03-04
+      resumed   okafor-4  Leeds, 2027-03-04 to 2027-03-04 (resumes okafor), by the employee
+      personal  family-4  Whitby, 2027-03-04 to 2027-03-05
+      resumed   okafor-5  Leeds, 2027-03-05 to 2027-03-05 (resumes okafor), by the employee
+
+    Days
+      2027-03-01  Leeds  50.00  meals and incidentals of 50.00
+      2027-03-02  Leeds  50.00  meals and incidentals of 50.00
+      2027-03-03  Leeds  50.00  meals and incidentals of 50.00
+      2027-03-04  Leeds  50.00  meals and incidentals of 50.00
+      2027-03-05  Leeds  50.00  meals and incidentals of 50.00
+
+    Fares
+      2027-03-01  London to Leeds  60.00  T1 cost 60.00, within the direct fare of 60.00 for 2027-03-01
+      2027-03-01  Leeds to Leeds    0.00  no fare was claimed
+      2027-03-02  Leeds to Leeds    0.00  no fare was claimed
+      2027-03-03  Leeds to Leeds    0.00  no fare was claimed
+      2027-03-04  Leeds to Leeds    0.00  no fare was claimed
+      2027-03-05  Leeds to London  60.00  T2 cost 60.00, within the direct fare of 60.00 for 2027-03-05
+
+    Totals
+      Business-only trip  370.00
+      Employer pays       370.00
+      Advance             370.00
+
+    Nobody owes anything.
 
     """
 }
