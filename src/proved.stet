@@ -26,7 +26,7 @@ import ./nights {
 }
 import ./receipts { Receipt }
 import ./settlement { settle, work_out }
-import ./splits { SplitDates, are_right_splits, is_split_between, split_dates }
+import ./splits { SplitDates, are_right_splits, is_split_between, split_dates, takes_no_more_dates }
 import ./trips { Trip }
 
 spec fn meals_paid(day: Day) -> Int {
@@ -414,5 +414,21 @@ pub proof fn others_moves_cost_the_traveler_nothing(trip: Trip, allowances: Allo
   if settle(trip, allowances) returns real and only_others_moved(real.changes, trip) {
     nobody_gave_way(real.changes, trip)
     prove every date: Date { not split_dates(trip).has(date) }
+  }
+}
+
+// A visit that covers no more dates than were approved loses no day's meals to a detour between its
+// parts. The date on which the detour begins is counted with no other, so it earns its own.
+pub proof fn visit_keeps_its_meals(trip: Trip, allowances: Allowances, planned: Stop, i: Int, j: Int) {
+  require trip.approved.stops.has(planned), takes_no_more_dates(planned, trip.actual)
+  require 0 <= i < j < trip.actual.size, trip.actual[i].leave < trip.actual[j].arrive
+  require trip.actual[i].is_part_of(planned), trip.actual[j].is_part_of(planned)
+  require every at in i + 1..j { trip.actual[at].purpose == :personal }
+  claim if settle(trip, allowances) returns real {
+    any day in real.days {
+      day.date == trip.actual[i].leave
+        and day.entitlement is :business(business)
+        and business.counted_with is none
+    }
   }
 }

@@ -1,7 +1,7 @@
 // Finds the days that a personal detour split. Two visits that were approved to share a day take up
 // two dates if a detour comes between them, and those dates still count as one day. So do two parts
 // of one visit.
-import time { Date }
+import time { Date, epoch_day }
 import ./itinerary { Stop, are_in_order, have_own_ids }
 import ./trips { Trip }
 
@@ -48,6 +48,29 @@ spec fn has_an_unapproved_day(visit: Stop, planned: Stop) -> Bool {
 // The stop was moved by the employee, or names nobody and reaches outside its approved dates.
 spec fn gave_way(visit: Stop, planned: Stop) -> Bool {
   visit.moved_by == :employee or (visit.moved_by is none and has_an_unapproved_day(visit, planned))
+}
+
+// The number of dates on which the first `count` stops make any part of the visit.
+pub spec fn dates_covered(planned: Stop, stops: [Stop], count: Int) -> Int {
+  opaque
+
+  first = stops.first() else return 0
+  last = stops.last() else return 0
+  range_list(epoch_day(first.arrive), epoch_day(last.leave) + 1)
+    .count(day => is_covered(day, planned, stops, count))
+}
+
+spec fn is_covered(day: Int, planned: Stop, stops: [Stop], count: Int) -> Bool {
+  any at, stop in stops {
+    at < count
+      and stop.is_part_of(planned)
+      and epoch_day(stop.arrive) <= day <= epoch_day(stop.leave)
+  }
+}
+
+// Whether all of the visit's parts together cover no more dates than were approved.
+pub spec fn takes_no_more_dates(planned: Stop, stops: [Stop]) -> Bool {
+  dates_covered(planned, stops, stops.size) <= planned.nights() + 1
 }
 
 // The owner's three conditions: the visits share a day in the approved trip, as two parts of one
