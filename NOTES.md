@@ -40,6 +40,8 @@
 13. A trip that lists no night with friends gives the same output, whatever flat sums the firm has.
 14. Where the plan has a price for the gap that a detour or held leg crosses, that leg is repaid its
     tickets up to exactly that price, whatever the quotes. README.md says when the plan has one.
+15. A visit that covers no more dates than were approved loses no day's meals to a detour between its
+    parts.
 
 ## Other rules
 - All amounts are in one currency, with two decimal places, and none is negative or rounded.

@@ -150,7 +150,8 @@ Say that Leeds and York were approved to share a Friday, and a family weekend mo
 Friday and Monday then count as one day. A detour splits a day when the business visits on either
 side of it share a day in the approved trip, share none in the real one, and at least one was
 moved by the employee, or has no `moved_by` and reaches outside its approved dates. Two parts of one
-visit count as sharing a day in the approved trip.
+visit count as sharing a day in the approved trip. But a detour between them splits no day if all of
+that visit's parts together cover no more dates than were approved, whoever moved them.
 
 - The first visit's last date and the second's first date earn one day's meals and incidentals, paid
   on the later date at that date's rate. If that date is split again, all are paid on the last.

@@ -322,6 +322,12 @@ fn model_splits(sketch: Sketch) -> List<(Int, Int)> {
         continue
       }
 
+      dates = Set.of(
+        stops
+          .filter(one => plan_for(sketch, one) == first_plan)
+          .flat_map(one => days_in(one).keys())
+      )
+      if first_plan == second_plan and dates.size <= days_in(first_plan).size { continue }
       splits.push((first.leave.day, second.arrive.day))
     }
   }

@@ -419,7 +419,13 @@ pub proof fn others_moves_cost_the_traveler_nothing(trip: Trip, allowances: Allo
 
 // A visit that covers no more dates than were approved loses no day's meals to a detour between its
 // parts. The date on which the detour begins is counted with no other, so it earns its own.
-pub proof fn visit_keeps_its_meals(trip: Trip, allowances: Allowances, planned: Stop, i: Int, j: Int) {
+pub proof fn visit_keeps_its_meals(
+  trip: Trip,
+  allowances: Allowances,
+  planned: Stop,
+  i: Int,
+  j: Int,
+) {
   require trip.approved.stops.has(planned), takes_no_more_dates(planned, trip.actual)
   require 0 <= i < j < trip.actual.size, trip.actual[i].leave < trip.actual[j].arrive
   require trip.actual[i].is_part_of(planned), trip.actual[j].is_part_of(planned)

@@ -1,6 +1,6 @@
 // Finds the days that a personal detour split. Two visits that were approved to share a day take up
 // two dates if a detour comes between them, and those dates still count as one day. So do two parts
-// of one visit.
+// of one visit, if its parts cover more dates than were approved.
 import time { Date, epoch_day }
 import ./itinerary { Stop, are_in_order, have_own_ids }
 import ./trips { Trip }
@@ -22,19 +22,34 @@ fn made_room(visit: Stop, planned: Stop) -> Bool {
   visit.arrive < planned.arrive or planned.leave < visit.leave
 }
 
-// `first` and `second` are the visits on either side of a detour.
-fn detour_splits_a_day(first: Stop, second: Stop, approved: [Stop]) -> Bool {
-  claim if have_own_ids(approved)
-      and first.arrive <= first.leave
-      and second.arrive <= second.leave {
-    result == were_pulled_apart(first, second, approved)
+fn takes_extra_dates(planned: Stop, stops: [Stop]) -> Bool {
+  claim if are_in_order(stops) { result == not takes_no_more_dates(planned, stops) }
+
+  var dates: i128 = 0, counted_to: Date? = none
+  for stop in stops {
+    if not stop.is_part_of(planned) { continue }
+    dates += stop.nights() + Int(counted_to != stop.arrive)
+    counted_to = stop.leave
   }
 
-  first_planned = first.approved_visit(approved) else return false
-  second_planned = second.approved_visit(approved) else return false
+  dates > planned.nights() + 1
+}
+
+// `first` and `second` are the visits on either side of a detour.
+fn detour_splits_a_day(first: Stop, second: Stop, trip: Trip) -> Bool {
+  claim if have_own_ids(trip.approved.stops)
+      and are_in_order(trip.actual)
+      and first.arrive <= first.leave
+      and second.arrive <= second.leave {
+    result == were_pulled_apart(first, second, trip)
+  }
+
+  first_planned = first.approved_visit(trip.approved.stops) else return false
+  second_planned = second.approved_visit(trip.approved.stops) else return false
   share_a_day(first_planned, second_planned)
     and not share_a_day(first, second)
     and (made_room(first, first_planned) or made_room(second, second_planned))
+    and (first_planned.id != second_planned.id or takes_extra_dates(first_planned, trip.actual))
 }
 
 spec fn have_a_common_day(one: Stop, other: Stop) -> Bool {
@@ -74,14 +89,18 @@ pub spec fn takes_no_more_dates(planned: Stop, stops: [Stop]) -> Bool {
 }
 
 // The owner's three conditions: the visits share a day in the approved trip, as two parts of one
-// always do, they share none in the real one, and at least one gave way.
-spec fn were_pulled_apart(first: Stop, second: Stop, approved: [Stop]) -> Bool {
+// always do, they share none in the real one, and at least one gave way. Two parts of one visit
+// also have to cover extra dates.
+spec fn were_pulled_apart(first: Stop, second: Stop, trip: Trip) -> Bool {
+  approved = trip.approved.stops
   not have_a_common_day(first, second) and any first_planned in approved {
     any second_planned in approved {
       first.is_part_of(first_planned)
         and second.is_part_of(second_planned)
         and have_a_common_day(first_planned, second_planned)
         and (gave_way(first, first_planned) or gave_way(second, second_planned))
+        and not (second.is_part_of(first_planned)
+          and takes_no_more_dates(first_planned, trip.actual))
     }
   }
 }
@@ -95,7 +114,7 @@ pub spec fn is_split_between(trip: Trip, i: Int, j: Int) -> Bool {
     and stops[i].purpose == :business
     and stops[j].purpose == :business
     and (every k in i + 1..j { stops[k].purpose == :personal })
-    and were_pulled_apart(stops[i], stops[j], trip.approved.stops)
+    and were_pulled_apart(stops[i], stops[j], trip)
 }
 
 // Of the stops from `start` on, the first visit's last date at each split is paid with the second's
@@ -152,7 +171,7 @@ pub fn split_dates(trip: Trip) -> SplitDates {
     if not stops[at].is_business() { continue }
     if next_visit is some(next)
         and next > at + 1
-        and detour_splits_a_day(stops[at], stops[next], trip.approved.stops) {
+        and detour_splits_a_day(stops[at], stops[next], trip) {
       later = stops[next].arrive
       prove if are_in_order(stops) { stops[at].leave < later }
       splits[stops[at].leave] = splits.get(later) else later

@@ -84,9 +84,26 @@ test "two parts of one visit count as sharing a day, and each has the visit's ap
   again = resuming("a", c(8, 9))
   expect splits_of([a(4, 6)], [a(4, 5), away(5, 8), again]) == [(5, 8)]
   expect splits_of([a(4, 9)], [a(4, 5), away(5, 8), again]) == []
-  expect splits_of([a(4, 9)], [a(4, 5), away(5, 8), moved_by(:employee, again)]) == [(5, 8)]
+  expect splits_of([a(4, 9)], [a(4, 5), away(5, 8), moved_by(:employee, again)]) == []
   expect splits_of([a(4, 6), b(6, 7)], [a(4, 5), away(5, 8), again, away(9, 11), b(11, 12)])
     == [(5, 8), (9, 11)]
+}
+
+test "two parts split a day only if all of the visit's parts cover more dates than were approved" {
+  again = moved_by(:employee, resuming("a", c(8, 9)))
+  expect splits_of([a(4, 7)], [a(4, 5), away(5, 8), again]) == []
+
+  // A third part counts too, but not for a date that it shares with another.
+  last = resuming("a", visit("last", "Leeds", 9, 9))
+  expect splits_of([a(4, 7)], [a(4, 5), away(5, 8), again, last]) == []
+  expect splits_of([a(4, 7)], [a(4, 5), away(5, 8), again, Stop { ..last, leave: march(10) }])
+    == [(5, 8)]
+}
+
+test "a visit that covers no extra dates may still split a day with the next" {
+  again = moved_by(:employee, resuming("a", c(6, 6)))
+  expect splits_of([a(4, 5), b(5, 6)], [a(4, 4), away(4, 6), again, away(6, 8), b(8, 9)])
+    == [(6, 8)]
 }
 
 test "a weekend between two visits costs the employer no extra day" {
