@@ -2,8 +2,8 @@
 import ./itinerary { Cause }
 import ./meals { ProvidedMeal }
 import ./samples {
-  allowances, at_rate, fare, march, moved_by, personal_stop, resumed_trip, resuming, room, ticket,
-  visit, weekend_trip,
+  allowances, at_rate, fare, march, moved_by, personal_stop, resumed_trip, resuming, room,
+  room_with_breakfast, ticket, visit, weekend_trip,
 }
 import ./settlement { settle }
 import ./statement { statement }
@@ -294,6 +294,46 @@ test "the employee cuts one visit short, and the employer extends the next" {
       Advance             585.00
 
     The employee owes the employer 5.00.
+
+    """
+}
+
+test "a room that cost something and is repaid nothing provides no breakfast, but a free one does" {
+  var trip = samples.trip_of(
+    [personal_stop("family", "Leeds", 3, 4), moved_by(:employee, visit("okafor", "Leeds", 4, 6))],
+    [
+      ticket("T1", 60, "family"),
+      ticket("T2", 60, "home"),
+      room_with_breakfast("H1", 90, 4),
+      room_with_breakfast("H2", 0, 5),
+    ],
+  )
+  trip.advance = 270
+  trip.approved.stops = [at_rate(0, visit("okafor", "Leeds", 3, 5))]
+  trip.approved.fares = [fare("London", "Leeds", 60, 3), fare("Leeds", "London", 60, 5)]
+  expect statement_of(trip) == """
+    Changes to the approved trip
+      personal  family  Leeds, 2027-03-03 to 2027-03-04
+      moved     okafor  Leeds, 2027-03-04 to 2027-03-06 (approved: Leeds, 2027-03-03 to 2027-03-05), by the employee
+
+    Days
+      2027-03-03          0.00  a personal day
+      2027-03-04  Leeds  50.00  meals and incidentals of 50.00
+                          0.00  room H1 cost 90.00, capped at the approved rate
+      2027-03-05  Leeds  50.00  meals and incidentals of 50.00
+                          0.00  room H2
+      2027-03-06  Leeds  42.00  meals and incidentals of 50.00, less 8.00 for a provided breakfast
+
+    Fares
+      2027-03-04  London to Leeds  60.00  T1 via Leeds cost 60.00, within the direct fare of 60.00 for 2027-03-03
+      2027-03-06  Leeds to London  60.00  T2 cost 60.00, within the direct fare of 60.00 for 2027-03-05
+
+    Totals
+      Business-only trip  262.00
+      Employer pays       262.00
+      Advance             270.00
+
+    The employee owes the employer 8.00.
 
     """
 }
