@@ -1,6 +1,9 @@
-import ./itinerary { Stop }
+import ./itinerary { Cause, Stop }
 import ./meals { ProvidedMeal }
-import ./samples { allowances, march, personal_stop, room, room_with_breakfast, trip_of, visit }
+import ./money { Money }
+import ./samples {
+  allowances, at_rate, march, personal_stop, room, room_with_breakfast, trip_of, visit,
+}
 
 fn paid_by_day(trip: Trip) -> List<(Int, Amount)> {
   days_of(trip, allowances()).map(day => (Int(day.date.day), day.paid))
@@ -48,6 +51,32 @@ test "a hotel's breakfast is deducted the next morning, and once if a host gave 
 test "a breakfast that the traveler paid for with a personal night isn't deducted" {
   stops: List<Stop> = [personal_stop("family", "Leeds", 7, 8), visit("a", "Leeds", 8, 8)]
   expect paid_by_day(trip_of(stops, [room_with_breakfast("h", 90, 7)])) == [(7, 0), (8, 50)]
+}
+
+// Prices this small are often 0.
+type Hundredths = Int where 0 <= it <= 2
+
+test "a room's breakfast is deducted just if the traveler didn't bear the room's whole cost" (
+  cost: Hundredths,
+  allowance: Hundredths,
+  room_rate: Hundredths,
+  moved_by: Cause?,
+  is_split: Bool,
+) {
+  var rates = allowances(), trip = trip_of([Stop { ..visit("a", "Leeds", 2, 3), moved_by }], [])
+  for _, edit rate in rates { rate.lodging = Money.units(allowance) }
+  trip.approved.stops = [at_rate(Money.units(room_rate), visit("a", "Leeds", 1, 2))]
+  if is_split {
+    trip.approved.stops.push(visit("b", "Leeds", 2, 2))
+    trip.actual.extend([personal_stop("family", "York", 3, 5), visit("b", "Leeds", 5, 5)])
+  }
+
+  without_receipt = days_of(trip, rates).sum(day => day.paid)
+  trip.receipts = [room_with_breakfast("h", Money.units(cost), 2)]
+  repaid = min(cost, if moved_by == :employee { min(allowance, room_rate) } else { allowance })
+  breakfast: Money = if cost > 0 and repaid == 0 { 0 } else { 8 }
+  expect days_of(trip, rates).sum(day => day.paid)
+    == without_receipt + Money.units(repaid) - breakfast
 }
 
 test "the calendar's first and last days can be settled" {

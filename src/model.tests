@@ -368,7 +368,7 @@ fn model_rest(sketch: Sketch) -> Int {
     }
 
     total += if dearest >= 0 { min(dearest, cap) } else { flat_sums.get(night) else 0 }
-    if has_breakfast { provided.add((night + 1, :breakfast)) }
+    if has_breakfast and (dearest == 0 or cap > 0) { provided.add((night + 1, :breakfast)) }
   }
 
   // A split day hands its meals on to the later date.
