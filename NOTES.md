@@ -55,7 +55,8 @@
   `lodging`, unless the employee moved the stop and it has a room rate.
 - Of several rooms for one night, the dearest is repaid, and the first listed in a tie.
 - A provided meal on a listed date with no business is ignored.
-- A room's breakfast is deducted the next day, and only if that room is the one that's repaid.
+- A room's breakfast is deducted the next day, and only if that room is the one that's repaid. A
+  room that cost something and is repaid 0.00 provides no breakfast, but a free room does.
 - Unless it's the plan's price for a gap, the direct fare is the approved or quoted fare for that
   route and direction whose date is nearest to the leg's, or to a held leg's approved date, and the
   cheaper in a tie. Quotes are trusted, so they should come from the firm.

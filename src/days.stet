@@ -9,7 +9,7 @@ import ./meals { Meals, are_right_meals, meals_for }
 import ./money { Amount, add_up }
 import ./nights {
   Lodging, is_one_allowance, is_repaid_room, is_right_lodging, is_room_for, lodging_for,
-  repaid_room,
+  pays_for_a_room, repaid_room,
 }
 import ./receipts { Receipt }
 import ./splits { SplitDates, has_paying_dates, split_dates }
@@ -32,59 +32,87 @@ pub data BusinessDay {
   counted_with: Date?,  // If a detour split the day, the later date that pays for its meals.
 }
 
-// Whether the room that's repaid for the night before includes a breakfast.
-spec fn has_repaid_breakfast(trip: Trip, date: Date) -> Bool {
+// Whether the room that's repaid for the night before includes a breakfast, and was free or is
+// repaid more than nothing.
+spec fn has_repaid_breakfast(trip: Trip, allowances: Allowances, date: Date) -> Bool {
   any receipt in trip.receipts {
     receipt.item.value is :lodging(room)
       and room.includes_breakfast
       and days_between(room.night, date) == 1
       and is_repaid_room(receipt, trip)
+      and (receipt.amount == 0 or pays_for_a_room(trip, allowances, room.night))
   }
 }
 
-pub spec fn was_provided(meal: Meal, trip: Trip, date: Date) -> Bool {
+pub spec fn was_provided(meal: Meal, trip: Trip, allowances: Allowances, date: Date) -> Bool {
   opaque
 
   (any provided in trip.provided_meals { provided.date == date and provided.meal == meal })
-    or (meal == :breakfast and has_repaid_breakfast(trip, date))
+    or (meal == :breakfast and has_repaid_breakfast(trip, allowances, date))
 }
 
 // Whether the meal was provided on `date`, or on an earlier date that's counted with it.
-pub spec fn is_deducted(meal: Meal, trip: Trip, splits: SplitDates, date: Date) -> Bool {
-  was_provided(meal, trip, date)
-    or any earlier, last in splits { last == date and was_provided(meal, trip, earlier) }
+pub spec fn is_deducted(
+  meal: Meal,
+  trip: Trip,
+  allowances: Allowances,
+  splits: SplitDates,
+  date: Date,
+) -> Bool {
+  was_provided(meal, trip, allowances, date) or any earlier, last in splits {
+    last == date and was_provided(meal, trip, allowances, earlier)
+  }
 }
 
-pub spec fn meals_had(trip: Trip, splits: SplitDates, date: Date) -> [Meal] {
-  claim every meal: Meal { result.has(meal) == is_deducted(meal, trip, splits, date) }
+pub spec fn meals_had(
+  trip: Trip,
+  allowances: Allowances,
+  splits: SplitDates,
+  date: Date,
+) -> [Meal] {
+  claim every meal: Meal {
+    result.has(meal) == is_deducted(meal, trip, allowances, splits, date)
+  }
 
-  Meal.all.filter(meal => is_deducted(meal, trip, splits, date))
+  Meal.all.filter(meal => is_deducted(meal, trip, allowances, splits, date))
 }
 
-// A room's breakfast counts only if the employer repays that room.
-fn had_hotel_breakfast(trip: Trip, date: Date) -> Bool {
-  claim result == has_repaid_breakfast(trip, date)
+// A room's breakfast counts only if the employer repays some of that room, or it was free.
+fn had_hotel_breakfast(trip: Trip, allowances: Allowances, date: Date) -> Bool {
+  claim result == has_repaid_breakfast(trip, allowances, date)
 
   date.plus_days(-1) is some(night)
     and repaid_room(trip, night) is some(receipt)
     and receipt.item.value is :lodging(room)
     and room.includes_breakfast
+    and (receipt.amount == 0 or pays_for_a_room(trip, allowances, night))
 }
 
-fn meals_provided_on(trip: Trip, date: Date) -> List<Meal> {
-  claim every meal: Meal { result.has(meal) == was_provided(meal, trip, date) }
+fn meals_provided_on(trip: Trip, allowances: Allowances, date: Date) -> List<Meal> {
+  claim every meal: Meal {
+    result.has(meal) == was_provided(meal, trip, allowances, date)
+  }
 
   var provided = trip.provided_meals.filter(one => one.date == date).map(one => one.meal)
-  if had_hotel_breakfast(trip, date) { provided.push(:breakfast) }
+  if had_hotel_breakfast(trip, allowances, date) { provided.push(:breakfast) }
   provided
 }
 
-fn meals_to_deduct(trip: Trip, splits: SplitDates, date: Date) -> List<Meal> {
-  claim every meal: Meal { result.has(meal) == is_deducted(meal, trip, splits, date) }
+fn meals_to_deduct(
+  trip: Trip,
+  allowances: Allowances,
+  splits: SplitDates,
+  date: Date,
+) -> List<Meal> {
+  claim every meal: Meal {
+    result.has(meal) == is_deducted(meal, trip, allowances, splits, date)
+  }
 
-  var provided = meals_provided_on(trip, date)
+  var provided = meals_provided_on(trip, allowances, date)
   for earlier, last in splits {
-    if last == date { provided.append(meals_provided_on(trip, earlier)) }
+    if last == date {
+      provided.append(meals_provided_on(trip, allowances, earlier))
+    }
   }
 
   provided
@@ -123,7 +151,11 @@ pub spec fn is_right_day(day: Day, trip: Trip, allowances: Allowances, splits: S
         and business.meals.deductions.is_empty()
     } else {
       allowances.get(business.city) is some(allowance)
-        and are_right_meals(business.meals, allowance, meals_had(trip, splits, day.date))
+        and are_right_meals(
+          business.meals,
+          allowance,
+          meals_had(trip, allowances, splits, day.date),
+        )
     }
 
   has_right_total = match business.lodging {
@@ -155,7 +187,7 @@ fn day_for(trip: Trip, allowances: Allowances, splits: SplitDates, date: Date) -
 
   counted_with = splits.get(date)
   meals = if counted_with is none {
-    meals_for(allowance_in(allowances, stop.city), meals_to_deduct(trip, splits, date))
+    meals_for(allowance_in(allowances, stop.city), meals_to_deduct(trip, allowances, splits, date))
   } else {
     Meals { full_allowance: 0, deductions: [], paid: 0 }
   }

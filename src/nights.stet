@@ -43,6 +43,13 @@ pub fn business_stop_at_night(trip: Trip, night: Date) -> read Stop? {
   trip.actual.first_where(stop => stop.is_business() and stop.covers_night(night))
 }
 
+// Whether a room would be repaid anything that night. It isn't if its allowance or its rate is 0.
+pub fn pays_for_a_room(trip: Trip, allowances: Allowances, night: Date) -> Bool {
+  business_stop_at_night(trip, night) is some(stop)
+    and allowances.get(stop.city) is some(rates)
+    and (held_rate(stop, trip.approved.stops, rates.lodging) else rates.lodging) > 0
+}
+
 fn is_room_claimed_for(receipt: Receipt, night: Date) -> Bool {
   receipt.purpose != :personal and receipt.item.value is :lodging(room) and room.night == night
 }
@@ -188,6 +195,10 @@ pub fn lodging_for(trip: Trip, allowances: Allowances, night: Date) -> Lodging? 
   claim if succeeds { is_right_lodging(result, trip, allowances, night) }
   claim if succeeds and result is some(lodging) {
     is_one_allowance(lodging, trip, allowances, night)
+  }
+
+  claim if succeeds and result is some(lodging) and lodging.billed > 0 {
+    (lodging.paid > 0) == pays_for_a_room(trip, allowances, night)
   }
 
   stop = try business_stop_at_night(trip, night)

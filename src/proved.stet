@@ -191,13 +191,20 @@ spec fn moved_with(k: Int, trip: Trip, parts: [Part], approved: Date, real: Date
 }
 
 // Whether each meal that `as_approved` provides on a visit is still provided when the visit moves.
-pub spec fn takes_meals_along(trip: Trip, parts: [Part], as_approved: Trip) -> Bool {
+pub spec fn takes_meals_along(
+  trip: Trip,
+  parts: [Part],
+  as_approved: Trip,
+  allowances: Allowances,
+) -> Bool {
   every approved: Date {
     every meal: Meal {
-      if as_approved.is_business_day(approved) and was_provided(meal, as_approved, approved) {
+      if as_approved.is_business_day(approved)
+          and was_provided(meal, as_approved, allowances, approved) {
         any k in 0..parts.size {
           any real: Date {
-            moved_with(k, trip, parts, approved, real) and was_provided(meal, trip, real)
+            moved_with(k, trip, parts, approved, real)
+              and was_provided(meal, trip, allowances, real)
           }
         }
       }
@@ -319,7 +326,8 @@ pub proof fn making_room_adds_nothing(
   require as_approved.actual == trip.approved.stops,
     as_approved.is_valid(),
     only_makes_room(trip, parts)
-  require takes_meals_along(trip, parts, as_approved), takes_rooms_along(trip, parts, as_approved)
+  require takes_meals_along(trip, parts, as_approved, allowances),
+    takes_rooms_along(trip, parts, as_approved)
   require takes_friends_along(trip, parts, as_approved, allowances)
 
   // Meals, rooms and flat sums come to no more than on the approved trip.

@@ -20,7 +20,7 @@ test "a weekend within a visit, with a dearer room and ticket, only makes room" 
   claim as_approved.is_valid()
     and only_makes_room(trip, parts)
     and each_move_says_employee(trip, parts)
-  claim takes_meals_along(trip, parts, as_approved)
+  claim takes_meals_along(trip, parts, as_approved, samples.allowances())
   claim takes_rooms_along(trip, parts, as_approved)
   claim takes_friends_along(trip, parts, as_approved, samples.allowances())
   claim paid_approved_fares(plain.legs, trip)

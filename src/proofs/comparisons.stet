@@ -84,10 +84,10 @@ proof fn same_best_rooms(trip: Trip, direct: Trip, night: Date) {
   }
 }
 
-proof fn same_meals(trip: Trip, direct: Trip, date: Date) {
+proof fn same_meals(trip: Trip, direct: Trip, allowances: Allowances, date: Date) {
   require is_without_detours(direct, trip), trip.is_business_day(date)
   claim every meal: Meal {
-    was_provided(meal, direct, date) == was_provided(meal, trip, date)
+    was_provided(meal, direct, allowances, date) == was_provided(meal, trip, allowances, date)
   }
 
   same_stops(trip, direct)
@@ -151,7 +151,7 @@ proof fn same_day_is_paid(
   same_stops(trip, direct)
   :business(business) = day.entitlement else return
   filter_keeps_last_city(business.city, trip, day.date)
-  same_meals(trip, direct, day.date)
+  same_meals(trip, direct, allowances, day.date)
   if business.lodging is some(lodging) and plain.entitlement is :business(other) {
     same_room_is_paid(lodging, other.lodging, trip, direct, allowances, day.date)
   }

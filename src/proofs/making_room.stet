@@ -194,14 +194,16 @@ proof fn provided_meal_is_deducted(
   trip: Trip,
   parts: [Part],
   as_approved: Trip,
+  allowances: Allowances,
   splits: SplitDates,
   date: Date,
   meal: Meal,
 ) {
   require is_made_room(trip, parts, splits), trip.is_business_day(date), not splits.has(date)
-  require as_approved.actual == trip.approved.stops, takes_meals_along(trip, parts, as_approved)
-  require was_provided(meal, as_approved, approved_date(trip, parts, date))
-  claim is_deducted(meal, trip, splits, date)
+  require as_approved.actual == trip.approved.stops,
+    takes_meals_along(trip, parts, as_approved, allowances)
+  require was_provided(meal, as_approved, allowances, approved_date(trip, parts, date))
+  claim is_deducted(meal, trip, allowances, splits, date)
 
   approved = approved_date(trip, parts, date)
   last_visit_was_last(trip, parts, splits, date)
@@ -217,7 +219,7 @@ proof fn provided_meal_is_deducted(
   }
 
   prove any real: Date {
-    paid_on(real, splits) == date and was_provided(meal, trip, real)
+    paid_on(real, splits) == date and was_provided(meal, trip, allowances, real)
   }
 }
 
@@ -286,7 +288,8 @@ proof fn moved_day_pays_no_more(
   no_splits: SplitDates,
 ) {
   require is_made_room(trip, parts, splits), as_approved.actual == trip.approved.stops
-  require takes_meals_along(trip, parts, as_approved), takes_rooms_along(trip, parts, as_approved)
+  require takes_meals_along(trip, parts, as_approved, allowances),
+    takes_rooms_along(trip, parts, as_approved)
   require takes_friends_along(trip, parts, as_approved, allowances)
   require trip.is_business_day(day.date),
     not splits.has(day.date),
@@ -300,14 +303,16 @@ proof fn moved_day_pays_no_more(
   :business(approved) = plain.entitlement else return
   same_city(trip, parts, splits, day.date, real.city, approved.city)
   prove every meal: Meal {
-    if was_provided(meal, as_approved, plain.date) { is_deducted(meal, trip, splits, day.date) }
+    if was_provided(meal, as_approved, allowances, plain.date) {
+      is_deducted(meal, trip, allowances, splits, day.date)
+    }
   } by {
-    provided_meal_is_deducted(trip, parts, as_approved, splits, day.date, meal)
+    provided_meal_is_deducted(trip, parts, as_approved, allowances, splits, day.date, meal)
   }
 
   if allowances.get(real.city) is some(allowance) {
-    had = meals_had(trip, splits, day.date)
-    had_as_approved = meals_had(as_approved, no_splits, plain.date)
+    had = meals_had(trip, allowances, splits, day.date)
+    had_as_approved = meals_had(as_approved, allowances, no_splits, plain.date)
     prove every meal: Meal {
       if had_as_approved.has(meal) { had.has(meal) }
     }
@@ -331,7 +336,8 @@ proof fn moved_days_pay_no_more(
   no_splits: SplitDates,
 ) {
   require is_made_room(trip, parts, splits), as_approved.actual == trip.approved.stops
-  require takes_meals_along(trip, parts, as_approved), takes_rooms_along(trip, parts, as_approved)
+  require takes_meals_along(trip, parts, as_approved, allowances),
+    takes_rooms_along(trip, parts, as_approved)
   require takes_friends_along(trip, parts, as_approved, allowances)
   require are_right_days(days, trip, allowances, splits),
     are_right_days(plain, as_approved, allowances, no_splits)
