@@ -89,13 +89,12 @@ fn held_date(trip: Trip, start: Size, end: Size) -> Date? {
   (try trip.actual.get(end)).held_to(plan)?.arrive
 }
 
-pub fn gap_on_leg(trip: Trip, start: Int, end: Int) -> Gap? {
-  if start <= 0 { return none }
+pub spec fn gap_on_leg(trip: Trip, start: Int, end: Int) -> Gap? {
   gap_between(try trip.actual.get(start - 1), try trip.actual.get(end), trip.approved.stops)
 }
 
 // The approved gap that a leg crosses, if the plan has a price for it.
-pub spec fn priced_gap(trip: Trip, start: Int, end: Int) -> Gap? {
+spec fn priced_gap(trip: Trip, start: Int, end: Int) -> Gap? {
   gap = try gap_on_leg(trip, start, end)
   if gap.has_price(trip.approved.fares, trip.home) { gap } else { none }
 }
@@ -188,7 +187,13 @@ fn leg_for(trip: Trip, start: Size, end: Size) -> Leg {
     return Leg { date, from, to, receipts, billed, detour: none, paid: billed }
   }
 
-  cap = gap_on_leg(trip, start, end)?.price(trip.approved.fares, trip.home)
+  gap = if origin is some(first) and destination is some(second) {
+    gap_between(first, second, trip.approved.stops)
+  } else {
+    none
+  }
+
+  cap = gap?.price(trip.approved.fares, trip.home)
     else direct_fare(trip.known_fares(), from, to, approved_date else date)
   via = stops[start..end].map(stop => stop.city)
   detour: Detour? = if start == end { none } else { Detour { via, direct_fare: cap } }

@@ -12,6 +12,11 @@ spec fn is_unapproved_gap(trip: Trip, night: Date) -> Bool {
   is_gap_night(trip.actual, night) and not is_gap_night(trip.approved.stops, night)
 }
 
+spec fn home_ends_the_trip(trip: Trip) -> Bool {
+  trip.receipts.count(receipt => is_fare_home(receipt)) <= 1
+    or every night: Date { not is_gap_night(trip.approved.stops, night) }
+}
+
 pub spec fn has_no_omissions(trip: Trip) -> Bool {
   gaps_are_approved = every night: Date { not is_unapproved_gap(trip, night) }
   rooms_have_stops = every receipt in trip.receipts {
@@ -37,16 +42,13 @@ pub spec fn has_no_omissions(trip: Trip) -> Bool {
     }
   }
 
-  home_ends_the_trip = trip.receipts.count(receipt => is_fare_home(receipt)) <= 1
-    or every night: Date { not is_gap_night(trip.approved.stops, night) }
-
   gaps_are_approved
     and rooms_have_stops
     and purposes_are_stated
     and meals_have_days
     and friends_have_stops
     and friends_have_no_rooms
-    and home_ends_the_trip
+    and home_ends_the_trip(trip)
 }
 
 pub fn check_omissions(trip: Trip) {
@@ -73,9 +75,22 @@ fn is_fare_home(receipt: Receipt) -> Bool {
 // Tickets have no dates. So if the plan has a gap, any of several to `home` may have been used in
 // mid-trip, and would be settled with the last leg instead of its own.
 fn check_fares_home(trip: Trip) {
+  claim if are_in_order(trip.approved.stops) { succeeds == home_ends_the_trip(trip) }
+
   [first, _, ..] = trip.receipts.filter(receipt => is_fare_home(receipt)) else return
   plan = trip.approved.stops
-  if plan.any(stop => is_in_a_gap(plan, stop.leave)) { fail Problem.several_fares_home(first.id) }
+  for at in 1..plan.size {
+    invariant every night: Date {
+      if are_in_order(plan) and at <= plan.size and night < plan[at - 1].leave {
+        not is_gap_night(plan, night)
+      }
+    }
+
+    if plan[at - 1].leave < plan[at].arrive {
+      prove if are_in_order(plan) { is_gap_night(plan, plan[at - 1].leave) }
+      fail Problem.several_fares_home(first.id)
+    }
+  }
 }
 
 fn check_night_with_friends(trip: Trip, night: Date) {

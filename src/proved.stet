@@ -14,19 +14,24 @@ import ./days {
 }
 import ./extras { Extra, are_right_extras, is_caused_by_employer, is_owed, stands_alone }
 import ./fares { is_direct_fare }
-import ./itinerary { Stop, are_in_order }
+import ./gaps { Gap }
+import ./itinerary { Stop, are_in_order, is_day_away }
 import ./legs {
   Leg, are_right_legs, arrivals, is_held_to, is_right_leg, are_within_holds,
-  direct_legs_repay_every_fare, has_direct_fares,
+  direct_legs_repay_every_fare, gap_on_leg, has_direct_fares, is_right_cap,
 }
 import ./money { Amount }
 import ./moves { has_sound_moves }
 import ./nights {
   Lodging, held_rate, is_best_room, is_business_night, is_right_lodging, is_room_for,
+  pays_for_a_room,
 }
 import ./receipts { Receipt }
 import ./settlement { settle, work_out }
-import ./splits { SplitDates, are_right_splits, is_split_between, split_dates, takes_no_more_dates }
+import ./splits {
+  SplitDates, are_right_splits, dates_covered, dates_covered_grow, is_split_between,
+  no_split_begins_that_day, part_adds_its_dates, split_dates, takes_no_more_dates,
+}
 import ./trips { Trip }
 
 spec fn meals_paid(day: Day) -> Int {
@@ -290,16 +295,32 @@ pub spec fn each_move_says_employee(trip: Trip, parts: [Part]) -> Bool {
   }
 }
 
-// Whether each leg of the approved trip cost at least a fare that the plan lists for its date.
-pub spec fn paid_approved_fares(approved_legs: [Leg], trip: Trip) -> Bool {
-  every leg in approved_legs {
-    leg.from == leg.to or any fare in trip.approved.fares {
-      fare.from == leg.from
-        and fare.to == leg.to
-        and fare.date == leg.date
-        and fare.amount <= leg.billed
-    }
+// The gap in the plan before its visit number `k`, if there is one.
+spec fn gap_before(k: Int, plan: [Stop]) -> Gap? {
+  earlier = try plan.get(k - 1)
+  later = try plan.get(k)
+  if later.arrive <= earlier.leave { return none }
+  Gap { from: earlier.city, to: later.city, start: earlier.leave, end: later.arrive }
+}
+
+// Whether approved leg number `k` cost at least the plan's price for its gap, or with no such
+// price, a fare that the plan lists for its date.
+spec fn paid_approved_fare(leg: Leg, k: Int, trip: Trip) -> Bool {
+  fares = trip.approved.fares
+  if gap_before(k, trip.approved.stops) is some(gap) and gap.has_price(fares, trip.home) {
+    return gap.costs_at_most(leg.billed.units, fares, trip.home)
   }
+
+  leg.from == leg.to or any fare in fares {
+    fare.from == leg.from
+      and fare.to == leg.to
+      and fare.date == leg.date
+      and fare.amount <= leg.billed
+  }
+}
+
+pub spec fn paid_approved_fares(approved_legs: [Leg], trip: Trip) -> Bool {
+  every k, leg in approved_legs { paid_approved_fare(leg, k, trip) }
 }
 
 // The number of the approved leg to the visit that real leg number `k` leads to, or to home.
@@ -444,5 +465,20 @@ pub proof fn visit_keeps_its_meals(
         and day.entitlement is :business(business)
         and business.counted_with is none
     }
+  }
+
+  if settle(trip, allowances) returns real {
+    stops = trip.actual
+    prove every k in 0..stops.size {
+      every m in 0..stops.size {
+        if is_split_between(trip, k, m) { stops[k].leave != stops[i].leave }
+      }
+    } by {
+      no_split_begins_that_day(trip, planned, i, j, k, m)
+    }
+
+    prove not split_dates(trip).has(stops[i].leave)
+    prove trip.is_business_day(stops[i].leave) and is_day_away(stops, stops[i].leave)
+    prove any day in real.days { day.date == stops[i].leave }
   }
 }

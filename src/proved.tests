@@ -1,5 +1,5 @@
 // A comparison would be proved just as well if no trip could meet its conditions. These trips do.
-import ./samples { march, resumed_trip, room, ticket }
+import ./samples { fare, march, personal_stop, resumed_trip, room, ticket, visit }
 
 test "a weekend within a visit, with a dearer room and ticket, only makes room" {
   trip = resumed_trip()
@@ -56,4 +56,38 @@ test "nights with friends are compared with the same nights, or with rooms at th
   claim takes_friends_along(trip, parts, as_approved, samples.allowances())
   expect settle(trip, samples.allowances()).employer_pays == 320
   expect work_out(as_approved, samples.allowances()).employer_pays == 320
+}
+
+test "a detour in an approved weekend at home only makes room, though a dear quote is nearest" {
+  var as_approved = samples.trip_of(
+    [visit("a", "Leeds", 3, 5), visit("b", "York", 8, 8)],
+    [ticket("T1", 60, "a"), ticket("T2", 60, "b"), ticket("T3", 70, "b"), ticket("T4", 70, "home")],
+  )
+  as_approved.approved.stops = as_approved.actual
+  as_approved.approved.fares = [
+    fare("London", "Leeds", 60, 3),
+    fare("Leeds", "London", 60, 5),
+    fare("London", "York", 70, 8),
+    fare("York", "London", 70, 8),
+  ]
+  var trip = Trip { ..as_approved, fare_quotes: [fare("Leeds", "York", 500, 5)] }
+  trip.actual.insert(1, personal_stop("family", "Paris", 5, 7))
+  trip.receipts.push(ticket("T5", 400, "family"))
+  real = settle(trip, samples.allowances())
+  plain = work_out(as_approved, samples.allowances())
+
+  parts = [
+    Part { visit: 0, arrive: march(3), leave: march(5) },
+    Part { visit: 1, arrive: march(8), leave: march(8) },
+  ]
+  claim only_makes_room(trip, parts) and each_move_says_employee(trip, parts)
+  claim paid_approved_fares(plain.legs, trip)
+    and kept_other_fares(real.legs, plain.legs, trip, parts)
+  expect real.employer_pays == 450 and plain.employer_pays == 450
+}
+
+test "a visit's two parts take no more dates if four were approved, but do if three were" {
+  stops = resumed_trip().actual
+  claim takes_no_more_dates(visit("okafor", "Leeds", 4, 7), stops)
+  claim not takes_no_more_dates(visit("okafor", "Leeds", 4, 6), stops)
 }

@@ -1,6 +1,8 @@
 // Finds the days that a personal detour split. Two visits that were approved to share a day take up
 // two dates if a detour comes between them, and those dates still count as one day. So do two parts
 // of one visit, if its parts cover more dates than were approved.
+part proofs/splits
+
 import time { Date, epoch_day }
 import ./itinerary { Stop, are_in_order, have_own_ids }
 import ./trips { Trip }
@@ -26,7 +28,22 @@ fn takes_extra_dates(planned: Stop, stops: [Stop]) -> Bool {
   claim if are_in_order(stops) { result == not takes_no_more_dates(planned, stops) }
 
   var dates: i128 = 0, counted_to: Date? = none
-  for stop in stops {
+  for at, stop in stops {
+    invariant if are_in_order(stops) { dates == dates_covered(planned, stops, at) }
+    invariant counted_to == stops[..at].last_where(one => one.is_part_of(planned))?.leave
+
+    prove if are_in_order(stops) {
+      dates_covered(planned, stops, at + 1)
+        == dates_covered(planned, stops, at)
+          + if stop.is_part_of(planned) {
+            stop.nights() + Int(counted_to != stop.arrive)
+          } else {
+            0
+          }
+    } by {
+      next_stop_adds_its_dates(planned, stops, at)
+    }
+
     if not stop.is_part_of(planned) { continue }
     dates += stop.nights() + Int(counted_to != stop.arrive)
     counted_to = stop.leave

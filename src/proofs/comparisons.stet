@@ -84,8 +84,24 @@ proof fn same_best_rooms(trip: Trip, direct: Trip, night: Date) {
   }
 }
 
+proof fn same_rooms_are_paid_for(trip: Trip, direct: Trip, allowances: Allowances, night: Date) {
+  require is_without_detours(direct, trip), trip.is_valid()
+  claim pays_for_a_room(direct, allowances, night) == pays_for_a_room(trip, allowances, night)
+
+  same_stops(trip, direct)
+  stop =
+    trip.actual.first_where(one => one.purpose == :business and one.covers_night(night)) else return
+  prove every one in trip.actual {
+    if one.covers_night(night) { one == stop }
+  }
+
+  prove every one in direct.actual {
+    if one.covers_night(night) { one == stop }
+  }
+}
+
 proof fn same_meals(trip: Trip, direct: Trip, allowances: Allowances, date: Date) {
-  require is_without_detours(direct, trip), trip.is_business_day(date)
+  require is_without_detours(direct, trip), trip.is_valid(), trip.is_business_day(date)
   claim every meal: Meal {
     was_provided(meal, direct, allowances, date) == was_provided(meal, trip, allowances, date)
   }
@@ -99,6 +115,12 @@ proof fn same_meals(trip: Trip, direct: Trip, allowances: Allowances, date: Date
     }
   } by {
     same_best_rooms(trip, direct, night)
+  }
+
+  prove every night: Date {
+    pays_for_a_room(direct, allowances, night) == pays_for_a_room(trip, allowances, night)
+  } by {
+    same_rooms_are_paid_for(trip, direct, allowances, night)
   }
 }
 

@@ -91,6 +91,29 @@ proof fn leg_keeps_its_approved_date(
   }
 }
 
+// A leg between two visits crosses whatever gap the plan has there.
+proof fn leg_keeps_its_gap(trip: Trip, parts: [Part], k: Int) {
+  require trip.is_valid(), only_makes_room(trip, parts), each_move_says_employee(trip, parts)
+  require 0 <= k <= parts.size
+  claim gap_on_leg(trip, leg_start(k, trip.actual), leg_end(k, trip.actual))
+    == if is_within_a_visit(k, parts) {
+      none
+    } else {
+      gap_before(approved_leg(k, trip, parts), trip.approved.stops)
+    }
+
+  if k == 0 or k == parts.size { return }
+  plan = trip.approved.stops
+  first = trip.actual[visits_in(trip.actual)[k - 1]]
+  second = trip.actual[visits_in(trip.actual)[k]]
+  prove first.is_part_of(plan[parts[k - 1].visit]) and second.is_part_of(plan[parts[k].visit])
+  prove plan.find_where(planned => first.is_part_of(planned)) == parts[k - 1].visit
+  if is_within_a_visit(k, parts) { return }
+  prove parts[k].visit == parts[k - 1].visit + 1
+  prove first.moved_by == :employee or first.leave == plan[parts[k - 1].visit].leave
+  prove second.moved_by == :employee or second.arrive == plan[parts[k].visit].arrive
+}
+
 proof fn moved_leg_costs_no_more(
   legs: [Leg],
   plain: [Leg],
@@ -108,6 +131,7 @@ proof fn moved_leg_costs_no_more(
     <= if is_within_a_visit(k, parts) { 0 } else { plain[approved_leg(k, trip, parts)].billed }
 
   leg = legs[k]
+  leg_keeps_its_gap(trip, parts, k)
   if is_within_a_visit(k, parts) {
     // It's a detour that ends in the city where it began.
     prove leg_start(k, trip.actual) < leg_end(k, trip.actual) and leg.from == leg.to
@@ -117,6 +141,20 @@ proof fn moved_leg_costs_no_more(
   approved = plain[approved_leg(k, trip, parts)]
   leg_keeps_its_approved_date(leg, approved, trip, parts, as_approved, k)
   if leg.held is none and leg.detour is none { return }
+  prove is_right_cap(
+    leg.business_only_cost(),
+    leg,
+    trip,
+    leg_start(k, trip.actual),
+    leg_end(k, trip.actual),
+  )
+  prove paid_approved_fare(approved, approved_leg(k, trip, parts), trip)
+  if gap_before(approved_leg(k, trip, parts), trip.approved.stops) is some(gap)
+      and gap.has_price(trip.approved.fares, trip.home) {
+    prove gap.is_cheapest(leg.business_only_cost(), trip.approved.fares, trip.home)
+    return
+  }
+
   fares = trip.approved.fares + trip.fare_quotes
   prove is_direct_fare(leg.business_only_cost(), fares, approved.from, approved.to, approved.date)
   if approved.from == approved.to { return }

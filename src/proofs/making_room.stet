@@ -59,6 +59,64 @@ spec fn approved_date(trip: Trip, parts: [Part], date: Date) -> Date {
   date_of_epoch_day(epoch_day(part.arrive) + epoch_day(date) - epoch_day(trip.actual[at].arrive))
 }
 
+// Up to part number `k`, its visit covers at least as many dates as were approved.
+proof fn earlier_parts_cover_their_dates(trip: Trip, parts: [Part], k: Int) {
+  require are_in_order(trip.actual), only_makes_room(trip, parts), 0 <= k < parts.size
+  claim trip.approved.stops.get(parts[k].visit) is some(planned)
+    and dates_covered(planned, trip.actual, visits_in(trip.actual)[k] + 1)
+      > days_between(planned.arrive, parts[k].leave)
+  decreases k
+
+  visits = visits_in(trip.actual)
+  planned = trip.approved.stops[parts[k].visit]
+  if k > 0 and parts[k - 1].visit == parts[k].visit {
+    earlier_parts_cover_their_dates(trip, parts, k - 1)
+    part_adds_its_dates(planned, trip.actual, visits[k - 1] + 1, visits[k])
+  } else {
+    part_adds_its_dates(planned, trip.actual, 0, visits[k])
+  }
+}
+
+// After it, the visit adds a date for each approved night that's left.
+proof fn later_parts_cover_their_dates(trip: Trip, parts: [Part], k: Int) {
+  require are_in_order(trip.actual), only_makes_room(trip, parts), 0 <= k < parts.size
+  claim trip.approved.stops.get(parts[k].visit) is some(planned)
+    and dates_covered(planned, trip.actual, trip.actual.size)
+      >= dates_covered(planned, trip.actual, visits_in(trip.actual)[k] + 1)
+        + days_between(parts[k].leave, planned.leave)
+  decreases parts.size - k
+
+  visits = visits_in(trip.actual)
+  planned = trip.approved.stops[parts[k].visit]
+  if k + 1 < parts.size and parts[k + 1].visit == parts[k].visit {
+    later_parts_cover_their_dates(trip, parts, k + 1)
+    part_adds_its_dates(planned, trip.actual, visits[k] + 1, visits[k + 1])
+  } else {
+    dates_covered_grow(planned, trip.actual, visits[k] + 1, trip.actual.size)
+  }
+}
+
+// A visit that keeps all of its nights, and takes one off between two parts, covers an extra date.
+proof fn night_off_takes_an_extra_date(trip: Trip, parts: [Part], k: Int) {
+  require are_in_order(trip.actual), only_makes_room(trip, parts), 0 <= k, k + 1 < parts.size
+  require parts[k].visit == parts[k + 1].visit
+  require trip.actual[visits_in(trip.actual)[k]].leave
+    < trip.actual[visits_in(trip.actual)[k + 1]].arrive
+  claim trip.approved.stops.get(parts[k].visit) is some(planned)
+    and not takes_no_more_dates(planned, trip.actual)
+
+  visits = visits_in(trip.actual)
+  earlier_parts_cover_their_dates(trip, parts, k)
+  prove every at in visits[k] + 1..visits[k + 1] { trip.actual[at].purpose == :personal }
+  part_adds_its_dates(
+    trip.approved.stops[parts[k].visit],
+    trip.actual,
+    visits[k] + 1,
+    visits[k + 1],
+  )
+  later_parts_cover_their_dates(trip, parts, k + 1)
+}
+
 // Two parts in a row that were approved to share a day either still do, or that day is split.
 proof fn shared_day_is_kept_or_split(
   trip: Trip,
@@ -95,6 +153,8 @@ proof fn shared_day_is_kept_or_split(
     or (second.moved_by is none
       and not (second_planned.covers_day(second.arrive)
         and second_planned.covers_day(second.leave)))
+  if parts[k].visit == parts[k + 1].visit { night_off_takes_an_extra_date(trip, parts, k) }
+  prove second.is_part_of(first_planned) == (parts[k].visit == parts[k + 1].visit)
   prove is_split_between(trip, visits[k], visits[k + 1])
 }
 
