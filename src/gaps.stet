@@ -108,7 +108,6 @@ pub fn Gap.price(self, fares: [Fare], home: Str) -> Amount? {
     }
   } by {
     prove @start.through(@end).has(back.date)
-    prove @price_by_home(back.date, usable, home) is some(price) and prices.has(price)
   }
 
   Money.units(Int.of(try prices.min()) else fail Problem.too_large)

@@ -86,10 +86,7 @@ fn check_fares_home(trip: Trip) {
       }
     }
 
-    if plan[at - 1].leave < plan[at].arrive {
-      prove if are_in_order(plan) { is_gap_night(plan, plan[at - 1].leave) }
-      fail Problem.several_fares_home(first.id)
-    }
+    if plan[at - 1].leave < plan[at].arrive { fail Problem.several_fares_home(first.id) }
   }
 }
 

@@ -88,12 +88,8 @@ proof fn same_rooms_are_paid_for(trip: Trip, direct: Trip, allowances: Allowance
   require is_without_detours(direct, trip), trip.is_valid()
   claim pays_for_a_room(direct, allowances, night) == pays_for_a_room(trip, allowances, night)
 
-  same_stops(trip, direct)
   stop =
     trip.actual.first_where(one => one.purpose == :business and one.covers_night(night)) else return
-  prove every one in trip.actual {
-    if one.covers_night(night) { one == stop }
-  }
 
   prove every one in direct.actual {
     if one.covers_night(night) { one == stop }

@@ -107,7 +107,6 @@ proof fn leg_keeps_its_gap(trip: Trip, parts: [Part], k: Int) {
   first = trip.actual[visits_in(trip.actual)[k - 1]]
   second = trip.actual[visits_in(trip.actual)[k]]
   prove first.is_part_of(plan[parts[k - 1].visit]) and second.is_part_of(plan[parts[k].visit])
-  prove plan.find_where(planned => first.is_part_of(planned)) == parts[k - 1].visit
   if is_within_a_visit(k, parts) { return }
   prove parts[k].visit == parts[k - 1].visit + 1
   prove first.moved_by == :employee or first.leave == plan[parts[k - 1].visit].leave
@@ -149,6 +148,8 @@ proof fn moved_leg_costs_no_more(
     leg_end(k, trip.actual),
   )
   prove paid_approved_fare(approved, approved_leg(k, trip, parts), trip)
+
+  // The cap is then the cheapest way across, and the approved trip paid for one of them.
   if gap_before(approved_leg(k, trip, parts), trip.approved.stops) is some(gap)
       and gap.has_price(trip.approved.fares, trip.home) {
     prove gap.is_cheapest(leg.business_only_cost(), trip.approved.fares, trip.home)

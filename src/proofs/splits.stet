@@ -53,7 +53,6 @@ pub proof fn dates_covered_grow(planned: Stop, stops: [Stop], fewer: Int, more: 
 
   if fewer == more { return }
   dates_covered_grow(planned, stops, fewer, more - 1)
-  next_stop_adds_its_dates(planned, stops, more - 1)
 }
 
 pub proof fn part_adds_its_dates(planned: Stop, stops: [Stop], fewer: Int, at: Int) {
@@ -85,9 +84,4 @@ pub proof fn no_split_begins_that_day(trip: Trip, planned: Stop, i: Int, j: Int,
   require trip.actual[i].is_part_of(planned), trip.actual[j].is_part_of(planned)
   require every at in i + 1..j { trip.actual[at].purpose == :personal }
   claim trip.actual[k].leave != trip.actual[i].leave
-
-  stops = trip.actual
-  prove stops[k].covers_day(stops[k].leave) and stops[m].covers_day(stops[m].arrive)
-  prove stops[k].leave < stops[m].arrive
-  prove k != i
 }
