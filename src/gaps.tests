@@ -355,3 +355,23 @@ test "a direct leg that isn't held is repaid in full, even above the gap's price
   trip.receipts[1].amount = 90
   expect settle(trip, allowances()).employer_pays == 530 + 30
 }
+
+// These two are the limits that README.md gives.
+test "a lone ticket to home is on the last leg, whenever it was used" {
+  var trip = by_way_of_paris("home")
+  trip.receipts.truncate(4)
+  expect settle(trip, allowances()).legs[2].receipts == ["T3"]
+}
+
+test "a fare that was meant for a later leg prices a gap, if it has the route and the date" {
+  var trip = by_way_of_whitby(8)
+  trip.approved.stops = [
+    visit("okafor", "Leeds", 3, 5),
+    visit("brandt", "York", 8, 8),
+    visit("silva", "Leeds", 8, 8),
+    visit("tan", "York", 8, 10),
+  ]
+  trip.actual = trip.actual[..2] + trip.approved.stops[1..]
+  trip.approved.fares.push(straight(20, 8))
+  expect settle(trip, allowances()).legs[1].cap() == 20
+}

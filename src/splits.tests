@@ -250,6 +250,23 @@ test "a split day adds nothing on a date that earns meals for another visit" {
   expect meals_of(plan, [a(4, 5), away(5, 8), b(8, 8), later]) == 130
 }
 
+test "a move that closes an approved gap pays the shared date once" {
+  plan = [a(3, 5), b(6, 8)]
+  expect meals_of(plan, plan) == 270
+  expect meals_of(plan, [away(3, 4), moved_by(:employee, a(4, 6)), b(6, 8)]) == 220
+}
+
+test "with one date more than was approved, every night off within a visit splits a day again" {
+  var actual: List<Stop> = [a(1, 1)]
+  for day in 2..=6 {
+    part = resuming("a", visit("part {day}", "Leeds", day, day))
+    actual.extend([away(day - 1, day), moved_by(:employee, part)])
+  }
+
+  expect splits_of([a(1, 6)], actual) == []
+  expect splits_of([a(1, 5)], actual) == [(1, 6), (2, 6), (3, 6), (4, 6), (5, 6)]
+}
+
 test "JSON has counted_with on the earlier date alone" {
   text = json.encode(settle(weekend_trip(), allowances()))
   expect text.count("counted_with") == 1
