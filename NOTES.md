@@ -1,12 +1,11 @@
 # Notes
 
 ## Open questions for the owner
-1. What should a night earn that's listed as with friends and also has a business room? The ticket
-   would pay the flat sum and repay the room, against rule 1. Either entry could be the mistake, so
-   the trip is refused, and the message says how to put it right.
-2. Should a flat sum be paid in full at a stop that the employee moved, if it's more than a room
-   there could earn? Say that York's sum is 22.50, and its room was approved at 20.00. The ticket
-   would pay 2.50 more than the approved trip, against rule 10. So the night earns 20.00.
+1. Should one extra date cost a visit more than one day's meals? Leeds is approved for five dates,
+   and the traveler works six, with each night at family and each part saying `employee`. Every
+   night then splits a day, so the six dates earn 50.00, where five would earn 250.00.
+2. Should a room that's repaid less than its breakfast is worth still provide it? Today it does, so
+   handing in a room that's repaid 5.00, with a breakfast of 8.00, costs the traveler 3.00.
 
 ## Rules that must always hold
 1. No night gets more than one lodging allowance. A flat sum for a night with friends is one.
@@ -23,25 +22,27 @@
 5. No receipt is repaid twice, or for more than it says, and none is dropped without a reason.
 6. The balance is exactly what the employer pays less the advance, and only one side owes.
 7. Putting personal stops into an approved trip, and moving its visits only to make room, never
-   increases what the employer pays, with two limits. Without `moved_by`, fares and rooms are paid
+   increases what the employer pays, with three limits. Without `moved_by`, fares and rooms are paid
    at their prices on the new dates. Without `resumes`, a visit that's carried on after a detour
-   earns meals as an added one. Rule 10 has neither limit.
+   earns meals as an added one. A move that loses a provided meal, or a room's breakfast, pays that
+   meal. Rule 10 has only the last of these.
 8. A day that a detour split is paid exactly once. README.md says when a day is split.
 9. In a settled trip, every night away is in a real stop or is an approved gap night, and every date
    away is listed once, with a true label.
 10. Personal stops that only make room, between visits or within one, never raise what the employer
     pays above the trip as approved, however dear the new fares and rooms, if each stop that they
-    move says `employee` and has a room rate. There are two limits. A direct leg from a visit that
+    move says `employee` and has a room rate. There are three limits. A direct leg from a visit that
     didn't move isn't held, even beside an approved gap. A held leg takes the nearest fare, whether
-    approved or quoted, unless rule 14 gives it a price.
+    approved or quoted, unless rule 14 gives it a price. A move that loses a provided meal, or a
+    room's breakfast, pays that meal.
 11. If every stop that moved says `employer` or `third_party`, no day is split and no price is held.
 12. A flat sum is paid only for a listed night on business, and the statement shows every one that's
     paid.
 13. A trip that lists no night with friends gives the same output, whatever flat sums the firm has.
 14. Where the plan has a price for the gap that a detour or held leg crosses, that leg is repaid its
     tickets up to exactly that price, whatever the quotes. README.md says when the plan has one.
-15. A visit that covers no more dates than were approved loses no day's meals to a detour between its
-    parts.
+15. A visit that covers no more dates than were approved loses no day's meals to a detour between
+    its parts.
 
 ## Other rules
 - All amounts are in one currency, with two decimal places, and none is negative or rounded.
@@ -55,8 +56,7 @@
   `lodging`, unless the employee moved the stop and it has a room rate.
 - Of several rooms for one night, the dearest is repaid, and the first listed in a tie.
 - A provided meal on a listed date with no business is ignored.
-- A room's breakfast is deducted the next day, and only if that room is the one that's repaid. A
-  room that cost something and is repaid 0.00 provides no breakfast, but a free room does.
+- A room's breakfast is deducted the next day, and only if that room is the one that's repaid.
 - Unless it's the plan's price for a gap, the direct fare is the approved or quoted fare for that
   route and direction whose date is nearest to the leg's, or to a held leg's approved date, and the
   cheaper in a tie. Quotes are trusted, so they should come from the firm.

@@ -56,6 +56,9 @@ they count toward the direct fare. A receipt with no `purpose` counts as busines
 cancellation that a third party caused, as by a strike, is refused unless it states one. A detour's
 unused ticket is `personal`. Marked `business`, it's repaid in full on top of the direct fare.
 
+A room's breakfast is deducted from the next day's meals. A room that cost something and is repaid
+0.00 provides no breakfast, but a free room does.
+
 A detour that ends in the city where it began has a direct fare of nothing, even if one is listed,
 unless the plan has fares home and out again for a gap there. So enter travel within a city as an
 `expense`. [NOTES.md](NOTES.md) has the finer rules.
@@ -92,6 +95,8 @@ of 95.00 at the approved 60.00. So the employer pays 450.00, as it would have wi
 - **Refusals.** A field is refused anywhere but where the table puts it. So is a stop that the
   employee moved, if it's outside its approved city, or if its visit's parts together have more
   nights than were approved. Enter the extra nights as a separate stop.
+- **Added visits.** An added visit can't say who moved it. If the traveler put one off, put it in the
+  plan on the dates that the firm wanted, and have its real stop say `employee`.
 
 ## A night with friends
 A city's `with_friends` is its flat sum for one night, as in `"with_friends": 30`. A trip lists such
@@ -168,12 +173,17 @@ neither says `employee`. Both dates are then paid, even if the detour was the ca
 
 A date earns meals only once, so a split day adds nothing if its last date already earns them for
 another visit. Leeds on 4–5 March, and York on the 5th and on 8–9 March, earn 170.00. If a weekend
-moves the first York visit to the 8th, they earn 130.00, for four dates of work.
+moves the first York visit to the 8th, they earn 130.00, for four dates of work. Likewise, a move
+that closes an approved gap pays the shared date once. Leeds on 3–5 March and York on 6–8 March earn
+270.00, and 220.00 if Leeds moves to 4–6 March.
+
+Once a visit covers even one date more than was approved, each detour between its parts may split a
+day, so its meals can come to less than those of the approved dates.
 
 ## Where a detour can raise what the employer pays
 The three fields are trusted, and nothing requires them. Whoever signs off should check who is said
 to have moved each visit. Besides the limits above, these let a personal detour make the employer
-pay more than for the approved trip.
+pay more than for the approved trip. [REVIEWS.md](REVIEWS.md) has figures for the known limits.
 
 - **Unless a stop says `employee`, dearer prices on its new dates are paid.** A direct leg is repaid
   in full, a detour's cap is the fare nearest to the leg's new date, and a room is repaid up to the
@@ -194,15 +204,14 @@ The proofs are about `settle`, and stop at the `Trip` that it's given and the `S
 returns. They take the input's word for what was business, who caused a change or moved a
 stop, which visit a stop resumes, which nights were with friends, and what a fare costs.
 
-**The proofs don't know of a return home in mid-trip.** To them, a leg runs from one business stop
-straight to the next, and every ticket to `home` is on the trip's last leg. So on a trip with an
-approved weekend at home, a detour can escape its cap, and an approved fare can go unpaid.
-[REVIEWS.md](REVIEWS.md) has the cases.
+They also take its word for where a ticket led. So a lone ticket to `home` that was really used in
+mid-trip is settled with the last leg, and can escape its own leg's cap.
 
 `settle` never panics. It refuses every trip that has any of these:
 - stops out of order, a repeated or reserved id, a personal stop in the plan, or a fare that leads
   nowhere;
 - an unapproved gap night, or a room for a gap night that isn't marked personal;
+- a gap night in the plan, and more than one fare to `home` that isn't marked personal;
 - a third party's cancellation with no purpose, or a provided meal on an unlisted date;
 - a `moved_by`, `resumes` or `room_rate` where it doesn't belong, or a stop that the employee moved
   to another city or with extra nights;
@@ -224,14 +233,16 @@ For every trip that it accepts (the claims in src/settlement.stet):
   repays no room. It earns its city's whole sum, even above the lodging allowance, unless the
   employee moved the stop and it has a room rate. Then that rate and the allowance both cap it.
 - A day's meals are the allowance of its last business stop's city, less each provided meal once.
-  That includes the breakfast of the room that was repaid for the night before, and of no other.
-  Every provided meal is on a listed date.
+  That includes the breakfast of the room that was repaid for the night before, unless it cost
+  something and was repaid 0.00, and of no other. Every provided meal is on a listed date.
 - A day is split exactly as "A day that a detour splits" says. Its meals are paid just on its last
-  date, less each meal provided on any of its dates.
+  date, less each meal provided on any of its dates. A visit that covers no more dates than were
+  approved loses no day's meals to a detour between its parts, which is claimed in src/proved.stet.
 - A leg has just the business tickets that lead to its stops. It's held exactly when the employee
   moved the stop that it leaves, or from home, the visit that it leads to. A leg that's held or has
-  a personal stop repays its tickets up to the direct fare, which is that of the approved date if
-  it's held. Any other repays them in full.
+  a personal stop repays its tickets up to the direct fare, and any other repays them in full.
+- Where the plan has a price for a leg's gap, the direct fare is exactly that price, whatever the
+  quotes. Otherwise it's the nearest fare to the leg's date, or to the approved date if it's held.
 - Every other receipt is repaid in full or not at all, as the table above says, with a reason that's
   true of it. So every cancellation that the employer caused is repaid in full, whether or not it
   states a purpose. One that a third party caused always states its purpose, and is settled by that.
@@ -271,9 +282,9 @@ taken out. It gets a total unless a price is missing or it's called too large to
 - **If each stop that such a trip moved says `employee`,** the total is no higher than the approved
   trip's, however dear its detours, its quotes and the tickets on its held legs are. This is proved
   only where these hold too:
-  - The plan lists each leg's fare on that leg's date, and the approved trip paid it. Between two
-    visits, that date is the day on which the first ends, even if a gap follows. If the plan dates
-    the fare later, a quote can raise a detour's cap.
+  - The approved trip paid the plan's price for each gap that has one. For each other leg between two
+    cities, the plan lists a fare on that leg's date, and the approved trip paid it. Between two
+    visits, that date is the day on which the first ends.
   - Expenses and cancellations cost no more than they would have. Nor does a direct leg from a visit
     that didn't move, even if it leads to one that did, or from home to a visit that didn't move.
 
@@ -286,9 +297,10 @@ taken out. It gets a total unless a price is missing or it's called too large to
   listed once each, in order.
 - Each leg and both totals are also compared with a plain model, on generated trips that have
   hundredths, several fares for each route, visits out of their approved order, moved and resumed
-  stops, and nights with friends. So is whether a trip is refused for what it leaves out or says of
-  its moves or its friends, and which night, stops, receipt or date is named.
+  stops, priced gaps, and nights with friends. So is whether a trip is refused for what it leaves
+  out or says of its moves or its friends, and which night, stops, receipt or date is named.
 - That a traveler who only made room loses none of the approved trip's allowances is only tested.
-  There are two exceptions: a flat sum that's above a moved stop's room rate or allowance, and a
-  split day whose last date already earns meals for another visit.
+  There are three exceptions: a flat sum that's above a moved stop's room rate or allowance, a split
+  day whose last date already earns meals for another visit, and a move that closes an approved gap,
+  which pays the shared date once.
 - Time isn't proved. It grows with the square of a trip's length, and scripts settle ten-year trips.

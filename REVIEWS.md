@@ -1,5 +1,8 @@
 # Reviews
 
+Each review describes the commit that it names. Since then, bugs 1 to 4 and the gap "Five days of
+work can earn one day's meals" have been fixed. The owner kept bug 5 and the other gaps as limits.
+
 ## 2027-01-09, of commit 84a18e0
 
 **Tried,** all through the built command. The 30 given cases pass. On 5,000 random trips with moves,
