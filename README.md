@@ -57,7 +57,8 @@ cancellation that a third party caused, as by a strike, is refused unless it sta
 unused ticket is `personal`. Marked `business`, it's repaid in full on top of the direct fare.
 
 A room's breakfast is deducted from the next day's meals. A room that cost something and is repaid
-0.00 provides no breakfast, but a free room does.
+0.00 provides no breakfast, but a free room does. One that's repaid anything provides it, even if
+the breakfast is worth more.
 
 A detour that ends in the city where it began has a direct fare of nothing, even if one is listed,
 unless the plan has fares home and out again for a gap there. So enter travel within a city as an
@@ -178,7 +179,9 @@ that closes an approved gap pays the shared date once. Leeds on 3–5 March and 
 270.00, and 220.00 if Leeds moves to 4–6 March.
 
 Once a visit covers even one date more than was approved, each detour between its parts may split a
-day, so its meals can come to less than those of the approved dates.
+day, so its meals can come to less than those of the approved dates. Six dates of work on a
+five-date visit to Leeds, with a personal stop each night and each part saying `employee`, earn
+50.00. If the sixth date was extra work, entering it as an added visit earns 300.00.
 
 ## Where a detour can raise what the employer pays
 The three fields are trusted, and nothing requires them. Whoever signs off should check who is said

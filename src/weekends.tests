@@ -351,7 +351,7 @@ test "an added visit can't say who moved it" {
   expect statement_of(trip) fails :not_moved("brandt")
 }
 
-// These two are the limits of rule 10 in NOTES.md.
+// These two are limits that README.md gives.
 test "a direct leg from a visit that didn't move is repaid in full, though the next came forward" {
   var trip = dear_weekend(:employee)
   trip.approved.stops[1] = at_rate(65, visit("brandt", "York", 8, 9))
