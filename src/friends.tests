@@ -5,14 +5,12 @@ import ./itinerary { Cause }
 import ./meals { ProvidedMeal }
 import ./money { Amount }
 import ./samples {
-  cancellation, fare, march, moved_by, personal, personal_stop, room, room_with_breakfast, ticket,
-  trip_of, visit, weekend_trip,
+  cancellation, fare, march, moved_by, personal, personal_stop, room, room_with_breakfast,
+  statement_of, ticket, trip_of, visit, weekend_trip,
 }
 import ./settlement { settle }
 import ./statement { statement }
 import ./trips { Trip }
-
-fn statement_of(trip: Trip) -> Text { statement(settle(trip, samples.allowances())) }
 
 fn with_friends_on(nights: [Int], take trip: Trip) -> Trip {
   Trip { ..trip, nights_with_friends: nights.map(march) }

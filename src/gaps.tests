@@ -1,33 +1,10 @@
 // Whole trips whose plan has a gap between two visits.
 import ./samples {
-  allowances, fare, march, moved_by, personal, personal_stop, resuming, ticket, trip_of, visit,
+  allowances, fare, march, moved_by, personal, personal_stop, refusal, resuming, statement_of,
+  ticket, visit, weekend_at_home,
 }
 import ./settlement { settle }
-import ./statement { statement }
 import ./trips { Trip }
-
-// The plan has a weekend at home between Leeds and York. Made as approved, it costs 530.
-fn weekend_at_home() -> Trip {
-  var trip = trip_of(
-    [visit("okafor", "Leeds", 3, 5), visit("brandt", "York", 8, 10)],
-    [
-      ticket("T1", 60, "okafor"),
-      ticket("T2", 60, "brandt"),
-      ticket("T3", 70, "brandt"),
-      ticket("T4", 70, "home"),
-    ],
-  )
-  trip.advance = 530
-  trip.approved.stops = trip.actual
-  trip.approved.fares = [
-    fare("London", "Leeds", 60, 3),
-    fare("Leeds", "London", 60, 5),
-    fare("London", "York", 70, 8),
-    fare("York", "London", 70, 10),
-  ]
-  trip.fare_quotes = [fare("Leeds", "York", 15, 5)]
-  trip
-}
 
 // The traveler goes home for the weekend by way of Paris, and T3 is the ticket from there.
 fn by_way_of_paris(id_on_ticket: Str) -> Trip {
@@ -41,12 +18,6 @@ fn by_way_of_paris(id_on_ticket: Str) -> Trip {
     ticket("T5", 70, "home"),
   ]
   trip
-}
-
-// The words that a trip is refused in, or none if it's settled.
-fn refusal(trip: Trip) -> Text? {
-  _ = settle(trip, allowances()) catch problem { return problem.text() }
-  none
 }
 
 test "a second fare to home is refused if the plan has a gap, and the first is named" {
@@ -69,8 +40,6 @@ test "with no gap in the plan, the last leg may have several tickets" {
   trip.receipts.push(ticket("T5", 5, "home"))
   expect settle(trip, allowances()).employer_pays == 445 + 5
 }
-
-fn statement_of(trip: Trip) -> Text { statement(settle(trip, allowances())) }
 
 test "a detour on the way home is capped at the weekend's approved fares" {
   expect statement_of(by_way_of_paris("brandt")) == """

@@ -17,7 +17,7 @@ fn run_with_edit(before: Str, after: Str) -> CommandResult {
   run_command("rates edited")
 }
 
-fn refusal(message: Str) -> CommandResult {
+fn refused_with(message: Str) -> CommandResult {
   CommandResult { exit_code: 1, stderr: "settle: {message}\n" }
 }
 
@@ -41,14 +41,14 @@ test "--json prints what the library returns" with scenarios {
 test "a mistake in the input exits with 1, and prints no settlement" with scenarios {
   with_example(() => {
     expect run_with_edit("46.00", "-46.00")
-      == refusal(`edited: "receipts[7].amount": must be at least 0`)
+      == refused_with(`edited: "receipts[7].amount": must be at least 0`)
     expect run_with_edit(`"from": "York"`, `"from": "Hull"`)
-      == refusal("to cap a detour, add a fare quote from 'York' to 'London' for 2027-03-05")
+      == refused_with("to cap a detour, add a fare quote from 'York' to 'London' for 2027-03-05")
     expect run_with_edit(`"city": "York"`, `"city": "Hull"`)
-      == refusal("the firm has no daily allowance for 'Hull'")
-    expect run_with_edit(`"H2"`, `"H1"`) == refusal("two receipts have the id 'H1'")
+      == refused_with("the firm has no daily allowance for 'Hull'")
+    expect run_with_edit(`"H2"`, `"H1"`) == refused_with("two receipts have the id 'H1'")
     expect run_with_edit("46.00", "92233720368547758.07")
-      == refusal("the amounts are too large to add up")
+      == refused_with("the amounts are too large to add up")
     expect run_with_edit("provided_meals", "provided_meal").exit_code == 1
   })
 }
@@ -56,17 +56,17 @@ test "a mistake in the input exits with 1, and prints no settlement" with scenar
 test "a mistake in an itinerary is refused, in words that name it" with scenarios {
   with_example(() => {
     expect run_with_edit(`"id": "family"`, `"id": "home"`)
-      == refusal("a stop can't have the id 'home', which stands for the way home")
+      == refused_with("a stop can't have the id 'home', which stands for the way home")
     expect run_with_edit(`"id": "family"`, `"id": "brandt"`)
-      == refusal("two stops in one itinerary have the id 'brandt'")
+      == refused_with("two stops in one itinerary have the id 'brandt'")
     expect run_with_edit(`"leave": "2027-03-07"`, `"leave": "2027-03-04"`)
-      == refusal("stop 'family' ends before it begins")
+      == refused_with("stop 'family' ends before it begins")
     expect run_with_edit(`"arrive": "2027-03-05"`, `"arrive": "2027-03-04"`)
-      == refusal("stop 'family' begins before stop 'brandt' ends")
+      == refused_with("stop 'family' begins before stop 'brandt' ends")
     expect run_with_edit(`"purpose": "business"`, `"purpose": "personal"`)
-      == refusal("stop 'okafor' is personal, but the approved trip is business only")
+      == refused_with("stop 'okafor' is personal, but the approved trip is business only")
     expect run_with_edit(`"to": "family"`, `"to": "Whitby"`)
-      == refusal("receipt 'T3' is a fare to 'Whitby', which isn't on the actual itinerary")
+      == refused_with("receipt 'T3' is a fare to 'Whitby', which isn't on the actual itinerary")
   })
 }
 
@@ -100,22 +100,22 @@ test "the example weekend costs the employer just the advance" with scenarios {
 
 test "a field on the wrong stop is refused, in words that say what to put right" with scenarios {
   with_example(() => {
-    expect run_weekend_with(`"room_rate": 90`, `"moved_by": "employer"`) == refusal(
+    expect run_weekend_with(`"room_rate": 90`, `"moved_by": "employer"`) == refused_with(
       "approved stop 'okafor' has 'moved_by', so put that on the actual stop or remove it"
     )
-    expect run_weekend_with(`"moved_by": "employee"`, `"room_rate": 90`) == refusal(
+    expect run_weekend_with(`"moved_by": "employee"`, `"room_rate": 90`) == refused_with(
       "actual stop 'okafor-2' has 'room_rate', so put that on the approved stop or remove it"
     )
-    expect run_weekend_with(`"resumes": "okafor", `, "") == refusal(
+    expect run_weekend_with(`"resumes": "okafor", `, "") == refused_with(
       "stop 'okafor-2' is neither an approved visit that moved nor a resumed one, "
         + "so remove its 'moved_by'"
     )
     expect run_weekend_with(`"personal"`, `"personal", "resumes": "okafor"`)
-      == refusal("stop 'family' is personal, so remove its 'resumes' or mark it as business")
-    expect run_weekend_with(`"business"}`, `"business", "resumes": "okafor"}`) == refusal(
+      == refused_with("stop 'family' is personal, so remove its 'resumes' or mark it as business")
+    expect run_weekend_with(`"business"}`, `"business", "resumes": "okafor"}`) == refused_with(
       "stop 'okafor' is an approved visit of its own, so remove its 'resumes' or give it a new id"
     )
-    expect run_weekend_with(`"resumes": "okafor"`, `"resumes": "family"`) == refusal(
+    expect run_weekend_with(`"resumes": "okafor"`, `"resumes": "family"`) == refused_with(
       "stop 'okafor-2' resumes 'family', which isn't an approved visit that an earlier "
         + "business stop made in the same city, so correct or remove its 'resumes'"
     )
@@ -124,13 +124,13 @@ test "a field on the wrong stop is refused, in words that say what to put right"
 
 test "so is a move that the employee can't make" with scenarios {
   with_example(() => {
-    expect run_weekend_with(`"leave": "2027-03-09"`, `"leave": "2027-03-10"`) == refusal(
+    expect run_weekend_with(`"leave": "2027-03-09"`, `"leave": "2027-03-10"`) == refused_with(
       "the employee moved stop 'okafor-2', and visit 'okafor' has more nights in all than were "
         + "approved, so enter the extra nights as a separate stop"
     )
 
     approved = `"Leeds", "arrive": "2027-03-04", "leave": "2027-03-06"`
-    expect run_weekend_with(approved, approved.replace("Leeds", "York")) == refusal(
+    expect run_weekend_with(approved, approved.replace("Leeds", "York")) == refused_with(
       "the employee moved stop 'okafor-2' outside its approved city of 'York', "
         + "so correct its city, or enter its nights as a separate stop with a new id"
     )
@@ -143,11 +143,11 @@ fn run_with_friends_on(nights: Str) -> CommandResult {
 
 test "a night with friends that can't be settled is refused, in words that say why" with scenarios {
   with_example(() => {
-    expect run_with_friends_on(`["2027-03-07"]`) == refusal(
+    expect run_with_friends_on(`["2027-03-07"]`) == refused_with(
       "the night of 2027-03-07 is listed as with friends, but no stop covers it, "
         + "so correct the date, take it off the list, or extend or add a stop"
     )
-    expect run_with_friends_on(`["2027-03-03"]`) == refusal(
+    expect run_with_friends_on(`["2027-03-03"]`) == refused_with(
       "receipt 'H1' is a room for the night of 2027-03-03, which is listed as with friends, "
         + "so take the night off the list, mark the room personal, or enter it as a cancellation"
     )
@@ -156,7 +156,7 @@ test "a night with friends that can't be settled is refused, in words that say w
     // Here York's room is for a personal night.
     listed = example_trip.replace(`"receipts"`, `"nights_with_friends": ["2027-03-04"], "receipts"`)
     write_file("listed", listed.replace(`"night": "2027-03-04"`, `"night": "2027-03-06"`))
-    expect run_command("rates listed") == refusal(
+    expect run_command("rates listed") == refused_with(
       "the firm has no flat sum for a night with friends in 'York', "
         + "so add 'with_friends' to that city's allowances or take the night off the list"
     )

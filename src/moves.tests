@@ -2,8 +2,8 @@
 import json
 import ./itinerary { Cause }
 import ./samples {
-  allowances, at_rate, moved_by, personal_stop, resumed_trip, resuming, trip_of, visit,
-  weekend_trip,
+  allowances, at_rate, moved_by, personal_stop, resumed_trip, resuming, statement_of, trip_of,
+  visit, weekend_trip,
 }
 import ./settlement { settle }
 import ./statement { statement }
@@ -24,8 +24,7 @@ test "the statement says who moved a visit" {
   )
   var trip = weekend_trip()
   trip.actual[2].moved_by = mover
-  expect statement(settle(trip, allowances()))
-    .contains("(approved: York, 2027-03-05 to 2027-03-06), by {words}\n")
+  expect statement_of(trip).contains("(approved: York, 2027-03-05 to 2027-03-06), by {words}\n")
 }
 
 test "in JSON, a stop has just the fields that it was given, and none is null" {

@@ -4,40 +4,22 @@ import time { Date }
 import ./meals { ProvidedMeal }
 import ./receipts { Receipt }
 import ./samples {
-  allowances, fare, march, personal, personal_stop, room, ticket, trip_of, visit, weekend_trip,
+  allowances, fare, march, personal, personal_stop, refusal, room, statement_of, ticket, trip_of,
+  visit, weekend_at_home, weekend_trip,
 }
 import ./settlement { settle, work_out }
-import ./statement { statement }
 import ./trips { Trip }
 
-// The plan has a weekend at home between Leeds and York, and so does the real trip.
-fn weekend_at_home() -> Trip {
-  var trip = trip_of(
-    [visit("okafor", "Leeds", 4, 5), visit("brandt", "York", 8, 9)],
-    [
-      ticket("T1", 60, "okafor"),
-      ticket("T2", 60, "brandt"),
-      ticket("T3", 70, "brandt"),
-      ticket("T4", 70, "home"),
-      room("H1", 90, 4),
-      room("H2", 80, 8),
-      personal(room("H3", 55, 6)),
-    ],
-  )
-  trip.advance = 610
-  trip.approved.stops = trip.actual
-  trip.approved.fares = [
-    fare("London", "Leeds", 60, 4),
-    fare("Leeds", "London", 60, 5),
-    fare("London", "York", 70, 8),
-    fare("York", "London", 70, 9),
-  ]
+// Each visit has one night, with a room. The weekend has a personal room and a provided dinner.
+fn weekend_with_rooms() -> Trip {
+  var trip = Trip { ..weekend_at_home(nights: 1), advance: 610, fare_quotes: [] }
+  trip.receipts.extend([room("H1", 90, 4), room("H2", 80, 8), personal(room("H3", 55, 6))])
   trip.provided_meals = [ProvidedMeal { date: march(6), meal: :dinner }]
   trip
 }
 
 test "an approved gap earns nothing, and its dates are listed" {
-  expect statement(settle(weekend_at_home(), allowances())) == """
+  expect statement_of(weekend_with_rooms()) == """
     Days
       2027-03-04  Leeds  50.00  meals and incidentals of 50.00
                          90.00  room H1
@@ -75,12 +57,6 @@ test "a dropped visit's date is between two stops, if the traveler was away" {
   expect settled.days.map(day => day.paid) == [50, 0, 40] and settled.employer_pays == 90
 }
 
-// The words that a trip is refused in, or none if it's settled.
-fn refusal(trip: Trip) -> Text? {
-  _ = settle(trip, allowances()) catch problem { return problem.text() }
-  none
-}
-
 test "a weekend that wasn't entered is refused" {
   var trip = weekend_trip()
   trip.actual.retain(stop => stop.id != "family")
@@ -103,7 +79,7 @@ test "the same trip without its weekend is refused, but still has a price to com
 }
 
 test "a gap that outlasts the approved one is refused at its first unapproved night" {
-  var trip = weekend_at_home()
+  var trip = weekend_with_rooms()
   trip.actual[1] = visit("brandt", "York", 9, 10)
   trip.receipts[5] = room("H2", 80, 9)
   expect refusal(trip)
@@ -157,7 +133,7 @@ test "a night before or after the approved trip isn't an approved gap" {
 }
 
 test "a room before or after the real trip is in no gap, and is turned down as a line" {
-  var trip = weekend_at_home()
+  var trip = weekend_with_rooms()
   trip.receipts.push(room("H4", 70, each(3, 9)))
   expect settle(trip, allowances()).extras[1].reason == :not_a_business_night
 }
@@ -186,7 +162,7 @@ test "it's settled by the purpose that it states, and no other cancellation need
     {"id": "C3", "amount": 12, "type": "cancellation", "caused_by": "employer"},
     {"id": "C4", "amount": 7, "type": "cancellation", "caused_by": "employee"}
     `)
-  expect statement(settle(trip, allowances())).ends_with("""
+  expect statement_of(trip).ends_with("""
     Other receipts
       C1   0.00  96.00 not repaid: a personal cost
       C2  30.00  a third party caused a change to the business trip

@@ -1,5 +1,5 @@
-// Short ways to write a trip, for the other tests. Every date is a day in March 2027, whose 1st is
-// a Monday.
+// Short ways to write a trip and to settle it, for the other tests. Every date is a day in March
+// 2027, whose 1st is a Monday.
 import format { Flat }
 import time { Date }
 import ./allowances { Allowance, Allowances }
@@ -7,6 +7,8 @@ import ./fares { Fare }
 import ./itinerary { Cause, Stop }
 import ./money { Amount }
 import ./receipts { Cancellation, Expense, Item, Receipt, Room, Ticket }
+import ./settlement { settle }
+import ./statement { statement }
 import ./trips { Plan, Trip }
 
 // A day's meals and incidentals come to 50.
@@ -137,4 +139,36 @@ pub fn resumed_trip() -> Trip {
   trip.approved.stops = [at_rate(90, visit("okafor", "Leeds", 4, 6))]
   trip.approved.fares = [fare("London", "Leeds", 60, 4), fare("Leeds", "London", 60, 6)]
   trip
+}
+
+// The plan has a weekend at home between Leeds and York, and the trip goes as approved. With two
+// nights at each visit, it costs 530.
+pub fn weekend_at_home(nights: Int = 2) -> Trip {
+  var trip = trip_of(
+    [visit("okafor", "Leeds", 5 - nights, 5), visit("brandt", "York", 8, 8 + nights)],
+    [
+      ticket("T1", 60, "okafor"),
+      ticket("T2", 60, "brandt"),
+      ticket("T3", 70, "brandt"),
+      ticket("T4", 70, "home"),
+    ],
+  )
+  trip.advance = 530
+  trip.approved.stops = trip.actual
+  trip.approved.fares = [
+    fare("London", "Leeds", 60, 5 - nights),
+    fare("Leeds", "London", 60, 5),
+    fare("London", "York", 70, 8),
+    fare("York", "London", 70, 8 + nights),
+  ]
+  trip.fare_quotes = [fare("Leeds", "York", 15, 5)]
+  trip
+}
+
+pub fn statement_of(trip: Trip) -> Text { statement(settle(trip, allowances())) }
+
+// The words that a trip is refused in, or none if it's settled.
+pub fn refusal(trip: Trip) -> Text? {
+  _ = settle(trip, allowances()) catch problem { return problem.text() }
+  none
 }

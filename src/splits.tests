@@ -5,10 +5,9 @@ import ./meals { ProvidedMeal }
 import ./money { Amount }
 import ./samples {
   allowances, expense, fare, march, moved_by, personal_stop, resuming, room, room_with_breakfast,
-  ticket, trip_of, visit, weekend_trip,
+  statement_of, ticket, trip_of, visit, weekend_trip,
 }
 import ./settlement { settle }
-import ./statement { statement }
 
 // Each earlier date of a split day, with the date that pays for it.
 fn splits_of(take approved: List<Stop>, take actual: List<Stop>) -> List<(Int, Int)> {
@@ -107,7 +106,7 @@ test "a visit that covers no extra dates may still split a day with the next" {
 }
 
 test "a weekend between two visits costs the employer no extra day" {
-  expect statement(settle(weekend_trip(), allowances())) == """
+  expect statement_of(weekend_trip()) == """
     Changes to the approved trip
       personal  family  Whitby, 2027-03-05 to 2027-03-08
       moved     brandt  York, 2027-03-08 to 2027-03-09 (approved: York, 2027-03-05 to 2027-03-06)
@@ -136,8 +135,6 @@ test "a weekend between two visits costs the employer no extra day" {
 
     """
 }
-
-fn statement_of(trip: Trip) -> Text { statement(settle(trip, allowances())) }
 
 // Checks the days that pay anything, rooms included, and both totals.
 fn expect_pay(trip: Trip, by_day: [(Int, Amount)], total: Amount) {

@@ -1,13 +1,10 @@
 import ./extras { Reason }
 import ./money { Money }
 import ./samples {
-  allowances, business, cancellation, expense, fare, personal, personal_stop, receipt, room, ticket,
-  trip_of, visit,
+  allowances, business, cancellation, expense, fare, personal, personal_stop, receipt, room,
+  statement_of, ticket, trip_of, visit,
 }
 import ./settlement { settle }
-import ./trips { Trip }
-
-fn statement_of(trip: Trip) -> Text { statement(settle(trip, allowances())) }
 
 test "a statement explains what wasn't claimed or traveled, and a cheap detour" {
   var trip =

@@ -3,13 +3,10 @@ import ./itinerary { Cause }
 import ./meals { ProvidedMeal }
 import ./samples {
   allowances, at_rate, fare, march, moved_by, personal_stop, resumed_trip, resuming, room,
-  room_with_breakfast, ticket, visit, weekend_trip,
+  room_with_breakfast, statement_of, ticket, visit, weekend_trip,
 }
 import ./settlement { settle }
-import ./statement { statement }
 import ./trips { Trip }
-
-fn statement_of(trip: Trip) -> Text { statement(settle(trip, allowances())) }
 
 // On York's new dates, its room and the ticket home are dearer.
 fn dear_weekend(mover: Cause) -> Trip {
