@@ -5,8 +5,9 @@ import ./itinerary { Cause }
 import ./meals { ProvidedMeal }
 import ./money { Amount }
 import ./samples {
-  cancellation, fare, march, moved_by, personal, personal_stop, room, room_with_breakfast,
-  statement_of, ticket, trip_of, visit, weekend_trip,
+  approved_fare, approved_stop, cancellation, fare, march, moved_by, personal, personal_stop,
+  real_stop, remove_receipts, replace_receipts, room, room_with_breakfast, statement_of, ticket,
+  trip_of, visit, weekend_trip,
 }
 import ./settlement { settle }
 import ./statement { statement }
@@ -135,11 +136,11 @@ test "at a personal stop it earns nothing, and needs no flat sum" {
 // A family weekend moved two nights in York, which have a room for the second.
 fn moved_trip() -> Trip {
   var trip = Trip { ..weekend_trip(), advance: 442.50 }
-  trip.approved.stops[1].leave = march(7)
-  trip.approved.fares[2].date = march(7)
-  trip.actual[2] = moved_by(:employee, visit("brandt", "York", 8, 10))
-  trip.receipts.truncate(3)
-  trip.receipts.extend([ticket("T4", 95, "home"), room("H1", 75, 9)])
+  approved_stop(edit trip, "brandt").leave = march(7)
+  approved_fare(edit trip, "York", "London").date = march(7)
+  real_stop(edit trip, "brandt") = moved_by(:employee, visit("brandt", "York", 8, 10))
+  replace_receipts(edit trip, [ticket("T4", 95, "home"), room("H1", 75, 9)])
+  remove_receipts(edit trip, ["H2"])
   trip
 }
 
@@ -212,7 +213,7 @@ test "a city needs a flat sum only for a night that's listed there" {
 
     """
 
-  trip.receipts[3] = room("H1", 90, 4)
+  replace_receipts(edit trip, [room("H1", 90, 4)])
   expect statement_of(with_friends_on([5], trip)) fails :no_flat_sum("Hull")
 }
 
@@ -247,7 +248,7 @@ test "a listed night that no real stop covers is refused" {
 
 test "so is one in an approved gap, or on a trip that was called off" {
   var trip = with_friends_on([5], hull_trip())
-  trip.actual[1] = visit("ward", "Hull", 6, 7)
+  real_stop(edit trip, "ward") = visit("ward", "Hull", 6, 7)
   trip.approved.stops = trip.actual
   expect statement_of(trip) fails :friends_outside_stops(_)
 
@@ -257,7 +258,7 @@ test "so is one in an approved gap, or on a trip that was called off" {
 
 test "a night can't have both the flat sum and a room, whichever is dearer" {
   var trip = with_friends_on([4], leeds_trip())
-  trip.receipts[2] = room_with_breakfast("H1", each(0, 20, 90), 4)
+  replace_receipts(edit trip, [room_with_breakfast("H1", each(0, 20, 90), 4)])
   expect statement_of(trip) fails :room_with_friends("H1", night) and night == march(4)
 }
 
@@ -278,8 +279,8 @@ test "a room that wouldn't be repaid is no obstacle, and nor is one that was can
 // York was moved, and its first night is with friends. Its lodging allowance is 80.
 fn moved_night(mover: Cause?, room_rate: Amount?, flat_sum: Amount) -> Text {
   var trip = with_friends_on([8], moved_trip()), rates = samples.allowances()
-  trip.actual[2].moved_by = mover
-  trip.approved.stops[1].room_rate = room_rate
+  real_stop(edit trip, "brandt").moved_by = mover
+  approved_stop(edit trip, "brandt").room_rate = room_rate
   edit york = rates.get("York") else panic("the samples have York")
   york.with_friends = flat_sum
   text = statement(settle(trip, rates))
@@ -308,7 +309,7 @@ test "any other night earns the whole sum, even one of nothing or one above the 
 
 test "in JSON, a sum that was capped is given in full too" {
   var trip = with_friends_on([8], moved_trip())
-  trip.approved.stops[1].room_rate = 20
+  approved_stop(edit trip, "brandt").room_rate = 20
   expect json.encode(settle(trip, samples.allowances()))
     .contains(`"room_rate":20.00,"billed":0.00,"paid":20.00,"with_friends":true,"full_sum":22.50}`)
 }

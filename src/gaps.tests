@@ -1,6 +1,7 @@
 // Whole trips whose plan has a gap between two visits.
 import ./samples {
-  allowances, fare, march, moved_by, personal, personal_stop, refusal, resuming, statement_of,
+  allowances, approved_fare, approved_stop, fare, insert_after, march, moved_by, personal,
+  personal_stop, real_stop, refusal, remove_receipts, replace_receipts, resuming, statement_of,
   ticket, visit, weekend_at_home,
 }
 import ./settlement { settle }
@@ -9,7 +10,7 @@ import ./trips { Trip }
 // The traveler goes home for the weekend by way of Paris, and T3 is the ticket from there.
 fn by_way_of_paris(id_on_ticket: Str) -> Trip {
   var trip = weekend_at_home()
-  trip.actual.insert(1, personal_stop("family", "Paris", 5, 7))
+  insert_after(edit trip.actual, "okafor", personal_stop("family", "Paris", 5, 7))
   trip.receipts = [
     ticket("T1", 60, "okafor"),
     ticket("T2", 150, "family"),
@@ -77,7 +78,7 @@ test "a detour on the way home is capped at the weekend's approved fares" {
 
 test "staying one more night before the weekend loses none of its fares" {
   var trip = weekend_at_home()
-  trip.actual.insert(1, personal_stop("family", "Leeds", 5, 6))
+  insert_after(edit trip.actual, "okafor", personal_stop("family", "Leeds", 5, 6))
   if each(false, true) { trip.fare_quotes.clear() }
   expect statement_of(trip) == """
     Changes to the approved trip
@@ -114,9 +115,9 @@ test "staying one more night before the weekend loses none of its fares" {
 
 test "nor does moving the visit before it, though both visits are in one city" {
   var trip = Trip { ..weekend_at_home(), advance: 540, fare_quotes: [] }
-  trip.approved.stops[1].city = "Leeds"
-  trip.approved.fares[2] = fare("London", "Leeds", 60, 8)
-  trip.approved.fares[3] = fare("Leeds", "London", 60, 10)
+  approved_stop(edit trip, "brandt").city = "Leeds"
+  approved_fare(edit trip, "London", "York") = fare("London", "Leeds", 60, 8)
+  approved_fare(edit trip, "York", "London") = fare("Leeds", "London", 60, 10)
   trip.actual = [
     personal_stop("family", "Leeds", 3, 4),
     moved_by(:employee, visit("okafor", "Leeds", 4, 6)),
@@ -165,15 +166,14 @@ test "nor does moving the visit before it, though both visits are in one city" {
 // The traveler goes from Leeds to York by way of Whitby, and leaves there on that day.
 fn by_way_of_whitby(leave: Int) -> Trip {
   var trip = weekend_at_home()
-  trip.actual.insert(1, personal_stop("family", "Whitby", 5, leave))
-  trip.receipts[1] = ticket("T2", 30, "family")
-  trip.receipts[2] = ticket("T3", 30, "brandt")
+  insert_after(edit trip.actual, "okafor", personal_stop("family", "Whitby", 5, leave))
+  replace_receipts(edit trip, [ticket("T2", 30, "family"), ticket("T3", 30, "brandt")])
   trip
 }
 
 test "if the employer moved a visit into the weekend, a detour has the nearest direct fare" {
   var trip = by_way_of_whitby(5)
-  trip.actual[2] = moved_by(:employer, visit("brandt", "York", 5, 7))
+  real_stop(edit trip, "brandt") = moved_by(:employer, visit("brandt", "York", 5, 7))
   expect statement_of(trip) == """
     Changes to the approved trip
       personal  family  Whitby, 2027-03-05 to 2027-03-05
@@ -210,8 +210,11 @@ test "if the employer moved a visit into the weekend, a detour has the nearest d
 
 test "a detour that fills a gap is capped at the plan's fare, though a quote is nearer" {
   var trip = Trip { ..by_way_of_whitby(8), advance: 415 }
-  trip.approved.fares.remove_range(1, 3)
-  trip.approved.fares.insert(1, fare("Leeds", "York", 15, 8))
+  trip.approved.fares = [
+    fare("London", "Leeds", 60, 3),
+    fare("Leeds", "York", 15, 8),
+    fare("York", "London", 70, 10),
+  ]
   trip.fare_quotes = [fare("Leeds", "York", 50, 5)]
   expect statement_of(trip) == """
     Changes to the approved trip
@@ -272,7 +275,8 @@ test "the fare out has to be later than the fare home, and both within the gap's
 
 test "a quote is no part of a gap's price, and nor is a fare within one city" {
   var trip = by_way_of_whitby(8)
-  trip.fare_quotes.push(trip.approved.fares.remove(2))
+  trip.approved.fares.retain(approved => approved != out(70, 8))
+  trip.fare_quotes.push(out(70, 8))
   expect settle(trip, allowances()).legs[1].cap() == 15
 
   gap = Gap { from: "London", to: "York", start: march(5), end: march(8) }
@@ -288,21 +292,21 @@ test "a price that doesn't fit is refused, but only if it's the one to be used" 
 
 test "a stop that someone else moved keeps the gap's price just if it's still beside the gap" {
   var trip = by_way_of_whitby(8)
-  trip.actual[0] = moved_by(:employer, visit("okafor", "Leeds", 2, 5))
-  trip.actual[2] = visit("brandt", "York", 8, 11)
+  real_stop(edit trip, "okafor") = moved_by(:employer, visit("okafor", "Leeds", 2, 5))
+  real_stop(edit trip, "brandt") = visit("brandt", "York", 8, 11)
   expect settle(trip, allowances()).legs[1].cap() == 130
 
   trip.fare_quotes.extend([fare("Hull", "York", 15, 5), fare("Leeds", "Hull", 15, 5)])
   match each(0, 1, 2, 3) {
-    0 => trip.actual[0].city = "Hull"
-    1 => trip.actual[2].city = "Hull"
+    0 => real_stop(edit trip, "okafor").city = "Hull"
+    1 => real_stop(edit trip, "brandt").city = "Hull"
     2 => {
-      trip.actual[0].leave = march(6)
-      trip.actual[1].arrive = march(6)
+      real_stop(edit trip, "okafor").leave = march(6)
+      real_stop(edit trip, "family").arrive = march(6)
     }
     else => {
-      trip.actual[1].leave = march(7)
-      trip.actual[2].arrive = march(7)
+      real_stop(edit trip, "family").leave = march(7)
+      real_stop(edit trip, "brandt").arrive = march(7)
     }
   }
 
@@ -311,24 +315,24 @@ test "a stop that someone else moved keeps the gap's price just if it's still be
 
 test "a resumed stop has its visit's gap, but a leg that skips a visit has none" {
   var trip = by_way_of_whitby(8)
-  trip.actual[0].leave = march(4)
-  trip.actual.insert(1, resuming("okafor", visit("okafor-2", "Leeds", 4, 5)))
+  real_stop(edit trip, "okafor").leave = march(4)
+  insert_after(edit trip.actual, "okafor", resuming("okafor", visit("okafor-2", "Leeds", 4, 5)))
   expect settle(trip, allowances()).legs[2].cap() == 130
 
-  trip.approved.stops.insert(1, visit("silva", "Leeds", 5, 5))
+  insert_after(edit trip.approved.stops, "okafor", visit("silva", "Leeds", 5, 5))
   expect settle(trip, allowances()).legs[2].cap() == 15
 }
 
 test "a direct leg that isn't held is repaid in full, even above the gap's price" {
   var trip = weekend_at_home()
-  trip.receipts[1].amount = 90
+  replace_receipts(edit trip, [ticket("T2", 90, "brandt")])
   expect settle(trip, allowances()).employer_pays == 530 + 30
 }
 
 // These two are the limits that README.md gives.
 test "a lone ticket to home is on the last leg, whenever it was used" {
   var trip = by_way_of_paris("home")
-  trip.receipts.truncate(4)
+  remove_receipts(edit trip, ["T5"])
   expect settle(trip, allowances()).legs[2].receipts == ["T3"]
 }
 
@@ -340,7 +344,9 @@ test "a fare that was meant for a later leg prices a gap, if it has the route an
     visit("silva", "Leeds", 8, 8),
     visit("tan", "York", 8, 10),
   ]
-  trip.actual = trip.actual[..2] + trip.approved.stops[1..]
+  family = real_stop(trip, "family")
+  trip.actual = trip.approved.stops
+  insert_after(edit trip.actual, "okafor", family)
   trip.approved.fares.push(straight(20, 8))
   expect settle(trip, allowances()).legs[1].cap() == 20
 }

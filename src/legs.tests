@@ -1,6 +1,7 @@
 import ./itinerary { Cause }
 import ./samples {
-  fare, march, moved_by, personal, personal_stop, resumed_trip, ticket, trip_of, visit,
+  fare, march, moved_by, personal, personal_stop, real_stop, remove_receipts, resumed_trip, ticket,
+  trip_of, visit,
 }
 
 // The approved fares are 60 each way between London and Leeds.
@@ -98,7 +99,7 @@ test "no leg is held if someone else moved the visit" {
 test "a held detour has the fare for the approved date, whether that's cheaper or dearer" {
   var trip = postponed_by(:employee)
   trip.actual.push(personal_stop("p", "York", 10, 12))
-  trip.fare_quotes[1].amount = each(40, 90)
+  trip.fare_quotes = [fare("London", "Leeds", 90, 8), fare("Leeds", "London", each(40, 90), 10)]
   leg = legs_of(trip)[1]
   expect leg.paid == 60 and leg.detour == Detour { via: ["York"], direct_fare: 60 }
 }
@@ -114,14 +115,14 @@ test "a resumed stop is held to the end of its visit, and a held leg within one 
   var trip = resumed_trip()
   expect legs_of(trip)[2].held == Held { date: march(6), direct_fare: 60 }
 
-  trip.actual = [moved_by(:employee, visit("okafor", "Leeds", 7, 8)), trip.actual[2]]
+  trip.actual = [moved_by(:employee, visit("okafor", "Leeds", 7, 8)), real_stop(trip, "okafor-2")]
   expect legs_of(trip)[1].billed == 20 and paid_by_leg(trip) == [60, 0, 60]
 }
 
 test "a held leg needs a direct fare, even if it has no ticket" {
   var trip = postponed_by(:employee)
-  trip.approved.fares.truncate(1)
+  trip.approved.fares = [fare("London", "Leeds", 60, 3)]
   trip.fare_quotes.clear()
-  trip.receipts.truncate(each(1, 2))
+  if each(true, false) { remove_receipts(edit trip, ["u"]) }
   expect legs_of(trip) fails :no_direct_fare("Leeds", "London", date) and date == march(5)
 }

@@ -2,8 +2,8 @@
 import json
 import ./itinerary { Cause }
 import ./samples {
-  allowances, at_rate, moved_by, personal_stop, resumed_trip, resuming, statement_of, trip_of,
-  visit, weekend_trip,
+  allowances, approved_stop, at_rate, moved_by, personal_stop, real_stop, resumed_trip, resuming,
+  statement_of, trip_of, visit, weekend_trip,
 }
 import ./settlement { settle }
 import ./statement { statement }
@@ -23,7 +23,7 @@ test "the statement says who moved a visit" {
     (Cause.third_party, "a third party"),
   )
   var trip = weekend_trip()
-  trip.actual[2].moved_by = mover
+  real_stop(edit trip, "brandt").moved_by = mover
   expect statement_of(trip).contains("(approved: York, 2027-03-05 to 2027-03-06), by {words}\n")
 }
 

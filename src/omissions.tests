@@ -4,8 +4,9 @@ import time { Date }
 import ./meals { ProvidedMeal }
 import ./receipts { Receipt }
 import ./samples {
-  allowances, fare, march, personal, personal_stop, refusal, room, statement_of, ticket, trip_of,
-  visit, weekend_at_home, weekend_trip,
+  allowances, fare, insert_after, march, personal, personal_stop, real_stop, refusal,
+  remove_receipts, replace_receipts, room, statement_of, ticket, trip_of, visit, weekend_at_home,
+  weekend_trip,
 }
 import ./settlement { settle, work_out }
 import ./trips { Trip }
@@ -50,7 +51,8 @@ test "an approved gap earns nothing, and its dates are listed" {
 
 test "a dropped visit's date is between two stops, if the traveler was away" {
   var trip = trip_of([visit("okafor", "Leeds", 5, 5), visit("brandt", "York", 7, 7)], [])
-  trip.approved.stops = [trip.actual[0], visit("silva", "Hull", 6, 6), trip.actual[1]]
+  trip.approved.stops = trip.actual
+  insert_after(edit trip.approved.stops, "okafor", visit("silva", "Hull", 6, 6))
   settled = settle(trip, allowances())
   expect json.encode(settled)
     .contains(`{"date":"2027-03-06","entitlement":{"type":"between_stops"},"paid":0.00}`)
@@ -60,7 +62,7 @@ test "a dropped visit's date is between two stops, if the traveler was away" {
 test "a weekend that wasn't entered is refused" {
   var trip = weekend_trip()
   trip.actual.retain(stop => stop.id != "family")
-  trip.receipts[1] = ticket("T2", 20, "brandt")
+  replace_receipts(edit trip, [ticket("T2", 20, "brandt")])
   expect refusal(trip)
     == "no stop covers the night of 2027-03-05, between 'okafor' and 'brandt', "
       + "so extend a stop or add one"
@@ -69,8 +71,8 @@ test "a weekend that wasn't entered is refused" {
 test "the same trip without its weekend is refused, but still has a price to compare with" {
   var direct = weekend_trip()
   direct.actual.retain(stop => stop.id != "family")
-  direct.receipts.retain(receipt => receipt.id != "T2")
-  direct.receipts[1] = ticket("T3", 15, "brandt")
+  remove_receipts(edit direct, ["T2"])
+  replace_receipts(edit direct, [ticket("T3", 15, "brandt")])
   expect settle(direct, allowances()) fails :unapproved_gap(_, "okafor", "brandt")
 
   // It keeps the real dates, so it pays the Friday that the weekend split.
@@ -80,8 +82,8 @@ test "the same trip without its weekend is refused, but still has a price to com
 
 test "a gap that outlasts the approved one is refused at its first unapproved night" {
   var trip = weekend_with_rooms()
-  trip.actual[1] = visit("brandt", "York", 9, 10)
-  trip.receipts[5] = room("H2", 80, 9)
+  real_stop(edit trip, "brandt") = visit("brandt", "York", 9, 10)
+  replace_receipts(edit trip, [room("H2", 80, 9)])
   expect refusal(trip)
     == "no stop covers the night of 2027-03-08, between 'okafor' and 'brandt', "
       + "so extend a stop or add one"
@@ -103,7 +105,7 @@ test "a room for a gap night is refused, even if the gap was approved" {
       + "so extend a stop, add one, or mark the room personal"
 
   // With Leeds extended, the traveler has the 90.00.
-  trip.actual[0].leave = march(5)
+  real_stop(edit trip, "okafor").leave = march(5)
   expect settle(trip, allowances()).employer_pays == 325
 }
 

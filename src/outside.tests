@@ -70,10 +70,11 @@ test "a caller can tell why a trip was refused" {
 
 test "a caller can say who moved a visit and what it resumes, and read the prices that were held" {
   var trip = full_trip()
-  trip.approved.stops[0].room_rate = 85
-  trip.actual.push(Stop { ..stop("again", 6, 7), resumes: "okafor", moved_by: :employee })
+  trip.approved.stops = [Stop { ..stop("okafor", 3, 5), room_rate: 85 }]
+  again = Stop { ..stop("again", 6, 7), resumes: "okafor", moved_by: :employee }
+  trip.actual.push(again)
   settlement = settled(trip)
-  expect settlement.changes[2] == :resumed(trip.actual[2])
+  expect settlement.changes[2] == :resumed(again)
   expect settlement.days[3].entitlement is :business(day) and day.lodging?.room_rate == 85
   expect settlement.legs[2].held == Held { date: march(5), direct_fare: 60 }
 }

@@ -1,5 +1,8 @@
 // A comparison would be proved just as well if no trip could meet its conditions. These trips do.
-import ./samples { fare, march, personal_stop, resumed_trip, room, ticket, visit }
+import ./samples {
+  approved_stop, fare, insert_after, march, personal_stop, real_stop, remove_receipts, resumed_trip,
+  room, ticket, visit,
+}
 
 test "a weekend within a visit, with a dearer room and ticket, only makes room" {
   trip = resumed_trip()
@@ -30,7 +33,7 @@ test "a weekend within a visit, with a dearer room and ticket, only makes room" 
 
 test "a visit that a referee postponed was moved only by others" {
   var trip = samples.weekend_trip()
-  trip.actual[2].moved_by = :third_party
+  real_stop(edit trip, "brandt").moved_by = :third_party
   real = settle(trip, samples.allowances())
   claim only_others_moved(real.changes, trip)
   expect real.employer_pays == 445 + 50
@@ -38,8 +41,8 @@ test "a visit that a referee postponed was moved only by others" {
 
 test "nights with friends are compared with the same nights, or with rooms at the rate" {
   var trip = Trip { ..resumed_trip(), nights_with_friends: [march(4), march(8)] }
-  trip.receipts.truncate(4)
-  trip.approved.stops[0].room_rate = 20
+  remove_receipts(edit trip, ["H1", "H2"])
+  approved_stop(edit trip, "okafor").room_rate = 20
   as_approved = Trip {
     ..trip,
     actual: trip.approved.stops,
@@ -71,7 +74,7 @@ test "a detour in an approved weekend at home only makes room, though a dear quo
     fare("York", "London", 70, 8),
   ]
   var trip = Trip { ..as_approved, fare_quotes: [fare("Leeds", "York", 500, 5)] }
-  trip.actual.insert(1, personal_stop("family", "Paris", 5, 7))
+  insert_after(edit trip.actual, "a", personal_stop("family", "Paris", 5, 7))
   trip.receipts.push(ticket("T5", 400, "family"))
   real = settle(trip, samples.allowances())
   plain = work_out(as_approved, samples.allowances())

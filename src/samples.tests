@@ -1,4 +1,4 @@
-// Short ways to write a trip and to settle it, for the other tests. Every date is a day in March
+// Short ways to write, edit and settle a trip, for the other tests. Every date is a day in March
 // 2027, whose 1st is a Monday.
 import format { Flat }
 import time { Date }
@@ -163,6 +163,40 @@ pub fn weekend_at_home(nights: Int = 2) -> Trip {
   ]
   trip.fare_quotes = [fare("Leeds", "York", 15, 5)]
   trip
+}
+
+// These find what to edit by its id or its route, so that a reader needn't count.
+pub fn real_stop(trip: Trip, id: Str) -> edit Stop {
+  trip.actual.first_where(stop => stop.id == id) else panic("no real stop is called {id}")
+}
+
+pub fn approved_stop(trip: Trip, id: Str) -> edit Stop {
+  trip.approved.stops.first_where(stop => stop.id == id) else panic("{id} wasn't approved")
+}
+
+pub fn approved_fare(trip: Trip, from: Str, to: Str) -> edit Fare {
+  trip.approved.fares.first_where(one => one.from == from and one.to == to)
+    else panic("the plan has no fare from {from} to {to}")
+}
+
+pub fn insert_after(edit stops: List<Stop>, id: Str, take stop: Stop) {
+  at = stops.find_where(one => one.id == id) else panic("no stop is called {id}")
+  stops.insert(at + 1, stop)
+}
+
+// Each of these takes the place of the receipt with its id.
+pub fn replace_receipts(edit trip: Trip, receipts: [Receipt]) {
+  for replacement in receipts {
+    trip.receipts[position_of(replacement.id, trip)] = replacement
+  }
+}
+
+pub fn remove_receipts(edit trip: Trip, ids: [Str]) {
+  for id in ids { _ = trip.receipts.remove(position_of(id, trip)) }
+}
+
+fn position_of(id: Str, trip: Trip) -> Size {
+  trip.receipts.find_where(one => one.id == id) else panic("no receipt is called {id}")
 }
 
 pub fn statement_of(trip: Trip) -> Text { statement(settle(trip, allowances())) }

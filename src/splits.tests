@@ -4,8 +4,9 @@ import ./itinerary { Cause }
 import ./meals { ProvidedMeal }
 import ./money { Amount }
 import ./samples {
-  allowances, expense, fare, march, moved_by, personal_stop, resuming, room, room_with_breakfast,
-  statement_of, ticket, trip_of, visit, weekend_trip,
+  allowances, approved_fare, approved_stop, expense, fare, insert_after, march, moved_by,
+  personal_stop, replace_receipts, resuming, room, room_with_breakfast, statement_of, ticket,
+  trip_of, visit, weekend_trip,
 }
 import ./settlement { settle }
 
@@ -146,7 +147,7 @@ fn expect_pay(trip: Trip, by_day: [(Int, Amount)], total: Amount) {
 
 test "a meal provided on either date is deducted once, and the earlier date's expense is repaid" {
   var trip = weekend_trip()
-  trip.receipts[4] = room_with_breakfast("H1", 90, 4)
+  replace_receipts(edit trip, [room_with_breakfast("H1", 90, 4)])
   trip.receipts.push(expense("E1", 11.20, 5))
   trip.provided_meals = [
     ProvidedMeal { date: march(5), meal: :lunch },
@@ -167,25 +168,23 @@ test "making the first visit earlier splits the day too" {
     personal_stop("family", "Whitby", 2, 5),
     visit("brandt", "York", 5, 6),
   ]
-  trip.receipts[4] = room("H1", 90, 1)
-  trip.receipts[5] = room("H2", 80, 5)
+  replace_receipts(edit trip, [room("H1", 90, 1), room("H2", 80, 5)])
   expect_pay(trip, [(1, 50 + 90), (5, 40 + 80), (6, 40)], 445)
   expect statement_of(trip).contains("2027-03-02  Leeds   0.00  counted with 2027-03-05 as one day")
 }
 
 test "a day that's split twice is paid on its last date" {
   var trip = weekend_trip()
-  trip.approved.stops.insert(1, visit("silva", "Hull", 5, 5))
-  trip.approved.fares[1] = fare("Leeds", "Hull", 12, 5)
+  insert_after(edit trip.approved.stops, "okafor", visit("silva", "Hull", 5, 5))
+  approved_fare(edit trip, "Leeds", "York") = fare("Leeds", "Hull", 12, 5)
   trip.approved.fares.push(fare("Hull", "York", 13, 5))
-  trip.actual.truncate(2)
+  trip.actual.retain(stop => stop.id != "brandt")
   trip.actual.extend([
     visit("silva", "Hull", 8, 8),
     personal_stop("friends", "Beverley", 8, 10),
     visit("brandt", "York", 10, 11),
   ])
-  trip.receipts[2] = ticket("T3", 18, "silva")
-  trip.receipts[5] = room("H2", 80, 10)
+  replace_receipts(edit trip, [ticket("T3", 18, "silva"), room("H2", 80, 10)])
   trip.receipts.push(ticket("T5", 16, "brandt"))
   trip.provided_meals = [ProvidedMeal { date: march(5), meal: :dinner }]
   expect_pay(trip, [(4, 50 + 90), (10, 20 + 80), (11, 40)], 435)
@@ -202,27 +201,26 @@ test "a day that's split twice is paid on its last date" {
 
 test "both dates are paid if the first visit was only cut short" {
   var trip = weekend_trip()
-  trip.approved.stops[0] = visit("okafor", "Leeds", 3, 5)
+  approved_stop(edit trip, "okafor") = visit("okafor", "Leeds", 3, 5)
   trip.actual = [
     visit("okafor", "Leeds", 3, 4),
     personal_stop("family", "Whitby", 4, 5),
     visit("brandt", "York", 5, 6),
   ]
-  trip.receipts[4] = room("H1", 90, 3)
-  trip.receipts[5] = room("H2", 80, 5)
+  replace_receipts(edit trip, [room("H1", 90, 3), room("H2", 80, 5)])
   expect_pay(trip, [(3, 50 + 90), (4, 50), (5, 40 + 80), (6, 40)], 495)
 }
 
 test "both dates are paid if the second visit was added, or was approved for another day" {
   var trip = weekend_trip()
-  trip.approved.stops.truncate(1)
+  trip.approved.stops.retain(stop => stop.id != "brandt")
   if each(false, true) { trip.approved.stops.push(visit("brandt", "York", 7, 8)) }
   expect_pay(trip, [(4, 50 + 90), (5, 50), (8, 40 + 80), (9, 40)], 495)
 }
 
 test "a dearer ticket on a moved visit's new date is repaid, though the detour moved it" {
   var trip = weekend_trip()
-  trip.receipts[3] = ticket("T4", 120, "home")
+  replace_receipts(edit trip, [ticket("T4", 120, "home")])
   expect settle(trip, allowances()).employer_pays == 445 + 50
 }
 

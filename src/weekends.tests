@@ -2,8 +2,9 @@
 import ./itinerary { Cause }
 import ./meals { ProvidedMeal }
 import ./samples {
-  allowances, at_rate, fare, march, moved_by, personal_stop, resumed_trip, resuming, room,
-  room_with_breakfast, statement_of, ticket, visit, weekend_trip,
+  allowances, approved_fare, approved_stop, at_rate, fare, march, moved_by, personal_stop,
+  real_stop, replace_receipts, resumed_trip, resuming, room, room_with_breakfast, statement_of,
+  ticket, visit, weekend_trip,
 }
 import ./settlement { settle }
 import ./trips { Trip }
@@ -11,10 +12,10 @@ import ./trips { Trip }
 // On York's new dates, its room and the ticket home are dearer.
 fn dear_weekend(mover: Cause) -> Trip {
   var trip = Trip { ..weekend_trip(), advance: 430 }
-  trip.approved.stops[0].room_rate = 85
-  trip.approved.stops[1].room_rate = 65
-  trip.actual[2].moved_by = mover
-  trip.receipts[3] = ticket("T4", 140, "home")
+  approved_stop(edit trip, "okafor").room_rate = 85
+  approved_stop(edit trip, "brandt").room_rate = 65
+  real_stop(edit trip, "brandt").moved_by = mover
+  replace_receipts(edit trip, [ticket("T4", 140, "home")])
   trip.fare_quotes = [fare("York", "London", 140, 9)]
   trip
 }
@@ -83,15 +84,13 @@ test "when a referee postpones, both dates and the new prices are paid" {
 
 test "setting out early holds the leg from home, and the detour" {
   var trip = weekend_trip()
-  trip.approved.stops[0].room_rate = 100
+  approved_stop(edit trip, "okafor").room_rate = 100
   trip.actual = [
     moved_by(:employee, visit("okafor", "Leeds", 1, 2)),
     personal_stop("family", "Whitby", 2, 5),
     visit("brandt", "York", 5, 6),
   ]
-  trip.receipts[0] = ticket("T1", 55, "okafor")
-  trip.receipts[4] = room("H1", 120, 1)
-  trip.receipts[5] = room("H2", 80, 5)
+  replace_receipts(edit trip, [ticket("T1", 55, "okafor"), room("H1", 120, 1), room("H2", 80, 5)])
   trip.fare_quotes = [fare("Leeds", "York", 30, 2)]
   expect statement_of(trip) == """
     Changes to the approved trip
@@ -163,8 +162,8 @@ test "a weekend within one visit earns no extra day" {
 test "a visit that's resumed within its approved dates, and names nobody, is paid as it went" {
   var trip = Trip { ..resumed_trip(), advance: 870 }
   trip.approved.stops = [at_rate(90, visit("okafor", "Leeds", 4, 9))]
-  trip.approved.fares[1].date = march(9)
-  trip.actual[2].moved_by = none
+  approved_fare(edit trip, "Leeds", "London").date = march(9)
+  real_stop(edit trip, "okafor-2").moved_by = none
   expect statement_of(trip) == """
     Changes to the approved trip
       moved     okafor    Leeds, 2027-03-04 to 2027-03-05 (approved: Leeds, 2027-03-04 to 2027-03-09)
@@ -251,19 +250,14 @@ test "working every approved date earns every day's meals, though each night is 
 test "the employee cuts one visit short, and the employer extends the next" {
   var trip = Trip { ..weekend_trip(), advance: 585 }
   trip.approved.stops = [visit("okafor", "Leeds", 3, 5), at_rate(65, visit("brandt", "York", 5, 6))]
-  trip.approved.fares[0].date = march(3)
+  approved_fare(edit trip, "London", "Leeds").date = march(3)
   trip.actual = [
     moved_by(:employee, visit("okafor", "Leeds", 3, 4)),
     personal_stop("family", "Whitby", 4, 5),
     moved_by(:employer, visit("brandt", "York", 5, 7)),
   ]
-  trip.receipts.truncate(3)
-  trip.receipts.extend([
-    ticket("T4", 85, "home"),
-    room("H1", 90, 3),
-    room("H2", 80, 5),
-    room("H3", 80, 6),
-  ])
+  replace_receipts(edit trip, [ticket("T4", 85, "home"), room("H1", 90, 3), room("H2", 80, 5)])
+  trip.receipts.push(room("H3", 80, 6))
   expect statement_of(trip) == """
     Changes to the approved trip
       moved     okafor  Leeds, 2027-03-03 to 2027-03-04 (approved: Leeds, 2027-03-03 to 2027-03-05), by the employee
@@ -337,21 +331,21 @@ test "a room that cost something and is repaid nothing provides no breakfast, bu
 
 test "the employee can't add a night to a resumed visit" {
   var trip = resumed_trip()
-  trip.actual[2].leave = march(10)
+  real_stop(edit trip, "okafor-2").leave = march(10)
   expect statement_of(trip) fails :too_many_nights("okafor-2", "okafor")
 }
 
 test "an added visit can't say who moved it" {
   var trip = weekend_trip()
-  trip.approved.stops.truncate(1)
-  trip.actual[2].moved_by = :employee
+  trip.approved.stops.retain(stop => stop.id != "brandt")
+  real_stop(edit trip, "brandt").moved_by = :employee
   expect statement_of(trip) fails :not_moved("brandt")
 }
 
 // These two are limits that README.md gives.
 test "a direct leg from a visit that didn't move is repaid in full, though the next came forward" {
   var trip = dear_weekend(:employee)
-  trip.approved.stops[1] = at_rate(65, visit("brandt", "York", 8, 9))
+  approved_stop(edit trip, "brandt") = at_rate(65, visit("brandt", "York", 8, 9))
   trip.actual = [
     visit("okafor", "Leeds", 4, 5),
     moved_by(:employee, visit("brandt", "York", 6, 7)),
@@ -364,6 +358,6 @@ test "a direct leg from a visit that didn't move is repaid in full, though the n
 
 test "a quote caps a held leg if it's nearer to the approved date than the plan's fare" {
   var trip = dear_weekend(:employee)
-  trip.approved.fares[2].date = march(1)
+  approved_fare(edit trip, "York", "London").date = march(1)
   expect settle(trip, allowances()).employer_pays == 430 + 70
 }
