@@ -742,7 +742,7 @@ test "the employer pays no more than if the detours had never been made" (sketch
   expect real.employer_pays <= business_only.employer_pays
 
   // `without_detours` keeps the real dates, so it pays both halves of a split day. The tests in
-  // detours.tests compare such a trip with the approved one.
+  // generated/detours.tests compare such a trip with the approved one.
   if model_splits(sketch).is_empty() {
     expect real.business_only_cost == business_only.employer_pays
   }

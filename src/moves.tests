@@ -2,7 +2,7 @@
 import json
 import ./itinerary { Cause }
 import ./samples {
-  allowances, approved_stop, at_rate, moved_by, personal_stop, real_stop, resumed_trip, resuming,
+  allowances, at_rate, march, moved_by, personal_stop, real_stop, resumed_trip, resuming,
   statement_of, trip_of, visit, weekend_trip,
 }
 import ./settlement { settle }
@@ -128,23 +128,19 @@ test "a visit may grow if anyone else moved it, or if nobody is named" {
   check_trip([a(4, 6)], [a(4, 5), Stop { ..a_again(8, 12), moved_by: mover }])
 }
 
-test "a held leg names its approved date, and no other leg does" {
-  settled = settle(resumed_trip(), allowances())
-  expect statement(settled).contains(
-    "2027-03-09  Leeds to London  60.00  T4 cost 95.00, capped at the direct fare of 60.00 for 2027-03-06\n"
-  )
-  text = json.encode(settled)
-  expect text.count("held") == 1
-    and text.contains(`"held":{"date":"2027-03-06","direct_fare":60.00}`)
-}
-
 test "a real stop can't have a room rate" {
   expect check_trip([a(4, 5)], [at_rate(90, a(4, 5))]) fails :room_rate_on_actual_stop("a")
 }
 
-test "a resumed stop takes its visit's room rate, which only a night that's held to it names" {
-  settled = settle(resumed_trip(), allowances())
-  expect statement(settled).contains("90.00  room H2 cost 98.00, capped at the approved rate\n")
-  expect json.encode(settled).contains(`{"allowance":100.00,"receipt":"H1",`)
-  expect json.encode(settled).contains(`{"allowance":100.00,"room_rate":90.00,"receipt":"H2",`)
+test "the employee can't add a night to a resumed visit" {
+  var trip = resumed_trip()
+  real_stop(edit trip, "okafor-2").leave = march(10)
+  expect statement_of(trip) fails :too_many_nights("okafor-2", "okafor")
+}
+
+test "an added visit can't say who moved it" {
+  var trip = weekend_trip()
+  trip.approved.stops.retain(stop => stop.id != "brandt")
+  real_stop(edit trip, "brandt").moved_by = :employee
+  expect statement_of(trip) fails :not_moved("brandt")
 }

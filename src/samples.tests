@@ -3,6 +3,7 @@
 import format { Flat }
 import time { Date }
 import ./allowances { Allowance, Allowances }
+import ./days { days_of }
 import ./fares { Fare }
 import ./itinerary { Cause, Stop }
 import ./money { Amount }
@@ -165,6 +166,20 @@ pub fn weekend_at_home(nights: Int = 2) -> Trip {
   trip
 }
 
+// The traveler goes home for the weekend by way of Paris, and T3 is the ticket from there.
+pub fn by_way_of_paris(id_on_ticket: Str) -> Trip {
+  var trip = weekend_at_home()
+  insert_after(edit trip.actual, "okafor", personal_stop("family", "Paris", 5, 7))
+  trip.receipts = [
+    ticket("T1", 60, "okafor"),
+    ticket("T2", 150, "family"),
+    ticket("T3", 400, id_on_ticket),
+    ticket("T4", 70, "brandt"),
+    ticket("T5", 70, "home"),
+  ]
+  trip
+}
+
 // These find what to edit by its id or its route, so that a reader needn't count.
 pub fn real_stop(trip: Trip, id: Str) -> edit Stop {
   trip.actual.first_where(stop => stop.id == id) else panic("no real stop is called {id}")
@@ -205,4 +220,9 @@ pub fn statement_of(trip: Trip) -> Text { statement(settle(trip, allowances())) 
 pub fn refusal(trip: Trip) -> Text? {
   _ = settle(trip, allowances()) catch problem { return problem.text() }
   none
+}
+
+// Each listed day of March, with what it pays.
+pub fn paid_by_day(trip: Trip) -> List<(Int, Amount)> {
+  days_of(trip, allowances()).map(day => (Int(day.date.day), day.paid))
 }

@@ -1,11 +1,11 @@
 // Puts personal stops into generated approved trips, and compares what the employer pays with and
 // without them. These tests know nothing of how a day or a fare is worked out.
-import ./allowances { Meal }
-import ./meals { ProvidedMeal }
-import ./money { Amount, Money }
-import ./samples
-import ./settlement { Settlement, work_out }
-import ./trips { Trip }
+import ../allowances { Meal }
+import ../meals { ProvidedMeal }
+import ../money { Amount, Money }
+import ../samples
+import ../settlement { Settlement, work_out }
+import ../trips { Trip }
 
 type Few = Int where 0 <= it <= 2
 type Price = Int where 0 <= it <= 150

@@ -1,14 +1,14 @@
 // Puts personal stops between and within the visits of generated approved trips, and makes the
 // fares and rooms dearer on every new date. These tests know nothing of how a price is held.
-import ./allowances { Meal }
-import ./fares { Fare }
-import ./itinerary { Cause, Stop }
-import ./meals { ProvidedMeal }
-import ./money { Amount, Money }
-import ./moves { check_moves }
-import ./samples { at_rate, march, personal_stop, room, ticket, visit }
-import ./settlement { Settlement, work_out }
-import ./trips { Trip }
+import ../allowances { Meal }
+import ../fares { Fare }
+import ../itinerary { Cause, Stop }
+import ../meals { ProvidedMeal }
+import ../money { Amount, Money }
+import ../moves { check_moves }
+import ../samples { at_rate, march, personal_stop, room, ticket, visit }
+import ../settlement { Settlement, work_out }
+import ../trips { Trip }
 
 type Few = Int where 0 <= it <= 2
 type Price = Int where 0 <= it <= 150

@@ -1,9 +1,9 @@
 // Breaks one approved visit into generated parts, with a personal stop between each and the next.
 // These tests know nothing of when a day is split.
-import ./itinerary { Cause }
-import ./money { Money }
-import ./samples { allowances, fare, personal_stop, visit }
-import ./settlement { settle }
+import ../itinerary { Cause }
+import ../money { Money }
+import ../samples { allowances, fare, personal_stop, visit }
+import ../settlement { settle }
 
 type Few = Int where 0 <= it <= 2
 

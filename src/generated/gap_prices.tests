@@ -1,9 +1,9 @@
 // Generates plans with a gap between each visit and the next, and trips that take detours in those
 // gaps and put their visits off. These tests know nothing of how a leg's cap is found.
-import ./money { Amount, Money }
-import ./samples { allowances, fare, moved_by, personal_stop, ticket, visit }
-import ./settlement { settle }
-import ./trips { Trip }
+import ../money { Amount, Money }
+import ../samples { allowances, fare, moved_by, personal_stop, ticket, visit }
+import ../settlement { settle }
+import ../trips { Trip }
 
 type Few = Int where 0 <= it <= 2
 type Nights = Int where 1 <= it <= 3

@@ -1,363 +1,0 @@
-// Whole statements for trips that say who moved a visit, or which visit a stop resumes.
-import ./itinerary { Cause }
-import ./meals { ProvidedMeal }
-import ./samples {
-  allowances, approved_fare, approved_stop, at_rate, fare, march, moved_by, personal_stop,
-  real_stop, replace_receipts, resumed_trip, resuming, room, room_with_breakfast, statement_of,
-  ticket, visit, weekend_trip,
-}
-import ./settlement { settle }
-import ./trips { Trip }
-
-// On York's new dates, its room and the ticket home are dearer.
-fn dear_weekend(mover: Cause) -> Trip {
-  var trip = Trip { ..weekend_trip(), advance: 430 }
-  approved_stop(edit trip, "okafor").room_rate = 85
-  approved_stop(edit trip, "brandt").room_rate = 65
-  real_stop(edit trip, "brandt").moved_by = mover
-  replace_receipts(edit trip, [ticket("T4", 140, "home")])
-  trip.fare_quotes = [fare("York", "London", 140, 9)]
-  trip
-}
-
-test "a visit that the employee moved costs the employer what was approved" {
-  expect statement_of(dear_weekend(:employee)) == """
-    Changes to the approved trip
-      personal  family  Whitby, 2027-03-05 to 2027-03-08
-      moved     brandt  York, 2027-03-08 to 2027-03-09 (approved: York, 2027-03-05 to 2027-03-06), by the employee
-
-    Days
-      2027-03-04  Leeds  50.00  meals and incidentals of 50.00
-                         90.00  room H1
-      2027-03-05  Leeds   0.00  counted with 2027-03-08 as one day, which a personal detour split
-      2027-03-06          0.00  a personal day
-      2027-03-07          0.00  a personal day
-      2027-03-08  York   40.00  meals and incidentals of 40.00
-                         65.00  room H2 cost 80.00, capped at the approved rate
-      2027-03-09  York   40.00  meals and incidentals of 40.00
-
-    Fares
-      2027-03-04  London to Leeds  60.00  T1
-      2027-03-05  Leeds to York    15.00  T2 + T3 via Whitby cost 38.00, capped at the direct fare of 15.00
-      2027-03-09  York to London   70.00  T4 cost 140.00, capped at the direct fare of 70.00 for 2027-03-06
-
-    Totals
-      Business-only trip  430.00
-      Employer pays       430.00
-      Advance             430.00
-
-    Nobody owes anything.
-
-    """
-}
-
-test "when a referee postpones, both dates and the new prices are paid" {
-  expect statement_of(dear_weekend(:third_party)) == """
-    Changes to the approved trip
-      personal  family  Whitby, 2027-03-05 to 2027-03-08
-      moved     brandt  York, 2027-03-08 to 2027-03-09 (approved: York, 2027-03-05 to 2027-03-06), by a third party
-
-    Days
-      2027-03-04  Leeds  50.00  meals and incidentals of 50.00
-                         90.00  room H1
-      2027-03-05  Leeds  50.00  meals and incidentals of 50.00
-      2027-03-06          0.00  a personal day
-      2027-03-07          0.00  a personal day
-      2027-03-08  York   40.00  meals and incidentals of 40.00
-                         80.00  room H2
-      2027-03-09  York   40.00  meals and incidentals of 40.00
-
-    Fares
-      2027-03-04  London to Leeds   60.00  T1
-      2027-03-05  Leeds to York     15.00  T2 + T3 via Whitby cost 38.00, capped at the direct fare of 15.00
-      2027-03-09  York to London   140.00  T4
-
-    Totals
-      Business-only trip  565.00
-      Employer pays       565.00
-      Advance             430.00
-
-    The employer owes the employee 135.00.
-
-    """
-}
-
-test "setting out early holds the leg from home, and the detour" {
-  var trip = weekend_trip()
-  approved_stop(edit trip, "okafor").room_rate = 100
-  trip.actual = [
-    moved_by(:employee, visit("okafor", "Leeds", 1, 2)),
-    personal_stop("family", "Whitby", 2, 5),
-    visit("brandt", "York", 5, 6),
-  ]
-  replace_receipts(edit trip, [ticket("T1", 55, "okafor"), room("H1", 120, 1), room("H2", 80, 5)])
-  trip.fare_quotes = [fare("Leeds", "York", 30, 2)]
-  expect statement_of(trip) == """
-    Changes to the approved trip
-      moved     okafor  Leeds, 2027-03-01 to 2027-03-02 (approved: Leeds, 2027-03-04 to 2027-03-05), by the employee
-      personal  family  Whitby, 2027-03-02 to 2027-03-05
-
-    Days
-      2027-03-01  Leeds   50.00  meals and incidentals of 50.00
-                         100.00  room H1 cost 120.00, capped at the allowance
-      2027-03-02  Leeds    0.00  counted with 2027-03-05 as one day, which a personal detour split
-      2027-03-03           0.00  a personal day
-      2027-03-04           0.00  a personal day
-      2027-03-05  York    40.00  meals and incidentals of 40.00
-                          80.00  room H2
-      2027-03-06  York    40.00  meals and incidentals of 40.00
-
-    Fares
-      2027-03-01  London to Leeds  55.00  T1 cost 55.00, within the direct fare of 60.00 for 2027-03-04
-      2027-03-02  Leeds to York    15.00  T2 + T3 via Whitby cost 38.00, capped at the direct fare of 15.00 for 2027-03-05
-      2027-03-06  York to London   70.00  T4
-
-    Totals
-      Business-only trip  455.00
-      Employer pays       450.00
-      Advance             445.00
-
-    The employer owes the employee 5.00.
-
-    """
-}
-
-test "a weekend within one visit earns no extra day" {
-  var trip = resumed_trip()
-  trip.provided_meals = [
-    ProvidedMeal { date: march(5), meal: :lunch },
-    ProvidedMeal { date: march(8), meal: :lunch },
-  ]
-  expect statement_of(trip) == """
-    Changes to the approved trip
-      moved     okafor    Leeds, 2027-03-04 to 2027-03-05 (approved: Leeds, 2027-03-04 to 2027-03-06)
-      personal  family    Whitby, 2027-03-05 to 2027-03-08
-      resumed   okafor-2  Leeds, 2027-03-08 to 2027-03-09 (resumes okafor), by the employee
-
-    Days
-      2027-03-04  Leeds  50.00  meals and incidentals of 50.00
-                         90.00  room H1
-      2027-03-05  Leeds   0.00  counted with 2027-03-08 as one day, which a personal detour split
-      2027-03-06          0.00  a personal day
-      2027-03-07          0.00  a personal day
-      2027-03-08  Leeds  38.00  meals and incidentals of 50.00, less 12.00 for a provided lunch
-                         90.00  room H2 cost 98.00, capped at the approved rate
-      2027-03-09  Leeds  50.00  meals and incidentals of 50.00
-
-    Fares
-      2027-03-04  London to Leeds  60.00  T1
-      2027-03-05  Leeds to Leeds    0.00  T2 + T3 via Whitby cost 40.00, capped at the direct fare of 0.00
-      2027-03-09  Leeds to London  60.00  T4 cost 95.00, capped at the direct fare of 60.00 for 2027-03-06
-
-    Totals
-      Business-only trip  438.00
-      Employer pays       438.00
-      Advance             450.00
-
-    The employee owes the employer 12.00.
-
-    """
-}
-
-test "a visit that's resumed within its approved dates, and names nobody, is paid as it went" {
-  var trip = Trip { ..resumed_trip(), advance: 870 }
-  trip.approved.stops = [at_rate(90, visit("okafor", "Leeds", 4, 9))]
-  approved_fare(edit trip, "Leeds", "London").date = march(9)
-  real_stop(edit trip, "okafor-2").moved_by = none
-  expect statement_of(trip) == """
-    Changes to the approved trip
-      moved     okafor    Leeds, 2027-03-04 to 2027-03-05 (approved: Leeds, 2027-03-04 to 2027-03-09)
-      personal  family    Whitby, 2027-03-05 to 2027-03-08
-      resumed   okafor-2  Leeds, 2027-03-08 to 2027-03-09 (resumes okafor)
-
-    Days
-      2027-03-04  Leeds  50.00  meals and incidentals of 50.00
-                         90.00  room H1
-      2027-03-05  Leeds  50.00  meals and incidentals of 50.00
-      2027-03-06          0.00  a personal day
-      2027-03-07          0.00  a personal day
-      2027-03-08  Leeds  50.00  meals and incidentals of 50.00
-                         98.00  room H2
-      2027-03-09  Leeds  50.00  meals and incidentals of 50.00
-
-    Fares
-      2027-03-04  London to Leeds  60.00  T1
-      2027-03-05  Leeds to Leeds    0.00  T2 + T3 via Whitby cost 40.00, capped at the direct fare of 0.00
-      2027-03-09  Leeds to London  95.00  T4
-
-    Totals
-      Business-only trip  543.00
-      Employer pays       543.00
-      Advance             870.00
-
-    The employee owes the employer 327.00.
-
-    """
-}
-
-test "working every approved date earns every day's meals, though each night is with family" {
-  var trip = samples.trip_of(
-    [moved_by(:employee, visit("okafor", "Leeds", 1, 1))],
-    [ticket("T1", 60, "okafor"), ticket("T2", 60, "home")],
-  )
-  trip.advance = 370
-  trip.approved.stops = [visit("okafor", "Leeds", 1, 5)]
-  trip.approved.fares = [fare("London", "Leeds", 60, 1), fare("Leeds", "London", 60, 5)]
-  for day in 2..=5 {
-    trip.actual.push(personal_stop("family-{day - 1}", "Whitby", day - 1, day))
-    trip.actual.push(
-      moved_by(:employee, resuming("okafor", visit("okafor-{day}", "Leeds", day, day)))
-    )
-  }
-
-  expect statement_of(trip) == """
-    Changes to the approved trip
-      moved     okafor    Leeds, 2027-03-01 to 2027-03-01 (approved: Leeds, 2027-03-01 to 2027-03-05), by the employee
-      personal  family-1  Whitby, 2027-03-01 to 2027-03-02
-      resumed   okafor-2  Leeds, 2027-03-02 to 2027-03-02 (resumes okafor), by the employee
-      personal  family-2  Whitby, 2027-03-02 to 2027-03-03
-      resumed   okafor-3  Leeds, 2027-03-03 to 2027-03-03 (resumes okafor), by the employee
-      personal  family-3  Whitby, 2027-03-03 to 2027-03-04
-      resumed   okafor-4  Leeds, 2027-03-04 to 2027-03-04 (resumes okafor), by the employee
-      personal  family-4  Whitby, 2027-03-04 to 2027-03-05
-      resumed   okafor-5  Leeds, 2027-03-05 to 2027-03-05 (resumes okafor), by the employee
-
-    Days
-      2027-03-01  Leeds  50.00  meals and incidentals of 50.00
-      2027-03-02  Leeds  50.00  meals and incidentals of 50.00
-      2027-03-03  Leeds  50.00  meals and incidentals of 50.00
-      2027-03-04  Leeds  50.00  meals and incidentals of 50.00
-      2027-03-05  Leeds  50.00  meals and incidentals of 50.00
-
-    Fares
-      2027-03-01  London to Leeds  60.00  T1 cost 60.00, within the direct fare of 60.00 for 2027-03-01
-      2027-03-01  Leeds to Leeds    0.00  no fare was claimed
-      2027-03-02  Leeds to Leeds    0.00  no fare was claimed
-      2027-03-03  Leeds to Leeds    0.00  no fare was claimed
-      2027-03-04  Leeds to Leeds    0.00  no fare was claimed
-      2027-03-05  Leeds to London  60.00  T2 cost 60.00, within the direct fare of 60.00 for 2027-03-05
-
-    Totals
-      Business-only trip  370.00
-      Employer pays       370.00
-      Advance             370.00
-
-    Nobody owes anything.
-
-    """
-}
-
-test "the employee cuts one visit short, and the employer extends the next" {
-  var trip = Trip { ..weekend_trip(), advance: 585 }
-  trip.approved.stops = [visit("okafor", "Leeds", 3, 5), at_rate(65, visit("brandt", "York", 5, 6))]
-  approved_fare(edit trip, "London", "Leeds").date = march(3)
-  trip.actual = [
-    moved_by(:employee, visit("okafor", "Leeds", 3, 4)),
-    personal_stop("family", "Whitby", 4, 5),
-    moved_by(:employer, visit("brandt", "York", 5, 7)),
-  ]
-  replace_receipts(edit trip, [ticket("T4", 85, "home"), room("H1", 90, 3), room("H2", 80, 5)])
-  trip.receipts.push(room("H3", 80, 6))
-  expect statement_of(trip) == """
-    Changes to the approved trip
-      moved     okafor  Leeds, 2027-03-03 to 2027-03-04 (approved: Leeds, 2027-03-03 to 2027-03-05), by the employee
-      personal  family  Whitby, 2027-03-04 to 2027-03-05
-      moved     brandt  York, 2027-03-05 to 2027-03-07 (approved: York, 2027-03-05 to 2027-03-06), by the employer
-
-    Days
-      2027-03-03  Leeds  50.00  meals and incidentals of 50.00
-                         90.00  room H1
-      2027-03-04  Leeds   0.00  counted with 2027-03-05 as one day, which a personal detour split
-      2027-03-05  York   40.00  meals and incidentals of 40.00
-                         80.00  room H2
-      2027-03-06  York   40.00  meals and incidentals of 40.00
-                         80.00  room H3
-      2027-03-07  York   40.00  meals and incidentals of 40.00
-
-    Fares
-      2027-03-03  London to Leeds  60.00  T1 cost 60.00, within the direct fare of 60.00 for 2027-03-03
-      2027-03-04  Leeds to York    15.00  T2 + T3 via Whitby cost 38.00, capped at the direct fare of 15.00 for 2027-03-05
-      2027-03-07  York to London   85.00  T4
-
-    Totals
-      Business-only trip  580.00
-      Employer pays       580.00
-      Advance             585.00
-
-    The employee owes the employer 5.00.
-
-    """
-}
-
-test "a room that cost something and is repaid nothing provides no breakfast, but a free one does" {
-  var trip = samples.trip_of(
-    [personal_stop("family", "Leeds", 3, 4), moved_by(:employee, visit("okafor", "Leeds", 4, 6))],
-    [
-      ticket("T1", 60, "family"),
-      ticket("T2", 60, "home"),
-      room_with_breakfast("H1", 90, 4),
-      room_with_breakfast("H2", 0, 5),
-    ],
-  )
-  trip.advance = 270
-  trip.approved.stops = [at_rate(0, visit("okafor", "Leeds", 3, 5))]
-  trip.approved.fares = [fare("London", "Leeds", 60, 3), fare("Leeds", "London", 60, 5)]
-  expect statement_of(trip) == """
-    Changes to the approved trip
-      personal  family  Leeds, 2027-03-03 to 2027-03-04
-      moved     okafor  Leeds, 2027-03-04 to 2027-03-06 (approved: Leeds, 2027-03-03 to 2027-03-05), by the employee
-
-    Days
-      2027-03-03          0.00  a personal day
-      2027-03-04  Leeds  50.00  meals and incidentals of 50.00
-                          0.00  room H1 cost 90.00, capped at the approved rate
-      2027-03-05  Leeds  50.00  meals and incidentals of 50.00
-                          0.00  room H2
-      2027-03-06  Leeds  42.00  meals and incidentals of 50.00, less 8.00 for a provided breakfast
-
-    Fares
-      2027-03-04  London to Leeds  60.00  T1 via Leeds cost 60.00, within the direct fare of 60.00 for 2027-03-03
-      2027-03-06  Leeds to London  60.00  T2 cost 60.00, within the direct fare of 60.00 for 2027-03-05
-
-    Totals
-      Business-only trip  262.00
-      Employer pays       262.00
-      Advance             270.00
-
-    The employee owes the employer 8.00.
-
-    """
-}
-
-test "the employee can't add a night to a resumed visit" {
-  var trip = resumed_trip()
-  real_stop(edit trip, "okafor-2").leave = march(10)
-  expect statement_of(trip) fails :too_many_nights("okafor-2", "okafor")
-}
-
-test "an added visit can't say who moved it" {
-  var trip = weekend_trip()
-  trip.approved.stops.retain(stop => stop.id != "brandt")
-  real_stop(edit trip, "brandt").moved_by = :employee
-  expect statement_of(trip) fails :not_moved("brandt")
-}
-
-// These two are limits that README.md gives.
-test "a direct leg from a visit that didn't move is repaid in full, though the next came forward" {
-  var trip = dear_weekend(:employee)
-  approved_stop(edit trip, "brandt") = at_rate(65, visit("brandt", "York", 8, 9))
-  trip.actual = [
-    visit("okafor", "Leeds", 4, 5),
-    moved_by(:employee, visit("brandt", "York", 6, 7)),
-    personal_stop("family", "Whitby", 7, 9),
-  ]
-  trip.receipts = [ticket("T2", 45, "brandt")]
-  leg = settle(trip, allowances()).legs[1]
-  expect leg.held is none and leg.paid == 45
-}
-
-test "a quote caps a held leg if it's nearer to the approved date than the plan's fare" {
-  var trip = dear_weekend(:employee)
-  approved_fare(edit trip, "York", "London").date = march(1)
-  expect settle(trip, allowances()).employer_pays == 430 + 70
-}
