@@ -5,9 +5,9 @@ import ./itinerary { Cause }
 import ./meals { ProvidedMeal }
 import ./money { Amount }
 import ./samples {
-  approved_fare, approved_stop, cancellation, fare, march, moved_by, personal, personal_stop,
-  real_stop, remove_receipts, replace_receipts, room, room_with_breakfast, statement_of, ticket,
-  trip_of, visit, weekend_trip,
+  approved_fare, approved_stop, at_rate, cancellation, fare, leeds_trip, march, moved_by, personal,
+  personal_stop, real_stop, remove_receipts, replace_receipts, resumed_trip, room,
+  room_with_breakfast, statement_of, ticket, trip_of, visit, weekend_trip,
 }
 import ./settlement { settle }
 import ./statement { statement }
@@ -15,18 +15,6 @@ import ./trips { Trip }
 
 fn with_friends_on(nights: [Int], take trip: Trip) -> Trip {
   Trip { ..trip, nights_with_friends: nights.map(march) }
-}
-
-// Two nights in Leeds as approved, with a room for the first.
-fn leeds_trip() -> Trip {
-  var trip = trip_of(
-    [visit("okafor", "Leeds", 4, 6)],
-    [ticket("T1", 60, "okafor"), ticket("T2", 60, "home"), room("H1", 90, 4)],
-  )
-  trip.advance = 450
-  trip.approved.stops = trip.actual
-  trip.approved.fares = [fare("London", "Leeds", 60, 4), fare("Leeds", "London", 60, 6)]
-  trip
 }
 
 test "a night with friends earns the flat sum, with no receipt" {
@@ -238,6 +226,20 @@ test "a flat sum is read as any other amount is" {
   expect json.decode_strict<Allowance>(
     written.replace("22.50", each("-1", "22.505", "null"))
   ) fails json.Error { .. }
+}
+
+const resumed_with_friends: [u8] = embed "golden/resumed_with_friends.json"
+
+test "the whole JSON of a resumed visit, with a split day, a capped flat sum and a held fare" {
+  var trip = Trip { ..with_friends_on([8], resumed_trip()), advance: 400 }
+  trip.approved.stops = [at_rate(28, visit("okafor", "Leeds", 4, 7))]
+  approved_fare(edit trip, "Leeds", "London").date = march(7)
+  real_stop(edit trip, "okafor-2").leave = march(10)
+  replace_receipts(edit trip, [room("H1", 28, 4), room("H2", 98, 9)])
+  trip.receipts.push(cancellation("C1", 15, :employer))
+  trip.provided_meals = [ProvidedMeal { date: march(5), meal: :lunch }]
+  expect json.pretty(json.encode(settle(trip, samples.allowances()))) + "\n"
+    == resumed_with_friends.utf8_lossy()
 }
 
 test "a listed night that no real stop covers is refused" {

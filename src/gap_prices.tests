@@ -217,6 +217,48 @@ test "a detour that fills a gap is capped at the plan's fare, though a quote is 
     """
 }
 
+test "a gap's price takes no quote, no fare out on the day of the fare home, and no later fare" {
+  var trip = weekend_at_home()
+  insert_after(edit trip.actual, "okafor", personal_stop("family", "Paris", 5, 8))
+  replace_receipts(edit trip, [ticket("T2", 150, "family"), ticket("T3", 180, "brandt")])
+  trip.approved.fares.extend([
+    fare("London", "York", 10, 5),
+    fare("Leeds", "York", 120, 8),
+    fare("Leeds", "York", 20, 9),
+  ])
+  expect statement_of(trip) == """
+    Changes to the approved trip
+      personal  family  Paris, 2027-03-05 to 2027-03-08
+
+    Days
+      2027-03-03  Leeds  50.00  meals and incidentals of 50.00
+                          0.00  no room was claimed
+      2027-03-04  Leeds  50.00  meals and incidentals of 50.00
+                          0.00  no room was claimed
+      2027-03-05  Leeds  50.00  meals and incidentals of 50.00
+      2027-03-06          0.00  a personal day
+      2027-03-07          0.00  a personal day
+      2027-03-08  York   40.00  meals and incidentals of 40.00
+                          0.00  no room was claimed
+      2027-03-09  York   40.00  meals and incidentals of 40.00
+                          0.00  no room was claimed
+      2027-03-10  York   40.00  meals and incidentals of 40.00
+
+    Fares
+      2027-03-03  London to Leeds   60.00  T1
+      2027-03-05  Leeds to York    120.00  T2 + T3 via Paris cost 330.00, capped at the direct fare of 120.00
+      2027-03-10  York to London    70.00  T4
+
+    Totals
+      Business-only trip  520.00
+      Employer pays       520.00
+      Advance             530.00
+
+    The employee owes the employer 10.00.
+
+    """
+}
+
 // The cap on a detour through the weekend, with these fares in the plan and the quote of 15.
 fn cap_with(take fares: List<Fare>) -> Amount? {
   var trip = by_way_of_whitby(8)

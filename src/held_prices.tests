@@ -4,7 +4,8 @@ import json
 import ./itinerary { Cause }
 import ./samples {
   allowances, approved_fare, approved_stop, at_rate, fare, march, moved_by, personal_stop,
-  real_stop, replace_receipts, resumed_trip, room, statement_of, ticket, visit, weekend_trip,
+  real_stop, refusal, replace_receipts, resumed_trip, room, statement_of, ticket, trip_of, visit,
+  weekend_trip,
 }
 import ./settlement { settle }
 import ./statement { statement }
@@ -180,6 +181,18 @@ test "a resumed stop takes its visit's room rate, which only a night that's held
   expect statement(settled).contains("90.00  room H2 cost 98.00, capped at the approved rate\n")
   expect json.encode(settled).contains(`{"allowance":100.00,"receipt":"H1",`)
   expect json.encode(settled).contains(`{"allowance":100.00,"room_rate":90.00,"receipt":"H2",`)
+}
+
+test "a held leg with no fare is refused, and the quote is asked for on its approved date" {
+  var trip = trip_of(
+    [personal_stop("family", "Leeds", 3, 5), moved_by(:employee, visit("okafor", "Leeds", 5, 6))],
+    [ticket("T1", 60, "family"), ticket("T2", 95, "home")],
+  )
+  trip.advance = 220
+  trip.approved.stops = [visit("okafor", "Leeds", 3, 4)]
+  trip.approved.fares = [fare("London", "Leeds", 60, 3)]
+  expect refusal(trip)
+    == "to cap a detour, add a fare quote from 'Leeds' to 'London' for 2027-03-04"
 }
 
 // These two are limits that README.md gives.

@@ -92,6 +92,18 @@ pub fn ticket(id: Str, amount: Amount, to: Str) -> Receipt {
   receipt(id, amount, :fare(Ticket { to }))
 }
 
+// Two nights in Leeds as approved, with a room for the first.
+pub fn leeds_trip() -> Trip {
+  var trip = trip_of(
+    [visit("okafor", "Leeds", 4, 6)],
+    [ticket("T1", 60, "okafor"), ticket("T2", 60, "home"), room("H1", 90, 4)],
+  )
+  trip.advance = 450
+  trip.approved.stops = trip.actual
+  trip.approved.fares = [fare("London", "Leeds", 60, 4), fare("Leeds", "London", 60, 6)]
+  trip
+}
+
 // Leeds and York were approved to share Friday the 5th, and a family weekend came between them.
 pub fn weekend_trip() -> Trip {
   var trip = trip_of(

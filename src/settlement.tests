@@ -1,6 +1,6 @@
 import ./money { Money }
 import ./samples {
-  allowances, cancellation, expense, fare, personal_stop, room, ticket, trip_of, visit,
+  allowances, cancellation, expense, fare, march, personal_stop, room, ticket, trip_of, visit,
 }
 
 // Two days and a night in Leeds, which come to 310.
@@ -66,4 +66,15 @@ test "a trip with a mistake, or a total that doesn't fit, is refused" {
 
   trip.receipts.push(expense("e", 1, 4))
   expect settle(trip, allowances()) fails :repeated_receipt("e")
+}
+
+test "of several missing prices, the earliest day's is named, and a day's before a leg's" {
+  trip = trip_of(
+    [visit("a", "Hull", 1, 2), visit("b", "Paris", 2, 3), personal_stop("p", "York", 3, 4)],
+    [],
+  )
+  expect settle(Trip { ..trip, nights_with_friends: [march(1)] }, allowances()) fails :no_flat_sum(
+    "Hull"
+  )
+  expect settle(trip, allowances()) fails :no_allowance("Paris")
 }

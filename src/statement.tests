@@ -1,10 +1,11 @@
 import ./extras { Reason }
 import ./money { Money }
 import ./samples {
-  allowances, business, cancellation, expense, fare, personal, personal_stop, receipt, room,
-  statement_of, ticket, trip_of, visit,
+  allowances, business, cancellation, expense, fare, leeds_trip, personal, personal_stop, receipt,
+  room, statement_of, ticket, trip_of, visit,
 }
 import ./settlement { settle }
+import ./trips { Trip }
 
 test "a statement explains what wasn't claimed or traveled, and a cheap detour" {
   var trip =
@@ -77,6 +78,31 @@ test "each ruling on a receipt is given in its own words" {
       H2   0.00  17.00 not repaid: another room was repaid for that night
       M1   0.00  19.00 not repaid: meals are covered by the daily allowance
     """)
+}
+
+test "a trip that was called off has its approved days and its cancellations, but no fares" {
+  receipts = [cancellation("C1", 120, :employer), personal(cancellation("C2", 30, :third_party))]
+  expect statement_of(Trip { ..leeds_trip(), actual: [], receipts }) == """
+    Changes to the approved trip
+      dropped  okafor  Leeds, 2027-03-04 to 2027-03-06
+
+    Days
+      2027-03-04    0.00  approved, but not traveled
+      2027-03-05    0.00  approved, but not traveled
+      2027-03-06    0.00  approved, but not traveled
+
+    Other receipts
+      C1  120.00  the employer caused the change
+      C2    0.00  30.00 not repaid: a personal cost
+
+    Totals
+      Business-only trip  120.00
+      Employer pays       120.00
+      Advance             450.00
+
+    The employee owes the employer 330.00.
+
+    """
 }
 
 test "an empty trip has only totals" {
