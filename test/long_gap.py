@@ -1,47 +1,18 @@
 #!/usr/bin/env python3
 # Settles a very long trip with an approved weekend at home every week, with the built program. Then
 # moves its last visit by a day, which leaves one night that wasn't approved.
-import datetime
-import json
-import os
-import subprocess
-import sys
+from helpers import date, length, provided, refusal, settlement_of, trip_of, visit
 
-weeks = int(sys.argv[1]) if len(sys.argv) > 1 else 520
+weeks = length(520)
+plan = [visit(f"visit {week}", "Leeds", 7 * week, 7 * week + 4) for week in range(weeks)]
+meals = [provided("lunch", 7 * week + 5) for week in range(weeks - 1)]
 
-
-def date(week, weekday):
-    return str(datetime.date(2027, 3, 1) + datetime.timedelta(weeks=week, days=weekday))
-
-
-def visit(week, arrive):
-    return {"id": f"visit {week}", "city": "Leeds", "arrive": date(week, arrive),
-            "leave": date(week, 4), "purpose": "business"}
-
-
-def run(actual):
-    trip = {
-        "home": "London",
-        "advance": 0,
-        "approved": {"stops": plan},
-        "actual": actual,
-        "provided_meals": [{"date": date(week, 5), "meal": "lunch"} for week in range(weeks - 1)],
-    }
-    leeds = {"lodging": 100, "breakfast": 8, "lunch": 12, "dinner": 25, "incidentals": 5}
-    for name, contents in [("trip.json", trip), ("allowances.json", {"Leeds": leeds})]:
-        with open(name, "w") as file:
-            json.dump(contents, file)
-
-    command = [os.environ["PROGRAM"], "allowances.json", "trip.json", "--json"]
-    return subprocess.run(command, capture_output=True, text=True)
-
-
-plan = [visit(week, 0) for week in range(weeks)]
-settlement = json.loads(run(plan).stdout)
+settlement = settlement_of(trip_of(plan, plan, provided_meals=meals))
 assert settlement["employer_pays"] == weeks * 5 * 50, settlement["employer_pays"]
 labels = [day["entitlement"]["type"] for day in settlement["days"]]
 assert labels == ((["business"] * 5 + ["between_stops"] * 2) * weeks)[:-2]
 
-refused = run(plan[:-1] + [visit(weeks - 1, 1)])
-assert (refused.returncode, refused.stdout) == (1, ""), refused.returncode
-assert f"the night of {date(weeks - 1, 0)}," in refused.stderr, refused.stderr
+last_monday = 7 * (weeks - 1)
+late = {**plan[-1], "arrive": date(last_monday + 1)}
+message = refusal(trip_of(plan, plan[:-1] + [late], provided_meals=meals))
+assert f"the night of {date(last_monday)}," in message, message
