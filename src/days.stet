@@ -1,16 +1,18 @@
-// Rebuilds the entitlement for each day, from the business stops that were really made.
+// What each listed day pays: its meals and its night, if it has a business stop that was really
+// made, and otherwise nothing.
 part proofs/days
 
 import json { Json }
-import time { Date, days_between }
-import ./allowances { Allowances, Meal, allowance_in }
+import time { Date }
+import ./allowances { Allowances, allowance_in }
+import ./calendar { dates_of, is_listed }
 import ./itinerary { Stop, are_in_order, is_day_away }
 import ./meals { Meals, are_right_meals, meals_for }
 import ./money { Amount, add_up }
 import ./nights {
   Lodging, is_one_allowance, is_repaid_room, is_right_lodging, is_room_for, lodging_for,
-  pays_for_a_room, repaid_room,
 }
+import ./provided_meals { meals_had, meals_to_deduct }
 import ./receipts { Receipt }
 import ./splits { SplitDates, has_paying_dates, split_dates }
 import ./trips { Trip }
@@ -30,92 +32,6 @@ pub data BusinessDay {
   meals: Meals,
   lodging: Lodging?,    // This is none unless the night that follows is spent on business.
   counted_with: Date?,  // If a detour split the day, the later date that pays for its meals.
-}
-
-// Whether the room that's repaid for the night before includes a breakfast, and was free or is
-// repaid more than nothing.
-spec fn has_repaid_breakfast(trip: Trip, allowances: Allowances, date: Date) -> Bool {
-  any receipt in trip.receipts {
-    receipt.item.value is :lodging(room)
-      and room.includes_breakfast
-      and days_between(room.night, date) == 1
-      and is_repaid_room(receipt, trip)
-      and (receipt.amount == 0 or pays_for_a_room(trip, allowances, room.night))
-  }
-}
-
-pub spec fn was_provided(meal: Meal, trip: Trip, allowances: Allowances, date: Date) -> Bool {
-  opaque
-
-  (any provided in trip.provided_meals { provided.date == date and provided.meal == meal })
-    or (meal == :breakfast and has_repaid_breakfast(trip, allowances, date))
-}
-
-// Whether the meal was provided on `date`, or on an earlier date that's counted with it.
-pub spec fn is_deducted(
-  meal: Meal,
-  trip: Trip,
-  allowances: Allowances,
-  splits: SplitDates,
-  date: Date,
-) -> Bool {
-  was_provided(meal, trip, allowances, date) or any earlier, last in splits {
-    last == date and was_provided(meal, trip, allowances, earlier)
-  }
-}
-
-pub spec fn meals_had(
-  trip: Trip,
-  allowances: Allowances,
-  splits: SplitDates,
-  date: Date,
-) -> [Meal] {
-  claim every meal: Meal {
-    result.has(meal) == is_deducted(meal, trip, allowances, splits, date)
-  }
-
-  Meal.all.filter(meal => is_deducted(meal, trip, allowances, splits, date))
-}
-
-// A room's breakfast counts only if the employer repays some of that room, or it was free.
-fn had_hotel_breakfast(trip: Trip, allowances: Allowances, date: Date) -> Bool {
-  claim result == has_repaid_breakfast(trip, allowances, date)
-
-  date.plus_days(-1) is some(night)
-    and repaid_room(trip, night) is some(receipt)
-    and receipt.item.value is :lodging(room)
-    and room.includes_breakfast
-    and (receipt.amount == 0 or pays_for_a_room(trip, allowances, night))
-}
-
-fn meals_provided_on(trip: Trip, allowances: Allowances, date: Date) -> List<Meal> {
-  claim every meal: Meal {
-    result.has(meal) == was_provided(meal, trip, allowances, date)
-  }
-
-  var provided = trip.provided_meals.filter(one => one.date == date).map(one => one.meal)
-  if had_hotel_breakfast(trip, allowances, date) { provided.push(:breakfast) }
-  provided
-}
-
-fn meals_to_deduct(
-  trip: Trip,
-  allowances: Allowances,
-  splits: SplitDates,
-  date: Date,
-) -> List<Meal> {
-  claim every meal: Meal {
-    result.has(meal) == is_deducted(meal, trip, allowances, splits, date)
-  }
-
-  var provided = meals_provided_on(trip, allowances, date)
-  for earlier, last in splits {
-    if last == date {
-      provided.append(meals_provided_on(trip, allowances, earlier))
-    }
-  }
-
-  provided
 }
 
 // A day with no business stop pays nothing. It's personal if a real stop covers it, and otherwise
@@ -196,27 +112,6 @@ fn day_for(trip: Trip, allowances: Allowances, splits: SplitDates, date: Date) -
   paid = add_up([meals.paid, lodging?.paid else 0])
   business = BusinessDay { city: stop.city, meals, lodging, counted_with }
   Day { date, entitlement: :business(business), paid }
-}
-
-// A settlement lists the dates on which the traveler was away, and those of the approved stops.
-pub spec fn is_listed(date: Date, trip: Trip) -> Bool {
-  is_day_away(trip.actual, date) or any stop in trip.approved.stops { stop.covers_day(date) }
-}
-
-pub fn should_list(trip: Trip, date: Date) -> Bool {
-  claim result == is_listed(date, trip)
-
-  trip.is_away_on(date) or trip.approved.stops.any(stop => stop.covers_day(date))
-}
-
-fn dates_of(trip: Trip) -> List<Date> {
-  claim every i in 1..result.size { result[i - 1] < result[i] }
-  claim every date: Date { result.has(date) == is_listed(date, trip) }
-
-  stops = trip.actual + trip.approved.stops
-  first = stops.map(stop => stop.arrive).min() else return []
-  last = stops.map(stop => stop.leave).max() else return []
-  first.through(last).filter(date => should_list(trip, date))
 }
 
 // Those dates are listed once each, no other is, and each is paid rightly.

@@ -1,7 +1,7 @@
 // Refuses a trip that leaves out or mistypes something which its balance depends on. Such a trip
 // could be priced, but only by guessing what was meant.
 import time { Date }
-import ./days { is_listed, should_list }
+import ./calendar { is_listed, should_list }
 import ./itinerary { Stop, are_in_order, home_id, is_gap_night }
 import ./nights { is_business_night, is_room_for, repaid_room }
 import ./problems { Problem }

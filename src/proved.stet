@@ -8,10 +8,7 @@ part proofs/comparisons, proofs/held_fares, proofs/making_room, proofs/others
 import time { Date, date_of_epoch_day, days_between, epoch_day }
 import ./allowances { Allowances, Meal }
 import ./changes { Change, Move, are_right_changes }
-import ./days {
-  Day, are_right_days, dates_rise, has_allowances, is_deducted, is_last_city, is_right_day,
-  meals_had, was_provided,
-}
+import ./days { Day, are_right_days, dates_rise, has_allowances, is_last_city, is_right_day }
 import ./extras { Extra, are_right_extras, is_caused_by_employer, is_owed, stands_alone }
 import ./fares { is_direct_fare }
 import ./gaps { Gap }
@@ -26,6 +23,7 @@ import ./nights {
   Lodging, held_rate, is_best_room, is_business_night, is_right_lodging, is_room_for,
   pays_for_a_room,
 }
+import ./provided_meals { is_deducted, meals_had, was_provided }
 import ./receipts { Receipt }
 import ./settlement { settle, work_out }
 import ./splits {
