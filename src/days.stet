@@ -10,11 +10,12 @@ import ./itinerary { Stop, are_in_order, is_day_away }
 import ./meals { Meals, are_right_meals, meals_for }
 import ./money { Amount, add_up }
 import ./nights {
-  Lodging, is_one_allowance, is_repaid_room, is_right_lodging, is_room_for, lodging_for,
+  Lodging, has_repaid_breakfast, is_one_allowance, is_repaid_room, is_right_lodging, is_room_for,
+  night_for,
 }
-import ./provided_meals { meals_had, meals_to_deduct }
+import ./provided_meals { BreakfastNights, are_right_before, meals_had, meals_to_deduct }
 import ./receipts { Receipt }
-import ./splits { SplitDates, has_paying_dates, split_dates }
+import ./splits { SplitDates, has_paying_dates, lead_forward, split_dates }
 import ./trips { Trip }
 
 pub data Day { date: Date, entitlement: Entitlement, paid: Amount }
@@ -91,10 +92,27 @@ fn day_off(trip: Trip, date: Date) -> Entitlement {
   if trip.is_away_on(date) { :between_stops } else { :not_traveled }
 }
 
-fn day_for(trip: Trip, allowances: Allowances, splits: SplitDates, date: Date) -> Day {
+// Adds the date to `breakfasts` if that night's room provides one.
+fn day_for(
+  trip: Trip,
+  allowances: Allowances,
+  splits: SplitDates,
+  edit breakfasts: BreakfastNights,
+  date: Date,
+) -> Day {
   claim if has_allowances(trip, allowances) { succeeds or fails :too_large }
-  claim if succeeds {
+  claim if succeeds
+      and are_right_before(date, old breakfasts, trip, allowances)
+      and lead_forward(splits) {
     result.date == date and is_right_day(result, trip, allowances, splits)
+  }
+
+  claim if succeeds {
+    every night: Date {
+      breakfasts.has(night)
+        == ((old breakfasts).has(night)
+          or (night == date and has_repaid_breakfast(trip, allowances, date)))
+    }
   }
 
   // The last stop of the day sets the rate, since that's where the night is spent.
@@ -103,14 +121,15 @@ fn day_for(trip: Trip, allowances: Allowances, splits: SplitDates, date: Date) -
 
   counted_with = splits.get(date)
   meals = if counted_with is none {
-    meals_for(allowance_in(allowances, stop.city), meals_to_deduct(trip, allowances, splits, date))
+    meals_for(allowance_in(allowances, stop.city), meals_to_deduct(trip, breakfasts, splits, date))
   } else {
     Meals { full_allowance: 0, deductions: [], paid: 0 }
   }
 
-  lodging = lodging_for(trip, allowances, date)
-  paid = add_up([meals.paid, lodging?.paid else 0])
-  business = BusinessDay { city: stop.city, meals, lodging, counted_with }
+  night = night_for(trip, allowances, date)
+  if night?.provides_breakfast == true { breakfasts.add(date) }
+  paid = add_up([meals.paid, night?.lodging.paid else 0])
+  business = BusinessDay { city: stop.city, meals, lodging: night?.lodging, counted_with }
   Day { date, entitlement: :business(business), paid }
 }
 
@@ -183,14 +202,19 @@ pub fn days_of(trip: Trip, allowances: Allowances) -> List<Day> {
 
   splits = split_dates(trip)
   dates = dates_of(trip)
-  var days = List<Day>()
+  var days = List<Day>(), breakfasts = BreakfastNights()
   for at, date in dates {
     invariant days.size == at
     invariant every i, day in days {
       day.date == dates[i] and is_right_day(day, trip, allowances, splits)
     }
 
-    days.push(day_for(trip, allowances, splits, date))
+    invariant every night: Date {
+      breakfasts.has(night)
+        == (dates[..at].has(night) and has_repaid_breakfast(trip, allowances, night))
+    }
+
+    days.push(day_for(trip, allowances, splits, edit breakfasts, date))
   }
 
   prove if are_in_order(trip.actual) { pays_split_days_once(days) } by {

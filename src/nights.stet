@@ -23,6 +23,9 @@ pub data Lodging {
 
 pub Lodging is Json { omits_defaults = true }
 
+// A night on business. Callers of the library see only its `lodging`.
+pub data Night { lodging: Lodging, provides_breakfast: Bool = false }
+
 // The rate that caps a night at this stop, where that's stricter than the allowance.
 pub fn held_rate(stop: Stop, approved: [Stop], allowance: Amount) -> Amount? {
   claim if result is some(rate) { rate < allowance }
@@ -44,7 +47,7 @@ pub fn business_stop_at_night(trip: Trip, night: Date) -> read Stop? {
 }
 
 // Whether a room would be repaid anything that night. It isn't if its allowance or its rate is 0.
-pub fn pays_for_a_room(trip: Trip, allowances: Allowances, night: Date) -> Bool {
+pub spec fn pays_for_a_room(trip: Trip, allowances: Allowances, night: Date) -> Bool {
   business_stop_at_night(trip, night) is some(stop)
     and allowances.get(stop.city) is some(rates)
     and (held_rate(stop, trip.approved.stops, rates.lodging) else rates.lodging) > 0
@@ -77,6 +80,18 @@ pub spec fn is_best_room(receipt: Receipt, receipts: [Receipt], night: Date) -> 
 pub spec fn is_repaid_room(receipt: Receipt, trip: Trip) -> Bool {
   :lodging(room) = receipt.item.value else return false
   is_business_night(trip, room.night) and is_best_room(receipt, trip.receipts, room.night)
+}
+
+// Whether the room that's repaid for the night includes a breakfast, and was free or is repaid more
+// than nothing.
+pub spec fn has_repaid_breakfast(trip: Trip, allowances: Allowances, night: Date) -> Bool {
+  any receipt in trip.receipts {
+    receipt.item.value is :lodging(room)
+      and room.includes_breakfast
+      and room.night == night
+      and is_repaid_room(receipt, trip)
+      and (receipt.amount == 0 or pays_for_a_room(trip, allowances, night))
+  }
 }
 
 // The one room that's repaid for a night.
@@ -191,39 +206,49 @@ pub spec fn is_right_lodging(
 
 // Returns none if the night wasn't spent on business. `settle` refuses a night with both a room and
 // friends, and here it gets just the room.
-pub fn lodging_for(trip: Trip, allowances: Allowances, night: Date) -> Lodging? {
-  claim if succeeds { is_right_lodging(result, trip, allowances, night) }
-  claim if succeeds and result is some(lodging) {
-    is_one_allowance(lodging, trip, allowances, night)
+pub fn night_for(trip: Trip, allowances: Allowances, date: Date) -> Night? {
+  claim if succeeds { is_right_lodging(result?.lodging, trip, allowances, date) }
+  claim if succeeds and result is some(night) {
+    is_one_allowance(night.lodging, trip, allowances, date)
   }
 
-  claim if succeeds and result is some(lodging) and lodging.billed > 0 {
-    (lodging.paid > 0) == pays_for_a_room(trip, allowances, night)
+  claim if succeeds and result is some(night) and night.lodging.billed > 0 {
+    (night.lodging.paid > 0) == pays_for_a_room(trip, allowances, date)
   }
 
-  stop = try business_stop_at_night(trip, night)
+  claim if succeeds {
+    (result?.provides_breakfast else false) == has_repaid_breakfast(trip, allowances, date)
+  }
+
+  stop = try business_stop_at_night(trip, date)
   rates = allowance_in(allowances, stop.city)
   allowance = rates.lodging
   room_rate = held_rate(stop, trip.approved.stops, allowance)
-  if repaid_room(trip, night) is some(room) {
+  if repaid_room(trip, date) is some(room) {
     paid = min(room.amount, room_rate else allowance)
-    return Lodging { allowance, room_rate, receipt: room.id, billed: room.amount, paid }
+    return Night {
+      lodging: Lodging { allowance, room_rate, receipt: room.id, billed: room.amount, paid },
+      provides_breakfast: provides_breakfast(room, paid),
+    }
   }
 
   unclaimed = Lodging { allowance, room_rate, receipt: none, billed: 0, paid: 0 }
-  if not trip.nights_with_friends.has(night) { return unclaimed }
+  if not trip.nights_with_friends.has(date) { return Night { lodging: unclaimed } }
   flat_sum = rates.with_friends else fail Problem.no_flat_sum(stop.city)
 
   // The employee's move mustn't cost more than the room that was approved.
   if stop.held_to(trip.approved.stops)?.room_rate is some(rate)
       and min(rate, allowance) < flat_sum {
-    return Lodging {
-      ..unclaimed,
-      paid: min(rate, allowance),
-      with_friends: true,
-      full_sum: flat_sum,
-    }
+    paid = min(rate, allowance)
+    return Night { lodging: Lodging { ..unclaimed, paid, with_friends: true, full_sum: flat_sum } }
   }
 
-  Lodging { ..unclaimed, paid: flat_sum, with_friends: true }
+  Night { lodging: Lodging { ..unclaimed, paid: flat_sum, with_friends: true } }
+}
+
+// If the room cost something and none of it is repaid, the traveler bought that breakfast.
+fn provides_breakfast(room: Receipt, repaid: Amount) -> Bool {
+  room.item.value is :lodging(booked)
+    and booked.includes_breakfast
+    and (room.amount == 0 or repaid > 0)
 }

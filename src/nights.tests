@@ -4,7 +4,7 @@ import ./samples { allowances, march, personal, personal_stop, room, trip_of, vi
 // Leeds on the night of the 3rd, York on the 4th, and the family on the 5th.
 fn lodging_with(take receipts: List<Receipt>, night: Int) -> Lodging? {
   stops = [visit("a", "Leeds", 3, 4), visit("b", "York", 4, 5), personal_stop("c", "York", 5, 6)]
-  lodging_for(trip_of(copy stops, receipts), allowances(), march(night))
+  night_for(trip_of(copy stops, receipts), allowances(), march(night))?.lodging
 }
 
 test "a room is repaid up to the allowance of the city where the night is spent" {
@@ -32,14 +32,14 @@ test "a personal night, or one outside the trip, has no allowance" {
 
 test "a city with no allowance is refused" {
   trip = trip_of([visit("a", "Atlantis", 3, 4)], [])
-  expect lodging_for(trip, allowances(), march(3)) fails :no_allowance("Atlantis")
+  expect night_for(trip, allowances(), march(3)) fails :no_allowance("Atlantis")
 }
 
 // York, whose allowance is 80, was moved from the night of the 1st to that of the 4th.
 fn moved_night(mover: Cause?, room_rate: Amount?, rooms: [Receipt]) -> Lodging? {
   var trip = trip_of([Stop { ..visit("b", "York", 4, 5), moved_by: mover }], rooms)
   trip.approved.stops = [Stop { ..visit("b", "York", 1, 2), room_rate }]
-  lodging_for(trip, allowances(), march(4))
+  night_for(trip, allowances(), march(4))?.lodging
 }
 
 test "a night that the employee moved is repaid up to a room rate that's below the allowance" {

@@ -1,20 +1,25 @@
 // Which meals to deduct from a day: those that the trip lists, and the breakfast of the night
 // before's room. A split day has those of all of its dates.
-import time { Date, days_between }
+import time { Date }
 import ./allowances { Allowances, Meal }
-import ./nights { is_repaid_room, pays_for_a_room, repaid_room }
-import ./splits { SplitDates }
+import ./nights { has_repaid_breakfast }
+import ./splits { SplitDates, lead_forward }
 import ./trips { Trip }
 
-// Whether the room that's repaid for the night before includes a breakfast, and was free or is
-// repaid more than nothing.
-spec fn has_repaid_breakfast(trip: Trip, allowances: Allowances, date: Date) -> Bool {
-  any receipt in trip.receipts {
-    receipt.item.value is :lodging(room)
-      and room.includes_breakfast
-      and days_between(room.night, date) == 1
-      and is_repaid_room(receipt, trip)
-      and (receipt.amount == 0 or pays_for_a_room(trip, allowances, room.night))
+// The nights that have been settled so far, and whose rooms provide the next morning's breakfast.
+pub type BreakfastNights = Set<Date>
+
+// Whether that's right about each night before `date`.
+pub spec fn are_right_before(
+  date: Date,
+  breakfasts: BreakfastNights,
+  trip: Trip,
+  allowances: Allowances,
+) -> Bool {
+  every night: Date {
+    if night < date {
+      breakfasts.has(night) == has_repaid_breakfast(trip, allowances, night)
+    }
   }
 }
 
@@ -22,7 +27,9 @@ pub spec fn was_provided(meal: Meal, trip: Trip, allowances: Allowances, date: D
   opaque
 
   (any provided in trip.provided_meals { provided.date == date and provided.meal == meal })
-    or (meal == :breakfast and has_repaid_breakfast(trip, allowances, date))
+    or (meal == :breakfast
+      and date.plus_days(-1) is some(night)
+      and has_repaid_breakfast(trip, allowances, night))
 }
 
 // Whether the meal was provided on `date`, or on an earlier date that's counted with it.
@@ -51,41 +58,49 @@ pub spec fn meals_had(
   Meal.all.filter(meal => is_deducted(meal, trip, allowances, splits, date))
 }
 
-// A room's breakfast counts only if the employer repays some of that room, or it was free.
-fn had_hotel_breakfast(trip: Trip, allowances: Allowances, date: Date) -> Bool {
-  claim result == has_repaid_breakfast(trip, allowances, date)
-
-  date.plus_days(-1) is some(night)
-    and repaid_room(trip, night) is some(receipt)
-    and receipt.item.value is :lodging(room)
-    and room.includes_breakfast
-    and (receipt.amount == 0 or pays_for_a_room(trip, allowances, night))
-}
-
-fn meals_provided_on(trip: Trip, allowances: Allowances, date: Date) -> List<Meal> {
-  claim every meal: Meal {
-    result.has(meal) == was_provided(meal, trip, allowances, date)
+fn meals_provided_on(trip: Trip, breakfasts: BreakfastNights, date: Date) -> List<Meal> {
+  claim every allowances: Allowances {
+    if are_right_before(date, breakfasts, trip, allowances) {
+      every meal: Meal {
+        result.has(meal) == was_provided(meal, trip, allowances, date)
+      }
+    }
   }
 
   var provided = trip.provided_meals.filter(one => one.date == date).map(one => one.meal)
-  if had_hotel_breakfast(trip, allowances, date) { provided.push(:breakfast) }
+  if date.plus_days(-1) is some(night) and breakfasts.has(night) { provided.push(:breakfast) }
   provided
 }
 
 pub fn meals_to_deduct(
   trip: Trip,
-  allowances: Allowances,
+  breakfasts: BreakfastNights,
   splits: SplitDates,
   date: Date,
 ) -> List<Meal> {
-  claim every meal: Meal {
-    result.has(meal) == is_deducted(meal, trip, allowances, splits, date)
+  claim every allowances: Allowances {
+    if are_right_before(date, breakfasts, trip, allowances) and lead_forward(splits) {
+      every meal: Meal {
+        result.has(meal) == is_deducted(meal, trip, allowances, splits, date)
+      }
+    }
   }
 
-  var provided = meals_provided_on(trip, allowances, date)
+  var provided = meals_provided_on(trip, breakfasts, date)
   for earlier, last in splits {
+    invariant every allowances: Allowances {
+      if are_right_before(date, breakfasts, trip, allowances) and lead_forward(splits) {
+        every meal: Meal {
+          provided.has(meal)
+            == (was_provided(meal, trip, allowances, date) or any done, paid_on in splits {
+              not _rest.has(done) and paid_on == date and was_provided(meal, trip, allowances, done)
+            })
+        }
+      }
+    }
+
     if last == date {
-      provided.append(meals_provided_on(trip, allowances, earlier))
+      provided.append(meals_provided_on(trip, breakfasts, earlier))
     }
   }
 

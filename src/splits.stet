@@ -58,13 +58,13 @@ fn detour_splits_a_day(first: Stop, second: Stop, trip: Trip) -> Bool {
       and are_in_order(trip.actual)
       and first.arrive <= first.leave
       and second.arrive <= second.leave {
-    result == were_pulled_apart(first, second, trip)
+    result == (first.leave < second.arrive and were_pulled_apart(first, second, trip))
   }
 
   first_planned = first.approved_visit(trip.approved.stops) else return false
   second_planned = second.approved_visit(trip.approved.stops) else return false
   share_a_day(first_planned, second_planned)
-    and not share_a_day(first, second)
+    and first.leave < second.arrive
     and (made_room(first, first_planned) or made_room(second, second_planned))
     and (first_planned.id != second_planned.id or takes_extra_dates(first_planned, trip.actual))
 }
@@ -155,6 +155,10 @@ pub spec fn are_right_splits(splits: SplitDates, trip: Trip, start: Size) -> Boo
   has_each and has_no_other
 }
 
+pub spec fn lead_forward(splits: SplitDates) -> Bool {
+  every earlier, last in splits { earlier < last }
+}
+
 // Each earlier date leads to a later day on business, which isn't counted with another.
 pub spec fn has_paying_dates(splits: SplitDates, trip: Trip) -> Bool {
   every earlier, last in splits {
@@ -167,6 +171,7 @@ pub spec fn has_paying_dates(splits: SplitDates, trip: Trip) -> Bool {
 pub fn split_dates(trip: Trip) -> SplitDates {
   claim if trip.is_valid() { are_right_splits(result, trip, 0) }
   claim if are_in_order(trip.actual) { has_paying_dates(result, trip) }
+  claim lead_forward(result)
 
   stops = trip.actual
   var splits = SplitDates(), next_visit: Size? = none
@@ -184,13 +189,13 @@ pub fn split_dates(trip: Trip) -> SplitDates {
 
     invariant if trip.is_valid() { are_right_splits(splits, trip, at) }
     invariant if are_in_order(stops) { has_paying_dates(splits, trip) }
+    invariant lead_forward(splits)
 
     if not stops[at].is_business() { continue }
     if next_visit is some(next)
         and next > at + 1
         and detour_splits_a_day(stops[at], stops[next], trip) {
       later = stops[next].arrive
-      prove if are_in_order(stops) { stops[at].leave < later }
       splits[stops[at].leave] = splits.get(later) else later
     }
 
