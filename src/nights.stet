@@ -26,8 +26,87 @@ pub Lodging is Json { omits_defaults = true }
 // A night on business. Callers of the library see only its `lodging`.
 pub data Night { lodging: Lodging, provides_breakfast: Bool = false }
 
-// The rate that caps a night at this stop, where that's stricter than the allowance.
-pub fn held_rate(stop: Stop, approved: [Stop], allowance: Amount) -> Amount? {
+// Returns none if the night wasn't spent on business. `settle` refuses a night with both a room and
+// friends, and here it gets just the room.
+pub fn night_for(trip: Trip, allowances: Allowances, date: Date) -> Night? {
+  claim if succeeds { is_right_lodging(result?.lodging, trip, allowances, date) }
+  claim if succeeds and result is some(night) {
+    is_one_allowance(night.lodging, trip, allowances, date)
+  }
+
+  claim if succeeds and result is some(night) and night.lodging.billed > 0 {
+    (night.lodging.paid > 0) == pays_for_a_room(trip, allowances, date)
+  }
+
+  claim if succeeds {
+    (result?.provides_breakfast else false) == has_repaid_breakfast(trip, allowances, date)
+  }
+
+  stop = try business_stop_at_night(trip, date)
+  allowance = allowance_in(allowances, stop.city)
+  cap = cap_at(stop, trip.approved.stops, allowance)
+  room_rate: Amount? = if cap.amount < allowance.lodging { cap.amount } else { none }
+  unclaimed = Lodging { allowance: allowance.lodging, room_rate, receipt: none, billed: 0, paid: 0 }
+
+  if repaid_room(trip, date) is some(room) {
+    paid = min(room.amount, cap.amount)
+    return Night {
+      lodging: Lodging { ..unclaimed, receipt: room.id, billed: room.amount, paid },
+      provides_breakfast: provides_breakfast(room, paid),
+    }
+  }
+
+  if not trip.nights_with_friends.has(date) { return Night { lodging: unclaimed } }
+  flat_sum = allowance.with_friends else fail Problem.no_flat_sum(stop.city)
+
+  // A flat sum may be above the allowance. But the employee's move mustn't cost more than the
+  // approved room would have, so a held night has a room's cap, even if that's just the allowance.
+  paid = if cap.is_held { min(flat_sum, cap.amount) } else { flat_sum }
+  full_sum: Amount? = if paid < flat_sum { flat_sum } else { none }
+  Night { lodging: Lodging { ..unclaimed, paid, with_friends: true, full_sum } }
+}
+
+// The most that a room is repaid for a night. The night is held if the employee moved its stop and
+// that visit has an approved room rate, whether or not the rate is below the allowance.
+data Cap { amount: Amount, is_held: Bool }
+
+fn cap_at(stop: Stop, approved: [Stop], allowance: Allowance) -> Cap {
+  rate = stop.held_to(approved)?.room_rate
+    else return Cap { amount: allowance.lodging, is_held: false }
+  Cap { amount: min(rate, allowance.lodging), is_held: true }
+}
+
+// If the room cost something and none of it is repaid, the traveler bought that breakfast.
+fn provides_breakfast(room: Receipt, repaid: Amount) -> Bool {
+  room.item.value is :lodging(booked)
+    and booked.includes_breakfast
+    and (room.amount == 0 or repaid > 0)
+}
+
+// The one room that's repaid for a night.
+pub fn repaid_room(trip: Trip, night: Date) -> Receipt? {
+  claim (result is not none)
+    == (is_business_night(trip, night)
+      and any receipt in trip.receipts { is_room_for(receipt, night) })
+  claim if result is some(room) { is_best_room(room, trip.receipts, night) }
+
+  if business_stop_at_night(trip, night) is none { return none }
+  trip.receipts.filter(receipt => is_room_claimed_for(receipt, night)).max_by(room => room.amount)
+}
+
+fn business_stop_at_night(trip: Trip, night: Date) -> read Stop? {
+  trip.actual.first_where(stop => stop.is_business() and stop.covers_night(night))
+}
+
+fn is_room_claimed_for(receipt: Receipt, night: Date) -> Bool {
+  receipt.purpose != :personal and receipt.item.value is :lodging(room) and room.night == night
+}
+
+// The rest of this file is the terms of the claims above. It's never built, and states each rule
+// again on purpose, so that a slip in the code can't hide in its own claim.
+
+// The rate that a night at this stop is held to, where that's stricter than the allowance.
+pub spec fn held_rate(stop: Stop, approved: [Stop], allowance: Amount) -> Amount? {
   claim if result is some(rate) { rate < allowance }
   claim if have_own_ids(approved) {
     every rate: Amount {
@@ -42,19 +121,11 @@ pub fn held_rate(stop: Stop, approved: [Stop], allowance: Amount) -> Amount? {
   if rate < allowance { rate } else { none }
 }
 
-pub fn business_stop_at_night(trip: Trip, night: Date) -> read Stop? {
-  trip.actual.first_where(stop => stop.is_business() and stop.covers_night(night))
-}
-
 // Whether a room would be repaid anything that night. It isn't if its allowance or its rate is 0.
 pub spec fn pays_for_a_room(trip: Trip, allowances: Allowances, night: Date) -> Bool {
   business_stop_at_night(trip, night) is some(stop)
     and allowances.get(stop.city) is some(rates)
     and (held_rate(stop, trip.approved.stops, rates.lodging) else rates.lodging) > 0
-}
-
-fn is_room_claimed_for(receipt: Receipt, night: Date) -> Bool {
-  receipt.purpose != :personal and receipt.item.value is :lodging(room) and room.night == night
 }
 
 pub spec fn is_business_night(trip: Trip, night: Date) -> Bool {
@@ -92,17 +163,6 @@ pub spec fn has_repaid_breakfast(trip: Trip, allowances: Allowances, night: Date
       and is_repaid_room(receipt, trip)
       and (receipt.amount == 0 or pays_for_a_room(trip, allowances, night))
   }
-}
-
-// The one room that's repaid for a night.
-pub fn repaid_room(trip: Trip, night: Date) -> Receipt? {
-  claim (result is not none)
-    == (is_business_night(trip, night)
-      and any receipt in trip.receipts { is_room_for(receipt, night) })
-  claim if result is some(room) { is_best_room(room, trip.receipts, night) }
-
-  if business_stop_at_night(trip, night) is none { return none }
-  trip.receipts.filter(receipt => is_room_claimed_for(receipt, night)).max_by(room => room.amount)
 }
 
 // Whether `paid` is within the allowance of a city where that night was spent on business, and
@@ -202,53 +262,4 @@ pub spec fn is_right_lodging(
     and lodging.with_friends == (trip.nights_with_friends.has(night) and lodging.receipt is none)
     and (lodging.with_friends
       or (lodging.paid == min(lodging.billed, cap) and lodging.full_sum is none))
-}
-
-// Returns none if the night wasn't spent on business. `settle` refuses a night with both a room and
-// friends, and here it gets just the room.
-pub fn night_for(trip: Trip, allowances: Allowances, date: Date) -> Night? {
-  claim if succeeds { is_right_lodging(result?.lodging, trip, allowances, date) }
-  claim if succeeds and result is some(night) {
-    is_one_allowance(night.lodging, trip, allowances, date)
-  }
-
-  claim if succeeds and result is some(night) and night.lodging.billed > 0 {
-    (night.lodging.paid > 0) == pays_for_a_room(trip, allowances, date)
-  }
-
-  claim if succeeds {
-    (result?.provides_breakfast else false) == has_repaid_breakfast(trip, allowances, date)
-  }
-
-  stop = try business_stop_at_night(trip, date)
-  rates = allowance_in(allowances, stop.city)
-  allowance = rates.lodging
-  room_rate = held_rate(stop, trip.approved.stops, allowance)
-  if repaid_room(trip, date) is some(room) {
-    paid = min(room.amount, room_rate else allowance)
-    return Night {
-      lodging: Lodging { allowance, room_rate, receipt: room.id, billed: room.amount, paid },
-      provides_breakfast: provides_breakfast(room, paid),
-    }
-  }
-
-  unclaimed = Lodging { allowance, room_rate, receipt: none, billed: 0, paid: 0 }
-  if not trip.nights_with_friends.has(date) { return Night { lodging: unclaimed } }
-  flat_sum = rates.with_friends else fail Problem.no_flat_sum(stop.city)
-
-  // The employee's move mustn't cost more than the room that was approved.
-  if stop.held_to(trip.approved.stops)?.room_rate is some(rate)
-      and min(rate, allowance) < flat_sum {
-    paid = min(rate, allowance)
-    return Night { lodging: Lodging { ..unclaimed, paid, with_friends: true, full_sum: flat_sum } }
-  }
-
-  Night { lodging: Lodging { ..unclaimed, paid: flat_sum, with_friends: true } }
-}
-
-// If the room cost something and none of it is repaid, the traveler bought that breakfast.
-fn provides_breakfast(room: Receipt, repaid: Amount) -> Bool {
-  room.item.value is :lodging(booked)
-    and booked.includes_breakfast
-    and (room.amount == 0 or repaid > 0)
 }
