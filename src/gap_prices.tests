@@ -289,7 +289,7 @@ test "a quote is no part of a gap's price, and nor is a fare within one city" {
   trip.fare_quotes.push(out(70, 8))
   expect settle(trip, allowances()).legs[1].cap() == 15
 
-  gap = Gap { from: "London", to: "York", start: march(5), end: march(8) }
+  gap = gap_from(visit("a", "London", 5, 5), visit("b", "York", 8, 8)) else panic("it has one")
   expect gap.price([fare("London", "London", 0, 5), out(70, 8)], "London") == 70
   expect Gap { ..gap, to: "London" }.price([fare("London", "London", 9, 5)], "London") is none
 }

@@ -1,142 +1,155 @@
-// Finds the plan's price for a gap between two visits, such as a weekend at home. It's what the
-// firm agreed to pay for getting across, so it caps that leg in place of the nearest fare.
+// Finds the gaps in an itinerary, which are the nights between two stops that none of them covers.
+// A trip is refused where a gap could hide a detour, a room or a ticket from its cap.
+part gap_prices
+
 import time { Date }
 import ./fares { Fare }
-import ./itinerary { Stop, have_own_ids }
+import ./itinerary { Stop, are_in_order, have_own_ids, home_id, is_gap_night }
 import ./money { Amount, Money }
 import ./problems { Problem }
+import ./receipts { Receipt }
+import ./trips { Trip }
 
-// One approved visit ends in `from` on `start`, and the plan's next begins in `to` on `end`.
-pub data Gap { from: Text, to: Text, start: Date, end: Date }
-
-// Whether the real stops make an approved visit and the plan's next, with this gap between them.
-// Each says `employee`, or keeps its approved city and its approved date beside the gap.
-spec fn lies_between(gap: Gap, first: Stop, second: Stop, plan: [Stop]) -> Bool {
-  gap.start < gap.end
-    and (first.moved_by == :employee or (first.city == gap.from and first.leave == gap.start))
-    and (second.moved_by == :employee or (second.city == gap.to and second.arrive == gap.end))
-    and any at in 1..plan.size {
-      first.is_part_of(plan[at - 1])
-        and second.is_part_of(plan[at])
-        and gap.from == plan[at - 1].city
-        and gap.start == plan[at - 1].leave
-        and gap.to == plan[at].city
-        and gap.end == plan[at].arrive
-    }
+// One stop ends in `from` on `first_day`, and the next begins in `to` on `last_day`, which is
+// later.
+pub data Gap {
+  earlier_id: Text,
+  from: Text,
+  first_day: Date,
+  later_id: Text,
+  to: Text,
+  last_day: Date,
 }
 
-// The approved gap that the leg from one real stop to another crosses.
-pub fn gap_between(first: Stop, second: Stop, plan: [Stop]) -> Gap? {
-  claim if have_own_ids(plan) {
-    every gap: Gap { (result == gap) == lies_between(gap, first, second, plan) }
+pub fn gap_from(earlier: Stop, later: Stop) -> Gap? {
+  if later.arrive <= earlier.leave { return none }
+  Gap {
+    earlier_id: earlier.id,
+    from: earlier.city,
+    first_day: earlier.leave,
+    later_id: later.id,
+    to: later.city,
+    last_day: later.arrive,
   }
-
-  at = try plan.find_where(planned => first.is_part_of(planned))
-  earlier = plan[at]
-  later = try plan.get(at + 1)
-  is_crossed = second.is_part_of(later)
-    and earlier.leave < later.arrive
-    and (first.moved_by == :employee
-      or (first.city == earlier.city and first.leave == earlier.leave))
-    and (second.moved_by == :employee
-      or (second.city == later.city and second.arrive == later.arrive))
-  if not is_crossed { return none }
-  Gap { from: earlier.city, to: later.city, start: earlier.leave, end: later.arrive }
 }
 
-spec fn Gap.counts(self, fare: Fare) -> Bool {
-  fare.from != fare.to and @start <= fare.date <= @end
-}
+pub fn gaps_in(stops: [Stop]) -> List<Gap> {
+  claim if are_in_order(stops) { are_gaps_of(result, stops) }
 
-// Whether one fare goes home, and the other out to the next visit on a later date.
-spec fn Gap.is_by_home(self, back: Fare, out: Fare, home: Str) -> Bool {
-  back.from == @from
-    and back.to == home
-    and out.from == home
-    and out.to == @to
-    and back.date < out.date
-}
-
-// Whether the fares that count get across the gap for at most `limit` hundredths, straight or by
-// way of home.
-pub spec fn Gap.costs_at_most(self, limit: Int, fares: [Fare], home: Str) -> Bool {
-  (any fare in fares {
-    @counts(fare) and fare.from == @from and fare.to == @to and fare.amount.units <= limit
-  })
-    or any back in fares {
-      any out in fares {
-        @counts(back)
-          and @counts(out)
-          and @is_by_home(back, out, home)
-          and back.amount.units + out.amount.units <= limit
+  var gaps = List<Gap>()
+  for at in 1..stops.size {
+    invariant if are_in_order(stops) and at <= stops.size {
+      every night: Date {
+        gaps.any(gap => gap.first_day <= night < gap.last_day)
+          == (is_gap_night(stops, night) and night < stops[at - 1].leave)
       }
     }
-}
 
-// Whether they get across at any price, even that of the two dearest fares there can be.
-pub spec fn Gap.has_price(self, fares: [Fare], home: Str) -> Bool {
-  @costs_at_most(2 * Int.max_value(), fares, home)
-}
-
-pub spec fn Gap.is_cheapest(self, price: Amount, fares: [Fare], home: Str) -> Bool {
-  @costs_at_most(price.units, fares, home) and not @costs_at_most(price.units - 1, fares, home)
-}
-
-// The cheapest way across by the approved `fares`, if they have one.
-pub fn Gap.price(self, fares: [Fare], home: Str) -> Amount? {
-  claim succeeds or fails :too_large
-  claim if succeeds {
-    if result is some(price) {
-      @is_cheapest(price, fares, home)
-    } else {
-      not @has_price(fares, home)
-    }
+    if gap_from(stops[at - 1], stops[at]) is some(gap) { gaps.push(gap) }
   }
 
-  usable = fares.filter(fare => fare.from != fare.to and @start <= fare.date <= @end)
-  var prices = @start.through(@end).filter_map(night => @price_by_home(night, usable, home))
-  if cheapest(usable, fare => fare.from == @from and fare.to == @to) is some(straight) {
-    prices.push(straight)
+  gaps
+}
+
+fn Gap.has_night(self, night: Date) -> Bool { @first_day <= night < @last_day }
+
+fn is_in_a_gap(gaps: [Gap], night: Date) -> Bool { gaps.any(gap => gap.has_night(night)) }
+
+// A gap that the plan doesn't have may be a detour, which would escape its cap and its split day.
+pub fn check_gaps(trip: Trip) {
+  spec are_ordered = are_in_order(trip.actual) and are_in_order(trip.approved.stops)
+
+  claim if are_ordered {
+    succeeds == every night: Date { not is_unapproved_gap(trip, night) }
   }
 
-  prove every price in prices { @costs_at_most(price, fares, home) }
-  prove every back in usable {
-    every out in usable {
-      if @is_by_home(back, out, home) {
-        any price in prices { price <= back.amount.units + out.amount.units }
+  claim if are_ordered and fails :unapproved_gap(night, earlier, later) {
+    is_first_unapproved_gap(trip, night, earlier, later)
+  }
+
+  approved = gaps_in(trip.approved.stops)
+  real = gaps_in(trip.actual)
+  for at, gap in real {
+    invariant if are_ordered {
+      every night: Date {
+        every i in 0..at {
+          if real[i].has_night(night) { not is_unapproved_gap(trip, night) }
+        }
       }
     }
-  } by {
-    prove @start.through(@end).has(back.date)
-  }
 
-  Money.units(Int.of(try prices.min()) else fail Problem.too_large)
+    dates = gap.first_day.through(gap.last_day)
+    unapproved =
+      dates.first_where(night => gap.has_night(night) and not is_in_a_gap(approved, night))
+    if unapproved is some(night) {
+      fail Problem.unapproved_gap(night, gap.earlier_id, gap.later_id)
+    }
+  }
 }
 
-// The cheapest way to be home for that night, and to go out again after it.
-fn Gap.price_by_home(self, night: Date, fares: [Fare], home: Str) -> i128? {
-  claim if result is some(price) {
-    any back in fares {
-      any out in fares {
-        @is_by_home(back, out, home) and price == back.amount.units + out.amount.units
-      }
+// With no stop for its night, a room has no city to set its allowance.
+pub fn check_room_is_in_no_gap(receipt: Receipt, real: [Gap]) {
+  :lodging(room) = receipt.item.value else return
+  if receipt.purpose != :personal and is_in_a_gap(real, room.night) {
+    fail Problem.room_in_gap(receipt.id, room.night)
+  }
+}
+
+// Tickets have no dates. So if the plan has a gap, any of several to `home` may have been used in
+// mid-trip, and would be settled with the last leg instead of its own.
+pub fn check_fares_home(trip: Trip) {
+  claim if are_in_order(trip.approved.stops) { succeeds == home_ends_the_trip(trip) }
+
+  [first, _, ..] = trip.receipts.filter(receipt => is_fare_home(receipt)) else return
+  if not gaps_in(trip.approved.stops).is_empty() { fail Problem.several_fares_home(first.id) }
+}
+
+fn is_fare_home(receipt: Receipt) -> Bool {
+  receipt.purpose != :personal and receipt.item.value is :fare(ticket) and ticket.to == home_id
+}
+
+// Whether the gaps are in order, each lies between two stops in a row, and their nights are just
+// the itinerary's gap nights.
+spec fn are_gaps_of(gaps: [Gap], stops: [Stop]) -> Bool {
+  are_between_stops = every gap in gaps {
+    gap.first_day < gap.last_day and any at in 1..stops.size {
+      stops[at - 1].id == gap.earlier_id
+        and stops[at - 1].leave == gap.first_day
+        and stops[at].id == gap.later_id
+        and stops[at].arrive == gap.last_day
     }
   }
 
-  claim every back in fares {
-    every out in fares {
-      if @is_by_home(back, out, home) and back.date == night {
-        result is some(price) and price <= back.amount.units + out.amount.units
-      }
-    }
+  are_rising = every j in 0..gaps.size {
+    every i in 0..j { gaps[i].last_day <= gaps[j].first_day }
   }
 
-  back = try cheapest(fares, fare => fare.date <= night and fare.from == @from and fare.to == home)
-  out = try cheapest(fares, fare => night < fare.date and fare.from == home and fare.to == @to)
-  back + out
+  have_the_nights = every night: Date {
+    is_gap_night(stops, night) == any gap in gaps { gap.first_day <= night < gap.last_day }
+  }
+
+  are_between_stops and are_rising and have_the_nights
 }
 
-// It's in hundredths, and wide enough to add to another.
-fn cheapest(fares: [Fare], is_wanted: fn(Fare) -> Bool) -> i128? {
-  i128((try fares.filter(is_wanted).min_by(fare => fare.amount)).amount.units)
+pub spec fn is_unapproved_gap(trip: Trip, night: Date) -> Bool {
+  is_gap_night(trip.actual, night) and not is_gap_night(trip.approved.stops, night)
+}
+
+pub spec fn home_ends_the_trip(trip: Trip) -> Bool {
+  trip.receipts.count(receipt => is_fare_home(receipt)) <= 1
+    or every night: Date { not is_gap_night(trip.approved.stops, night) }
+}
+
+// Whether it's the earliest gap night that wasn't approved, and lies between the stops with those
+// ids.
+spec fn is_first_unapproved_gap(trip: Trip, night: Date, earlier: Str, later: Str) -> Bool {
+  is_unapproved_gap(trip, night)
+    and (every other: Date {
+      if other < night { not is_unapproved_gap(trip, other) }
+    })
+    and any at in 1..trip.actual.size {
+      trip.actual[at - 1].id == earlier
+        and trip.actual[at].id == later
+        and trip.actual[at - 1].leave <= night < trip.actual[at].arrive
+    }
 }

@@ -298,7 +298,14 @@ spec fn gap_before(k: Int, plan: [Stop]) -> Gap? {
   earlier = try plan.get(k - 1)
   later = try plan.get(k)
   if later.arrive <= earlier.leave { return none }
-  Gap { from: earlier.city, to: later.city, start: earlier.leave, end: later.arrive }
+  Gap {
+    earlier_id: earlier.id,
+    from: earlier.city,
+    first_day: earlier.leave,
+    later_id: later.id,
+    to: later.city,
+    last_day: later.arrive,
+  }
 }
 
 // Whether approved leg number `k` cost at least the plan's price for its gap, or with no such
