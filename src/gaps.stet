@@ -131,18 +131,33 @@ spec fn are_gaps_of(gaps: [Gap], stops: [Stop]) -> Bool {
   are_between_stops and are_rising and have_the_nights
 }
 
-pub spec fn is_unapproved_gap(trip: Trip, night: Date) -> Bool {
+// Whether a trip passes the three checks above.
+pub spec fn has_sound_gaps(trip: Trip) -> Bool {
+  (every night: Date { not is_unapproved_gap(trip, night) })
+    and has_no_room_in_a_gap(trip)
+    and home_ends_the_trip(trip)
+}
+
+pub spec fn has_no_room_in_a_gap(trip: Trip) -> Bool {
+  every receipt in trip.receipts {
+    if receipt.item.value is :lodging(room) and is_gap_night(trip.actual, room.night) {
+      receipt.purpose == :personal
+    }
+  }
+}
+
+spec fn is_unapproved_gap(trip: Trip, night: Date) -> Bool {
   is_gap_night(trip.actual, night) and not is_gap_night(trip.approved.stops, night)
 }
 
-pub spec fn home_ends_the_trip(trip: Trip) -> Bool {
+spec fn home_ends_the_trip(trip: Trip) -> Bool {
   trip.receipts.count(receipt => is_fare_home(receipt)) <= 1
     or every night: Date { not is_gap_night(trip.approved.stops, night) }
 }
 
 // Whether it's the earliest gap night that wasn't approved, and lies between the stops with those
 // ids.
-spec fn is_first_unapproved_gap(trip: Trip, night: Date, earlier: Str, later: Str) -> Bool {
+pub spec fn is_first_unapproved_gap(trip: Trip, night: Date, earlier: Str, later: Str) -> Bool {
   is_unapproved_gap(trip, night)
     and (every other: Date {
       if other < night { not is_unapproved_gap(trip, other) }

@@ -2,7 +2,9 @@
 // before's room. A split day has those of all of its dates.
 import time { Date }
 import ./allowances { Allowances, Meal }
+import ./calendar { is_listed, should_list }
 import ./nights { has_repaid_breakfast }
+import ./problems { Problem }
 import ./splits { SplitDates, lead_forward }
 import ./trips { Trip }
 
@@ -105,4 +107,17 @@ pub fn meals_to_deduct(
   }
 
   provided
+}
+
+pub spec fn has_meals_on_listed_dates(trip: Trip) -> Bool {
+  every provided in trip.provided_meals { is_listed(provided.date, trip) }
+}
+
+// A meal with a mistyped date would never be deducted.
+pub fn check_meal_dates(trip: Trip) {
+  claim succeeds == has_meals_on_listed_dates(trip)
+
+  for provided in trip.provided_meals {
+    if not should_list(trip, provided.date) { fail Problem.meal_outside_trip(provided.date) }
+  }
 }

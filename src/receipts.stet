@@ -37,12 +37,29 @@ pub spec fn are_distinct(receipts: [Receipt]) -> Bool {
   }
 }
 
-pub fn check_receipts(receipts: [Receipt]) {
+pub fn check_receipt_ids(receipts: [Receipt]) {
   claim succeeds == are_distinct(receipts)
 
   var ids = Set<Text>()
   for receipt in receipts {
     if not ids.add(receipt.id) { fail Problem.repeated_receipt(receipt.id) }
+  }
+}
+
+pub spec fn have_needed_purposes(receipts: [Receipt]) -> Bool {
+  every receipt in receipts {
+    if receipt.item.value is :cancellation(one) and one.caused_by == :third_party {
+      receipt.purpose is not none
+    }
+  }
+}
+
+// A third party's cancellation is settled by its purpose alone, and has no date or stop to show
+// that it's a detour's.
+pub fn check_purpose_is_stated(receipt: Receipt) {
+  :cancellation(one) = receipt.item.value else return
+  if one.caused_by == :third_party and receipt.purpose is none {
+    fail Problem.no_purpose(receipt.id)
   }
 }
 

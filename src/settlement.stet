@@ -14,11 +14,9 @@ import ./extras {
 import ./itinerary { home_id, is_day_away, is_gap_night, is_night_away }
 import ./legs { Leg, are_right_legs, has_direct_fares, legs_name_each_fare_once, legs_of }
 import ./money { Amount, add_up }
-import ./moves { has_sound_moves }
 import ./nights { is_business_night }
-import ./omissions { has_no_omissions }
 import ./splits { are_right_splits, split_dates }
-import ./trips { Trip }
+import ./trips { Trip, is_acceptable }
 
 // Each receipt is named once: by a day's lodging, by a leg, or in `extras`.
 pub data Settlement {
@@ -61,16 +59,10 @@ pub fn settle(trip: Trip, allowances: Allowances) -> Settlement uses nothing {
   claim never panics
 
   // A trip with a mistake or an omission is never settled.
-  claim if succeeds {
-    trip.is_valid() and has_sound_moves(trip) and has_no_omissions(trip)
-  }
+  claim if succeeds { is_acceptable(trip) }
 
   // Any other is settled, unless a price is missing or its amounts are too large to add up.
-  claim if trip.is_valid()
-      and has_sound_moves(trip)
-      and has_no_omissions(trip)
-      and has_allowances(trip, allowances)
-      and has_direct_fares(trip) {
+  claim if is_acceptable(trip) and has_allowances(trip, allowances) and has_direct_fares(trip) {
     succeeds or fails :too_large
   }
 
