@@ -1,4 +1,5 @@
-// Finds what a leg would have cost without its detour.
+// The approved and quoted fares, and which of them is nearest to a date. That's a leg's direct fare
+// unless the plan has a price for its gap, and legs.stet chooses between the two.
 import json { Json }
 import time { Date, days_between }
 import ./money { Amount }
@@ -11,7 +12,7 @@ pub Fare is Json
 
 // Whether `amount` is a listed fare for this route, and no other for it is nearer to `date`, or as
 // near and cheaper. Staying in one city is free.
-pub spec fn is_direct_fare(amount: Amount, fares: [Fare], from: Str, to: Str, date: Date) -> Bool {
+pub spec fn is_nearest_fare(amount: Amount, fares: [Fare], from: Str, to: Str, date: Date) -> Bool {
   if from == to { return amount == 0 }
   any fare in fares {
     fare.from == from and fare.to == to and fare.amount == amount and every other in fares {
@@ -24,8 +25,8 @@ pub spec fn is_direct_fare(amount: Amount, fares: [Fare], from: Str, to: Str, da
   }
 }
 
-pub fn direct_fare(fares: [Fare], from: Str, to: Str, date: Date) -> Amount {
-  claim if succeeds { is_direct_fare(result, fares, from, to, date) }
+pub fn nearest_fare(fares: [Fare], from: Str, to: Str, date: Date) -> Amount {
+  claim if succeeds { is_nearest_fare(result, fares, from, to, date) }
   claim fails == (from != to and not fares.any(fare => fare.from == from and fare.to == to))
 
   if from == to { return 0 }

@@ -10,12 +10,12 @@ import ./allowances { Allowances, Meal }
 import ./changes { Change, Move, are_right_changes }
 import ./days { Day, are_right_days, dates_rise, has_allowances, is_last_city, is_right_day }
 import ./extras { Extra, are_right_extras, is_caused_by_employer, is_owed, stands_alone }
-import ./fares { is_direct_fare }
+import ./fares { is_nearest_fare }
 import ./gaps { Gap }
 import ./itinerary { Stop, are_in_order, is_day_away }
 import ./legs {
-  Leg, are_right_legs, arrivals, is_held_to, is_right_leg, are_within_holds,
-  direct_legs_repay_every_fare, gap_on_leg, has_direct_fares, is_right_cap,
+  Leg, Span, are_right_legs, are_within_holds, arrivals, direct_legs_repay_every_fare, direct_span,
+  gap_on_leg, has_direct_fares, is_held_to, is_right_cap, is_right_leg,
 }
 import ./money { Amount }
 import ./moves { has_sound_moves }

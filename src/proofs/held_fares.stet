@@ -19,17 +19,20 @@ spec fn are_comparable(
     and kept_other_fares(legs, plain, trip, parts)
 }
 
-spec fn leg_start(k: Int, stops: [Stop]) -> Int { (visits_in(stops).get(k - 1) else -1) + 1 }
-spec fn leg_end(k: Int, stops: [Stop]) -> Int { visits_in(stops).get(k) else stops.size }
+// Where real leg number `k` lies among the stops.
+spec fn span_of(k: Int, trip: Trip) -> Span {
+  visits = visits_in(trip.actual)
+  Span { first: (visits.get(k - 1) else -1) + 1, arrival: visits.get(k) else trip.actual.size }
+}
 
 spec fn go_between_visits(legs: [Leg], trip: Trip) -> Bool {
-  legs.size == visits_in(trip.actual).size + 1 and every k, leg in legs {
-    is_right_leg(leg, trip, leg_start(k, trip.actual), leg_end(k, trip.actual))
-  }
+  legs.size == visits_in(trip.actual).size + 1
+    and every k, leg in legs { is_right_leg(leg, trip, span_of(k, trip)) }
 }
 
 spec fn go_between_stops(legs: [Leg], trip: Trip) -> Bool {
-  legs.size == trip.actual.size + 1 and every k, leg in legs { is_right_leg(leg, trip, k, k) }
+  legs.size == trip.actual.size + 1
+    and every k, leg in legs { is_right_leg(leg, trip, direct_span(k)) }
 }
 
 proof fn legs_go_between_visits(legs: [Leg], trip: Trip) {
@@ -62,13 +65,8 @@ proof fn leg_keeps_its_approved_date(
   require trip.is_valid(), only_makes_room(trip, parts), each_move_says_employee(trip, parts)
   require as_approved.actual == trip.approved.stops, as_approved.home == trip.home
   require 0 <= k <= parts.size, not parts.is_empty(), not is_within_a_visit(k, parts)
-  require is_right_leg(leg, trip, leg_start(k, trip.actual), leg_end(k, trip.actual))
-  require is_right_leg(
-    approved,
-    as_approved,
-    approved_leg(k, trip, parts),
-    approved_leg(k, trip, parts),
-  )
+  require is_right_leg(leg, trip, span_of(k, trip))
+  require is_right_leg(approved, as_approved, direct_span(approved_leg(k, trip, parts)))
   claim leg.from == approved.from and leg.to == approved.to
   claim (leg.held?.date else leg.date) == approved.date
   claim leg.held is not none or not has_moved(max(k - 1, 0), trip, parts)
@@ -86,8 +84,7 @@ proof fn leg_keeps_its_approved_date(
   } else {
     prove approved_leg(k, trip, parts) == part.visit + 1
     prove part.leave == planned.leave and approved.date == planned.leave
-    prove is_held_to(planned.leave, trip, leg_start(k, trip.actual), leg_end(k, trip.actual))
-      == (stop.moved_by == :employee)
+    prove is_held_to(planned.leave, trip, span_of(k, trip)) == (stop.moved_by == :employee)
   }
 }
 
@@ -95,7 +92,7 @@ proof fn leg_keeps_its_approved_date(
 proof fn leg_keeps_its_gap(trip: Trip, parts: [Part], k: Int) {
   require trip.is_valid(), only_makes_room(trip, parts), each_move_says_employee(trip, parts)
   require 0 <= k <= parts.size
-  claim gap_on_leg(trip, leg_start(k, trip.actual), leg_end(k, trip.actual))
+  claim gap_on_leg(trip, span_of(k, trip))
     == if is_within_a_visit(k, parts) {
       none
     } else {
@@ -133,20 +130,14 @@ proof fn moved_leg_costs_no_more(
   leg_keeps_its_gap(trip, parts, k)
   if is_within_a_visit(k, parts) {
     // It's a detour that ends in the city where it began.
-    prove leg_start(k, trip.actual) < leg_end(k, trip.actual) and leg.from == leg.to
+    prove span_of(k, trip).first < span_of(k, trip).arrival and leg.from == leg.to
     return
   }
 
   approved = plain[approved_leg(k, trip, parts)]
   leg_keeps_its_approved_date(leg, approved, trip, parts, as_approved, k)
   if leg.held is none and leg.detour is none { return }
-  prove is_right_cap(
-    leg.business_only_cost(),
-    leg,
-    trip,
-    leg_start(k, trip.actual),
-    leg_end(k, trip.actual),
-  )
+  prove is_right_cap(leg.business_only_cost(), leg, trip, span_of(k, trip))
   prove paid_approved_fare(approved, approved_leg(k, trip, parts), trip)
 
   // The cap is then the cheapest way across, and the approved trip paid for one of them.
@@ -157,7 +148,7 @@ proof fn moved_leg_costs_no_more(
   }
 
   fares = trip.approved.fares + trip.fare_quotes
-  prove is_direct_fare(leg.business_only_cost(), fares, approved.from, approved.to, approved.date)
+  prove is_nearest_fare(leg.business_only_cost(), fares, approved.from, approved.to, approved.date)
   if approved.from == approved.to { return }
   prove any fare in fares {
     fare.from == approved.from
@@ -209,7 +200,7 @@ proof fn moved_legs_cost_no_more(
 
   // With no visits, the one leg goes from home to home.
   if parts.is_empty() {
-    prove is_right_leg(legs[0], trip, 0, trip.actual.size)
+    prove is_right_leg(legs[0], trip, Span { first: 0, arrival: trip.actual.size })
     prove legs[0].business_only_cost() == 0
     return
   }
