@@ -1,5 +1,7 @@
 // `settle` takes a trip and the firm's allowances, and says who owes what, and why. It uses no
 // files, clock or network. Other projects reach it through travel_advance.stet.
+part promises
+
 import json { Json }
 import time { Date }
 import ./allowances { Allowances }
@@ -32,13 +34,6 @@ pub data Settlement {
 
 pub Settlement is Json
 
-// The number of lines that name the receipt with this id.
-pub spec fn Settlement.times_named(self, id: Text) -> Int {
-  @days.count(day => day.names_room(id))
-    + @legs.sum(leg => leg.receipts.count_of(id))
-    + @extras.count(extra => extra.receipt == id)
-}
-
 pub data Balance { owed_by: Debtor, amount: Amount }
 pub type Debtor = employer | employee | nobody
 
@@ -54,14 +49,14 @@ fn balance_of(employer_pays: Amount, advance: Amount) -> Balance {
   Balance { owed_by: :nobody, amount: 0 }
 }
 
-// Fails with a Problem if the input has a mistake, or leaves something out.
+// Fails with a Problem if the input has a mistake, or leaves something out. The claims are grouped
+// by the rules in NOTES.md. Their terms are in promises.stet, or in the module of their subject.
 pub fn settle(trip: Trip, allowances: Allowances) -> Settlement uses nothing {
+  // WHICH TRIPS ARE SETTLED
+  // One with a mistake never is. Any other is, unless a price is missing or its amounts are too
+  // large to add up.
   claim never panics
-
-  // A trip with a mistake or an omission is never settled.
   claim if succeeds { is_acceptable(trip) }
-
-  // Any other is settled, unless a price is missing or its amounts are too large to add up.
   claim if is_acceptable(trip) and has_allowances(trip, allowances) and has_direct_fares(trip) {
     succeeds or fails :too_large
   }
@@ -71,13 +66,13 @@ pub fn settle(trip: Trip, allowances: Allowances) -> Settlement uses nothing {
     work_out(trip, allowances) returns worked_out and result == worked_out
   }
 
-  // Whoever signs it off sees the advance, and each way in which the trip differs from the plan.
-  claim if succeeds { result.advance == trip.advance }
+  // EVERY DATE IS ACCOUNTED FOR
+  // Whoever signs it off sees each way in which the trip differs from the plan, and each date that
+  // the traveler was away, once and with a true label.
   claim if succeeds {
     are_right_changes(result.changes, trip.approved.stops, trip.actual)
   }
 
-  // They also see each date that the traveler was away, once, and no date has a false label.
   claim if succeeds {
     every date: Date {
       if is_day_away(trip.actual, date) { result.days.count(day => day.date == date) == 1 }
@@ -86,93 +81,43 @@ pub fn settle(trip: Trip, allowances: Allowances) -> Settlement uses nothing {
     days_list_each_date_once(result.days, date)
   }
 
-  claim if succeeds {
-    every day in result.days { has_true_label(day, trip) }
-  }
+  claim if succeeds { have_true_labels(result.days, trip) }
+  claim if succeeds { hides_no_night(trip) }
 
-  // Every night away is accounted for, so no detour hides in one that nobody approved.
-  claim if succeeds {
-    every night: Date {
-      if is_night_away(trip.actual, night) {
-        trip.actual.any(stop => stop.covers_night(night))
-          or is_gap_night(trip.approved.stops, night)
-      }
-    }
-  }
-
-  // Nobody loses a room on the way for want of a stop.
-  claim if succeeds {
-    every receipt in trip.receipts {
-      if receipt.item.value is :lodging(room) and is_night_away(trip.actual, room.night) {
-        receipt.purpose == :personal or trip.actual.any(stop => stop.covers_night(room.night))
-      }
-    }
-  }
-
-  // Where the plan lets the traveler go home in mid-trip, at most one ticket says `home`. So the
-  // last leg never has both its own ticket home and an earlier one.
-  claim if succeeds and any night: Date { is_gap_night(trip.approved.stops, night) } {
-    trip.receipts.count(
-      receipt => receipt.purpose != :personal
-        and receipt.item.value is :fare(ticket)
-        and ticket.to == home_id
-    ) <= 1
-  }
-
-  // No provided meal is lost. Its date is listed, so it's deducted if that day earns any meals.
-  claim if succeeds {
-    every provided in trip.provided_meals { result.days.any(day => day.date == provided.date) }
-  }
-
-  // No night has two lodging allowances, and no meal is deducted twice.
+  // ONE ALLOWANCE A NIGHT, AND ONE DEDUCTION A MEAL
   claim if succeeds {
     are_right_days(result.days, trip, allowances, split_dates(trip))
   }
 
-  // A flat sum is paid for each listed night on business, and for no other.
+  claim if succeeds { loses_no_room_on_the_way(trip) }
+  claim if succeeds { lose_no_provided_meal(result.days, trip) }
+  claim if succeeds { pay_just_the_nights_with_friends(result.days, trip) }
   claim if succeeds {
-    every night: Date {
-      result.days.any(day => day.date == night and day.flat_sum() is not none)
-        == (trip.nights_with_friends.has(night) and is_business_night(trip, night))
-    }
+    pay_whole_flat_sums_unless_held(result.days, trip, allowances)
   }
 
-  // It's the whole sum of that night's city, unless the employee moved the stop and its approved
-  // room would have earned less.
-  claim if succeeds {
-    every day in result.days {
-      if day.flat_sum() is some(paid) {
-        any stop in trip.actual {
-          stop.covers_night(day.date)
-            and allowances.get(stop.city) is some(allowance)
-            and allowance.with_friends is some(sum)
-            and (paid == sum
-              or (paid < sum and stop.moved_by == :employee and any planned in trip.approved.stops {
-                stop.is_part_of(planned)
-                  and planned.room_rate is some(rate)
-                  and paid == min(rate, allowance.lodging)
-              }))
-        }
-      }
-    }
-  }
-
-  // Just the days that a detour split are counted as one, and each is paid exactly once.
+  // A SPLIT DAY IS PAID ONCE
   claim if succeeds {
     split_dates(trip) returns _ and are_right_splits(split_dates(trip), trip, 0)
   }
 
   claim if succeeds { pays_split_days_once(result.days) }
 
+  // DETOURS COST THE EMPLOYER NOTHING
   // A detour's fares are capped. The two totals share their days and other receipts, so it's
   // proved.stet that compares those with a trip that has no detour.
   claim if succeeds { are_right_legs(result.legs, trip) }
   claim if succeeds { result.employer_pays <= result.business_only_cost }
+  claim if succeeds { has_one_ticket_home_if_a_gap(trip) }
+  claim if succeeds { repay_nothing_personal(result.extras, trip) }
 
-  // Each other receipt gets one ruling, with a true reason.
+  // THE EMPLOYER PAYS FOR ITS CHANGES
+  claim if succeeds { repay_employers_cancellations(result.extras, trip) }
+  claim if succeeds { settle_third_parties_by_purpose(result.extras, trip) }
+
+  // EACH RECEIPT COUNTS ONCE
+  // One that's on no leg or night gets one ruling, with a true reason.
   claim if succeeds { are_right_extras(result.extras, trip) }
-
-  // No receipt is repaid twice, and none is dropped.
   claim if succeeds {
     every receipt in trip.receipts { result.times_named(receipt.id) == 1 }
   } by {
@@ -181,53 +126,11 @@ pub fn settle(trip: Trip, allowances: Allowances) -> Settlement uses nothing {
     extras_name_each_receipt_once(result.extras, trip, receipt)
   }
 
-  // A cancellation that the employer caused is repaid in full.
+  // THE BALANCE IS EXACT
+  claim if succeeds { totals_add_up(result) }
+  claim if succeeds { result.advance == trip.advance }
   claim if succeeds {
-    every receipt in trip.receipts {
-      if is_caused_by_employer(receipt) {
-        result.extras.any(extra => extra.receipt == receipt.id and extra.paid == receipt.amount)
-      }
-    }
-  }
-
-  // One that a third party caused falls on whoever it's stated to be for, and never by a guess.
-  claim if succeeds {
-    every receipt in trip.receipts {
-      if receipt.item.value is :cancellation(one) and one.caused_by == :third_party {
-        receipt.purpose is some(stated) and any extra in result.extras {
-          extra.receipt == receipt.id
-            and extra.paid == (if stated == :business { receipt.amount } else { 0 })
-        }
-      }
-    }
-  }
-
-  // Nothing personal is repaid, unless the employer caused its cancellation.
-  claim if succeeds {
-    every extra in result.extras {
-      any receipt in trip.receipts {
-        is_due = receipt.purpose != :personal or is_caused_by_employer(receipt)
-        receipt.id == extra.receipt and extra.paid <= (if is_due { receipt.amount } else { 0 })
-      }
-    }
-  }
-
-  // The totals are the sums of their lines, so no cap takes back part of a line.
-  claim if succeeds {
-    besides_fares = result.days.sum(day => day.paid) + result.extras.sum(extra => extra.paid)
-    result.employer_pays == besides_fares + result.legs.sum(leg => leg.paid)
-      and result.business_only_cost
-        == besides_fares + result.legs.sum(leg => leg.business_only_cost())
-  }
-
-  // Once the balance is paid, the employee has had exactly what the employer pays.
-  claim if succeeds {
-    amount = result.balance.amount
-    match result.balance.owed_by {
-      :employer => amount > 0 and trip.advance + amount == result.employer_pays
-      :employee => amount > 0 and trip.advance - amount == result.employer_pays
-      :nobody => amount == 0 and trip.advance == result.employer_pays
-    }
+    squares_up(result.balance, trip.advance, result.employer_pays)
   }
 
   trip.check()
@@ -249,13 +152,7 @@ pub fn work_out(trip: Trip, allowances: Allowances) -> Settlement uses nothing {
       and are_right_extras(result.extras, trip)
   }
 
-  claim if succeeds {
-    besides_fares = result.days.sum(day => day.paid) + result.extras.sum(extra => extra.paid)
-    result.employer_pays == besides_fares + result.legs.sum(leg => leg.paid)
-      and result.business_only_cost
-        == besides_fares + result.legs.sum(leg => leg.business_only_cost())
-  }
-
+  claim if succeeds { totals_add_up(result) }
   claim if succeeds { result.employer_pays <= result.business_only_cost }
 
   days = days_of(trip, allowances)
