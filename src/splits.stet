@@ -17,7 +17,7 @@ fn share_a_day(one: Stop, other: Stop) -> Bool {
 }
 
 // If the stop doesn't say who moved it, its dates decide.
-fn made_room(visit: Stop, planned: Stop) -> Bool {
+fn counts_as_employees_move(visit: Stop, planned: Stop) -> Bool {
   claim if visit.arrive <= visit.leave { result == gave_way(visit, planned) }
 
   if visit.moved_by is some(mover) { return mover == :employee }
@@ -65,7 +65,8 @@ fn detour_splits_a_day(first: Stop, second: Stop, trip: Trip) -> Bool {
   second_planned = second.approved_visit(trip.approved.stops) else return false
   share_a_day(first_planned, second_planned)
     and first.leave < second.arrive
-    and (made_room(first, first_planned) or made_room(second, second_planned))
+    and (counts_as_employees_move(first, first_planned)
+      or counts_as_employees_move(second, second_planned))
     and (first_planned.id != second_planned.id or takes_extra_dates(first_planned, trip.actual))
 }
 

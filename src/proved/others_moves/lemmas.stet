@@ -1,4 +1,4 @@
-// A lemma for a trip whose stops were moved only by the employer or a third party.
+// The lemma for `others_moves_cost_the_traveler_nothing`.
 part of proved
 
 proof fn nobody_gave_way(changes: [Change], trip: Trip) {

@@ -1,8 +1,9 @@
-// Lemmas for comparing a trip's legs with the approved ones. A leg within a visit costs nothing,
-// and each other is matched with the approved leg between the same two visits.
+// Lemmas about legs, for `making_room_adds_nothing`. A leg within a visit costs nothing, and each
+// other is matched with the approved leg between the same two visits.
 part of proved
 
-spec fn are_comparable(
+// What the lemmas below need to know of the two trips.
+spec fn are_legs_comparable(
   legs: [Leg],
   plain: [Leg],
   trip: Trip,
@@ -118,7 +119,7 @@ proof fn moved_leg_costs_no_more(
   as_approved: Trip,
   k: Int,
 ) {
-  require are_comparable(legs, plain, trip, parts, as_approved),
+  require are_legs_comparable(legs, plain, trip, parts, as_approved),
     0 <= k < legs.size,
     not parts.is_empty()
   require go_between_visits(legs, trip), go_between_stops(plain, as_approved)
@@ -166,7 +167,7 @@ proof fn first_legs_cost_no_more(
   as_approved: Trip,
   last: Int,
 ) {
-  require are_comparable(legs, plain, trip, parts, as_approved),
+  require are_legs_comparable(legs, plain, trip, parts, as_approved),
     0 <= last < legs.size,
     not parts.is_empty()
   require go_between_visits(legs, trip), go_between_stops(plain, as_approved)
@@ -191,7 +192,7 @@ proof fn moved_legs_cost_no_more(
   parts: [Part],
   as_approved: Trip,
 ) {
-  require are_comparable(legs, plain, trip, parts, as_approved)
+  require are_legs_comparable(legs, plain, trip, parts, as_approved)
   require are_right_legs(legs, trip), are_right_legs(plain, as_approved)
   claim legs.sum(leg => leg.business_only_cost().units) <= plain.sum(leg => leg.paid.units)
 

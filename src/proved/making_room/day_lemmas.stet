@@ -1,4 +1,4 @@
-// Lemmas for comparing a trip with the approved one. Each real day that pays anything is matched
+// Lemmas about days, for `making_room_adds_nothing`. Each real day that pays anything is matched
 // with the approved date that moved to it, along with the day's last visit.
 part of proved
 
@@ -19,7 +19,8 @@ proof fn parts_rise(plan: [Stop], parts: [Part], count: Int) {
   parts_rise(plan, parts, count - 1)
 }
 
-spec fn is_made_room(trip: Trip, parts: [Part], splits: SplitDates) -> Bool {
+// What the lemmas below need to know of the real trip.
+spec fn are_days_comparable(trip: Trip, parts: [Part], splits: SplitDates) -> Bool {
   trip.is_valid()
     and has_sound_moves(trip)
     and only_makes_room(trip, parts)
@@ -126,7 +127,7 @@ proof fn shared_day_is_kept_or_split(
   first: Stop,
   second: Stop,
 ) {
-  require is_made_room(trip, parts, splits), 0 <= k, k + 1 < parts.size
+  require are_days_comparable(trip, parts, splits), 0 <= k, k + 1 < parts.size
   require parts[k].leave == parts[k + 1].arrive
   require first == trip.actual[visits_in(trip.actual)[k]],
     second == trip.actual[visits_in(trip.actual)[k + 1]]
@@ -169,7 +170,7 @@ proof fn one_date_pays(
   earlier: Date,
   later: Date,
 ) {
-  require is_made_room(trip, parts, splits), j <= k
+  require are_days_comparable(trip, parts, splits), j <= k
   require moved_with(j, trip, parts, approved, earlier), moved_with(k, trip, parts, approved, later)
   claim paid_on(earlier, splits) == paid_on(later, splits)
   decreases k - j
@@ -186,7 +187,7 @@ proof fn one_date_pays(
 
 // On a date that pays its own meals, the last visit was also the last on its approved date.
 proof fn last_visit_was_last(trip: Trip, parts: [Part], splits: SplitDates, date: Date) {
-  require is_made_room(trip, parts, splits), trip.is_business_day(date), not splits.has(date)
+  require are_days_comparable(trip, parts, splits), trip.is_business_day(date), not splits.has(date)
   claim every j, part in parts {
     if j > last_visit(trip, date) { approved_date(trip, parts, date) < part.arrive }
   }
@@ -216,7 +217,7 @@ proof fn approved_dates_rise(
   earlier: Date,
   later: Date,
 ) {
-  require is_made_room(trip, parts, splits), earlier < later, not splits.has(earlier)
+  require are_days_comparable(trip, parts, splits), earlier < later, not splits.has(earlier)
   require trip.is_business_day(earlier), trip.is_business_day(later)
   claim approved_date(trip, parts, earlier) < approved_date(trip, parts, later)
 
@@ -232,7 +233,7 @@ proof fn same_city(
   city: Str,
   approved_city: Str,
 ) {
-  require is_made_room(trip, parts, splits), trip.is_business_day(date), not splits.has(date)
+  require are_days_comparable(trip, parts, splits), trip.is_business_day(date), not splits.has(date)
   require is_last_city(city, trip.actual, date)
   require is_last_city(approved_city, trip.approved.stops, approved_date(trip, parts, date))
   claim city == approved_city
@@ -259,7 +260,7 @@ proof fn provided_meal_is_deducted(
   date: Date,
   meal: Meal,
 ) {
-  require is_made_room(trip, parts, splits), trip.is_business_day(date), not splits.has(date)
+  require are_days_comparable(trip, parts, splits), trip.is_business_day(date), not splits.has(date)
   require as_approved.actual == trip.approved.stops,
     takes_meals_along(trip, parts, as_approved, allowances)
   require was_provided(meal, as_approved, allowances, approved_date(trip, parts, date))
@@ -347,7 +348,7 @@ proof fn moved_day_pays_no_more(
   splits: SplitDates,
   no_splits: SplitDates,
 ) {
-  require is_made_room(trip, parts, splits), as_approved.actual == trip.approved.stops
+  require are_days_comparable(trip, parts, splits), as_approved.actual == trip.approved.stops
   require takes_meals_along(trip, parts, as_approved, allowances),
     takes_rooms_along(trip, parts, as_approved)
   require takes_friends_along(trip, parts, as_approved, allowances)
@@ -395,7 +396,7 @@ proof fn moved_days_pay_no_more(
   splits: SplitDates,
   no_splits: SplitDates,
 ) {
-  require is_made_room(trip, parts, splits), as_approved.actual == trip.approved.stops
+  require are_days_comparable(trip, parts, splits), as_approved.actual == trip.approved.stops
   require takes_meals_along(trip, parts, as_approved, allowances),
     takes_rooms_along(trip, parts, as_approved)
   require takes_friends_along(trip, parts, as_approved, allowances)
@@ -442,14 +443,4 @@ proof fn moved_days_pay_no_more(
     day => day.paid.units,
     day => epoch_day(approved_date(trip, parts, day.date)),
   )
-}
-
-// Any plan can be left whole, so the comparison covers each trip that resumes nothing.
-pub proof fn whole_visits_are_parts(plan: [Stop], parts: [Part]) {
-  require are_in_order(plan), parts.size == plan.size
-  require every k, part in parts {
-    part.visit == k and part.arrive == plan[k].arrive and part.leave == plan[k].leave
-  }
-
-  claim is_cut_into(plan, parts)
 }
