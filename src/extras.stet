@@ -81,13 +81,16 @@ spec fn is_true_of(reason: Reason, receipt: Receipt, trip: Trip) -> Bool {
   }
 }
 
-// A receipt is repaid in full if it's owed, and otherwise not at all, for a reason that's true.
-pub spec fn is_right_extra(extra: Extra, receipt: Receipt, trip: Trip) -> Bool {
+// A receipt is repaid in full if it's owed, and otherwise not at all.
+spec fn pays_what_is_owed(extra: Extra, receipt: Receipt, trip: Trip) -> Bool {
   extra.receipt == receipt.id
     and extra.billed == receipt.amount
     and extra.paid == (if is_owed(receipt, trip) { receipt.amount } else { 0 })
     and extra.reason.is_paid == is_owed(receipt, trip)
-    and is_true_of(extra.reason, receipt, trip)
+}
+
+pub spec fn is_right_extra(extra: Extra, receipt: Receipt, trip: Trip) -> Bool {
+  pays_what_is_owed(extra, receipt, trip) and is_true_of(extra.reason, receipt, trip)
 }
 
 // There's one line for each receipt that stands alone, in their order, and no other.
@@ -105,19 +108,15 @@ pub fn extras_of(trip: Trip) -> List<Extra> {
 
 // Returns none for a receipt that's settled with its night or its leg.
 fn extra_for(trip: Trip, receipt: Receipt) -> Extra? {
-  claim if trip.receipts.has(receipt) and result is some(extra) {
-    is_right_extra(extra, receipt, trip)
+  claim if result is some(extra) {
+    pays_what_is_owed(extra, receipt, trip)
+      and if trip.receipts.has(receipt) { is_true_of(extra.reason, receipt, trip) }
+  } else {
+    not is_owed(receipt, trip)
   }
 
   claim if are_distinct(trip.receipts) and trip.receipts.has(receipt) {
     (result is not none) == stands_alone(receipt, trip)
-  }
-
-  claim if is_caused_by_employer(receipt) { result is some(extra) and extra.paid == receipt.amount }
-  claim if result is some(extra) { extra.receipt == receipt.id and extra.paid <= receipt.amount }
-  claim if result is some(extra) and extra.paid > 0 {
-    is_caused_by_employer(receipt)
-      or (receipt.purpose != :personal and receipt.item.value is :cancellation(_) | :expense(_))
   }
 
   reason = try reason_for(trip, receipt)

@@ -106,9 +106,11 @@ pub spec fn takes_no_more_dates(planned: Stop, stops: [Stop]) -> Bool {
   dates_covered(planned, stops, stops.size) <= planned.nights() + 1
 }
 
-// The owner's three conditions: the visits share a day in the approved trip, as two parts of one
-// always do, they share none in the real one, and at least one gave way. Two parts of one visit
-// also have to cover extra dates.
+// Two real stops were pulled apart if all four of these hold:
+// - They share no day.
+// - Their visits share a day in the approved trip, as two parts of one visit always do.
+// - At least one of them gave way.
+// - They're of different visits, or else their visit covers more dates than were approved.
 spec fn were_pulled_apart(first: Stop, second: Stop, trip: Trip) -> Bool {
   approved = trip.approved.stops
   not have_a_common_day(first, second) and any first_planned in approved {
@@ -117,8 +119,8 @@ spec fn were_pulled_apart(first: Stop, second: Stop, trip: Trip) -> Bool {
         and second.is_part_of(second_planned)
         and have_a_common_day(first_planned, second_planned)
         and (gave_way(first, first_planned) or gave_way(second, second_planned))
-        and not (second.is_part_of(first_planned)
-          and takes_no_more_dates(first_planned, trip.actual))
+        and (not second.is_part_of(first_planned)
+          or not takes_no_more_dates(first_planned, trip.actual))
     }
   }
 }
