@@ -335,40 +335,61 @@ fn model_splits(sketch: Sketch) -> List<(Int, Int)> {
   splits
 }
 
-// Fills in a calendar, and then pays each day and each other bill.
-fn model_rest(sketch: Sketch) -> Int {
-  var day_in = Map<Int, City>(), room_caps = Map<Int, Int>(), flat_sums = Map<Int, Int>()
+// The city of each business day's last visit.
+fn model_business_days(sketch: Sketch) -> Map<Int, City> {
+  var cities = Map<Int, City>()
+  for at, stop in stops_of(sketch) {
+    if stop.purpose == :personal { continue }
+    for day in Int(stop.arrive.day)..=Int(stop.leave.day) { cities[day] = sketch.stays[at].city }
+  }
+
+  cities
+}
+
+// The price of the night's dearest business room, or the first in a tie, and whether it has a
+// breakfast.
+fn model_room(sketch: Sketch, night: Int) -> (Int, Bool)? {
+  var dearest: (Int, Bool)? = none
+  for bill in sketch.bills {
+    :room(booked, includes_breakfast) = bill.cost else continue
+    if booked != night or bill.purpose == :personal { continue }
+    if dearest is some((price, _)) and bill.price.units() <= price { continue }
+    dearest = (bill.price.units(), includes_breakfast)
+  }
+
+  dearest
+}
+
+data ModelNight { paid: Int, has_breakfast: Bool = false }
+
+// Pays each night on business its room, or else its flat sum.
+fn model_nights(sketch: Sketch) -> Map<Int, ModelNight> {
+  var nights = Map<Int, ModelNight>()
   for at, stop in stops_of(sketch) {
     if stop.purpose == :personal { continue }
     city = sketch.stays[at].city
-    for day in Int(stop.arrive.day)..=Int(stop.leave.day) { day_in[day] = city }
     rate = plan_held_to(sketch, stop)?.room_rate?.units
     cap = min(city.lodging, rate else city.lodging)
+    flat_sum = if rate is none { city.with_friends } else { min(city.with_friends, cap) }
     for night in Int(stop.arrive.day)..Int(stop.leave.day) {
-      room_caps[night] = cap
-      if sketch.friends.any(listed => listed == night) {
-        flat_sums[night] = if rate is none {
-          city.with_friends
-        } else {
-          min(city.with_friends, cap)
-        }
+      if model_room(sketch, night) is some((price, includes_breakfast)) {
+        has_breakfast = includes_breakfast and (price == 0 or cap > 0)
+        nights[night] = ModelNight { paid: min(price, cap), has_breakfast }
+      } else if sketch.friends.any(listed => listed == night) {
+        nights[night] = ModelNight { paid: flat_sum }
       }
     }
   }
 
-  var total = 0, provided = Set<(Int, Meal)>()
-  for (day, meal) in sketch.meals { provided.add((day, meal)) }
-  for night, cap in room_caps {
-    var dearest = -1, has_breakfast = false
-    for bill in sketch.bills {
-      :room(booked, includes_breakfast) = bill.cost else continue
-      if booked != night or bill.purpose == :personal or bill.price.units() <= dearest { continue }
-      dearest = bill.price.units()
-      has_breakfast = includes_breakfast
-    }
+  nights
+}
 
-    total += if dearest >= 0 { min(dearest, cap) } else { flat_sums.get(night) else 0 }
-    if has_breakfast and (dearest == 0 or cap > 0) { provided.add((night + 1, :breakfast)) }
+// Pays each business day its incidentals, and each meal that wasn't provided.
+fn model_meals(sketch: Sketch) -> Int {
+  var provided = Set<(Int, Meal)>()
+  for (day, meal) in sketch.meals { provided.add((day, meal)) }
+  for date, night in model_nights(sketch) {
+    if night.has_breakfast { provided.add((date + 1, :breakfast)) }
   }
 
   // A split day hands its meals on to the later date.
@@ -380,7 +401,8 @@ fn model_rest(sketch: Sketch) -> Int {
     }
   }
 
-  for day, city in day_in {
+  var total = 0
+  for day, city in model_business_days(sketch) {
     if handed_on.has(day) { continue }
     total += city.incidentals
     if not provided.has((day, :breakfast)) { total += city.breakfast }
@@ -388,11 +410,17 @@ fn model_rest(sketch: Sketch) -> Int {
     if not provided.has((day, :dinner)) { total += city.dinner }
   }
 
+  total
+}
+
+fn model_expenses_and_cancellations(sketch: Sketch) -> Int {
+  business_days = model_business_days(sketch)
+  var total = 0
   for bill in sketch.bills {
     is_business = bill.purpose != :personal
     is_paid = match bill.cost {
       :cancellation(cause) => cause == :employer or (cause == :third_party and is_business)
-      :expense(day) => is_business and day_in.has(day)
+      :expense(day) => is_business and business_days.has(day)
       :room(_, _) | :meal => false
     }
 
@@ -406,9 +434,12 @@ fn expect_as_in_model(sketch: Sketch) {
   settlement = settled(trip_of(sketch))
   legs = model_legs(sketch)
   fares = legs.map(leg => min(leg.spent, leg.direct))
+  besides_fares = model_nights(sketch).values().sum(night => night.paid)
+    + model_meals(sketch)
+    + model_expenses_and_cancellations(sketch)
   expect settlement.legs.map(leg => leg.paid.units) == fares
-  expect settlement.employer_pays.units == fares.sum() + model_rest(sketch)
-  expect settlement.business_only_cost.units == legs.sum(leg => leg.direct) + model_rest(sketch)
+  expect settlement.employer_pays.units == fares.sum() + besides_fares
+  expect settlement.business_only_cost.units == legs.sum(leg => leg.direct) + besides_fares
 }
 
 test "the total matches the model" (sketch: Sketch) {
