@@ -28,22 +28,16 @@ README.md explains the words that these use, and gives the limits of each rule.
 - **The balance is exact.** It's what the employer pays less the advance, and only one side owes.
 
 ## Other rules
-- All amounts are in one currency, with two decimal places, and none is negative or rounded.
-- Receipts are what the employee paid. Leave out anything that the firm paid for directly.
 - A split day's earlier dates need no allowance for their cities.
 - The visits on either side of a detour may split a day even if the plan had them in the other
   order, or had another visit between them.
 - A night on business with no receipt earns nothing, unless it's listed as with friends.
 - A night with friends earns one flat sum, however often it's listed.
 - A provided meal on a listed date with no business is ignored.
-- The nearest fare has the leg's route and direction, and is the cheaper in a tie. Quotes are
-  trusted, so they should come from the firm.
 - A leg's date is the day on which its business stop ends, or from home, the day the next one begins.
 - A held leg needs its direct fare, and adds it to the business-only total, even if no ticket was
   claimed. If it's also a detour, the detour's `direct_fare` is the held one.
 - A visit that the employer or a third party moved to another city is resumed in that city.
-- A visit's nights are counted over all of its parts, whoever moved them, once the employee has
-  moved any one.
 - A saving never pays for a detour. Each leg between business stops has its own cap, and hotel
   nights or meals that a detour saves don't raise it.
 - An added visit needs no approval of its own. A stop that's marked as business is paid as business,

@@ -6,6 +6,7 @@ const example_allowances: [u8] = embed "../examples/allowances.json"
 const example_trip: [u8] = embed "../examples/trip.json"
 const example_statement: [u8] = embed "../examples/statement.txt"
 const example_weekend: [u8] = embed "../examples/weekend.json"
+const readme: [u8] = embed "../README.md"
 
 fn with_example(scene: fn()) {
   files = [("rates", example_allowances), ("trip", example_trip)]
@@ -26,6 +27,8 @@ test "the example is settled" with scenarios {
     expect run_command("rates trip") == CommandResult { stdout: example_statement.utf8_lossy() }
   })
 }
+
+test "README.md shows the example's statement" { expect readme.contains(example_statement) }
 
 test "--json prints what the library returns" with scenarios {
   trip = json.decode<Trip>(example_trip)
