@@ -8,6 +8,7 @@ pub type Amount = Money where it >= 0
 pub fn add_up(amounts: [Amount]) -> Amount {
   claim if succeeds { result == amounts.sum() }
   claim fails == (amounts.sum().units > Int.max_value())
+  claim succeeds or fails :too_large
 
   var total: Amount = 0
   for amount in amounts {

@@ -163,7 +163,13 @@ pub fn work_out(trip: Trip, allowances: Allowances) -> Settlement uses nothing {
   for_extras = add_up(extras.map(extra => extra.paid))
   for_legs = add_up(legs.map(leg => leg.paid))
   for_direct_legs = add_up(legs.map(leg => leg.business_only_cost()))
+
+  // Each of these is the sum of its lines, which the claim on the totals is about.
+  prove for_days == days.sum(day => day.paid) and for_extras == extras.sum(extra => extra.paid)
+  prove for_legs == legs.sum(leg => leg.paid)
+  prove for_direct_legs == legs.sum(leg => leg.business_only_cost())
   prove for_legs <= for_direct_legs
+
   employer_pays = add_up([for_days, for_extras, for_legs])
   Settlement {
     changes: changes_between(trip.approved.stops, trip.actual),
