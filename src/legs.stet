@@ -83,8 +83,6 @@ pub fn legs_of(trip: Trip) -> List<Leg> {
   for arrival in 0..trip.actual.size + 1 {
     invariant are_legs_to(legs, trip, arrivals(trip.actual, arrival))
     invariant first == (arrivals(trip.actual, arrival).last() else -1) + 1
-    invariant first <= arrival
-      and (first == 0 or first > trip.actual.size or trip.actual[first - 1].purpose == :business)
     invariant every at in first..arrival {
       at < trip.actual.size and trip.actual[at].purpose == :personal
     }

@@ -209,6 +209,8 @@ pub proof fn visit_keeps_its_meals(
 
   if settle(trip, allowances) returns real {
     stops = trip.actual
+
+    // No split begins on that date, so the date is counted with no other.
     prove every k in 0..stops.size {
       every m in 0..stops.size {
         if is_split_between(trip, k, m) { stops[k].leave != stops[i].leave }

@@ -192,7 +192,6 @@ pub fn split_dates(trip: Trip) -> SplitDates {
 
     invariant if trip.is_valid() { are_right_splits(splits, trip, at) }
     invariant if are_in_order(stops) { has_paying_dates(splits, trip) }
-    invariant lead_forward(splits)
 
     if not stops[at].is_business() { continue }
     if next_visit is some(next)

@@ -68,11 +68,12 @@ pub proof fn part_adds_its_dates(planned: Stop, stops: [Stop], fewer: Int, at: I
   dates_covered_grow(planned, stops, fewer, at)
   next_stop_adds_its_dates(planned, stops, at)
 
-  // If another part has this one's first date, that date has been counted already.
   start = epoch_day(stops[0].arrive)
   days = range_list(start, epoch_day(stops[stops.size - 1].leave) + 1)
   day = epoch_day(stops[at].arrive)
   prove days[day - start] == day
+
+  // If another part has this one's first date, that date has been counted already.
   prove dates_covered(planned, stops, at) >= Int(is_covered(day, planned, stops, at))
 }
 

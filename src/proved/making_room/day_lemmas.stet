@@ -310,7 +310,6 @@ proof fn moved_room_is_no_dearer(
   }
 
   planned = trip.approved.stops[parts[k].visit]
-  prove visit.covers_night(date)
   prove approved < parts[k].leave
   prove every stop in as_approved.actual {
     if stop.covers_night(approved) { stop == planned }

@@ -85,7 +85,6 @@ proof fn leg_keeps_its_approved_date(
   } else {
     prove approved_leg(k, trip, parts) == part.visit + 1
     prove part.leave == planned.leave and approved.date == planned.leave
-    prove is_held_to(planned.leave, trip, span_of(k, trip)) == (stop.moved_by == :employee)
   }
 }
 
@@ -106,7 +105,6 @@ proof fn leg_keeps_its_gap(trip: Trip, parts: [Part], k: Int) {
   second = trip.actual[visits_in(trip.actual)[k]]
   prove first.is_part_of(plan[parts[k - 1].visit]) and second.is_part_of(plan[parts[k].visit])
   if is_within_a_visit(k, parts) { return }
-  prove parts[k].visit == parts[k - 1].visit + 1
   prove first.moved_by == :employee or first.leave == plan[parts[k - 1].visit].leave
   prove second.moved_by == :employee or second.arrive == plan[parts[k].visit].arrive
 }

@@ -92,7 +92,6 @@ proof fn same_room_is_paid(
     is_right_lodging(found, direct, allowances, night)
   claim found is some(plain) and lodging.paid == plain.paid
 
-  same_stops(trip, direct)
   same_best_rooms(trip, direct, night)
   stop =
     trip.actual.first_where(one => one.purpose == :business and one.covers_night(night)) else return
@@ -103,9 +102,6 @@ proof fn same_room_is_paid(
   prove every one in direct.actual {
     if one.covers_night(night) { one == stop }
   }
-
-  prove found is some(plain) and lodging.allowance == plain.allowance
-  prove found is some(plain) and lodging.room_rate == plain.room_rate
 }
 
 proof fn same_day_is_paid(
